@@ -1,0 +1,33 @@
+// What the nodes say to each other. Any message may be lost, delayed or delivered twice, so each
+// one is safe to act on again, however late it comes.
+
+pub type DiskId = Size
+pub type ImageId = Size
+pub type ReadId = Size
+
+// The camera numbers each image's versions from 1, and 0 means that there is none. In this
+// simulation, a version's number stands for its pixels.
+pub type Version = Size
+
+// The controller numbers its power orders to each disk, so that a late one can't undo a later one.
+// They alternate: a disk starts awake under order 0, sleeps under 1, wakes under 2, and so on.
+pub type Order = Size
+
+pub fn means_sleep(order: Order) -> Bool { order % 2 == 1 }
+
+// What a disk is asked to do.
+pub type Request =
+  | obey(order: Order)
+  | store(image: ImageId, version: Version)
+  | forward(image: ImageId, version: Version, to: DiskId)
+  | release(image: ImageId, up_to: Version)
+  | serve(read: ReadId, image: ImageId, at_least: Version, order: Order)
+
+// What a disk tells the controller.
+pub type Reply =
+  | obeyed(order: Order)
+  | stored(image: ImageId, version: Version)
+  | released(image: ImageId, up_to: Version)
+  | served(read: ReadId, image: ImageId, version: Version)
+
+pub type Message = to_disk(DiskId, Request) | from_disk(DiskId, Reply)
