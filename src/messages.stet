@@ -30,4 +30,16 @@ pub type Reply =
   | released(image: ImageId, up_to: Version)
   | served(read: ReadId, image: ImageId, version: Version)
 
-pub type Message = to_disk(DiskId, Request) | from_disk(DiskId, Reply)
+// What the dome, which has the camera and the astronomers, asks of the controller.
+pub type Call = write(image: ImageId, version: Version) | read(read: ReadId, image: ImageId)
+
+// What the controller tells the dome. `saved` covers the older versions too.
+pub type Outcome =
+  | saved(image: ImageId, version: Version)
+  | answer(read: ReadId, image: ImageId, version: Version)
+
+pub type Message =
+  | to_disk(DiskId, Request)
+  | from_disk(DiskId, Reply)
+  | from_dome(Call)
+  | to_dome(Outcome)
