@@ -1,9 +1,11 @@
 // The controller's ledger, the disks, and the messages on their way between them. Whoever drives a
 // Cluster may deliver those in any order, any number of times or never, crash any disk and give the
 // ledger any intent. The claims here hold whatever it does.
+part proofs/cluster
+
 import ./disk { Disk }
-import ./ledger { Intent, Ledger }
-import ./messages { Call, DiskId, ImageId, Message }
+import ./ledger { Intent, Ledger, is_safe_without }
+import ./messages { Call, DiskId, ImageId, Message, means_sleep }
 
 pub type PacketId = Size
 
@@ -13,6 +15,13 @@ pub type Cluster {
   pub readonly in_flight: Map<PacketId, Message> = Map(),
   next_packet: PacketId = 0,
 }
+  claim @disks.size == @ledger.stations.size
+  claim every id, disk in @disks { disk.id == id and is_known(disk, @ledger) }
+  claim every _, message in @in_flight { is_accounted_for(message, @ledger, @disks) }
+
+  // A disk loses a version only when every home of the image has it, or a newer one, on its
+  // platters.
+  claim every method { loses_only_what_is_home(old @disks, @disks, @ledger) }
 
 pub fn Cluster.new(disk_count: Size, homes: [List<DiskId>]) -> Cluster {
   Cluster {
@@ -25,20 +34,41 @@ pub fn Cluster.new(disk_count: Size, homes: [List<DiskId>]) -> Cluster {
 
 pub fn Cluster.call(edit self, call: Call) -> PacketId? { @send(:from_dome(call)) }
 
-pub fn Cluster.perform(edit self, intent: Intent) -> PacketId? { @send(@ledger.perform(intent)) }
+pub fn Cluster.perform(edit self, intent: Intent) -> PacketId? {
+  // A disk is told to sleep only when all that it has, even in its cache, is on the platters of a
+  // disk that's awake and staying so.
+  claim every id, station in @ledger.stations {
+    if means_sleep(station.order) and station.order != (old @ledger).stations[id].order {
+      every image in 0..@ledger.entries.size { @is_kept_without(id, image) }
+    }
+  }
+
+  packet = @send(@ledger.perform(intent))
+  proof ledger_is_right_about_sleep(self)
+  packet
+}
 
 // The packet stays on the network, and can be delivered again, until it's discarded.
 pub fn Cluster.deliver(edit self, packet: PacketId) -> PacketId? {
+  // A reader is given the newest saved version, and no other.
+  claim if result is some(id) and @in_flight.get(id) is some(:to_dome(:answer(_, image, version))) {
+    image < @ledger.entries.size and version == @ledger.entries[image].saved
+  }
+
   response = match @in_flight[packet] {
     :to_disk(disk, request) => @disks[disk].receive(request)
     :from_disk(disk, reply) => @ledger.hear(disk, reply)
     :from_dome(_) | :to_dome(_) => none
   }
 
-  @send(response)
+  sent = @send(response)
+  proof released_is_home(self)
+  sent
 }
 
 pub fn Cluster.flush(edit self, disk: DiskId, image: ImageId) -> PacketId? {
+  require image < @ledger.entries.size
+
   @send(@disks[disk].flush(image))
 }
 
@@ -51,8 +81,82 @@ pub fn Cluster.crash(edit self, disk: DiskId) { @disks[disk].stop() }
 pub fn Cluster.discard(edit self, packet: PacketId) { _ = @in_flight.swap_remove(packet) }
 
 fn Cluster.send(edit self, message: Message?) -> PacketId? {
+  proved require if message is some(sent) { is_accounted_for(sent, @ledger, @disks) }
+
   packet = @next_packet
   @in_flight[packet] = try message
   @next_packet += 1
   packet
+}
+
+// Whatever the dome has been told is saved, it or a newer version is on a disk that's awake.
+pub proof fn saved_stays_awake(cluster: Cluster, image: ImageId) {
+  require image < cluster.ledger.entries.size
+  claim cluster.ledger.entries[image].saved == 0 or any disk in cluster.disks {
+    is_awake(disk, cluster.ledger) and disk.held(image) >= cluster.ledger.entries[image].saved
+  }
+
+  entry = cluster.ledger.entries[image]
+  prove every id, replica in entry.replicas {
+    if replica.has(entry.saved)
+        and id < cluster.disks.size
+        and cluster.ledger.stations[id].is_up() {
+      is_awake(cluster.disks[id], cluster.ledger) and cluster.disks[id].held(image) >= entry.saved
+    }
+  }
+}
+
+// The rest of this file defines the terms that the claims use.
+
+spec fn is_awake(disk: Disk, ledger: Ledger) -> Bool {
+  not disk.is_asleep()
+    and disk.id < ledger.stations.size
+    and ledger.stations[disk.id].order == disk.order
+}
+
+spec fn Cluster.is_kept_without(self, leaving: Int, image: Int) -> Bool {
+  0 <= leaving < @disks.size and 0 <= image < @ledger.entries.size and {
+    newest = max(@disks[leaving].held(image), @disks[leaving].cached(image))
+    newest == 0 or any other in @disks {
+      is_awake(other, @ledger)
+        and @ledger.stations[other.id].is_staying
+        and other.held(image) >= newest
+    }
+  }
+}
+
+spec fn loses_only_what_is_home(before: [Disk], after: [Disk], ledger: Ledger) -> Bool {
+  before.size == after.size and every id in 0..after.size {
+    every image, entry in ledger.entries {
+      after[id].held(image) >= before[id].held(image) or every home in entry.homes {
+        home < after.size and after[home].held(image) >= before[id].held(image)
+      }
+    }
+  }
+}
+
+// The ledger is never wrong about a disk, though it may be behind.
+spec fn is_known(disk: Disk, ledger: Ledger) -> Bool {
+  disk.id < ledger.stations.size
+    and ledger.stations[disk.id].obeyed <= disk.order <= ledger.stations[disk.id].order
+    and every image in 0..ledger.entries.size {
+      replica = ledger.entries[image].replica(disk.id)
+      replica.confirmed <= disk.slot(image).stored <= replica.sent
+        and disk.cached(image) <= replica.sent
+        and disk.slot(image).released <= replica.released
+    }
+}
+
+// What's true of a message when it's sent. This stays true, so it doesn't matter when it arrives.
+spec fn is_accounted_for(message: Message, ledger: Ledger, disks: [Disk]) -> Bool {
+  match message {
+    :to_disk(disk, request) => ledger.has_booked(disk, request)
+    :from_disk(disk, :obeyed(order)) => disk < disks.size and order <= disks[disk].order
+    :from_disk(id, :stored(image, version)) | :from_disk(id, :served(_, image, version)) =>
+      id < disks.size and image < ledger.entries.size and version <= disks[id].slot(image).stored
+    :from_disk(disk, :released(_, _)) => disk < disks.size
+    :to_dome(:saved(image, version)) | :to_dome(:answer(_, image, version)) =>
+      image < ledger.entries.size and version <= ledger.entries[image].saved
+    :from_dome(_) => true
+  }
 }

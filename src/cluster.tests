@@ -8,17 +8,17 @@ const homes: List<List<DiskId>> = [[0], [0, 1]]
 fn any_intent(edit rng: random.Rng, cluster: Cluster) -> Intent {
   disk = rng.below(disk_count)
   image = rng.below(homes.size)
-  match rng.below(11) {
+  match rng.below(16) {
     0 => :keep(disk)
     1 => :let_go(disk)
     2 => :sleep(disk)
     3 => :wake(disk)
     4 => :remind(disk)
     5 => :store(image, rng.between(1, cluster.ledger.entries[image].saved + 2), disk)
-    6 => :forward(image, rng.below(disk_count), disk)
-    7 => :release(image, disk)
-    8 => :acknowledge(image)
-    9 => :ask(0, image, disk)
+    6..=9 => :forward(image, rng.below(disk_count), disk)
+    10..=12 => :release(image, disk)
+    13 => :acknowledge(image)
+    14 => :ask(0, image, disk)
     else => :answer_missing(0, image)
   }
 }

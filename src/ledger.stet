@@ -1,7 +1,7 @@
 // The controller's safety rules, and the record on its own flash that they rest on. The controller
 // sends nothing except through `perform` and `hear`, which write the record first, so a crash can
 // lose a message but never the knowledge that it may have been sent.
-import ./messages { DiskId, ImageId, Message, Order, ReadId, Reply, Version, means_sleep }
+import ./messages { DiskId, ImageId, Message, Order, ReadId, Reply, Request, Version, means_sleep }
 
 // What the controller knows of one disk's power.
 pub data Station {
@@ -51,6 +51,11 @@ pub type Intent =
   | answer_missing(read: ReadId, image: ImageId)
 
 pub type Ledger { pub readonly stations: List<Station>, pub readonly entries: List<Entry> }
+  claim every station in @stations {
+    station.obeyed <= station.order and (station.is_up() or not station.is_staying)
+  }
+  claim every entry in @entries { is_sound(entry, @stations) }
+  claim every entry in @entries { is_readable(entry, @stations) }
 
 // Every disk starts awake and empty. `homes` has a list for each image.
 pub fn Ledger.new(disk_count: Size, homes: [List<DiskId>]) -> Ledger {
@@ -61,6 +66,25 @@ pub fn Ledger.new(disk_count: Size, homes: [List<DiskId>]) -> Ledger {
 }
 
 pub fn Ledger.perform(edit self, intent: Intent) -> Message? {
+  claim @has_heard_no_more(old self)
+  claim match result {
+    some(:to_disk(disk, request)) => @has_booked(disk, request)
+    some(message) => @tells_newest(message)
+    none => true
+  }
+
+  // A read goes only to a disk that has finished waking, and asks for the newest saved version.
+  claim if result is some(:to_disk(disk, :serve(_, image, at_least, order))) {
+    is_up(@stations, disk) and order == @stations[disk].order and at_least == @entries[image].saved
+  }
+
+  // A disk gets a new order to sleep only if all that it was ever sent is on a disk that's staying.
+  claim every disk in 0..@stations.size {
+    if means_sleep(@stations[disk].order) and @stations[disk].order != (old @stations)[disk].order {
+      every entry in @entries { is_safe_without(entry, disk, @stations) }
+    }
+  }
+
   match intent {
     :keep(disk) => {
       @stations[disk].is_staying = @stations[disk].is_up()
@@ -70,8 +94,8 @@ pub fn Ledger.perform(edit self, intent: Intent) -> Message? {
       @stations[disk].is_staying = false
       none
     }
-    :sleep(disk) => if @may_sleep(disk) { @give_next_order(disk) } else { none }
-    :wake(disk) => if means_sleep(@stations[disk].order) { @give_next_order(disk) } else { none }
+    :sleep(disk) => @sleep(disk)
+    :wake(disk) => @wake(disk)
     :remind(disk) => :to_disk(disk, :obey(@stations[disk].order))
     :store(image, version, to) => {
       if not @book(image, version, to) { return none }
@@ -84,13 +108,30 @@ pub fn Ledger.perform(edit self, intent: Intent) -> Message? {
     }
     :release(image, disk) => @release(image, disk)
     :acknowledge(image) => :to_dome(:saved(image, @entries[image].saved))
-    :ask(read, image, disk) =>
-      :to_disk(disk, :serve(read, image, @entries[image].saved, @stations[disk].order))
+    :ask(read, image, disk) => @ask(read, image, disk)
     :answer_missing(read, image) => @answer(read, image, 0)
   }
 }
 
 pub fn Ledger.hear(edit self, disk: DiskId, reply: Reply) -> Message? {
+  proved require @could_hear(disk, reply)
+  claim @follows(old self)
+  claim every id, station in @stations { station.order == (old @stations)[id].order }
+  claim every id, station in @stations {
+    station.obeyed == (old @stations)[id].obeyed
+      or (id == disk and reply == :obeyed(station.obeyed))
+  }
+
+  claim every image, entry in @entries {
+    every id: DiskId {
+      confirmed = entry.replica(id).confirmed
+      confirmed == (old @entries)[image].replica(id).confirmed
+        or (id == disk and confirms(reply, image, confirmed))
+    }
+  }
+
+  claim result is none or (result is some(message) and @tells_newest(message))
+
   match reply {
     :obeyed(order) => {
       @stations[disk].obeyed = max(@stations[disk].obeyed, order)
@@ -116,20 +157,22 @@ pub fn Ledger.hear(edit self, disk: DiskId, reply: Reply) -> Message? {
 
 // This goes by what was sent and not by what was confirmed, since a write whose confirmation is
 // late or lost may be on the disk too.
-fn Ledger.may_sleep(self, disk: DiskId) -> Bool {
+fn Ledger.sleep(edit self, disk: DiskId) -> Message? {
   station = @stations[disk]
-  if station.is_staying or means_sleep(station.order) { return false }
-  @entries.all(entry => {
-    sent = entry.replica(disk).sent
-    sent == 0 or @is_on_staying_disk(entry, sent)
-  })
+  if station.is_staying or means_sleep(station.order) { return none }
+  if not @entries.all(entry => @is_on_staying_disk(entry, entry.replica(disk).sent)) { return none }
+
+  @stations[disk].order += 1
+  :to_disk(disk, :obey(@stations[disk].order))
 }
 
 fn Ledger.is_on_staying_disk(self, entry: Entry, version: Version) -> Bool {
-  entry.replicas.any((disk, replica) => replica.has(version) and @stations[disk].is_staying)
+  version == 0
+    or entry.replicas.any((disk, replica) => replica.has(version) and @stations[disk].is_staying)
 }
 
-fn Ledger.give_next_order(edit self, disk: DiskId) -> Message {
+fn Ledger.wake(edit self, disk: DiskId) -> Message? {
+  if not means_sleep(@stations[disk].order) { return none }
   @stations[disk].order += 1
   :to_disk(disk, :obey(@stations[disk].order))
 }
@@ -157,7 +200,15 @@ fn Ledger.release(edit self, image: ImageId, disk: DiskId) -> Message? {
   :to_disk(disk, :release(image, replica.sent))
 }
 
+// A read that was sent before the disk had woken could miss a write that was saved in between.
+fn Ledger.ask(self, read: ReadId, image: ImageId, disk: DiskId) -> Message? {
+  if not @stations[disk].is_up() { return none }
+  :to_disk(disk, :serve(read, image, @entries[image].saved, @stations[disk].order))
+}
+
 fn Ledger.confirm(edit self, image: ImageId, version: Version, disk: DiskId) {
+  proved require @could_hear(disk, :stored(image, version))
+
   edit entry = @entries[image]
   replica = entry.replica(disk)
   entry.replicas[disk] = Replica { ..replica, confirmed: max(replica.confirmed, version) }
@@ -167,4 +218,107 @@ fn Ledger.confirm(edit self, image: ImageId, version: Version, disk: DiskId) {
 // An answer that was overtaken by a write is dropped, and the dome asks again.
 fn Ledger.answer(self, read: ReadId, image: ImageId, version: Version) -> Message? {
   if version == @entries[image].saved { :to_dome(:answer(read, image, version)) } else { none }
+}
+
+// The rest of this file defines the terms that the claims use.
+
+spec fn is_up(stations: [Station], disk: DiskId) -> Bool {
+  disk < stations.size and stations[disk].is_up()
+}
+
+spec fn is_sound(entry: Entry, stations: [Station]) -> Bool {
+  every disk, replica in entry.replicas {
+    (replica.sent == 0 or disk < stations.size)
+      and replica.confirmed <= replica.sent
+      and replica.released <= replica.sent
+      and replica.confirmed <= entry.saved
+      and replica.released <= entry.saved
+      and (replica.sent <= entry.saved or is_up(stations, disk))
+      and (replica.released == 0 or may_remove(entry, disk, replica.released))
+  }
+}
+
+spec fn may_remove(entry: Entry, disk: DiskId, version: Version) -> Bool {
+  not entry.homes.has(disk)
+    and every home in entry.homes { entry.replica(home).confirmed >= version }
+}
+
+pub spec fn is_safe_without(entry: Entry, leaving: DiskId, stations: [Station]) -> Bool {
+  entry.replica(leaving).sent == 0 or any disk, replica in entry.replicas {
+    replica.has(entry.replica(leaving).sent) and disk < stations.size and stations[disk].is_staying
+  }
+}
+
+// The newest saved version is on a disk that's awake, and hasn't been told to sleep.
+spec fn is_readable(entry: Entry, stations: [Station]) -> Bool {
+  entry.saved == 0
+    or any disk, replica in entry.replicas { replica.has(entry.saved) and is_up(stations, disk) }
+}
+
+// Says whether everything that an earlier ledger allowed for is still allowed for.
+pub spec fn Ledger.follows(self, earlier: Ledger) -> Bool {
+  @stations.size == earlier.stations.size
+    and @entries.size == earlier.entries.size
+    and (every disk in 0..@stations.size { @stations[disk].order >= earlier.stations[disk].order })
+    and every image in 0..@entries.size {
+      now = @entries[image]
+      was = earlier.entries[image]
+      now.homes == was.homes and now.saved >= was.saved and every disk: DiskId {
+        now.replica(disk).sent >= was.replica(disk).sent
+          and now.replica(disk).released >= was.replica(disk).released
+      }
+    }
+}
+
+// Says whether an earlier ledger had heard all that this one has.
+pub spec fn Ledger.has_heard_no_more(self, earlier: Ledger) -> Bool {
+  @follows(earlier)
+    and (every disk in 0..@stations.size {
+      @stations[disk].obeyed == earlier.stations[disk].obeyed
+    })
+    and every image in 0..@entries.size {
+      every disk: DiskId {
+        @entries[image].replica(disk).confirmed == earlier.entries[image].replica(disk).confirmed
+      }
+    }
+}
+
+// Says whether the ledger allows for all that a disk may do on getting this request.
+pub spec fn Ledger.has_booked(self, disk: DiskId, request: Request) -> Bool {
+  match request {
+    :obey(order) => disk < @stations.size and order <= @stations[disk].order
+    :store(image, version) =>
+      image < @entries.size and version <= @entries[image].replica(disk).sent
+    :forward(image, version, to) =>
+      image < @entries.size and version <= @entries[image].replica(to).sent
+    :release(image, up_to) =>
+      image < @entries.size and up_to <= @entries[image].replica(disk).released
+    :serve(_, image, _, _) => image < @entries.size
+  }
+}
+
+// Says whether this tells the dome of an image's newest saved version, and no other.
+pub spec fn Ledger.tells_newest(self, message: Message) -> Bool {
+  match message {
+    :to_dome(:saved(image, version)) | :to_dome(:answer(_, image, version)) =>
+      image < @entries.size and version == @entries[image].saved
+    else => false
+  }
+}
+
+pub spec fn confirms(reply: Reply, image: Int, version: Int) -> Bool {
+  match reply {
+    :stored(which, held) | :served(_, which, held) => which == image and held == version
+    :obeyed(_) | :released(_, _) => false
+  }
+}
+
+// Says whether a disk can truly have made this reply, given what it has been sent.
+pub spec fn Ledger.could_hear(self, disk: DiskId, reply: Reply) -> Bool {
+  disk < @stations.size and match reply {
+    :obeyed(order) => order <= @stations[disk].order
+    :stored(image, version) | :served(_, image, version) =>
+      image < @entries.size and version <= @entries[image].replica(disk).sent
+    :released(_, _) => true
+  }
 }

@@ -45,6 +45,7 @@ test "nothing is sent to a disk until it says that it's awake" {
   expect ledger.perform(:wake(0)) == :to_disk(0, :obey(2))
   _ = ledger.hear(0, :obeyed(0))
   expect ledger.perform(:store(0, 1, 0)) is none
+  expect ledger.perform(:ask(9, 0, 0)) is none
   _ = ledger.hear(0, :obeyed(2))
   expect ledger.perform(:store(0, 1, 0)) == :to_disk(0, :store(0, 1))
 }
