@@ -14,6 +14,13 @@ pub fn Wattage.draw(self, is_awake: Bool) -> Milliwatts {
 // What it saves by sleeping.
 pub fn Wattage.saving(self) -> Milliwatts { @awake - @asleep }
 
+// In milliwatts.
+pub fn total_draw(wattages: [Wattage], is_awake: fn(Size) -> Bool) -> Int {
+  var total = 0
+  for disk, wattage in wattages { total += wattage.draw(is_awake(disk)) }
+  total
+}
+
 // Reads a number of watts, such as "7.5".
 pub fn parse_watts(text: Str) -> Milliwatts? { Milliwatts.of((try Thousandths.read(text)).units) }
 

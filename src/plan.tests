@@ -1,0 +1,57 @@
+const wattages: List<Wattage> = [
+  Wattage { awake: 8, asleep: 1 },
+  Wattage { awake: 6, asleep: 1 },
+  Wattage { awake: 4, asleep: 0 },
+  Wattage { awake: 11, asleep: 2 },
+]
+
+const all_awake = [true, true, true, true]
+
+test "a plan that exactly fits isn't too small, and one milliwatt less is" {
+  homes: List<Need> = [[0, 1]]
+  expect make(9, wattages, homes, all_awake)
+    == Plan { allowance: 9, roles: [:asleep, :needed, :asleep, :asleep], draw: 9 }
+  expect make(8, wattages, homes, all_awake).shortfall() == 1
+}
+
+test "with nothing stored, one disk stays awake for the camera" {
+  expect make(0, wattages, [], all_awake).roles == [:asleep, :asleep, :needed, :asleep]
+}
+
+test "a disk isn't swapped for a cheaper one unless the allowance calls for it" {
+  homes: List<Need> = [[0, 1]]
+  awake = [true, false, false, false]
+  expect make(11, wattages, homes, awake).roles == [:needed, :asleep, :asleep, :asleep]
+  expect make(10, wattages, homes, awake).roles == [:asleep, :needed, :asleep, :asleep]
+}
+
+type Disk = Size where it < 4
+type Allowance = Milliwatts where it <= 32
+
+test "a plan keeps every image readable, and fits if any plan could" (
+  allowance: Allowance,
+  pairs: List<(Disk, Disk)>,
+  awake: [Bool; 4],
+) {
+  homes = pairs.map(((a, b)) => Need(Set.of([DiskId(a), DiskId(b)]).keys()))
+  plan = make(allowance, wattages, homes, awake)
+  expect pairs.all(((a, b)) => plan.keeps(a) or plan.keeps(b))
+
+  var least = Int.max_value()
+  for set in 1..16 {
+    var draw = 0, is_this_plan = true
+    for disk, wattage in wattages {
+      is_in = (set >> disk) & 1 == 1
+      draw += if is_in { wattage.awake } else { wattage.asleep }
+      if is_in != plan.keeps(disk) { is_this_plan = false }
+    }
+
+    if is_this_plan { expect plan.draw == draw }
+    if pairs.all(((a, b)) => ((set >> a) | (set >> b)) & 1 == 1) { least = min(least, draw) }
+  }
+
+  expect plan.shortfall() == max(least - allowance, 0)
+  for disk, wattage in wattages {
+    expect plan.keeps(disk) or plan.draw + wattage.awake - wattage.asleep > allowance
+  }
+}
