@@ -188,14 +188,16 @@ fn Ledger.book(edit self, image: ImageId, version: Version, to: DiskId) -> Bool 
 
 // A diverted copy goes once every home has confirmed it. One of those has to be staying awake with
 // the newest version, or the copy might be the only one that can be read.
-fn Ledger.release(edit self, image: ImageId, disk: DiskId) -> Message? {
+pub fn Ledger.may_release(self, image: ImageId, disk: DiskId) -> Bool {
   entry = @entries[image]
-  replica = entry.replica(disk)
-  is_home_everywhere = entry.homes.all(home => entry.replica(home).confirmed >= replica.sent)
-  stays_readable =
-    entry.homes.any(home => @stations[home].is_staying and entry.replica(home).has(entry.saved))
-  if entry.homes.has(disk) or not is_home_everywhere or not stays_readable { return none }
+  not entry.homes.has(disk)
+    and entry.homes.all(home => entry.replica(home).confirmed >= entry.replica(disk).sent)
+    and entry.homes.any(home => @stations[home].is_staying and entry.replica(home).has(entry.saved))
+}
 
+fn Ledger.release(edit self, image: ImageId, disk: DiskId) -> Message? {
+  if not @may_release(image, disk) { return none }
+  replica = @entries[image].replica(disk)
   @entries[image].replicas[disk] = Replica { ..replica, released: replica.sent }
   :to_disk(disk, :release(image, replica.sent))
 }

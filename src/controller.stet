@@ -1,0 +1,257 @@
+// The controller's policy: what it tries to do about each call from the dome, and in each round of
+// its own work. It only proposes, and the ledger drops whatever isn't safe. Nothing here remembers
+// what was sent. Each round asks again for whatever the ledger still lacks, which is how lost
+// messages and crashes are made good.
+import ./cover { Need }
+import ./ledger { Entry, Intent, Ledger }
+import ./messages { Call, DiskId, ImageId, Reply, Version, means_sleep }
+import ./plan { Plan }
+import ./power { Milliwatts, Wattage, total_draw }
+
+pub const round_length = 1s
+
+// After this many rounds with no answer, a disk is taken to have crashed until it's heard from.
+const patience = 5
+
+// It starts as a roll call, since a disk may have crashed while nothing was being asked of it.
+data Contact { has_answered: Bool = false, rounds_waited: Int? = 0 }
+
+fn Contact.is_silent(self) -> Bool { @rounds_waited is some(rounds) and rounds >= patience }
+
+pub type Controller {
+  // These survive a crash.
+  wattages: List<Wattage>,
+  pub readonly plan: Plan,
+
+  // These don't.
+  contacts: List<Contact> = [],
+  unsettled: Set<ImageId> = Set(),
+  is_review_due: Bool = true,  // Something changed that may matter to any image.
+}
+
+pub fn Controller.new(allowance: Milliwatts, wattages: [Wattage], ledger: Ledger) -> Controller {
+  homes = ledger.entries.filter_map(entry => needed_homes(entry))
+  awake = ledger.stations.map(station => not means_sleep(station.order))
+  Controller.resume(wattages, plan.make(allowance, wattages, homes, awake))
+}
+
+// A new allowance starts everything afresh, but for the ledger.
+pub fn Controller.set_allowance(edit self, allowance: Milliwatts, ledger: Ledger) {
+  self = Controller.new(allowance, @wattages, ledger)
+}
+
+pub fn Controller.restart(edit self) { self = Controller.resume(@wattages, @plan) }
+
+fn Controller.resume(wattages: [Wattage], take adopted: Plan) -> Controller {
+  Controller { wattages, plan: adopted, contacts: List.filled(wattages.size, Contact {}) }
+}
+
+// An image that has never been home needs no home awake, since any disk can stand in.
+fn needed_homes(entry: Entry) -> Need? {
+  if entry.homes.any(home => entry.replica(home).confirmed > 0) {
+    Need.of(entry.homes)
+  } else {
+    none
+  }
+}
+
+pub fn Controller.notice(edit self, disk: DiskId, reply: Reply) {
+  if @contacts[disk].is_silent() { @is_review_due = true }
+  @contacts[disk] = Contact { has_answered: true, rounds_waited: none }
+  match reply {
+    :stored(image, _) | :released(image, _) | :served(_, image, _) => _ = @unsettled.add(image)
+    :obeyed(_) => {}
+  }
+}
+
+pub fn Controller.take_call(edit self, call: Call, ledger: Ledger) -> List<Intent> {
+  intents: List<Intent> = match call {
+    :write(image, version) => @write(image, version, ledger)
+    :read(read, image) if ledger.entries[image].saved == 0 => [:answer_missing(read, image)]
+    :read(read, image) => match @source(ledger.entries[image], ledger) {
+      some(disk) => [:ask(read, image, disk)]
+      none => []
+    }
+  }
+
+  @await_answers(intents)
+  intents
+}
+
+// If this returns nothing, no more rounds are needed until the controller hears something.
+pub fn Controller.round(edit self, ledger: Ledger) -> List<Intent> {
+  if replace(edit @is_review_due, false) {
+    for image in 0..ledger.entries.size { _ = @unsettled.add(image) }
+  }
+
+  var intents = List<Intent>()
+  for image in replace(edit @unsettled, Set()) {
+    work = @copies(image, ledger) + @releases(image, ledger)
+    if not work.is_empty() { _ = @unsettled.add(image) }
+    intents.append(work)
+  }
+
+  // The orders to sleep come last, so that they're judged by which disks are staying now.
+  changes = @changes_of_stay(ledger)
+  if not changes.is_empty() { @is_review_due = true }
+  intents = intents + @reminders(ledger) + changes + @power_orders(ledger)
+  @await_answers(intents)
+  intents
+}
+
+// A write goes to each home that can take it, and to a stand-in for each one that can't.
+fn Controller.write(self, image: ImageId, version: Version, ledger: Ledger) -> List<Intent> {
+  entry = ledger.entries[image]
+  if version <= entry.saved { return [:acknowledge(image)] }
+
+  homes = entry.homes.filter(home => @takes_writes(home, ledger))
+  targets = homes + @stand_ins(image, entry.homes.size - homes.size, ledger)
+  targets.map(disk => Intent.store(image, version, disk))
+}
+
+// Returns at most `count` disks. Those that stand in for the image already come first, and the rest
+// are taken in an order that differs by image, to spread the load.
+fn Controller.stand_ins(self, image: ImageId, count: Int, ledger: Ledger) -> List<DiskId> {
+  if count == 0 { return [] }
+  entry = ledger.entries[image]
+  var disks = List<DiskId>()
+  for offset in 0..ledger.stations.size {
+    disk = (image + offset) % ledger.stations.size
+    if @takes_writes(disk, ledger) and not entry.homes.has(disk) { disks.push(disk) }
+  }
+
+  disks.sort_by(disk => entry.replica(disk).sent == entry.replica(disk).released)
+  disks.first_items(count)
+}
+
+// Brings the newest version to the homes that are awake, and to the stand-ins that it was meant
+// for.
+fn Controller.copies(self, image: ImageId, ledger: Ledger) -> List<Intent> {
+  entry = ledger.entries[image]
+  from = @source(entry, ledger) else return []
+
+  var targets = entry.homes.filter(home => entry.replica(home).confirmed < entry.saved)
+  for disk, replica in entry.replicas {
+    is_waiting =
+      replica.confirmed < min(replica.sent, entry.saved) and replica.released < entry.saved
+    if is_waiting and not entry.homes.has(disk) and not ledger.may_release(image, disk) {
+      targets.push(disk)
+    }
+  }
+
+  targets.retain(disk => @takes_writes(disk, ledger))
+  if targets.is_empty() and @is_stranded(entry, ledger) { targets = @stand_ins(image, 1, ledger) }
+  targets.map(to => Intent.forward(image, from, to))
+}
+
+// Says whether the newest version is only on disks that are to sleep, with no home to go to.
+fn Controller.is_stranded(self, entry: Entry, ledger: Ledger) -> Bool {
+  not entry.homes.any(home => @will_be_awake(home, ledger))
+    and not entry.replicas.any(
+      (disk, replica) => replica.has(entry.saved) and @will_be_awake(disk, ledger)
+    )
+}
+
+fn Controller.releases(self, image: ImageId, ledger: Ledger) -> List<Intent> {
+  ledger.entries[image].replicas.filter_map((disk, replica) => {
+    is_due = replica.removed < replica.sent and ledger.may_release(image, disk)
+    if is_due and @is_reachable(disk, ledger) { Intent.release(image, disk) } else { none }
+  })
+}
+
+// Returns a disk that can give the newest version, preferring one that will stay awake.
+fn Controller.source(self, entry: Entry, ledger: Ledger) -> DiskId? {
+  var found: DiskId? = none
+  for disk, replica in entry.replicas {
+    if not replica.has(entry.saved) or not @is_reachable(disk, ledger) { continue }
+    if @plan.keeps(disk) { return disk }
+    found = disk
+  }
+
+  found
+}
+
+// A reminder repeats the disk's power order. Its answer also shows that the disk is alive.
+fn Controller.reminders(edit self, ledger: Ledger) -> List<Intent> {
+  var intents = List<Intent>()
+  for disk, station in ledger.stations {
+    edit contact = @contacts[disk]
+    if contact.rounds_waited is none and station.obeyed == station.order { continue }
+    contact.rounds_waited = (contact.rounds_waited else 0) + 1
+    intents.push(:remind(disk))
+  }
+
+  intents
+}
+
+fn Controller.changes_of_stay(self, ledger: Ledger) -> List<Intent> {
+  var intents = List<Intent>()
+  for disk, station in ledger.stations {
+    is_reliable = @takes_writes(disk, ledger) and @contacts[disk].has_answered
+    if is_reliable != station.is_staying {
+      intents.push(if is_reliable { :keep(disk) } else { :let_go(disk) })
+    }
+  }
+
+  intents
+}
+
+// A needed disk is woken at once. An extra one waits until others have made room by sleeping.
+fn Controller.power_orders(self, ledger: Ledger) -> List<Intent> {
+  var intents = List<Intent>()
+  var draw = total_draw(@wattages, disk => @may_draw_power(disk, ledger))
+  for disk, station in ledger.stations {
+    match (@plan.roles[disk], means_sleep(station.order)) {
+      (:asleep, false) => intents.push(:sleep(disk))
+      (:needed, true) => intents.push(:wake(disk))
+      (:extra, true) => {
+        added = if station.is_down() { @wattages[disk].saving() } else { 0 }
+        if draw + added > @plan.allowance { continue }
+        draw += added
+        intents.push(:wake(disk))
+      }
+      (:asleep, true) | (:needed, false) | (:extra, false) => {}
+    }
+  }
+
+  intents
+}
+
+fn Controller.await_answers(edit self, intents: [Intent]) {
+  for intent in intents {
+    match intent {
+      :wake(disk) | :store(_, _, disk) | :release(_, disk) | :ask(_, _, disk) => @await_answer(disk)
+      :forward(_, from, to) => {
+        @await_answer(from)
+        @await_answer(to)
+      }
+      :keep(_) | :let_go(_) | :sleep(_) | :remind(_) | :acknowledge(_) | :answer_missing(_, _) => {}
+    }
+  }
+}
+
+fn Controller.await_answer(edit self, disk: DiskId) {
+  if @contacts[disk].rounds_waited is none { @contacts[disk].rounds_waited = 0 }
+}
+
+fn Controller.is_reachable(self, disk: DiskId, ledger: Ledger) -> Bool {
+  ledger.stations[disk].is_up() and not @contacts[disk].is_silent()
+}
+
+fn Controller.takes_writes(self, disk: DiskId, ledger: Ledger) -> Bool {
+  @plan.keeps(disk) and @is_reachable(disk, ledger)
+}
+
+// An extra disk that's still asleep doesn't count. It may be waiting for room, which the disk that
+// would hand data to it has yet to make.
+fn Controller.will_be_awake(self, disk: DiskId, ledger: Ledger) -> Bool {
+  match @plan.roles[disk] {
+    :needed => true
+    :extra => not means_sleep(ledger.stations[disk].order)
+    :asleep => false
+  }
+}
+
+fn Controller.may_draw_power(self, disk: DiskId, ledger: Ledger) -> Bool {
+  @plan.roles[disk] is :needed or not ledger.stations[disk].is_down()
+}
