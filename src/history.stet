@@ -1,0 +1,17 @@
+// What happened in a run, as seen from outside the nodes. The report is worked out from this alone.
+import ./messages { Call, DiskId, ImageId, ReadId, Version }
+import ./plan { Plan }
+import ./power { Milliwatts }
+
+pub type Fact =
+  | allowed(Milliwatts)
+  | planned(Plan)
+  | slept(DiskId)
+  | woke(DiskId)
+  | called(Call)
+  | stored(disk: DiskId, image: ImageId, version: Version)
+  | saved(image: ImageId, version: Version, missed_by: List<DiskId>)
+  | removed(disk: DiskId, image: ImageId, version: Version)
+  | answered(read: ReadId, image: ImageId, version: Version)
+
+pub data Record { at: Duration, fact: Fact }

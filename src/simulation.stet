@@ -1,0 +1,229 @@
+// Plays a scenario on a simulated clock. It decides when things happen, and the nodes decide what.
+import ./cluster { Cluster, PacketId }
+import ./controller { Controller, round_length }
+import ./dome { Dome, first_wait, next_wait }
+import ./history { Fact, Record }
+import ./ledger { Intent }
+import ./messages { Call, DiskId, ImageId, Reply, Request, Version }
+import ./scenario { Action, Scenario }
+
+const flush_time = 200ms
+const spin_up_time = 10s
+const network_delay = 20ms
+
+type Event =
+  | act(Action)
+  | arrive(PacketId)
+  | repeat(Call, waited: Duration)
+  | round
+  | flush(DiskId, ImageId)
+  | spun_up(DiskId)
+
+// Events at the same time happen in the order that they were scheduled.
+data Scheduled { at: Duration, number: Int, event: Event }
+
+fn is_before(a: Scheduled, b: Scheduled) -> Bool { (a.at, a.number) < (b.at, b.number) }
+
+pub type Simulation {
+  pub readonly cluster: Cluster,
+  pub readonly history: List<Record> = [],
+  controller: Controller,
+  dome: Dome,
+  now: Duration,
+  agenda: Heap<Scheduled> = Heap(),
+  scheduled_count: Int = 0,
+  is_round_scheduled: Bool = false,
+  spins_up_at: Map<DiskId, Duration> = Map(),
+}
+
+pub fn run(scenario: Scenario) -> Simulation {
+  var simulation = Simulation.new(scenario)
+  while simulation.step_before(scenario.end) {}
+  simulation
+}
+
+pub fn Simulation.new(scenario: Scenario) -> Simulation {
+  :allowance(allowance) = scenario.steps[0].action else panic("a scenario starts with an allowance")
+  cluster = cluster_with_archive(scenario)
+  var simulation = Simulation {
+    controller: Controller.new(allowance, scenario.wattages(), cluster.ledger),
+    dome: Dome.new(cluster.ledger.entries.map(entry => entry.saved)),
+    cluster,
+    now: scenario.start(),
+  }
+
+  simulation.record(:allowed(allowance))
+  simulation.begin_plan()
+  for step in scenario.steps[1..] {
+    simulation.schedule(step.at - scenario.start(), :act(step.action))
+  }
+
+  simulation
+}
+
+// The images that are there at the start are written by the same rules as any others, so a run
+// begins in a state that the cluster's claims cover.
+fn cluster_with_archive(scenario: Scenario) -> Cluster {
+  var cluster = Cluster.new(scenario.disks.size, scenario.images.map(image => image.homes))
+  for id, image in scenario.images {
+    if image.is_new { continue }
+    for home in image.homes {
+      deliver_at_once(edit cluster, cluster.perform(:store(id, 1, home)))
+      deliver_at_once(edit cluster, cluster.flush(home, id))
+    }
+  }
+
+  cluster
+}
+
+fn deliver_at_once(edit cluster: Cluster, first: PacketId?) {
+  var next = first
+  while next is some(packet) {
+    response = cluster.deliver(packet)
+    cluster.discard(packet)
+    next = response
+  }
+}
+
+// Plays the next event. Returns false if there's none before `end`.
+pub fn Simulation.step_before(edit self, end: Duration) -> Bool {
+  if @agenda.peek() is not some(first) or first.at >= end { return false }
+  next = @agenda.pop(is_before) else panic("the agenda had an event")
+  @now = next.at
+  match next.event {
+    :act(action) => @act(action)
+    :arrive(packet) => {
+      @arrive(packet)
+      @cluster.discard(packet)
+    }
+    :repeat(call, waited) => if @dome.needs_repeating(call) { @call(call, next_wait(waited)) }
+    :round => {
+      @is_round_scheduled = false
+      @round()
+    }
+    :flush(disk, image) => @flush(disk, image)
+    :spun_up(disk) => if @spins_up_at.get(disk) == @now { @send(@cluster.finish_spinning_up(disk)) }
+  }
+
+  true
+}
+
+fn Simulation.act(edit self, action: Action) {
+  match action {
+    :allowance(allowance) => {
+      @record(:allowed(allowance))
+      @controller.set_allowance(allowance, @cluster.ledger)
+      @begin_plan()
+    }
+    :write(image) => @first_call(@dome.write(image))
+    :read(image) => @first_call(@dome.read(image))
+    :crash(_, _) => {}
+  }
+}
+
+fn Simulation.first_call(edit self, call: Call) {
+  @record(:called(call))
+  @call(call, first_wait)
+}
+
+fn Simulation.call(edit self, call: Call, wait: Duration) {
+  @send(@cluster.call(call))
+  @schedule(wait, :repeat(call, wait))
+}
+
+fn Simulation.begin_plan(edit self) {
+  @record(:planned(@controller.plan))
+  @round()
+}
+
+fn Simulation.round(edit self) {
+  intents = @controller.round(@cluster.ledger)
+  @perform(intents)
+  if not intents.is_empty() { @schedule_round() }
+}
+
+fn Simulation.schedule_round(edit self) {
+  if not replace(edit @is_round_scheduled, true) { @schedule(round_length, :round) }
+}
+
+fn Simulation.perform(edit self, intents: [Intent]) {
+  for intent in intents { @send(@cluster.perform(intent)) }
+}
+
+fn Simulation.send(edit self, sent: PacketId?) {
+  if sent is some(packet) { @schedule(network_delay, :arrive(packet)) }
+}
+
+fn Simulation.arrive(edit self, packet: PacketId) {
+  match copy @cluster.in_flight[packet] {
+    :to_disk(disk, request) => @arrive_at_disk(packet, disk, request)
+    :from_disk(disk, reply) => @arrive_at_controller(packet, disk, reply)
+    :from_dome(call) => {
+      @perform(@controller.take_call(call, @cluster.ledger))
+      @schedule_round()
+    }
+    :to_dome(outcome) => if @dome.hear(outcome) and outcome is :answer(read, image, version) {
+      @record(:answered(read, image, version))
+    }
+  }
+}
+
+fn Simulation.arrive_at_disk(edit self, packet: PacketId, disk: DiskId, request: Request) {
+  was_asleep = @cluster.disks[disk].is_asleep()
+  held = if request is :release(image, _) { @cluster.disks[disk].held(image) } else { 0 }
+  @send(@cluster.deliver(packet))
+
+  match request {
+    :obey(_) if was_asleep == @cluster.disks[disk].is_asleep() => {}
+    :obey(_) if was_asleep => {
+      @record(:woke(disk))
+      @spin_up(disk)
+    }
+    :obey(_) => @record(:slept(disk))
+    :store(image, _) => @schedule(flush_time, :flush(disk, image))
+    :release(image, _) => if @cluster.disks[disk].held(image) < held {
+      @record(:removed(disk, image, held))
+    }
+    :forward(_, _, _) | :serve(_, _, _, _) => {}
+  }
+}
+
+fn Simulation.arrive_at_controller(edit self, packet: PacketId, disk: DiskId, reply: Reply) {
+  if reply is :stored(image, version) | :served(_, image, version)
+      and version > @cluster.ledger.entries[image].saved {
+    @record(:saved(image, version, @homes_left_out(image, version)))
+  }
+
+  @send(@cluster.deliver(packet))
+  @controller.notice(disk, reply)
+  @schedule_round()
+}
+
+// Returns the homes that a write wasn't sent to, or that were in no state to take it.
+fn Simulation.homes_left_out(self, image: ImageId, version: Version) -> List<DiskId> {
+  entry = @cluster.ledger.entries[image]
+  entry.homes.filter(home => {
+    disk = @cluster.disks[home]
+    disk.held(image) < version and (entry.replica(home).sent < version or not disk.is_spinning)
+  })
+}
+
+fn Simulation.flush(edit self, disk: DiskId, image: ImageId) {
+  held = @cluster.disks[disk].held(image)
+  @send(@cluster.flush(disk, image))
+  version = @cluster.disks[disk].held(image)
+  if version > held { @record(:stored(disk, image, version)) }
+}
+
+// If the motor is stopped and started again meanwhile, only the later start counts.
+fn Simulation.spin_up(edit self, disk: DiskId) {
+  @spins_up_at[disk] = @now + spin_up_time
+  @schedule(spin_up_time, :spun_up(disk))
+}
+
+fn Simulation.schedule(edit self, delay: Duration, event: Event) {
+  @agenda.push(Scheduled { at: @now + delay, number: @scheduled_count, event }, is_before)
+  @scheduled_count += 1
+}
+
+fn Simulation.record(edit self, take fact: Fact) { @history.push(Record { at: @now, fact }) }
