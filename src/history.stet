@@ -2,12 +2,15 @@
 import ./messages { Call, DiskId, ImageId, ReadId, Version }
 import ./plan { Plan }
 import ./power { Milliwatts }
+import ./scenario { Node }
 
 pub type Fact =
   | allowed(Milliwatts)
   | planned(Plan)
   | slept(DiskId)
   | woke(DiskId)
+  | crashed(Node)
+  | restarted(Node)
   | called(Call)
   | stored(disk: DiskId, image: ImageId, version: Version)
   | saved(image: ImageId, version: Version, missed_by: List<DiskId>)

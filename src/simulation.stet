@@ -2,22 +2,24 @@
 import ./cluster { Cluster, PacketId }
 import ./controller { Controller, round_length }
 import ./dome { Dome, first_wait, next_wait }
+import ./faults { Faults, Network, random_crashes }
 import ./history { Fact, Record }
 import ./ledger { Intent }
 import ./messages { Call, DiskId, ImageId, Reply, Request, Version }
-import ./scenario { Action, Scenario }
+import ./power { Milliwatts }
+import ./scenario { Action, Node, Scenario }
 
 const flush_time = 200ms
 const spin_up_time = 10s
-const network_delay = 20ms
 
 type Event =
   | act(Action)
-  | arrive(PacketId)
+  | arrive(PacketId, again_after: Duration?)
   | repeat(Call, waited: Duration)
   | round
   | flush(DiskId, ImageId)
   | spun_up(DiskId)
+  | restart(Node)
 
 // Events at the same time happen in the order that they were scheduled.
 data Scheduled { at: Duration, number: Int, event: Event }
@@ -27,6 +29,7 @@ fn is_before(a: Scheduled, b: Scheduled) -> Bool { (a.at, a.number) < (b.at, b.n
 pub type Simulation {
   pub readonly cluster: Cluster,
   pub readonly history: List<Record> = [],
+  pub readonly network: Network,
   controller: Controller,
   dome: Dome,
   now: Duration,
@@ -34,27 +37,30 @@ pub type Simulation {
   scheduled_count: Int = 0,
   is_round_scheduled: Bool = false,
   spins_up_at: Map<DiskId, Duration> = Map(),
+  down_until: Map<Node, Duration> = Map(),
+  unseen_allowance: Milliwatts? = none,  // It was set while the controller was down.
 }
 
-pub fn run(scenario: Scenario) -> Simulation {
-  var simulation = Simulation.new(scenario)
+pub fn run(scenario: Scenario, faults: Faults) -> Simulation {
+  var simulation = Simulation.new(scenario, faults)
   while simulation.step_before(scenario.end) {}
   simulation
 }
 
-pub fn Simulation.new(scenario: Scenario) -> Simulation {
+pub fn Simulation.new(scenario: Scenario, faults: Faults) -> Simulation {
   :allowance(allowance) = scenario.steps[0].action else panic("a scenario starts with an allowance")
   cluster = cluster_with_archive(scenario)
   var simulation = Simulation {
     controller: Controller.new(allowance, scenario.wattages(), cluster.ledger),
     dome: Dome.new(cluster.ledger.entries.map(entry => entry.saved)),
+    network: Network.new(faults),
     cluster,
     now: scenario.start(),
   }
 
   simulation.record(:allowed(allowance))
   simulation.begin_plan()
-  for step in scenario.steps[1..] {
+  for step in scenario.steps[1..] + random_crashes(faults, scenario) {
     simulation.schedule(step.at - scenario.start(), :act(step.action))
   }
 
@@ -92,15 +98,19 @@ pub fn Simulation.step_before(edit self, end: Duration) -> Bool {
   @now = next.at
   match next.event {
     :act(action) => @act(action)
-    :arrive(packet) => {
+    :arrive(packet, again_after) => {
       @arrive(packet)
-      @cluster.discard(packet)
+      match again_after {
+        some(delay) => @schedule(delay, :arrive(packet, none))
+        none => @cluster.discard(packet)
+      }
     }
     :repeat(call, waited) => if @dome.needs_repeating(call) { @call(call, next_wait(waited)) }
     :round => {
       @is_round_scheduled = false
-      @round()
+      if not @is_down(:controller) { @round() }
     }
+    :restart(node) => if @down_until.get(node) == @now { @restart(node) }
     :flush(disk, image) => @flush(disk, image)
     :spun_up(disk) => if @spins_up_at.get(disk) == @now { @send(@cluster.finish_spinning_up(disk)) }
   }
@@ -112,13 +122,42 @@ fn Simulation.act(edit self, action: Action) {
   match action {
     :allowance(allowance) => {
       @record(:allowed(allowance))
-      @controller.set_allowance(allowance, @cluster.ledger)
-      @begin_plan()
+      if @is_down(:controller) { @unseen_allowance = allowance } else { @set_allowance(allowance) }
     }
     :write(image) => @first_call(@dome.write(image))
     :read(image) => @first_call(@dome.read(image))
-    :crash(_, _) => {}
+    :crash(node, downtime) => @crash(node, downtime)
   }
+}
+
+// A second crash of a node that's down can only keep it down for longer.
+fn Simulation.crash(edit self, node: Node, downtime: Duration) {
+  if not @is_down(node) { @record(:crashed(node)) }
+  @down_until[node] = max(@down_until.get(node) else @now, @now + downtime)
+  @schedule(downtime, :restart(node))
+  if node is :disk(disk) {
+    @cluster.crash(disk)
+    _ = @spins_up_at.swap_remove(disk)
+  }
+}
+
+fn Simulation.restart(edit self, node: Node) {
+  _ = @down_until.swap_remove(node)
+  @record(:restarted(node))
+  match node {
+    :disk(disk) => @spin_up(disk)
+    :controller => {
+      @controller.restart()
+      if @unseen_allowance.take() is some(allowance) { @set_allowance(allowance) } else { @round() }
+    }
+  }
+}
+
+fn Simulation.is_down(self, node: Node) -> Bool { @down_until.has(node) }
+
+fn Simulation.set_allowance(edit self, allowance: Milliwatts) {
+  @controller.set_allowance(allowance, @cluster.ledger)
+  @begin_plan()
 }
 
 fn Simulation.first_call(edit self, call: Call) {
@@ -151,11 +190,17 @@ fn Simulation.perform(edit self, intents: [Intent]) {
 }
 
 fn Simulation.send(edit self, sent: PacketId?) {
-  if sent is some(packet) { @schedule(network_delay, :arrive(packet)) }
+  packet = sent else return
+  match @network.carry() {
+    some(journey) => @schedule(journey.delay, :arrive(packet, journey.repeat_after))
+    none => @cluster.discard(packet)
+  }
 }
 
 fn Simulation.arrive(edit self, packet: PacketId) {
   match copy @cluster.in_flight[packet] {
+    :to_disk(disk, _) if @is_down(:disk(disk)) => {}
+    :from_disk(_, _) | :from_dome(_) if @is_down(:controller) => {}
     :to_disk(disk, request) => @arrive_at_disk(packet, disk, request)
     :from_disk(disk, reply) => @arrive_at_controller(packet, disk, reply)
     :from_dome(call) => {

@@ -1,3 +1,5 @@
+import random
+import ./faults { DelayMs, Percent }
 import ./scenario { parse }
 
 const one_night = """
@@ -20,7 +22,7 @@ fn Simulation.facts(self) -> List<Fact> {
 }
 
 test "a night's writes are diverted, and returned in the morning" {
-  expect run(parse(one_night)).facts() == [
+  expect run(parse(one_night), Faults {}).facts() == [
     :allowed(5000),
     :slept(1),
     :called(:write(1, 1)),
@@ -42,6 +44,147 @@ test "a night's writes are diverted, and returned in the morning" {
 }
 
 test "once the work is done, the nodes fall silent" {
-  simulation = run(parse(one_night))
+  simulation = run(parse(one_night), Faults {})
   expect simulation.agenda.is_empty() and simulation.cluster.in_flight.is_empty()
+}
+
+test "a write waits for a crashed controller, which then takes up the allowance that it missed" {
+  text = """
+    disk ridge 5 W
+    disk col 9 W
+    new image comet 40 MB on col
+    18:00 allowance 14 W
+    18:01 crash controller for 5 min
+    18:02 allowance 5 W
+    18:03 write comet
+    18:04 crash controller for 10 min
+    19:00 end
+    """
+  simulation = run(parse(text), Faults {})
+  expect simulation.facts() == [
+    :allowed(14_000),
+    :crashed(:controller),
+    :allowed(5000),
+    :called(:write(0, 1)),
+    :restarted(:controller),
+    :slept(1),
+    :stored(0, 0, 1),
+    :saved(0, 1, [1]),
+  ]
+  expect simulation.history.any(record => record.fact is :restarted(_) and record.at == 18h + 14m)
+}
+
+// An hour in which the allowance keeps changing, among writes, reads and crashes that often share a
+// minute. The last allowance then lasts long enough for everything to settle.
+fn busy_hour(seed: Int, last_allowance: Int) -> Scenario {
+  var rng = random.new(seed), text = ""
+  disks = List.filled_by(1 + rng.below(5), number => "d{number}")
+  for disk in disks { text.add("disk {disk} {1 + rng.below(9)} W\n") }
+  for image in 0..4 {
+    homes = rng.sample(disks, min(1 + rng.below(3), disks.size)).join(" ")
+    text.add("{if rng.chance(0.5) { "new " } else { "" }}image i{image} 1 MB on {homes}\n")
+  }
+
+  for minute in 0..60 {
+    time = "0:{minute.zero_pad(2)}"
+    if minute == 0 or rng.chance(0.2) { text.add("{time} allowance {rng.below(30)} W\n") }
+    while rng.chance(0.4) { text.add("{time} write i{rng.below(4)}\n") }
+    while rng.chance(0.3) { text.add("{time} read i{rng.below(4)}\n") }
+    if rng.chance(0.05) {
+      node = rng.choice(disks + ["controller"]) else panic("there are nodes")
+      text.add("{time} crash {node} for {1 + rng.below(5)} min\n")
+    }
+  }
+
+  parse("{text}1:00 allowance {last_allowance} W\n2:00 end")
+}
+
+// Runs on past the scenario's end, until its random crashes are over and their damage is mended.
+fn run_and_settle(scenario: Scenario, faults: Faults) -> Simulation {
+  var simulation = Simulation.new(scenario, faults)
+  while simulation.step_before(scenario.end + 3h) {}
+  simulation
+}
+
+// Replays the history, and judges the safety rules from that alone. Returns each image's newest
+// version.
+fn check_history(scenario: Scenario, history: [Record]) -> List<Version> {
+  var newest = scenario.images.map(image => Version(if image.is_new { 0 } else { 1 }))
+  var saved = copy newest, awake = List.filled(scenario.disks.size, true)
+  var held = Map<(DiskId, ImageId), Version>(), open_reads = Map<Int, Version>()
+  for id, image in scenario.images {
+    for home in image.homes { held[(home, id)] = newest[id] }
+  }
+
+  for record in history {
+    match record.fact {
+      :slept(disk) => awake[disk] = false
+      :woke(disk) => awake[disk] = true
+      :called(:write(image, version)) => newest[image] = version
+      :called(:read(read, image)) => open_reads[read] = saved[image]
+      :stored(disk, image, version) => held[(disk, image)] = version
+      :saved(image, version, _) => saved[image] = version
+      :removed(disk, image, version) => {
+        held[(disk, image)] = 0
+        expect scenario.images[image].homes.all(home => held[(home, image)] >= version)
+      }
+      :answered(read, image, version) => {
+        expect open_reads.swap_remove(read) is some(least) and least <= version <= saved[image]
+      }
+      :allowed(_) | :planned(_) | :crashed(_) | :restarted(_) => {}
+    }
+
+    for id, version in saved {
+      expect version == 0
+        or held.any(((disk, image), has) => image == id and awake[disk] and has >= version)
+    }
+  }
+
+  expect open_reads.is_empty() and saved == newest
+  newest
+}
+
+type Loss = Percent where it <= 50
+type Crashes = u16 where it <= 20
+
+test "whatever goes wrong, everything is home and nothing is left over once power is back" (
+  seed: Int,
+  loss: Loss,
+  repeats: Percent,
+  max_delay: DelayMs,
+  crashes: Crashes,
+) {
+  scenario = busy_hour(seed, 100)
+  simulation = run_and_settle(scenario, Faults { seed, loss, repeats, max_delay, crashes })
+  newest = check_history(scenario, simulation.history)
+  for disk in simulation.cluster.disks {
+    expect not disk.is_asleep()
+    for id, image in scenario.images {
+      expect disk.held(id) == if image.homes.has(disk.id) { newest[id] } else { 0 }
+    }
+  }
+}
+
+type Watts = Int where 0 <= it <= 30
+
+test "whatever goes wrong, the disks that end up awake are the ones in the plan" (
+  seed: Int,
+  last_allowance: Watts,
+  loss: Loss,
+  repeats: Percent,
+  max_delay: DelayMs,
+  crashes: Crashes,
+) {
+  scenario = busy_hour(seed, last_allowance)
+  simulation = run_and_settle(scenario, Faults { seed, loss, repeats, max_delay, crashes })
+  _ = check_history(scenario, simulation.history)
+  expect simulation.controller.plan.allowance == last_allowance * 1000
+  for disk in simulation.cluster.disks {
+    expect disk.is_asleep() != simulation.controller.plan.keeps(disk.id)
+  }
+}
+
+test "if every message is lost, nothing sleeps on a guess" {
+  facts = run(parse(one_night), Faults { loss: 100 }).facts()
+  expect facts.all(fact => fact is :allowed(_) | :called(_))
 }
