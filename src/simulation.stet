@@ -32,7 +32,7 @@ pub type Simulation {
   pub readonly network: Network,
   controller: Controller,
   dome: Dome,
-  now: Duration,
+  pub readonly now: Duration,
   agenda: Heap<Scheduled> = Heap(),
   scheduled_count: Int = 0,
   is_round_scheduled: Bool = false,

@@ -1,0 +1,71 @@
+// Works out from a run's history what the disks drew, under each allowance and in all.
+import ./history { Record }
+import ./plan { Plan }
+import ./power { Milliwatts, total_draw }
+import ./scenario { Scenario }
+
+// A milliwatt for a millisecond.
+pub type Microjoules = i128
+
+pub fn energy_of(milliwatts: Int, time: Duration) -> Microjoules { i128(milliwatts) * time.ms() }
+
+// The time that one allowance lasted.
+pub data Period {
+  from: Duration,
+  allowance: Milliwatts,
+  plan: Plan? = none,  // There's none if the controller was down throughout.
+  used: Microjoules = 0,
+  time_over: Duration = 0s,
+  used_over: Microjoules = 0,
+}
+
+pub data Usage { periods: List<Period>, time_awake: List<Duration> }
+
+// The history has to begin with an allowance, as every run's does.
+pub fn measure(scenario: Scenario, history: [Record]) -> Usage {
+  wattages = scenario.wattages()
+  var usage = Usage { periods: [], time_awake: List.filled(wattages.size, 0s) }
+  var awake_since = List.filled<Duration?>(wattages.size, scenario.start())
+  var now = scenario.start(), draw = total_draw(wattages, _ => true)
+  for record in history {
+    usage.charge(draw, record.at - now)
+    now = record.at
+    match record.fact {
+      :allowed(allowance) => usage.periods.push(Period { from: now, allowance })
+      :planned(plan) => usage.periods[usage.periods.size - 1].plan = plan
+      :slept(disk) => {
+        since = awake_since[disk].take() else panic("a disk that falls asleep was awake")
+        usage.time_awake[disk] += now - since
+        draw -= wattages[disk].saving()
+      }
+      :woke(disk) => {
+        awake_since[disk] = now
+        draw += wattages[disk].saving()
+      }
+      else => {}
+    }
+  }
+
+  usage.charge(draw, scenario.end - now)
+  for disk, start in awake_since {
+    if start is some(since) { usage.time_awake[disk] += scenario.end - since }
+  }
+
+  usage
+}
+
+fn Usage.charge(edit self, draw: Int, time: Duration) {
+  if time == 0s { return }
+  edit period = @periods[@periods.size - 1]
+  period.used += energy_of(draw, time)
+  if draw > period.allowance {
+    period.time_over += time
+    period.used_over += energy_of(draw - period.allowance, time)
+  }
+}
+
+pub fn Usage.of_disk(self, scenario: Scenario, disk: Size) -> Microjoules {
+  wattage = scenario.disks[disk].wattage
+  time_asleep = scenario.end - scenario.start() - @time_awake[disk]
+  energy_of(wattage.awake, @time_awake[disk]) + energy_of(wattage.asleep, time_asleep)
+}

@@ -1,0 +1,60 @@
+import ./faults { Faults }
+import ./scenario { parse }
+import ./simulation
+
+const watt_hour = 3_600_000_000
+
+const two_disks = """
+  disk ridge 5 W
+  disk col 9 W asleep 1 W
+  image m31 1 MB on ridge col
+  0:00 allowance 6 W
+  0:10 write m31
+  0:20 allowance 14 W
+  0:30 allowance 2 W
+  0:40 end
+  """
+
+test "energy is charged to the allowance and the disk that it belongs to" {
+  scenario = parse("disk a 5 W\ndisk b 9 W asleep 1 W\n0:00 allowance 6 W\n9:00 end")
+  usage = measure(scenario, [
+    Record { at: 0h, fact: :allowed(6000) },
+    Record { at: 1h, fact: :slept(1) },
+    Record { at: 4h, fact: :allowed(14_000) },
+    Record { at: 6h, fact: :woke(1) },
+  ])
+
+  expect usage.time_awake == [9h, 4h]
+  expect usage.of_disk(scenario, 1) == 41 * watt_hour
+  expect usage.periods == [
+    Period {
+      from: 0h,
+      allowance: 6000,
+      used: 32 * watt_hour,
+      time_over: 1h,
+      used_over: 8 * watt_hour,
+    },
+    Period { from: 4h, allowance: 14_000, used: 54 * watt_hour },
+  ]
+}
+
+// The meter looks at the disks themselves after every event, and knows nothing of the history.
+test "the energy matches a meter on the disks" (seed: Int) {
+  scenario = parse(two_disks)
+  faults = Faults { seed, loss: 30, repeats: 30, max_delay: 3000, crashes: 6 }
+  var run = simulation.Simulation.new(scenario, faults), metered: i128 = 0
+  loop {
+    before = run.now
+    draw = 1000 * (
+      (if run.cluster.disks[0].is_asleep() { 0 } else { 5 })
+        + (if run.cluster.disks[1].is_asleep() { 1 } else { 9 })
+    )
+    has_more = run.step_before(scenario.end)
+    metered += draw * ((if has_more { run.now } else { scenario.end }) - before).ms()
+    if not has_more { break }
+  }
+
+  usage = measure(scenario, run.history)
+  expect usage.periods.sum(period => period.used) == metered
+  expect usage.of_disk(scenario, 0) + usage.of_disk(scenario, 1) == metered
+}
