@@ -1,0 +1,79 @@
+// Works out from a run's history what became of the writes and reads.
+import ./history { Record }
+import ./messages { DiskId, ImageId, Version }
+import ./scenario { Scenario }
+
+pub data Amount { versions: Int = 0, megabytes: Int = 0 }
+
+fn Amount.add(edit self, megabytes: u32) {
+  @versions += 1
+  @megabytes += megabytes
+}
+
+pub data Diversions {
+  diverted: Amount = Amount {},    // Writes for this disk that were saved without it.
+  returned: Amount = Amount {},    // It only gets the newest, if it missed several of an image.
+  still_owed: Amount = Amount {},  // Images whose newest saved version it lacks at the end.
+  stood_in: Amount = Amount {},    // Versions that it stored of images that don't live on it.
+  still_held: Amount = Amount {},
+}
+
+pub data Traffic {
+  disks: List<Diversions>,
+  writes: Int = 0,
+  writes_saved: Int = 0,  // This includes those that a newer version replaced first.
+  reads: Int = 0,
+  reads_answered: Int = 0,
+  reads_too_early: Int = 0,  // These were answered that the image had no version yet.
+  crashes: Int = 0,
+}
+
+pub fn count(scenario: Scenario, history: [Record]) -> Traffic {
+  images = scenario.images
+  var traffic = Traffic { disks: List.filled(scenario.disks.size, Diversions {}) }
+  at_start = images.map(image => if image.is_new { 0 } else { 1 })
+  var saved = copy at_start
+  var at_home = Map<(DiskId, ImageId), Version>(), missed = Map<(DiskId, ImageId), Version>()
+  var held = Set<(DiskId, ImageId)>()
+  for record in history {
+    match record.fact {
+      :called(:write(_, _)) => traffic.writes += 1
+      :saved(image, version, missed_by) => {
+        traffic.writes_saved += version - replace(edit saved[image], version)
+        for home in missed_by {
+          traffic.disks[home].diverted.add(images[image].megabytes)
+          missed[(home, image)] = version
+        }
+      }
+      :stored(disk, image, _) if not images[image].homes.has(disk) => {
+        traffic.disks[disk].stood_in.add(images[image].megabytes)
+        _ = held.add((disk, image))
+      }
+      :stored(home, image, version) => {
+        at_home[(home, image)] = version
+        if missed.get((home, image)) is some(due) and version >= due {
+          traffic.disks[home].returned.add(images[image].megabytes)
+          _ = missed.swap_remove((home, image))
+        }
+      }
+      :removed(disk, image, _) => _ = held.swap_remove((disk, image))
+      :called(:read(_, _)) => traffic.reads += 1
+      :answered(_, _, version) => {
+        traffic.reads_answered += 1
+        if version == 0 { traffic.reads_too_early += 1 }
+      }
+      :crashed(_) => traffic.crashes += 1
+      :allowed(_) | :planned(_) | :slept(_) | :woke(_) | :restarted(_) => {}
+    }
+  }
+
+  for id, image in images {
+    for home in image.homes {
+      version = at_home.get((home, id)) else at_start[id]
+      if version < saved[id] { traffic.disks[home].still_owed.add(image.megabytes) }
+    }
+  }
+
+  for (disk, image) in held { traffic.disks[disk].still_held.add(images[image].megabytes) }
+  traffic
+}

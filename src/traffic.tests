@@ -1,0 +1,65 @@
+import ./faults { Faults }
+import ./scenario { parse }
+import ./simulation
+
+const night = """
+  disk ridge 5 W
+  disk col 9 W
+  image m31 100 MB on ridge col
+  new image comet 40 MB on col
+  18:00 allowance 5 W
+  19:00 read comet
+  20:00 write comet
+  21:00 write comet
+  22:00 write m31
+  """
+
+fn traffic_of(text: Str) -> Traffic {
+  scenario = parse(text)
+  count(scenario, simulation.run(scenario, Faults {}).history)
+}
+
+fn amount(versions: Int, megabytes: Int) -> Amount { Amount { versions, megabytes } }
+
+test "a run that ends at night leaves data owed and held" {
+  expect traffic_of("{night}\n23:00 end") == Traffic {
+    disks: [
+      Diversions { stood_in: amount(2, 80), still_held: amount(1, 40) },
+      Diversions { diverted: amount(3, 180), still_owed: amount(2, 140) },
+    ],
+    writes: 3,
+    writes_saved: 3,
+    reads: 1,
+    reads_answered: 1,
+    reads_too_early: 1,
+  }
+}
+
+test "in the morning, only the newest versions are returned" {
+  expect traffic_of("{night}\nday 2\n06:00 allowance 14 W\n07:00 end").disks == [
+    Diversions { stood_in: amount(2, 80) },
+    Diversions { diverted: amount(3, 180), returned: amount(2, 140) },
+  ]
+}
+
+test "a write that no disk could take isn't counted as saved" {
+  traffic = traffic_of("{night}\n22:30 crash ridge for 60 min\n22:40 write m31\n23:00 end")
+  expect (traffic.writes, traffic.writes_saved, traffic.crashes) == (4, 3, 1)
+}
+
+test "what's said to be owed and held is what the disks lack and have" (seed: Int, is_dawn: Bool) {
+  scenario = parse("{night}\n23:00 allowance {if is_dawn { 14 } else { 9 }} W\n23:01 end")
+  run = simulation.run(scenario, Faults {
+    seed,
+    loss: 40,
+    repeats: 20,
+    max_delay: 9000,
+    crashes: 4,
+  })
+
+  traffic = count(scenario, run.history)
+  [ridge, col] = run.cluster.disks else panic("there are two disks")
+  expect traffic.disks[0].still_held.versions == min(ridge.held(1), 1)
+  expect traffic.disks[1].still_owed.versions
+    == [0, 1].count(image => col.held(image) < run.cluster.ledger.entries[image].saved)
+}
