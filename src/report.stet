@@ -1,0 +1,151 @@
+// Puts a run's results into words and tables.
+import unicode { format_table }
+import ./energy { Microjoules, Period, Usage, energy_of }
+import ./faults { Network }
+import ./history { Record }
+import ./plan { Plan }
+import ./power { total_draw, watts_text }
+import ./scenario { Scenario }
+import ./traffic { Amount, Traffic }
+
+pub fn text(scenario: Scenario, history: [Record], network: Network) -> Text {
+  usage = energy.measure(scenario, history)
+  counts = traffic.count(scenario, history)
+  sections = [
+    energy_section(scenario, usage),
+    allowance_section(scenario, usage.periods),
+    diversion_section(scenario, counts),
+    service_section(counts, network),
+  ]
+
+  sections.join("\n")
+}
+
+fn energy_section(scenario: Scenario, usage: Usage) -> Text {
+  used = usage.periods.sum(period => period.used)
+  never_sleeping =
+    energy_of(total_draw(scenario.wattages(), _ => true), scenario.end - scenario.start())
+
+  var rows: List<List<Text>> = [["disk", "awake for", "used"]]
+  for id, disk in scenario.disks {
+    rows.push([disk.name, span(usage.time_awake[id]), watt_hours(usage.of_disk(scenario, id))])
+  }
+
+  "ENERGY, {clock(scenario.start())} to {clock(scenario.end)}\n"
+    + format_table(rows, [:left, :right, :right])
+    + "Used {watt_hours(used)}, against {watt_hours(never_sleeping)} if no disk had slept.\n"
+}
+
+fn allowance_section(scenario: Scenario, periods: [Period]) -> Text {
+  var rows: List<List<Text>> = [
+    ["from", "allowance", "plan", "used", "over for", "disks kept awake"],
+  ]
+  for period in periods {
+    rows.push([
+      clock(period.from),
+      watts_text(period.allowance),
+      period.plan.map(plan => watts_text(plan.draw)) else "none",
+      watt_hours(period.used),
+      if period.time_over == 0s { "-" } else { span(period.time_over) },
+      period.plan.map(plan => kept_names(scenario, plan)) else "(the controller was down)",
+    ])
+  }
+
+  warnings = periods.filter_map(period => too_small_warning(period))
+  "ALLOWANCES\n"
+    + format_table(rows, [:left, :right, :right, :right, :right])
+    + (if warnings.is_empty() {
+      "No allowance was too small for its plan.\n"
+    } else {
+      warnings.join("")
+    })
+}
+
+fn too_small_warning(period: Period) -> Text? {
+  claim (result is not none) == (period.plan is some(made) and made.draw > made.allowance)
+
+  plan = try period.plan
+  if plan.shortfall() == 0 { return none }
+  doubt = if plan.may_be_improved {
+    " The search was cut short, so a smaller plan may exist."
+  } else {
+    ""
+  }
+
+  "TOO SMALL from {clock(period.from)}: {watts_text(plan.allowance)} is "
+    + "{watts_text(plan.shortfall())} short of the plan. "
+    + "{watt_hours(period.used_over)} was drawn beyond it.{doubt}\n"
+}
+
+pub fn kept_names(scenario: Scenario, plan: Plan) -> Text {
+  var names = List<Text>()
+  for id, disk in scenario.disks {
+    if plan.keeps(id) { names.push(disk.name) }
+  }
+
+  if names.size == scenario.disks.size { "(all)" } else { names.join(" ") }
+}
+
+fn diversion_section(scenario: Scenario, counts: Traffic) -> Text {
+  var rows: List<List<Text>> = [
+    ["disk", "diverted from it", "returned to it", "still owed", "held for others", "still held"],
+  ]
+  for id, disk in counts.disks {
+    amounts = [disk.diverted, disk.returned, disk.still_owed, disk.stood_in, disk.still_held]
+    rows.push([scenario.disks[id].name] + amounts.map(amount => amount_text(amount)))
+  }
+
+  is_settled = counts.disks.all(disk => disk.still_owed.versions + disk.still_held.versions == 0)
+  "DIVERTED DATA, in versions\n"
+    + format_table(rows, [:left, :right, :right, :right, :right, :right])
+    + if is_settled {
+      "Every home is up to date, and no diverted copy is left.\n"
+    } else {
+      "The run ended before everything had gone home and been cleared.\n"
+    }
+}
+
+fn service_section(counts: Traffic, network: Network) -> Text {
+  too_early = if counts.reads_too_early == 0 {
+    ""
+  } else {
+    ", {counts.reads_too_early.with_commas()} before the image existed"
+  }
+
+  lines = [
+    "SERVICE",
+    "Writes saved: {counts.writes_saved.with_commas()} of {counts.writes.with_commas()}",
+    "Reads answered: {counts.reads_answered.with_commas()} of {counts.reads.with_commas()}{too_early}",
+    "Messages: {network.sent.with_commas()} sent, {network.lost.with_commas()} lost, "
+      + "{network.repeated.with_commas()} repeated",
+    "Crashes: {counts.crashes.with_commas()}",
+  ]
+
+  lines.join("\n") + "\n"
+}
+
+fn amount_text(amount: Amount) -> Text {
+  if amount.versions == 0 { return "-" }
+  "{amount.versions.with_commas()} ({amount.megabytes.with_commas()} MB)"
+}
+
+// Rounds to the nearest hundredth.
+fn watt_hours(energy_used: Microjoules) -> Text {
+  hundredths = (energy_used + 18_000_000) / 36_000_000
+  "{hundredths / 100}.{Int(hundredths % 100).zero_pad(2)} Wh"
+}
+
+// Rounds up to a second, so that a short time doesn't look like none.
+fn span(time: Duration) -> Text {
+  seconds = time.round_up(1s).seconds()
+  "{seconds / 3600}:{(seconds / 60 % 60).zero_pad(2)}:{(seconds % 60).zero_pad(2)}"
+}
+
+pub fn clock(at: Duration) -> Text {
+  minutes = at / 1m
+  "day {minutes / 1440 + 1} {(minutes / 60 % 24).zero_pad(2)}:{(minutes % 60).zero_pad(2)}"
+}
+
+expect watt_hours(3_617_999_999) == "1.00 Wh" and watt_hours(3_618_000_000) == "1.01 Wh"
+expect span(1ms) == "0:00:01" and span(25h + 61s) == "25:01:01"
+expect clock(0s) == "day 1 00:00" and clock(47h + 59m + 59s) == "day 2 23:59"
