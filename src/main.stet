@@ -6,6 +6,7 @@ import ./faults { DelayMs, Faults, Percent }
 import ./report
 import ./scenario
 import ./simulation
+import ./timeline
 
 // Simulates storage nodes that sleep to fit a power allowance, and reports what happened.
 data Options {
@@ -15,6 +16,7 @@ data Options {
   repeats: Percent = 2,      // how many in 100 arrive again, up to two hours later
   delay: DelayMs = 50,       // the longest that a message takes
   crashes: u16 = 0,          // random crashes, besides those in the scenario
+  timeline: Bool,            // tell what happened, before the report
 }
 
 Options is cli.Cli {
@@ -45,7 +47,8 @@ fn main() -> u8 {
   }
 
   run = simulation.run(given, options.faults())
-  io.write_stdout(report.text(given, run.history, run.network)) catch e {
+  story = if options.timeline { timeline.text(given, run.history) + "\n" } else { "" }
+  io.write_stdout(story + report.text(given, run.history, run.network)) catch e {
     return report_error(3, "the report is incomplete: {e}")
   }
 

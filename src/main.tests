@@ -89,3 +89,30 @@ test "bad input is refused" with scenarios {
     expect run_command(each("night --loss 101", "night --delay 0", "")).exit_code == 2
   })
 }
+
+test "the timeline comes before the report" with scenarios {
+  expected = """
+    TIMELINE
+    day 1 18:00:00  the allowance is 6 W
+    day 1 18:00:00  the plan draws 6 W, and keeps ridge
+    day 1 18:00:01  col sleeps
+    day 1 21:00:00  the camera takes comet v1
+    day 1 21:00:00  ridge stands in for comet v1
+    day 1 21:00:00  comet v1 is saved, and owed to col
+    day 1 22:00:00  ridge crashes
+    day 1 22:01:00  a reader asks for comet
+    day 1 22:05:00  ridge restarts
+    day 1 22:05:30  a reader gets comet v1
+    day 2 00:00:00  the allowance is 4.5 W
+    day 2 00:00:00  the plan draws 6 W, and keeps ridge
+    day 2 06:00:00  the allowance is 14 W
+    day 2 06:00:00  the plan draws 14 W, and keeps (all)
+    day 2 06:00:00  col wakes
+    day 2 06:00:11  col stores comet v1
+    day 2 06:00:12  ridge removes comet v1
+    """
+  with_tool(() => {
+    expect run_command("night {calm} --timeline").stdout
+      == "{expected}\n\n" + run_command("night {calm}").stdout
+  })
+}
