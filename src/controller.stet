@@ -24,15 +24,17 @@ pub type Controller {
   pub readonly plan: Plan,
 
   // These don't.
-  contacts: List<Contact> = [],
-  unsettled: Set<ImageId> = Set(),
-  is_review_due: Bool = true,  // Something changed that may matter to any image.
+  contacts: List<Contact>,
+  to_review: Set<ImageId>,
+
+  // For each disk, the images whose work is held up, and might go on if the disk's state changes.
+  parked: List<Set<ImageId>>,
 }
 
 pub fn Controller.new(allowance: Milliwatts, wattages: [Wattage], ledger: Ledger) -> Controller {
   homes = ledger.entries.filter_map(entry => needed_homes(entry))
   awake = ledger.stations.map(station => not means_sleep(station.order))
-  Controller.resume(wattages, plan.make(allowance, wattages, homes, awake))
+  Controller.resume(wattages, plan.make(allowance, wattages, homes, awake), ledger)
 }
 
 // A new allowance starts everything afresh, but for the ledger.
@@ -40,10 +42,18 @@ pub fn Controller.set_allowance(edit self, allowance: Milliwatts, ledger: Ledger
   self = Controller.new(allowance, @wattages, ledger)
 }
 
-pub fn Controller.restart(edit self) { self = Controller.resume(@wattages, @plan) }
+pub fn Controller.restart(edit self, ledger: Ledger) {
+  self = Controller.resume(@wattages, @plan, ledger)
+}
 
-fn Controller.resume(wattages: [Wattage], take adopted: Plan) -> Controller {
-  Controller { wattages, plan: adopted, contacts: List.filled(wattages.size, Contact {}) }
+fn Controller.resume(wattages: [Wattage], take adopted: Plan, ledger: Ledger) -> Controller {
+  Controller {
+    wattages,
+    plan: adopted,
+    contacts: List.filled(wattages.size, Contact {}),
+    to_review: Set.of(List.filled_by(ledger.entries.size, image => ImageId(image))),
+    parked: List.filled(wattages.size, Set<ImageId>()),
+  }
 }
 
 // An image that has never been home needs no home awake, since any disk can stand in.
@@ -56,10 +66,10 @@ fn needed_homes(entry: Entry) -> Need? {
 }
 
 pub fn Controller.notice(edit self, disk: DiskId, reply: Reply) {
-  if @contacts[disk].is_silent() { @is_review_due = true }
+  if @contacts[disk].is_silent() { @unpark(disk) }
   @contacts[disk] = Contact { has_answered: true, rounds_waited: none }
   match reply {
-    :stored(image, _) | :released(image, _) | :served(_, image, _) => _ = @unsettled.add(image)
+    :stored(image, _) | :released(image, _) | :served(_, image, _) => _ = @to_review.add(image)
     :obeyed(_) => {}
   }
 }
@@ -80,23 +90,41 @@ pub fn Controller.take_call(edit self, call: Call, ledger: Ledger) -> List<Inten
 
 // If this returns nothing, no more rounds are needed until the controller hears something.
 pub fn Controller.round(edit self, ledger: Ledger) -> List<Intent> {
-  if replace(edit @is_review_due, false) {
-    for image in 0..ledger.entries.size { _ = @unsettled.add(image) }
-  }
-
   var intents = List<Intent>()
-  for image in replace(edit @unsettled, Set()) {
+  for image in replace(edit @to_review, Set()) {
     work = @copies(image, ledger) + @releases(image, ledger)
-    if not work.is_empty() { _ = @unsettled.add(image) }
+    if work.is_empty() { @park(image, ledger) } else { _ = @to_review.add(image) }
     intents.append(work)
   }
 
   // The orders to sleep come last, so that they're judged by which disks are staying now.
-  changes = @changes_of_stay(ledger)
-  if not changes.is_empty() { @is_review_due = true }
-  intents = intents + @reminders(ledger) + changes + @power_orders(ledger)
+  intents.append(@reminders(ledger))
+  intents.append(@changes_of_stay(ledger))
+  intents.append(@power_orders(ledger))
   @await_answers(intents)
   intents
+}
+
+// Sets aside an image for which nothing can be done just now.
+fn Controller.park(edit self, image: ImageId, ledger: Ledger) {
+  entry = ledger.entries[image]
+  if entry.saved > 0 and @is_stranded(entry, ledger) {
+    _ = @to_review.add(image)  // It's waiting for any disk at all.
+  } else if not is_settled(entry) {
+    for disk in entry.homes + entry.replicas.keys() { _ = @parked[disk].add(image) }
+  }
+}
+
+fn Controller.unpark(edit self, disk: DiskId) {
+  @to_review.add_all(replace(edit @parked[disk], Set()))
+}
+
+// Says whether every home has the newest version, and no other disk has anything.
+fn is_settled(entry: Entry) -> Bool {
+  entry.homes.all(home => entry.replica(home).confirmed == entry.saved)
+    and entry.replicas.all(
+      (disk, replica) => entry.homes.has(disk) or replica.removed == replica.sent
+    )
 }
 
 // A write goes to each home that can take it, and to a stand-in for each one that can't.
@@ -184,12 +212,13 @@ fn Controller.reminders(edit self, ledger: Ledger) -> List<Intent> {
   intents
 }
 
-fn Controller.changes_of_stay(self, ledger: Ledger) -> List<Intent> {
+fn Controller.changes_of_stay(edit self, ledger: Ledger) -> List<Intent> {
   var intents = List<Intent>()
   for disk, station in ledger.stations {
     is_reliable = @takes_writes(disk, ledger) and @contacts[disk].has_answered
     if is_reliable != station.is_staying {
       intents.push(if is_reliable { :keep(disk) } else { :let_go(disk) })
+      @unpark(disk)
     }
   }
 

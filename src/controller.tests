@@ -122,7 +122,7 @@ test "work that a crash interrupts is found again in the ledger" {
     for intent in site.controller.round(site.cluster.ledger) { _ = site.cluster.perform(intent) }
   }
 
-  site.controller.restart()
+  site.controller.restart(site.cluster.ledger)
   site.run_rounds()
   expect site.held(0) == [0, 1]
 }

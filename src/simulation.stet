@@ -147,7 +147,7 @@ fn Simulation.restart(edit self, node: Node) {
   match node {
     :disk(disk) => @spin_up(disk)
     :controller => {
-      @controller.restart()
+      @controller.restart(@cluster.ledger)
       if @unseen_allowance.take() is some(allowance) { @set_allowance(allowance) } else { @round() }
     }
   }
