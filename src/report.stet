@@ -149,3 +149,10 @@ pub fn clock(at: Duration) -> Text {
 expect watt_hours(3_617_999_999) == "1.00 Wh" and watt_hours(3_618_000_000) == "1.01 Wh"
 expect span(1ms) == "0:00:01" and span(25h + 61s) == "25:01:01"
 expect clock(0s) == "day 1 00:00" and clock(47h + 59m + 59s) == "day 2 23:59"
+
+test "a warning admits it when a smaller plan may exist" {
+  plan = Plan { allowance: 1000, roles: [:needed], draw: 1001, may_be_improved: true }
+  expect too_small_warning(Period { from: 0s, allowance: 1000, plan })
+    == "TOO SMALL from day 1 00:00: 1 W is 0.001 W short of the plan. "
+      + "0.00 Wh was drawn beyond it. The search was cut short, so a smaller plan may exist.\n"
+}

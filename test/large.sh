@@ -1,0 +1,31 @@
+#!/bin/sh
+# Runs two nights with 99 disks, 100,000 images and 40,000 writes, on a lossy network with crashes.
+set -eu
+
+# Each image has a home in each third of the disks, so a third of them is enough at night.
+awk 'BEGIN {
+  srand(1)
+  for (d = 0; d < 99; d++) print "disk d" d, 6 + d % 4, "W asleep 0.5 W"
+  for (i = 0; i < 100000; i++)
+    print (i % 10 ? "" : "new ") "image i" i, "100 MB on",
+      "d" int(rand() * 33), "d" (33 + int(rand() * 33)), "d" (66 + int(rand() * 33))
+  for (day = 1; day <= 2; day++) {
+    print "day", day
+    print "0:00 allowance 350 W"
+    for (w = 0; w < 20000; w++) {
+      minute = int(w * 360 / 20000)
+      printf "%d:%02d write i%d\n", minute / 60, minute % 60, int(rand() * 100000)
+    }
+    print "6:00 allowance 1000 W"
+  }
+  print "12:00 end"
+}' > scenario
+
+"$PROGRAM" scenario --loss 15 --crashes 50 > out
+for line in \
+  'No allowance was too small for its plan.' \
+  'Every home is up to date, and no diverted copy is left.' \
+  'Writes saved: 40,000 of 40,000'
+do
+  grep -qF "$line" out || { echo "expected '$line', but got: $(cat out)"; exit 1; }
+done
