@@ -16,3 +16,27 @@
 4. Once the camera is told that a version is saved, it or a newer one is always on a disk that's awake.
 5. When power is back and the faults stop, every home gets its newest version and no diverted copy is left.
 6. The report tells the truth about energy, and never hides an allowance that was too small.
+
+## Other rules that a user would notice
+- The controller learns of an allowance when it starts, and not before. So the draw is over a lower
+  one for the second or two that disks take to sleep, and the report shows that as "over for".
+- A disk that the plan needs is woken at once, even if that goes over the allowance until another
+  can sleep. Any other disk waits for room.
+- If the disks that are awake can make a plan that fits, no other is woken in place of one of them.
+  Spare power goes first to disks that are awake, and then to those that cost least to wake.
+- At least one disk stays awake, to take the camera's writes.
+- An image that has never reached a home needs no home awake. Its stand-in hands it on before sleeping.
+- A write is saved once one disk confirms it. If no awake disk is free to stand in, the homes that
+  are awake hold it for the others. A version that's replaced first counts as saved with the newer one.
+- A diverted copy is removed once all of the image's homes have it, and one of them is staying awake.
+  If the stand-in is asleep by then, that waits until it wakes.
+- A disk that doesn't answer for five seconds is taken to have crashed. Its writes are diverted, and
+  no disk sleeps by relying on it. The plan isn't changed, so reads that need it wait for it, and
+  disks that were to sleep may stay awake beyond the allowance.
+- A crashed disk draws what it did before. A controller that's down takes up the latest allowance when
+  it restarts, and one that it never saw has no plan in the report.
+- A disk takes 10 s to spin up, at its awake wattage, and 200 ms to write. Sizes only affect the
+  report, and disks never fill up. The controller's own power isn't counted.
+- Half of the `--crashes` come just after a line of the scenario. Each lasts up to 20 minutes.
+- A scenario's numbers go up to 1,000,000 W (with three decimals), 1,000,000,000 MB, 1,000,000 minutes
+  and day 65,535.
