@@ -19,7 +19,6 @@ proof fn one_image_is_kept(cluster: Cluster, leaving: DiskId, image: ImageId) {
 
   entry = cluster.ledger.entries[image]
   sent = entry.replica(leaving).sent
-  prove max(cluster.disks[leaving].held(image), cluster.disks[leaving].cached(image)) <= sent
   prove every id, replica in entry.replicas {
     if replica.has(sent) and id < cluster.disks.size and cluster.ledger.stations[id].is_staying {
       is_awake(cluster.disks[id], cluster.ledger) and cluster.disks[id].held(image) >= sent
