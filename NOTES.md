@@ -34,7 +34,8 @@
   no disk sleeps by relying on it. The plan isn't changed, so reads that need it wait for it, and
   disks that were to sleep may stay awake beyond the allowance.
 - A crashed disk draws what it did before. A controller that's down takes up the latest allowance when
-  it restarts, and one that it never saw has no plan in the report.
+  it restarts. One that it never saw has no plan in the report's table, but is judged by the plan that
+  it would have got: TOO SMALL if that doesn't fit, or else MISSED if the disks drew more than it.
 - A disk takes 10 s to spin up, at its awake wattage, and 200 ms to write. Sizes only affect the
   report, and disks never fill up. The controller's own power isn't counted.
 - Half of the `--crashes` come just after a line of the scenario. Each lasts up to 20 minutes.

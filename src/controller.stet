@@ -20,7 +20,7 @@ fn Contact.is_silent(self) -> Bool { @rounds_waited is some(rounds) and rounds >
 
 pub type Controller {
   // These survive a crash.
-  wattages: List<Wattage>,
+  pub readonly wattages: List<Wattage>,
   pub readonly plan: Plan,
 
   // These don't.
@@ -32,14 +32,18 @@ pub type Controller {
 }
 
 pub fn Controller.new(allowance: Milliwatts, wattages: [Wattage], ledger: Ledger) -> Controller {
-  homes = ledger.entries.filter_map(entry => needed_homes(entry))
-  awake = ledger.stations.map(station => not means_sleep(station.order))
-  Controller.resume(wattages, plan.make(allowance, wattages, homes, awake), ledger)
+  Controller.resume(wattages, plan_for(allowance, wattages, ledger), ledger)
 }
 
-// A new allowance starts everything afresh, but for the ledger.
-pub fn Controller.set_allowance(edit self, allowance: Milliwatts, ledger: Ledger) {
-  self = Controller.new(allowance, @wattages, ledger)
+pub fn plan_for(allowance: Milliwatts, wattages: [Wattage], ledger: Ledger) -> Plan {
+  homes = ledger.entries.filter_map(entry => needed_homes(entry))
+  awake = ledger.stations.map(station => not means_sleep(station.order))
+  plan.make(allowance, wattages, homes, awake)
+}
+
+// A new plan starts everything afresh, but for the ledger.
+pub fn Controller.adopt(edit self, take adopted: Plan, ledger: Ledger) {
+  self = Controller.resume(@wattages, adopted, ledger)
 }
 
 pub fn Controller.restart(edit self, ledger: Ledger) {

@@ -32,8 +32,12 @@ fn Bench.run_rounds(edit self) {
   }
 }
 
+fn Bench.adopt(edit self, allowance: Milliwatts) {
+  @controller.adopt(plan_for(allowance, @controller.wattages, @cluster.ledger), @cluster.ledger)
+}
+
 fn Bench.allow(edit self, allowance: Milliwatts) {
-  @controller.set_allowance(allowance, @cluster.ledger)
+  @adopt(allowance)
   @run_rounds()
 }
 
@@ -117,7 +121,7 @@ test "work that a crash interrupts is found again in the ledger" {
   var site = bench([5, 9], [[1]])
   site.allow(5)
   site.write(0, 1)
-  site.controller.set_allowance(14, site.cluster.ledger)
+  site.adopt(14)
   for _ in 0..each(0..5) {
     for intent in site.controller.round(site.cluster.ledger) { _ = site.cluster.perform(intent) }
   }

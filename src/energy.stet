@@ -1,7 +1,7 @@
 // Works out from a run's history what the disks drew, under each allowance and in all.
 import ./history { Record }
 import ./plan { Plan }
-import ./power { Milliwatts, total_draw }
+import ./power { total_draw }
 import ./scenario { Scenario }
 
 // A milliwatt for a millisecond.
@@ -12,8 +12,8 @@ pub fn energy_of(milliwatts: Int, time: Duration) -> Microjoules { i128(milliwat
 // The time that one allowance lasted.
 pub data Period {
   from: Duration,
-  allowance: Milliwatts,
-  plan: Plan? = none,  // There's none if the controller was down throughout.
+  plan: Plan,
+  was_seen: Bool = false,  // This stays false if the controller was down throughout.
   used: Microjoules = 0,
   time_over: Duration = 0s,
   used_over: Microjoules = 0,
@@ -31,8 +31,8 @@ pub fn measure(scenario: Scenario, history: [Record]) -> Usage {
     usage.charge(draw, record.at - now)
     now = record.at
     match record.fact {
-      :allowed(allowance) => usage.periods.push(Period { from: now, allowance })
-      :planned(plan) => usage.periods[usage.periods.size - 1].plan = plan
+      :allowed(plan) => usage.periods.push(Period { from: now, plan })
+      :planned(_) => usage.periods[usage.periods.size - 1].was_seen = true
       :slept(disk) => {
         since = awake_since[disk].take() else panic("a disk that falls asleep was awake")
         usage.time_awake[disk] += now - since
@@ -58,9 +58,9 @@ fn Usage.charge(edit self, draw: Int, time: Duration) {
   if time == 0s { return }
   edit period = @periods[@periods.size - 1]
   period.used += energy_of(draw, time)
-  if draw > period.allowance {
+  if draw > period.plan.allowance {
     period.time_over += time
-    period.used_over += energy_of(draw - period.allowance, time)
+    period.used_over += energy_of(draw - period.plan.allowance, time)
   }
 }
 

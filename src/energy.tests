@@ -17,10 +17,13 @@ const two_disks = """
 
 test "energy is charged to the allowance and the disk that it belongs to" {
   scenario = parse("disk a 5 W\ndisk b 9 W asleep 1 W\n0:00 allowance 6 W\n9:00 end")
+  night = Plan { allowance: 6000, roles: [:needed, :asleep], draw: 6000 }
+  day = Plan { allowance: 14_000, roles: [:needed, :extra], draw: 14_000 }
   usage = measure(scenario, [
-    Record { at: 0h, fact: :allowed(6000) },
+    Record { at: 0h, fact: :allowed(night) },
+    Record { at: 0h, fact: :planned(night) },
     Record { at: 1h, fact: :slept(1) },
-    Record { at: 4h, fact: :allowed(14_000) },
+    Record { at: 4h, fact: :allowed(day) },
     Record { at: 6h, fact: :woke(1) },
   ])
 
@@ -29,12 +32,13 @@ test "energy is charged to the allowance and the disk that it belongs to" {
   expect usage.periods == [
     Period {
       from: 0h,
-      allowance: 6000,
+      plan: night,
+      was_seen: true,
       used: 32 * watt_hour,
       time_over: 1h,
       used_over: 8 * watt_hour,
     },
-    Period { from: 4h, allowance: 14_000, used: 54 * watt_hour },
+    Period { from: 4h, plan: day, used: 54 * watt_hour },
   ]
 }
 

@@ -1,12 +1,11 @@
 // What happened in a run, as seen from outside the nodes. The report is worked out from this alone.
 import ./messages { Call, DiskId, ImageId, ReadId, Version }
 import ./plan { Plan }
-import ./power { Milliwatts }
 import ./scenario { Node }
 
 pub type Fact =
-  | allowed(Milliwatts)
-  | planned(Plan)
+  | allowed(Plan)  // An allowance starts. It has a plan even if the controller is down.
+  | planned(Plan)  // The controller takes up that plan.
   | slept(DiskId)
   | woke(DiskId)
   | crashed(Node)

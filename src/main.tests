@@ -71,6 +71,34 @@ test "the report says when the controller never saw an allowance, or work is unf
   })
 }
 
+// The controller is down from before this allowance until after the end, while the disks draw 11 W.
+fn verdict_on_unseen(watts: Int) -> Text {
+  input = """
+    disk ridge 5 W
+    disk col 6 W
+    image m31 1 MB on ridge col
+    17:00 allowance 11 W
+    17:30 crash controller for 900 min
+    18:00 allowance {watts} W
+    day 2
+    06:00 end
+    """
+  output = run_command("-", input: input).stdout
+  output.cut_text("(the controller was down)\n").1?.cut_text("\n\n").0 else output
+}
+
+test "an allowance that the controller never saw is still judged" with scenarios {
+  with_tool(() => {
+    expect verdict_on_unseen(1)
+      == "TOO SMALL from day 1 18:00: 1 W is 4 W short of the plan that the controller would have "
+        + "made if it had been up. 120.00 Wh was drawn beyond it."
+    expect verdict_on_unseen(5)
+      == "MISSED from day 1 18:00: 5 W was enough for a plan, but the controller was down. "
+        + "72.00 Wh was drawn beyond it."
+    expect verdict_on_unseen(11) == "No allowance was too small for its plan."
+  })
+}
+
 test "a seed repeats its run, and another gives a different one" with scenarios {
   with_tool(() => {
     first = run_command("night --seed 7 --loss 30 --crashes 9")

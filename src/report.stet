@@ -43,15 +43,15 @@ fn allowance_section(scenario: Scenario, periods: [Period]) -> Text {
   for period in periods {
     rows.push([
       clock(period.from),
-      watts_text(period.allowance),
-      period.plan.map(plan => watts_text(plan.draw)) else "none",
+      watts_text(period.plan.allowance),
+      if period.was_seen { watts_text(period.plan.draw) } else { "none" },
       watt_hours(period.used),
       if period.time_over == 0s { "-" } else { span(period.time_over) },
-      period.plan.map(plan => kept_names(scenario, plan)) else "(the controller was down)",
+      if period.was_seen { kept_names(scenario, period.plan) } else { "(the controller was down)" },
     ])
   }
 
-  warnings = periods.filter_map(period => too_small_warning(period))
+  warnings = periods.filter_map(period => warning(period))
   "ALLOWANCES\n"
     + format_table(rows, [:left, :right, :right, :right, :right])
     + (if warnings.is_empty() {
@@ -61,11 +61,19 @@ fn allowance_section(scenario: Scenario, periods: [Period]) -> Text {
     })
 }
 
-fn too_small_warning(period: Period) -> Text? {
-  claim (result is not none) == (period.plan is some(made) and made.draw > made.allowance)
+fn warning(period: Period) -> Text? { too_small_warning(period) else missed_warning(period) }
 
-  plan = try period.plan
+fn too_small_warning(period: Period) -> Text? {
+  claim (result is not none) == (period.plan.draw > period.plan.allowance)
+
+  plan = period.plan
   if plan.shortfall() == 0 { return none }
+  unseen = if period.was_seen {
+    ""
+  } else {
+    " that the controller would have made if it had been up"
+  }
+
   doubt = if plan.may_be_improved {
     " The search was cut short, so a smaller plan may exist."
   } else {
@@ -73,8 +81,15 @@ fn too_small_warning(period: Period) -> Text? {
   }
 
   "TOO SMALL from {clock(period.from)}: {watts_text(plan.allowance)} is "
-    + "{watts_text(plan.shortfall())} short of the plan. "
+    + "{watts_text(plan.shortfall())} short of the plan{unseen}. "
     + "{watt_hours(period.used_over)} was drawn beyond it.{doubt}\n"
+}
+
+// An allowance that the controller never saw may be too small for the plan that was left running.
+fn missed_warning(period: Period) -> Text? {
+  if period.was_seen or period.time_over == 0s { return none }
+  "MISSED from {clock(period.from)}: {watts_text(period.plan.allowance)} was enough for a plan, but "
+    + "the controller was down. {watt_hours(period.used_over)} was drawn beyond it.\n"
 }
 
 pub fn kept_names(scenario: Scenario, plan: Plan) -> Text {
@@ -152,7 +167,7 @@ expect clock(0s) == "day 1 00:00" and clock(47h + 59m + 59s) == "day 2 23:59"
 
 test "a warning admits it when a smaller plan may exist" {
   plan = Plan { allowance: 1000, roles: [:needed], draw: 1001, may_be_improved: true }
-  expect too_small_warning(Period { from: 0s, allowance: 1000, plan })
+  expect too_small_warning(Period { from: 0s, plan, was_seen: true })
     == "TOO SMALL from day 1 00:00: 1 W is 0.001 W short of the plan. "
       + "0.00 Wh was drawn beyond it. The search was cut short, so a smaller plan may exist.\n"
 }

@@ -1,12 +1,12 @@
 // Plays a scenario on a simulated clock. It decides when things happen, and the nodes decide what.
 import ./cluster { Cluster, PacketId }
-import ./controller { Controller, round_length }
+import ./controller { Controller, plan_for, round_length }
 import ./dome { Dome, first_wait, next_wait }
 import ./faults { Faults, Network, random_crashes }
 import ./history { Fact, Record }
 import ./ledger { Intent }
 import ./messages { Call, DiskId, ImageId, Reply, Request, Version }
-import ./power { Milliwatts }
+import ./plan { Plan }
 import ./scenario { Action, Node, Scenario }
 
 const flush_time = 200ms
@@ -38,7 +38,7 @@ pub type Simulation {
   is_round_scheduled: Bool = false,
   spins_up_at: Map<DiskId, Duration> = Map(),
   down_until: Map<Node, Duration> = Map(),
-  unseen_allowance: Milliwatts? = none,  // It was set while the controller was down.
+  unseen_plan: Plan? = none,  // Its allowance was set while the controller was down.
 }
 
 pub fn run(scenario: Scenario, faults: Faults) -> Simulation {
@@ -58,7 +58,7 @@ pub fn Simulation.new(scenario: Scenario, faults: Faults) -> Simulation {
     now: scenario.start(),
   }
 
-  simulation.record(:allowed(allowance))
+  simulation.record(:allowed(simulation.controller.plan))
   simulation.begin_plan()
   for step in scenario.steps[1..] + random_crashes(faults, scenario) {
     simulation.schedule(step.at - scenario.start(), :act(step.action))
@@ -121,8 +121,11 @@ pub fn Simulation.step_before(edit self, end: Duration) -> Bool {
 fn Simulation.act(edit self, action: Action) {
   match action {
     :allowance(allowance) => {
-      @record(:allowed(allowance))
-      if @is_down(:controller) { @unseen_allowance = allowance } else { @set_allowance(allowance) }
+      // The ledger can't change while the controller is down, so this is also the plan that it
+      // would make when it restarts.
+      plan = plan_for(allowance, @controller.wattages, @cluster.ledger)
+      @record(:allowed(plan))
+      if @is_down(:controller) { @unseen_plan = plan } else { @adopt(plan) }
     }
     :write(image) => @first_call(@dome.write(image))
     :read(image) => @first_call(@dome.read(image))
@@ -148,15 +151,15 @@ fn Simulation.restart(edit self, node: Node) {
     :disk(disk) => @spin_up(disk)
     :controller => {
       @controller.restart(@cluster.ledger)
-      if @unseen_allowance.take() is some(allowance) { @set_allowance(allowance) } else { @round() }
+      if @unseen_plan.take() is some(plan) { @adopt(plan) } else { @round() }
     }
   }
 }
 
 fn Simulation.is_down(self, node: Node) -> Bool { @down_until.has(node) }
 
-fn Simulation.set_allowance(edit self, allowance: Milliwatts) {
-  @controller.set_allowance(allowance, @cluster.ledger)
+fn Simulation.adopt(edit self, take plan: Plan) {
+  @controller.adopt(plan, @cluster.ledger)
   @begin_plan()
 }
 

@@ -17,13 +17,16 @@ const one_night = """
   07:00 end
   """
 
+const ridge_alone = Plan { allowance: 5000, roles: [:needed, :asleep], draw: 5000 }
+const both_disks = Plan { allowance: 14_000, roles: [:needed, :extra], draw: 14_000 }
+
 fn Simulation.facts(self) -> List<Fact> {
   @history.map(record => record.fact).filter(fact => fact is not :planned(_))
 }
 
 test "a night's writes are diverted, and returned in the morning" {
   expect run(parse(one_night), Faults {}).facts() == [
-    :allowed(5000),
+    :allowed(ridge_alone),
     :slept(1),
     :called(:write(1, 1)),
     :stored(0, 1, 1),
@@ -33,7 +36,7 @@ test "a night's writes are diverted, and returned in the morning" {
     :saved(0, 2, [1]),
     :called(:read(0, 1)),
     :answered(0, 1, 1),
-    :allowed(14_000),
+    :allowed(both_disks),
     :called(:read(1, 0)),
     :woke(1),
     :answered(1, 0, 2),
@@ -62,9 +65,9 @@ test "a write waits for a crashed controller, which then takes up the allowance 
     """
   simulation = run(parse(text), Faults {})
   expect simulation.facts() == [
-    :allowed(14_000),
+    :allowed(both_disks),
     :crashed(:controller),
-    :allowed(5000),
+    :allowed(ridge_alone),
     :called(:write(0, 1)),
     :restarted(:controller),
     :slept(1),

@@ -18,7 +18,7 @@ fn describe(fact: Fact, scenario: Scenario) -> Text {
   disks = scenario.disks
   images = scenario.images
   match fact {
-    :allowed(allowance) => "the allowance is {watts_text(allowance)}"
+    :allowed(plan) => "the allowance is {watts_text(plan.allowance)}"
     :planned(plan) =>
       "the plan draws {watts_text(plan.draw)}, and keeps {kept_names(scenario, plan)}"
     :slept(disk) => "{disks[disk].name} sleeps"
