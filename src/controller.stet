@@ -36,6 +36,15 @@ pub fn Controller.new(allowance: Milliwatts, wattages: [Wattage], ledger: Ledger
 }
 
 pub fn plan_for(allowance: Milliwatts, wattages: [Wattage], ledger: Ledger) -> Plan {
+  claim result.allowance == allowance and result.has_true_draw(wattages)
+
+  // An image that has ever been confirmed at home keeps one of its homes awake.
+  claim every entry in ledger.entries {
+    every home in entry.homes {
+      entry.replica(home).confirmed == 0 or result.covers(entry.homes)
+    }
+  }
+
   homes = ledger.entries.filter_map(entry => needed_homes(entry))
   awake = ledger.stations.map(station => not means_sleep(station.order))
   plan.make(allowance, wattages, homes, awake)

@@ -1,5 +1,7 @@
 // Finds a cheap set of disks that includes one from each of a list of needs. That's weighted set
 // cover, so a greedy pass gets an answer, and a search of limited length then tries to beat it.
+part proofs/cover
+
 import ./messages { DiskId }
 
 // The disks that would each do, such as an image's homes.
@@ -15,15 +17,15 @@ const search_budget = 5_000_000
 const max_depth = 1000
 
 pub fn find(costs: [Int], needs: [Need], budget: Int = search_budget) -> Cover {
+  claim result.chosen.size == costs.size and meets_all(needs, result.chosen)
+
   // A disk that's the only choice for some need is in every cover.
   var forced = List.filled(costs.size, false)
   for need in needs {
     if need is [only] { forced[only] = true }
   }
 
-  unmet = needs.filter(need => not is_met(need, forced)).map(need => need.sorted())
-  open = Set.of(unmet).keys().sorted_by(need => need.size)
-
+  open = open_needs(needs, forced)
   best = greedy(costs, open, forced)
   var search = Search {
     best_cost: cost_of(best, costs),
@@ -37,7 +39,31 @@ pub fn find(costs: [Int], needs: [Need], budget: Int = search_budget) -> Cover {
   Cover { chosen: search.best, is_cheapest: not search.was_cut_short }
 }
 
-fn is_met(need: [DiskId], chosen: [Bool]) -> Bool { need.any(disk => chosen[disk]) }
+// Returns the needs that aren't met yet, without repeats, and with the shortest first.
+fn open_needs(needs: [Need], chosen: [Bool]) -> List<Need> {
+  claim every need in needs { meets(need, chosen) or is_implied(need, result) }
+
+  var unmet = Set<Need>()
+  for at, need in needs {
+    invariant every done in needs[..at] { meets(done, chosen) or is_implied(done, unmet.keys()) }
+
+    if not is_met(need, chosen) { _ = unmet.add(in_order(need)) }
+  }
+
+  unmet.keys().sorted_by(need => need.size)
+}
+
+fn in_order(need: Need) -> Need {
+  claim every disk in result { need.has(disk) }
+
+  need.sorted()
+}
+
+fn is_met(need: [DiskId], chosen: [Bool]) -> Bool {
+  claim result == meets(need, chosen)
+
+  need.any(disk => chosen[disk])
+}
 
 fn cost_of(chosen: [Bool], costs: [Int]) -> Int {
   var total = 0
@@ -48,39 +74,140 @@ fn cost_of(chosen: [Bool], costs: [Int]) -> Int {
   total
 }
 
-fn greedy(costs: [Int], needs: [List<DiskId>], take chosen: List<Bool>) -> List<Bool> {
-  var needs_of = List.filled(costs.size, List<Size>())
-  for index, need in needs {
-    for disk in need { needs_of[disk].push(index) }
-  }
+fn greedy(costs: [Int], needs: [Need], take chosen: List<Bool>) -> List<Bool> {
+  proved require chosen.size == costs.size
+  claim includes(result, old chosen) and meets_all(needs, result)
 
-  var gains = needs_of.map(indexes => Int(indexes.size))
-  var times_met = List.filled(needs.size, 0), picked = List<DiskId>()
-  while best_value(costs, gains) is some(disk) {
-    picked.push(disk)
-    for index in needs_of[disk] {
-      if times_met[index] == 0 {
-        for other in needs[index] { gains[other] -= 1 }
-      }
+  needs_of = index_by_disk(costs.size, needs)
+  picked = pick(costs, needs, needs_of)
+  var cover = copy chosen
+  for at, disk in picked {
+    invariant includes(cover, chosen)
+      and every earlier in picked[..at] { earlier < cover.size and cover[earlier] }
 
-      times_met[index] += 1
-    }
+    cover[disk] = true
   }
 
   // Later picks can make an earlier one needless.
   for disk in picked.sorted_by(each_disk => -costs[each_disk]) {
-    if needs_of[disk].any(index => times_met[index] == 1) {
-      chosen[disk] = true
-    } else {
-      for index in needs_of[disk] { times_met[index] -= 1 }
+    invariant includes(cover, chosen) and meets_all(needs, cover)
+
+    if not chosen[disk] { drop_if_needless(edit cover, disk, needs, needs_of[disk]) }
+  }
+
+  cover
+}
+
+// Returns the positions of the needs that each disk would meet.
+fn index_by_disk(disk_count: Size, needs: [Need]) -> List<List<Size>> {
+  claim result.size == disk_count and is_index_of(result, needs)
+
+  var needs_of = List.filled(disk_count, List<Size>())
+  for index, need in needs {
+    invariant needs_of.size == disk_count and is_index_of(needs_of, needs[..index])
+
+    for at, disk in need {
+      invariant needs_of.size == disk_count
+      invariant every other in 0..disk_count {
+        every i in needs_of[other] { i <= index and needs[i].has(other) }
+      }
+
+      invariant every i in 0..index {
+        every other in needs[i] { other < disk_count and needs_of[other].has(i) }
+      }
+
+      invariant every other in need[..at] { other < disk_count and needs_of[other].has(index) }
+
+      needs_of[disk].push(index)
     }
   }
 
-  chosen
+  needs_of
+}
+
+// Keeps picking the disk that's the best value, until every need has one.
+fn pick(costs: [Int], needs: [Need], needs_of: [List<Size>]) -> List<DiskId> {
+  proved require needs_of.size == costs.size and is_index_of(needs_of, needs)
+  claim every need in needs {
+    any disk in result { need.has(disk) }
+  }
+
+  var gains = List.filled(costs.size, 0), picked = List<DiskId>()
+  for index, need in needs {
+    invariant gains.size == costs.size
+    invariant every disk in 0..gains.size {
+      gains[disk] == needs[..index].sum(n => n.count_of(disk))
+    }
+
+    add_gains(edit gains, need, 1)
+  }
+
+  var is_open = List.filled(needs.size, true)
+  while best_value(costs, gains) is some(disk) {
+    invariant gains.size == costs.size and is_open.size == needs.size
+    invariant every other in 0..gains.size { gains[other] == gain_of(other, needs, is_open) }
+    invariant every index, need in needs {
+      is_open[index] or any other in picked { need.has(other) }
+    }
+
+    picked.push(disk)
+    for index in needs_of[disk] {
+      invariant gains.size == costs.size and is_open.size == needs.size
+      invariant every other in 0..gains.size { gains[other] == gain_of(other, needs, is_open) }
+      invariant every i, need in needs {
+        is_open[i] or any other in picked { need.has(other) }
+      }
+
+      if is_open[index] {
+        is_open[index] = false
+        add_gains(edit gains, needs[index], -1)
+      }
+    }
+  }
+
+  prove every index in 0..needs.size { not is_open[index] } by {
+    open_need_gains(needs, is_open, index)
+  }
+
+  picked
+}
+
+// A need adds one to the gain of each of its disks when it opens, and takes that back once it's
+// met.
+fn add_gains(edit gains: List<Int>, need: [DiskId], amount: Int) {
+  claim gains.size == (old gains).size
+  claim every disk in 0..gains.size {
+    gains[disk] == (old gains)[disk] + amount * need.count_of(disk)
+  }
+
+  for at, disk in need {
+    invariant gains.size == (old gains).size
+    invariant every other in 0..gains.size {
+      gains[other] == (old gains)[other] + amount * need[..at].count_of(other)
+    }
+
+    gains[disk] += amount
+  }
+}
+
+// `served` has the positions of the needs that the disk is in.
+fn drop_if_needless(edit cover: List<Bool>, disk: DiskId, needs: [Need], served: [Size]) {
+  proved require meets_all(needs, cover)
+  proved require every index, need in needs { served.has(index) or not need.has(disk) }
+  claim meets_all(needs, cover)
+  claim cover.size == (old cover).size
+    and every other in 0..cover.size { other == disk or cover[other] == (old cover)[other] }
+
+  cover[disk] = false
+  if not served.all(index => is_met(needs[index], cover)) { cover[disk] = true }
 }
 
 // Returns the disk that costs least for each need that it would newly meet.
 fn best_value(costs: [Int], gains: [Int]) -> DiskId? {
+  claim if result is none {
+    every gain in gains { gain == 0 }
+  }
+
   var best: DiskId? = none
   for disk, gain in gains {
     if gain == 0 { continue }
@@ -101,7 +228,10 @@ type Search {
 }
 
 // Tries each way to meet the remaining needs, given what's chosen so far, which costs `cost`.
-fn Search.extend(edit self, costs: [Int], needs: [List<DiskId>], cost: Int, depth: Int) {
+fn Search.extend(edit self, costs: [Int], needs: [Need], cost: Int, depth: Int) {
+  claim @chosen == old @chosen
+  claim @best == old @best or (includes(@best, @chosen) and meets_all(needs, @best))
+
   if cost >= @best_cost { return }
   at = needs.find_where(need => not is_met(need, @chosen)) else {
     @budget -= needs.size + costs.size
@@ -118,6 +248,9 @@ fn Search.extend(edit self, costs: [Int], needs: [List<DiskId>], cost: Int, dept
 
   choices = needs[at].filter(disk => not @ruled_out[disk])
   for disk in choices {
+    invariant @chosen == old @chosen
+    invariant @best == old @best or (includes(@best, @chosen) and meets_all(needs, @best))
+
     @chosen[disk] = true
     @extend(costs, needs[at + 1..], cost + costs[disk], depth + 1)
     @chosen[disk] = false
@@ -126,4 +259,14 @@ fn Search.extend(edit self, costs: [Int], needs: [List<DiskId>], cost: Int, dept
   }
 
   for disk in choices { @ruled_out[disk] = false }
+}
+
+// The rest of this file defines the terms that the claims use.
+
+spec fn meets(need: [DiskId], chosen: [Bool]) -> Bool {
+  any disk in need { disk < chosen.size and chosen[disk] }
+}
+
+spec fn meets_all(needs: [Need], chosen: [Bool]) -> Bool {
+  every need in needs { meets(need, chosen) }
 }

@@ -45,3 +45,8 @@ test "the search beats the greedy pass" {
     == Cover { chosen: [false, true, true], is_cheapest: false }
   expect find([10, 4, 7], needs) == Cover { chosen: [true, false, false], is_cheapest: true }
 }
+
+test "the greedy pass drops a disk that its later picks made needless" {
+  needs: List<Need> = [[0, 1], [0, 2], [1, 3], [2, 4]]
+  expect find([1, 4, 4, 9, 9], needs, budget: 0).chosen == [false, true, true, false, false]
+}
