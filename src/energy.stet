@@ -1,5 +1,5 @@
 // Works out from a run's history what the disks drew, under each allowance and in all.
-import ./history { Record }
+import ./history { Record, plans_in }
 import ./plan { Plan }
 import ./power { total_draw }
 import ./scenario { Scenario }
@@ -23,11 +23,16 @@ pub data Usage { periods: List<Period>, time_awake: List<Duration> }
 
 // The history has to begin with an allowance, as every run's does.
 pub fn measure(scenario: Scenario, history: [Record]) -> Usage {
+  // Each allowance gets one period, with its own plan.
+  claim result.periods.map(period => period.plan) == plans_in(history)
+
   wattages = scenario.wattages()
   var usage = Usage { periods: [], time_awake: List.filled(wattages.size, 0s) }
   var awake_since = List.filled<Duration?>(wattages.size, scenario.start())
   var now = scenario.start(), draw = total_draw(wattages, _ => true)
-  for record in history {
+  for at, record in history {
+    invariant usage.periods.map(period => period.plan) == plans_in(history[..at])
+
     usage.charge(draw, record.at - now)
     now = record.at
     match record.fact {
@@ -55,6 +60,8 @@ pub fn measure(scenario: Scenario, history: [Record]) -> Usage {
 }
 
 fn Usage.charge(edit self, draw: Int, time: Duration) {
+  claim @periods.map(period => period.plan) == (old @periods).map(period => period.plan)
+
   if time == 0s { return }
   edit period = @periods[@periods.size - 1]
   period.used += energy_of(draw, time)

@@ -17,3 +17,10 @@ pub type Fact =
   | answered(read: ReadId, image: ImageId, version: Version)
 
 pub data Record { at: Duration, fact: Fact }
+
+// The plan of each allowance, in order.
+pub spec fn plans_in(history: [Record]) -> [Plan] {
+  last = history.last() else return []
+  earlier = plans_in(history[..history.size - 1])
+  if last.fact is :allowed(plan) { earlier + [plan] } else { earlier }
+}

@@ -1,4 +1,6 @@
 // Puts a run's results into words and tables.
+part proofs/report
+
 import unicode { format_table }
 import ./energy { Microjoules, Period, Usage, energy_of }
 import ./faults { Network }
@@ -9,6 +11,13 @@ import ./scenario { Scenario }
 import ./traffic { Amount, Traffic }
 
 pub fn text(scenario: Scenario, history: [Record], network: Network) -> Text {
+  // The report has a warning for every allowance that's below what its plan draws.
+  claim every period in energy.measure(scenario, history).periods {
+    if period.plan.draw > period.plan.allowance {
+      too_small_warning(period) is some(line) and result.contains(line)
+    }
+  }
+
   usage = energy.measure(scenario, history)
   counts = traffic.count(scenario, history)
   sections = [
@@ -17,6 +26,15 @@ pub fn text(scenario: Scenario, history: [Record], network: Network) -> Text {
     diversion_section(scenario, counts),
     service_section(counts, network),
   ]
+
+  spec section = sections[1]
+  prove every period in usage.periods {
+    if too_small_warning(period) is some(line) and section.contains(line) {
+      sections.join("\n").contains(line)
+    }
+  } by {
+    if too_small_warning(period) is some(line) { join_contains(sections, "\n", 1, line) }
+  }
 
   sections.join("\n")
 }
@@ -37,6 +55,8 @@ fn energy_section(scenario: Scenario, usage: Usage) -> Text {
 }
 
 fn allowance_section(scenario: Scenario, periods: [Period]) -> Text {
+  claim every line in verdicts(periods) { result.contains(line) }
+
   var rows: List<List<Text>> = [
     ["from", "allowance", "plan", "used", "over for", "disks kept awake"],
   ]
@@ -51,20 +71,41 @@ fn allowance_section(scenario: Scenario, periods: [Period]) -> Text {
     ])
   }
 
-  warnings = periods.filter_map(period => warning(period))
-  "ALLOWANCES\n"
-    + format_table(rows, [:left, :right, :right, :right, :right])
-    + (if warnings.is_empty() {
-      "No allowance was too small for its plan.\n"
-    } else {
-      warnings.join("")
-    })
+  heading = "ALLOWANCES\n" + format_table(rows, [:left, :right, :right, :right, :right])
+  lines = verdicts(periods)
+  prove every at, line in lines { (heading + lines.join("")).contains(line) } by {
+    prove appears_at(line, line, 0)
+    join_contains(lines, "", at, line)
+    concat_contains(heading, lines.join(""), line)
+  }
+
+  heading + lines.join("")
 }
 
-fn warning(period: Period) -> Text? { too_small_warning(period) else missed_warning(period) }
+const all_clear = "No allowance was too small for its plan.\n"
+
+// Returns the lines that go below the table of allowances.
+fn verdicts(periods: [Period]) -> List<Text> {
+  claim every period in periods {
+    if period.plan.draw > period.plan.allowance {
+      too_small_warning(period) is some(line) and result.has(line)
+    }
+  }
+
+  // All is called well only if each plan fitted, and was taken up or else made no difference.
+  claim if result.has(all_clear) {
+    every period in periods {
+      period.plan.draw <= period.plan.allowance and (period.was_seen or period.time_over == 0s)
+    }
+  }
+
+  warnings = periods.filter_map(period => too_small_warning(period) else missed_warning(period))
+  if warnings.is_empty() { [all_clear] } else { warnings }
+}
 
 fn too_small_warning(period: Period) -> Text? {
   claim (result is not none) == (period.plan.draw > period.plan.allowance)
+  claim if result is some(line) { line.starts_with("TOO SMALL") }
 
   plan = period.plan
   if plan.shortfall() == 0 { return none }

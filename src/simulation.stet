@@ -274,4 +274,9 @@ fn Simulation.schedule(edit self, delay: Duration, event: Event) {
   @scheduled_count += 1
 }
 
-fn Simulation.record(edit self, take fact: Fact) { @history.push(Record { at: @now, fact }) }
+fn Simulation.record(edit self, take fact: Fact) {
+  // The report goes by these plans, so it can trust what they say that they draw.
+  proved require if fact is :allowed(plan) { plan.has_true_draw(@controller.wattages) }
+
+  @history.push(Record { at: @now, fact })
+}
