@@ -1,4 +1,5 @@
 import ./faults { Faults }
+import ./samples { busy_hour, rough_faults }
 import ./scenario { parse }
 import ./simulation
 
@@ -61,4 +62,55 @@ test "the energy matches a meter on the disks" (seed: Int) {
   usage = measure(scenario, run.history)
   expect usage.periods.sum(period => period.used) == metered
   expect usage.of_disk(scenario, 0) + usage.of_disk(scenario, 1) == metered
+}
+
+data Reading {
+  from: Duration,
+  allowance: Int,
+  used: i128 = 0,
+  time_over: Duration = 0s,
+  used_over: i128 = 0,
+}
+
+// This meter takes the allowances from the scenario. They're set before all else at their time.
+test "each allowance's and each disk's figures match a meter, whatever goes wrong" (seed: Int) {
+  scenario = busy_hour(seed, 10)
+  var readings = scenario.steps.filter_map(step => {
+    if step.action is :allowance(allowance) { Reading { from: step.at, allowance } } else { none }
+  })
+
+  var time_awake = List.filled(scenario.disks.size, 0s)
+  var used = List.filled(scenario.disks.size, i128(0))
+  var run = simulation.Simulation.new(scenario, rough_faults(seed))
+  loop {
+    before = run.now
+    asleep = run.cluster.disks.map(disk => disk.is_asleep())
+    has_more = run.step_before(scenario.end)
+    time = (if has_more { run.now } else { scenario.end }) - before
+
+    var draw = 0
+    for id, disk in scenario.disks {
+      milliwatts = if asleep[id] { disk.wattage.asleep } else { disk.wattage.awake }
+      draw += milliwatts
+      used[id] += milliwatts * time.ms()
+      if not asleep[id] { time_awake[id] += time }
+    }
+
+    edit reading = readings.last_where(one => one.from <= before) else panic("the run has begun")
+    reading.used += draw * time.ms()
+    reading.used_over += max(draw - reading.allowance, 0) * time.ms()
+    if draw > reading.allowance { reading.time_over += time }
+    if not has_more { break }
+  }
+
+  usage = measure(scenario, run.history)
+  expect usage.time_awake == time_awake
+  for id, metered in used { expect usage.of_disk(scenario, id) == metered }
+  expect readings == usage.periods.map(period => Reading {
+    from: period.from,
+    allowance: period.plan.allowance,
+    used: period.used,
+    time_over: period.time_over,
+    used_over: period.used_over,
+  })
 }

@@ -1,5 +1,5 @@
-import random
 import ./faults { DelayMs, Percent }
+import ./samples { Crashes, Loss, Watts, busy_hour }
 import ./scenario { parse }
 
 const one_night = """
@@ -77,31 +77,6 @@ test "a write waits for a crashed controller, which then takes up the allowance 
   expect simulation.history.any(record => record.fact is :restarted(_) and record.at == 18h + 14m)
 }
 
-// An hour in which the allowance keeps changing, among writes, reads and crashes that often share a
-// minute. The last allowance then lasts long enough for everything to settle.
-fn busy_hour(seed: Int, last_allowance: Int) -> Scenario {
-  var rng = random.new(seed), text = ""
-  disks = List.filled_by(1 + rng.below(5), number => "d{number}")
-  for disk in disks { text.add("disk {disk} {1 + rng.below(9)} W\n") }
-  for image in 0..4 {
-    homes = rng.sample(disks, min(1 + rng.below(3), disks.size)).join(" ")
-    text.add("{if rng.chance(0.5) { "new " } else { "" }}image i{image} 1 MB on {homes}\n")
-  }
-
-  for minute in 0..60 {
-    time = "0:{minute.zero_pad(2)}"
-    if minute == 0 or rng.chance(0.2) { text.add("{time} allowance {rng.below(30)} W\n") }
-    while rng.chance(0.4) { text.add("{time} write i{rng.below(4)}\n") }
-    while rng.chance(0.3) { text.add("{time} read i{rng.below(4)}\n") }
-    if rng.chance(0.05) {
-      node = rng.choice(disks + ["controller"]) else panic("there are nodes")
-      text.add("{time} crash {node} for {1 + rng.below(5)} min\n")
-    }
-  }
-
-  parse("{text}1:00 allowance {last_allowance} W\n2:00 end")
-}
-
 // Runs on past the scenario's end, until its random crashes are over and their damage is mended.
 fn run_and_settle(scenario: Scenario, faults: Faults) -> Simulation {
   var simulation = Simulation.new(scenario, faults)
@@ -147,9 +122,6 @@ fn check_history(scenario: Scenario, history: [Record]) -> List<Version> {
   newest
 }
 
-type Loss = Percent where it <= 50
-type Crashes = u16 where it <= 20
-
 test "whatever goes wrong, everything is home and nothing is left over once power is back" (
   seed: Int,
   loss: Loss,
@@ -167,8 +139,6 @@ test "whatever goes wrong, everything is home and nothing is left over once powe
     }
   }
 }
-
-type Watts = Int where 0 <= it <= 30
 
 test "whatever goes wrong, the disks that end up awake are the ones in the plan" (
   seed: Int,

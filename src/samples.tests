@@ -1,0 +1,49 @@
+// Random scenarios and faults, which the tests of several modules share.
+import random
+import ./faults { Faults, Percent }
+import ./scenario { Scenario, parse }
+
+pub type Loss = Percent where it <= 50
+pub type Crashes = u16 where it <= 20
+pub type Watts = Int where 0 <= it <= 30
+
+// An hour in which the allowance keeps changing, among writes, reads and crashes that often share a
+// minute. The last allowance then lasts long enough for everything to settle.
+pub fn busy_hour(seed: Int, last_allowance: Int) -> Scenario {
+  var rng = random.new(seed), text = ""
+  disks = List.filled_by(1 + rng.below(5), number => "d{number}")
+  for disk in disks {
+    text.add("disk {disk} {1 + rng.below(9)} W asleep 0.{rng.below(3)} W\n")
+  }
+
+  for image in 0..4 {
+    homes = rng.sample(disks, min(1 + rng.below(3), disks.size)).join(" ")
+    kind = if rng.chance(0.5) { "new image" } else { "image" }
+    text.add("{kind} i{image} {10.pow(image)} MB on {homes}\n")
+  }
+
+  for minute in 0..60 {
+    time = "0:{minute.zero_pad(2)}"
+    if minute == 0 or rng.chance(0.2) { text.add("{time} allowance {rng.below(30)} W\n") }
+    while rng.chance(0.4) { text.add("{time} write i{rng.below(4)}\n") }
+    while rng.chance(0.3) { text.add("{time} read i{rng.below(4)}\n") }
+    if rng.chance(0.05) {
+      node = rng.choice(disks + ["controller"]) else panic("there are nodes")
+      text.add("{time} crash {node} for {1 + rng.below(5)} min\n")
+    }
+  }
+
+  parse("{text}1:00 allowance {last_allowance} W\n2:00 end")
+}
+
+// Generated numbers lean toward small ones, which make for calm runs. These are mostly rough.
+pub fn rough_faults(seed: Int) -> Faults {
+  var rng = random.stream(seed, 7)
+  Faults {
+    seed,
+    loss: rng.below(51),
+    repeats: rng.below(60),
+    max_delay: 10_000 / (1 << rng.below(8)),
+    crashes: u16(rng.below(21)),
+  }
+}
