@@ -55,3 +55,40 @@ test "a plan keeps every image readable, and fits if any plan could" (
     expect plan.keeps(disk) or plan.draw + wattage.awake - wattage.asleep > allowance
   }
 }
+
+type Saving = Milliwatts where it <= 9
+
+test "a plan wakes no disk that it can do without, and shares out spare power in order" (
+  allowance: Allowance,
+  savings: [Saving; 4],
+  pairs: List<(Disk, Disk)>,
+  awake: [Bool; 4],
+) {
+  drawn = savings.map(saving => Wattage { awake: saving + 1, asleep: 1 })
+  homes = pairs.first_items(3).map(((a, b)) => Need(Set.of([DiskId(a), DiskId(b)]).keys()))
+  plan = make(allowance, drawn, homes, awake)
+
+  // Keeping all that's awake may not fit, so each set of those disks is tried.
+  var awake_could_fit = false
+  for set in 1..16 {
+    chosen = [0, 1, 2, 3].filter(disk => (set >> disk) & 1 == 1)
+    if chosen.all(disk => awake[disk])
+        and homes.all(need => need.any(disk => chosen.has(disk)))
+        and 4 + chosen.sum(disk => savings[disk]) <= allowance {
+      awake_could_fit = true
+    }
+  }
+
+  for disk, role in plan.roles {
+    if awake_could_fit and role is :needed { expect awake[disk] }
+    if role is not :asleep { continue }
+
+    // It wouldn't fit even in place of all the extra disks that come after it.
+    later = [0, 1, 2, 3].filter(other => {
+      plan.roles[other] is :extra
+        and (not awake[other], savings[other]) > (not awake[disk], savings[disk])
+    })
+
+    expect plan.draw - later.sum(other => savings[other]) + savings[disk] > allowance
+  }
+}
