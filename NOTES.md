@@ -33,6 +33,10 @@
 - A disk that doesn't answer for five seconds is taken to have crashed. Its writes are diverted, and
   no disk sleeps by relying on it. The plan isn't changed, so reads that need it wait for it, and
   disks that were to sleep may stay awake beyond the allowance.
+- An answer that's more than five seconds old is no sign of life. The nodes' clocks are taken to agree.
+- Each new plan, and each restart of the controller, begins with a roll call, and no disk is relied
+  on until it has answered. After that, a crash isn't noticed until the disk is asked for something.
+  An order to sleep that was already given stands.
 - A crashed disk draws what it did before. A controller that's down takes up the latest allowance when
   it restarts. One that it never saw has no plan in the report's table, but is judged by the plan that
   it would have got: TOO SMALL if that doesn't fit, or else MISSED if the disks drew more than it.

@@ -78,9 +78,14 @@ fn needed_homes(entry: Entry) -> Need? {
   }
 }
 
-pub fn Controller.notice(edit self, disk: DiskId, reply: Reply) {
-  if @contacts[disk].is_silent() { @unpark(disk) }
-  @contacts[disk] = Contact { has_answered: true, rounds_waited: none }
+// `age` is how long ago the disk sent this. An old reply is no sign of life, since the disk may
+// have crashed in the meantime.
+pub fn Controller.notice(edit self, disk: DiskId, reply: Reply, age: Duration) {
+  if age <= round_length * patience {
+    if @contacts[disk].is_silent() { @unpark(disk) }
+    @contacts[disk] = Contact { has_answered: true, rounds_waited: none }
+  }
+
   match reply {
     :stored(image, _) | :released(image, _) | :served(_, image, _) => _ = @to_review.add(image)
     :obeyed(_) => {}

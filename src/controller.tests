@@ -20,7 +20,7 @@ fn Bench.carry(edit self, packet: PacketId?) {
     }
     :from_disk(disk, reply) => {
       _ = @cluster.deliver(id)
-      @controller.notice(disk, reply)
+      @controller.notice(disk, reply, 0s)
     }
     else => {}
   }
@@ -99,6 +99,19 @@ test "nothing sleeps on the word of a disk that misses the roll call" {
   site.allow(5)
   expect site.awake() == [0, 1]
   site.cut_off = []
+  site.run_rounds()
+  expect site.awake() == [0]
+}
+
+test "an answer is a sign of life for five seconds, and no longer" {
+  var site = bench([5, 9], [[0, 1]])
+  site.write(0, 1)
+  site.cut_off = [0]
+  site.allow(5)
+  site.controller.notice(0, :obeyed(0), 5001ms)
+  site.run_rounds()
+  expect site.awake() == [0, 1]
+  site.controller.notice(0, :obeyed(0), 5s)
   site.run_rounds()
   expect site.awake() == [0]
 }

@@ -14,7 +14,7 @@ const spin_up_time = 10s
 
 type Event =
   | act(Action)
-  | arrive(PacketId, again_after: Duration?)
+  | arrive(PacketId, sent_at: Duration, again_after: Duration?)
   | repeat(Call, waited: Duration)
   | round
   | flush(DiskId, ImageId)
@@ -98,10 +98,10 @@ pub fn Simulation.step_before(edit self, end: Duration) -> Bool {
   @now = next.at
   match next.event {
     :act(action) => @act(action)
-    :arrive(packet, again_after) => {
-      @arrive(packet)
+    :arrive(packet, sent_at, again_after) => {
+      @arrive(packet, @now - sent_at)
       match again_after {
-        some(delay) => @schedule(delay, :arrive(packet, none))
+        some(delay) => @schedule(delay, :arrive(packet, sent_at, none))
         none => @cluster.discard(packet)
       }
     }
@@ -195,17 +195,17 @@ fn Simulation.perform(edit self, intents: [Intent]) {
 fn Simulation.send(edit self, sent: PacketId?) {
   packet = sent else return
   match @network.carry() {
-    some(journey) => @schedule(journey.delay, :arrive(packet, journey.repeat_after))
+    some(journey) => @schedule(journey.delay, :arrive(packet, @now, journey.repeat_after))
     none => @cluster.discard(packet)
   }
 }
 
-fn Simulation.arrive(edit self, packet: PacketId) {
+fn Simulation.arrive(edit self, packet: PacketId, age: Duration) {
   match copy @cluster.in_flight[packet] {
     :to_disk(disk, _) if @is_down(:disk(disk)) => {}
     :from_disk(_, _) | :from_dome(_) if @is_down(:controller) => {}
     :to_disk(disk, request) => @arrive_at_disk(packet, disk, request)
-    :from_disk(disk, reply) => @arrive_at_controller(packet, disk, reply)
+    :from_disk(disk, reply) => @arrive_at_controller(packet, disk, reply, age)
     :from_dome(call) => {
       @perform(@controller.take_call(call, @cluster.ledger))
       @schedule_round()
@@ -236,14 +236,20 @@ fn Simulation.arrive_at_disk(edit self, packet: PacketId, disk: DiskId, request:
   }
 }
 
-fn Simulation.arrive_at_controller(edit self, packet: PacketId, disk: DiskId, reply: Reply) {
+fn Simulation.arrive_at_controller(
+  edit self,
+  packet: PacketId,
+  disk: DiskId,
+  reply: Reply,
+  age: Duration,
+) {
   if reply is :stored(image, version) | :served(_, image, version)
       and version > @cluster.ledger.entries[image].saved {
     @record(:saved(image, version, @homes_left_out(image, version)))
   }
 
   @send(@cluster.deliver(packet))
-  @controller.notice(disk, reply)
+  @controller.notice(disk, reply, age)
   @schedule_round()
 }
 

@@ -1,5 +1,6 @@
 import ./faults { DelayMs, Percent }
-import ./samples { Crashes, Loss, Watts, busy_hour }
+import ./messages { means_sleep }
+import ./samples { Crashes, Loss, Watts, busy_hour, rough_faults }
 import ./scenario { parse }
 
 const one_night = """
@@ -160,4 +161,85 @@ test "whatever goes wrong, the disks that end up awake are the ones in the plan"
 test "if every message is lost, nothing sleeps on a guess" {
   facts = run(parse(one_night), Faults { loss: 100 }).facts()
   expect facts.all(fact => fact is :allowed(_) | :called(_))
+}
+
+test "a late repeat of a crashed disk's answer doesn't let another disk sleep" {
+  scenario = parse("""
+    disk ridge 5 W
+    disk col 6 W
+    image m31 1 MB on ridge col
+    17:00 allowance 11 W
+    17:50 write m31
+    17:55 crash ridge for 600 min
+    18:00 allowance 5 W
+    19:00 end
+    """)
+  expect not run(scenario, Faults { seed: each(0..10), repeats: 100 }).facts().has(:slept(1))
+}
+
+// Watches each new order to sleep, knowing which disks are down but not what the controller thinks.
+// Returns how many were given while a disk should have been taken to have crashed.
+fn check_orders_to_sleep(seed: Int) -> Int {
+  scenario = busy_hour(seed, 10)
+  var simulation = Simulation.new(scenario, rough_faults(seed)), tried = 0
+  var crashed_at = Map<DiskId, Duration>(), noticed_by = Map<DiskId, Duration>()
+  loop {
+    before = copy simulation.cluster.ledger
+    seen = simulation.history.size
+    if not simulation.step_before(scenario.end) { return tried }
+    now = simulation.now
+    ledger = simulation.cluster.ledger
+
+    // A crash has to be noticed at a roll call, or five seconds after the disk is sent a version.
+    // What it said in its last five seconds may still be taken as a sign of life.
+    var has_roll_call = false
+    for record in simulation.history[seen..] {
+      match record.fact {
+        :crashed(:disk(disk)) => crashed_at[disk] = now
+        :restarted(:disk(disk)) => {
+          _ = crashed_at.swap_remove(disk)
+          _ = noticed_by.swap_remove(disk)
+        }
+        :planned(_) | :restarted(:controller) => has_roll_call = true
+        else => {}
+      }
+    }
+
+    for disk, at in crashed_at {
+      if now <= at + 5s { continue }
+      if has_roll_call { noticed_by[disk] = now }
+      for image, entry in ledger.entries {
+        if entry.replica(disk).sent > before.entries[image].replica(disk).sent {
+          _ = noticed_by.get_or_insert(disk, now + 5s)
+        }
+      }
+    }
+
+    dead = noticed_by.filter_map((disk, by) => if by <= now { disk } else { none })
+    for leaving in simulation.cluster.disks {
+      order = ledger.stations[leaving.id].order
+      if not means_sleep(order) or order == before.stations[leaving.id].order { continue }
+      if not dead.is_empty() { tried += 1 }
+      for image in 0..scenario.images.size {
+        newest = max(leaving.held(image), leaving.cached(image))
+        expect newest == 0 or simulation.cluster.disks.any(other => {
+          not means_sleep(ledger.stations[other.id].order)
+            and not dead.has(other.id)
+            and other.held(image) >= newest
+        })
+      }
+    }
+  }
+}
+
+test "whatever goes wrong, no disk sleeps by relying on one that has stopped answering" (
+  seed: Int,
+) {
+  _ = check_orders_to_sleep(seed)
+}
+
+test "those runs do put disks to sleep while others have stopped answering" {
+  var tried = 0
+  for seed in 0..40 { tried += check_orders_to_sleep(seed) }
+  expect tried >= 10
 }
