@@ -43,6 +43,16 @@ pub fn Cluster.perform(edit self, intent: Intent) -> PacketId? {
     }
   }
 
+  // A disk starts staying only when it's kept, and gets a new order only when that's the intent.
+  claim every id, station in @ledger.stations {
+    was = (old @ledger).stations[id]
+    (not station.is_staying or intent == :keep(id) or (was.is_staying and intent != :let_go(id)))
+      and station.obeyed == was.obeyed
+      and (station.order == was.order
+        or (station.order == was.order + 1
+          and intent == if means_sleep(was.order) { :wake(id) } else { :sleep(id) }))
+  }
+
   packet = @send(@ledger.perform(intent))
   proof ledger_is_right_about_sleep(self)
   packet

@@ -3,7 +3,7 @@
 // what was sent. Each round asks again for whatever the ledger still lacks, which is how lost
 // messages and crashes are made good.
 import ./cover { Need }
-import ./ledger { Entry, Intent, Ledger }
+import ./ledger { Entry, Intent, Ledger, Station }
 import ./messages { Call, DiskId, ImageId, Reply, Version, means_sleep }
 import ./plan { Plan }
 import ./power { Milliwatts, Wattage, total_draw }
@@ -93,6 +93,8 @@ pub fn Controller.notice(edit self, disk: DiskId, reply: Reply, age: Duration) {
 }
 
 pub fn Controller.take_call(edit self, call: Call, ledger: Ledger) -> List<Intent> {
+  claim leaves_power_alone(result)
+
   intents: List<Intent> = match call {
     :write(image, version) => @write(image, version, ledger)
     :read(read, image) if ledger.entries[image].saved == 0 => [:answer_missing(read, image)]
@@ -108,8 +110,12 @@ pub fn Controller.take_call(edit self, call: Call, ledger: Ledger) -> List<Inten
 
 // If this returns nothing, no more rounds are needed until the controller hears something.
 pub fn Controller.round(edit self, ledger: Ledger) -> List<Intent> {
+  claim @lets_go_before_sleep(result, ledger)
+
   var intents = List<Intent>()
   for image in replace(edit @to_review, Set()) {
+    invariant leaves_power_alone(intents)
+
     work = @copies(image, ledger) + @releases(image, ledger)
     if work.is_empty() { @park(image, ledger) } else { _ = @to_review.add(image) }
     intents.append(work)
@@ -147,6 +153,8 @@ fn is_settled(entry: Entry) -> Bool {
 
 // A write goes to each home that can take it, and to a stand-in for each one that can't.
 fn Controller.write(self, image: ImageId, version: Version, ledger: Ledger) -> List<Intent> {
+  claim leaves_power_alone(result)
+
   entry = ledger.entries[image]
   if version <= entry.saved { return [:acknowledge(image)] }
 
@@ -173,6 +181,8 @@ fn Controller.stand_ins(self, image: ImageId, count: Int, ledger: Ledger) -> Lis
 // Brings the newest version to the homes that are awake, and to the stand-ins that it was meant
 // for.
 fn Controller.copies(self, image: ImageId, ledger: Ledger) -> List<Intent> {
+  claim leaves_power_alone(result)
+
   entry = ledger.entries[image]
   from = @source(entry, ledger) else return []
 
@@ -199,6 +209,8 @@ fn Controller.is_stranded(self, entry: Entry, ledger: Ledger) -> Bool {
 }
 
 fn Controller.releases(self, image: ImageId, ledger: Ledger) -> List<Intent> {
+  claim leaves_power_alone(result)
+
   ledger.entries[image].replicas.filter_map((disk, replica) => {
     is_due = replica.removed < replica.sent and ledger.may_release(image, disk)
     if is_due and @is_reachable(disk, ledger) { Intent.release(image, disk) } else { none }
@@ -219,8 +231,12 @@ fn Controller.source(self, entry: Entry, ledger: Ledger) -> DiskId? {
 
 // A reminder repeats the disk's power order. Its answer also shows that the disk is alive.
 fn Controller.reminders(edit self, ledger: Ledger) -> List<Intent> {
+  claim leaves_power_alone(result)
+
   var intents = List<Intent>()
   for disk, station in ledger.stations {
+    invariant leaves_power_alone(intents)
+
     edit contact = @contacts[disk]
     if contact.rounds_waited is none and station.obeyed == station.order { continue }
     contact.rounds_waited = (contact.rounds_waited else 0) + 1
@@ -231,8 +247,20 @@ fn Controller.reminders(edit self, ledger: Ledger) -> List<Intent> {
 }
 
 fn Controller.changes_of_stay(edit self, ledger: Ledger) -> List<Intent> {
+  claim every intent in result {
+    intent is :let_go(_) or (intent is :keep(disk) and @trusts(disk))
+  }
+
+  claim @lets_go_of_the_rest(result, ledger.stations)
+
   var intents = List<Intent>()
   for disk, station in ledger.stations {
+    invariant every intent in intents {
+      intent is :let_go(_) or (intent is :keep(kept) and @trusts(kept))
+    }
+
+    invariant @lets_go_of_the_rest(intents, ledger.stations[..disk])
+
     is_reliable = @takes_writes(disk, ledger) and @contacts[disk].has_answered
     if is_reliable != station.is_staying {
       intents.push(if is_reliable { :keep(disk) } else { :let_go(disk) })
@@ -245,6 +273,8 @@ fn Controller.changes_of_stay(edit self, ledger: Ledger) -> List<Intent> {
 
 // A needed disk is woken at once. An extra one waits until others have made room by sleeping.
 fn Controller.power_orders(self, ledger: Ledger) -> List<Intent> {
+  claim every intent in result { intent is :sleep(_) | :wake(_) }
+
   var intents = List<Intent>()
   var draw = total_draw(@wattages, disk => @may_draw_power(disk, ledger))
   for disk, station in ledger.stations {
@@ -265,6 +295,8 @@ fn Controller.power_orders(self, ledger: Ledger) -> List<Intent> {
 }
 
 fn Controller.await_answers(edit self, intents: [Intent]) {
+  claim every disk: DiskId { @trusts(disk) == (old self).trusts(disk) }
+
   for intent in intents {
     match intent {
       :wake(disk) | :store(_, _, disk) | :release(_, disk) | :ask(_, _, disk) => @await_answer(disk)
@@ -301,4 +333,35 @@ fn Controller.will_be_awake(self, disk: DiskId, ledger: Ledger) -> Bool {
 
 fn Controller.may_draw_power(self, disk: DiskId, ledger: Ledger) -> Bool {
   @plan.roles[disk] is :needed or not ledger.stations[disk].is_down()
+}
+
+// The rest of this file defines the terms that the claims use.
+
+// Says whether the disk has answered the roll call, and isn't taken to have crashed.
+pub spec fn Controller.trusts(self, disk: Int) -> Bool {
+  @contacts.get(disk) is some(contact)
+    and contact.has_answered
+    and (contact.rounds_waited else 0) < 5
+}
+
+spec fn leaves_power_alone(intents: [Intent]) -> Bool {
+  every intent in intents { intent is not (:keep(_) | :sleep(_) | :wake(_)) }
+}
+
+// Says whether only trusted disks will be staying at each order to sleep, if these are done in
+// turn.
+pub spec fn Controller.lets_go_before_sleep(self, intents: [Intent], ledger: Ledger) -> Bool {
+  every at, intent in intents {
+    match intent {
+      :keep(disk) => @trusts(disk)
+      :sleep(_) => @lets_go_of_the_rest(intents[..at], ledger.stations)
+      else => true
+    }
+  }
+}
+
+spec fn Controller.lets_go_of_the_rest(self, intents: [Intent], stations: [Station]) -> Bool {
+  every disk, station in stations {
+    @trusts(disk) or not station.is_staying or intents.has(:let_go(disk))
+  }
 }

@@ -189,7 +189,31 @@ fn Simulation.schedule_round(edit self) {
 }
 
 fn Simulation.perform(edit self, intents: [Intent]) {
-  for intent in intents { @send(@cluster.perform(intent)) }
+  proved require @controller.lets_go_before_sleep(intents, @cluster.ledger)
+
+  for at, intent in intents {
+    invariant @controller == (old self).controller
+    invariant @cluster.ledger.stations.size == (old self).cluster.ledger.stations.size
+    invariant every disk, station in @cluster.ledger.stations {
+      if station.is_staying and not @controller.trusts(disk) {
+        (old self).cluster.ledger.stations[disk].is_staying and not intents[..at].has(:let_go(disk))
+      }
+    }
+
+    @send(@perform_one(intent))
+  }
+}
+
+fn Simulation.perform_one(edit self, intent: Intent) -> PacketId? {
+  // The cluster lets a disk sleep only by relying on disks that are staying. So none sleeps by
+  // relying on one that missed the roll call, or is taken to have crashed.
+  proved require if intent is :sleep(_) {
+    every disk, station in @cluster.ledger.stations {
+      @controller.trusts(disk) or not station.is_staying
+    }
+  }
+
+  @cluster.perform(intent)
 }
 
 fn Simulation.send(edit self, sent: PacketId?) {
