@@ -6,6 +6,7 @@ part proofs/cluster
 import ./disk { Disk }
 import ./ledger { Intent, Ledger, is_safe_without }
 import ./messages { Call, DiskId, ImageId, Message, means_sleep }
+import ./power { Wattage }
 
 pub type PacketId = Size
 
@@ -51,6 +52,10 @@ pub fn Cluster.perform(edit self, intent: Intent) -> PacketId? {
       and (station.order == was.order
         or (station.order == was.order + 1
           and intent == if means_sleep(was.order) { :wake(id) } else { :sleep(id) }))
+  }
+
+  claim if intent is :wake(id) {
+    id < @disks.size and not means_sleep(@ledger.stations[id].order)
   }
 
   packet = @send(@ledger.perform(intent))
@@ -114,6 +119,15 @@ pub proof fn saved_stays_awake(cluster: Cluster, image: ImageId) {
       is_awake(cluster.disks[id], cluster.ledger) and cluster.disks[id].held(image) >= entry.saved
     }
   }
+}
+
+// A disk counts as drawing its asleep wattage only if it's asleep, has said so, and hasn't been
+// told to wake since.
+pub spec fn Cluster.most_draw(self, wattages: [Wattage]) -> Int {
+  range_list(0, wattages.size).sum(id => {
+    is_off = id < @disks.size and @disks[id].is_asleep() and @ledger.stations[id].is_down()
+    if is_off { wattages[id].asleep } else { wattages[id].awake }
+  })
 }
 
 // The rest of this file defines the terms that the claims use.

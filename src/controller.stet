@@ -111,6 +111,7 @@ pub fn Controller.take_call(edit self, call: Call, ledger: Ledger) -> List<Inten
 // If this returns nothing, no more rounds are needed until the controller hears something.
 pub fn Controller.round(edit self, ledger: Ledger) -> List<Intent> {
   claim @lets_go_before_sleep(result, ledger)
+  claim @follows_plan(result, ledger) and @wakes_all_needed(result, ledger.stations)
 
   var intents = List<Intent>()
   for image in replace(edit @to_review, Set()) {
@@ -274,16 +275,22 @@ fn Controller.changes_of_stay(edit self, ledger: Ledger) -> List<Intent> {
 // A needed disk is woken at once. An extra one waits until others have made room by sleeping.
 fn Controller.power_orders(self, ledger: Ledger) -> List<Intent> {
   claim every intent in result { intent is :sleep(_) | :wake(_) }
+  claim @follows_plan(result, ledger) and @wakes_all_needed(result, ledger.stations)
 
   var intents = List<Intent>()
   var draw = total_draw(@wattages, disk => @may_draw_power(disk, ledger))
   for disk, station in ledger.stations {
+    invariant every intent in intents { intent is :sleep(other) | :wake(other) and other < disk }
+    invariant @follows_plan(intents, ledger) and @wakes_all_needed(intents, ledger.stations[..disk])
+    invariant draw == @most_draw(intents, ledger)
+
     match (@plan.roles[disk], means_sleep(station.order)) {
       (:asleep, false) => intents.push(:sleep(disk))
       (:needed, true) => intents.push(:wake(disk))
       (:extra, true) => {
         added = if station.is_down() { @wattages[disk].saving() } else { 0 }
         if draw + added > @plan.allowance { continue }
+        proof waking_adds_the_saving(self, intents, ledger, disk)
         draw += added
         intents.push(:wake(disk))
       }
@@ -335,6 +342,24 @@ fn Controller.may_draw_power(self, disk: DiskId, ledger: Ledger) -> Bool {
   @plan.roles[disk] is :needed or not ledger.stations[disk].is_down()
 }
 
+proof fn waking_adds_the_saving(
+  controller: Controller,
+  intents: [Intent],
+  ledger: Ledger,
+  disk: DiskId,
+) {
+  require disk < ledger.stations.size,
+    controller.plan.roles.get(disk) == :extra,
+    not intents.has(:wake(disk))
+  claim controller.most_draw(intents + [:wake(disk)], ledger)
+    == controller.most_draw(intents, ledger)
+      + if ledger.stations[disk].is_down() and disk < controller.wattages.size {
+        controller.wattages[disk].awake - controller.wattages[disk].asleep
+      } else {
+        0
+      }
+}
+
 // The rest of this file defines the terms that the claims use.
 
 // Says whether the disk has answered the roll call, and isn't taken to have crashed.
@@ -364,4 +389,34 @@ spec fn Controller.lets_go_of_the_rest(self, intents: [Intent], stations: [Stati
   every disk, station in stations {
     @trusts(disk) or not station.is_staying or intents.has(:let_go(disk))
   }
+}
+
+// Says whether these put to sleep only disks that the plan doesn't keep, and wake only ones that it
+// does. If one of those is an extra disk, then all that may be awake has to fit the allowance.
+pub spec fn Controller.follows_plan(self, intents: [Intent], ledger: Ledger) -> Bool {
+  every intent in intents {
+    match intent {
+      :sleep(disk) => @plan.roles.get(disk) == :asleep
+      :wake(disk) => @plan.roles.get(disk) == :needed
+        or (@plan.roles.get(disk) == :extra and @most_draw(intents, ledger) <= @plan.allowance)
+      else => true
+    }
+  }
+}
+
+pub spec fn Controller.wakes_all_needed(self, intents: [Intent], stations: [Station]) -> Bool {
+  every disk, station in stations {
+    if @plan.roles.get(disk) == :needed and means_sleep(station.order) { intents.has(:wake(disk)) }
+  }
+}
+
+// A disk counts as asleep only if it has said so, and neither the plan nor these intents wake it.
+pub spec fn Controller.most_draw(self, intents: [Intent], ledger: Ledger) -> Int {
+  range_list(0, @wattages.size).sum(disk => {
+    stays_down = ledger.stations.get(disk) is some(station)
+      and station.is_down()
+      and @plan.roles.get(disk) != :needed
+      and not intents.has(:wake(disk))
+    if stays_down { @wattages[disk].asleep } else { @wattages[disk].awake }
+  })
 }

@@ -85,6 +85,11 @@ pub fn Ledger.perform(edit self, intent: Intent) -> Message? {
     }
   }
 
+  // Each new power order is sent.
+  claim every disk, station in @stations {
+    station.order == (old @stations)[disk].order or result == :to_disk(disk, :obey(station.order))
+  }
+
   match intent {
     :keep(disk) => {
       @stations[disk].is_staying = @stations[disk].is_up()

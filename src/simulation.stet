@@ -4,8 +4,8 @@ import ./controller { Controller, plan_for, round_length }
 import ./dome { Dome, first_wait, next_wait }
 import ./faults { Faults, Network, random_crashes }
 import ./history { Fact, Record }
-import ./ledger { Intent }
-import ./messages { Call, DiskId, ImageId, Reply, Request, Version }
+import ./ledger { Intent, Ledger }
+import ./messages { Call, DiskId, ImageId, Reply, Request, Version, means_sleep }
 import ./plan { Plan }
 import ./scenario { Action, Node, Scenario }
 
@@ -179,6 +179,11 @@ fn Simulation.begin_plan(edit self) {
 }
 
 fn Simulation.round(edit self) {
+  // A disk that the plan needs is woken at once.
+  claim every disk, station in @cluster.ledger.stations {
+    if @controller.plan.roles.get(disk) == :needed { not means_sleep(station.order) }
+  }
+
   intents = @controller.round(@cluster.ledger)
   @perform(intents)
   if not intents.is_empty() { @schedule_round() }
@@ -190,10 +195,21 @@ fn Simulation.schedule_round(edit self) {
 
 fn Simulation.perform(edit self, intents: [Intent]) {
   proved require @controller.lets_go_before_sleep(intents, @cluster.ledger)
+  proved require @controller.follows_plan(intents, @cluster.ledger)
+  claim @controller == (old self).controller and @has_given(intents, (old self).cluster.ledger)
+
+  // Any disk but a needed one is woken only if all that may then be awake fits the allowance.
+  claim every disk, station in @cluster.ledger.stations {
+    is_woken =
+      means_sleep((old self).cluster.ledger.stations[disk].order) and not means_sleep(station.order)
+    if is_woken and @controller.plan.roles.get(disk) != :needed {
+      @cluster.most_draw(@controller.wattages) <= @controller.plan.allowance
+    }
+  }
 
   for at, intent in intents {
     invariant @controller == (old self).controller
-    invariant @cluster.ledger.stations.size == (old self).cluster.ledger.stations.size
+    invariant @has_given(intents[..at], (old self).cluster.ledger)
     invariant every disk, station in @cluster.ledger.stations {
       if station.is_staying and not @controller.trusts(disk) {
         (old self).cluster.ledger.stations[disk].is_staying and not intents[..at].has(:let_go(disk))
@@ -309,4 +325,19 @@ fn Simulation.record(edit self, take fact: Fact) {
   proved require if fact is :allowed(plan) { plan.has_true_draw(@controller.wattages) }
 
   @history.push(Record { at: @now, fact })
+}
+
+// Says whether the orders to wake among these have been given since `earlier`, and no others.
+spec fn Simulation.has_given(self, intents: [Intent], earlier: Ledger) -> Bool {
+  @cluster.ledger.stations.size == earlier.stations.size
+    and every disk, station in @cluster.ledger.stations {
+      was = earlier.stations[disk]
+      if intents.has(:wake(disk)) {
+        not means_sleep(station.order)
+      } else {
+        station.obeyed == was.obeyed
+          and (station.order == was.order
+            or (intents.has(:sleep(disk)) and not means_sleep(was.order)))
+      }
+    }
 }
