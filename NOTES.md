@@ -30,6 +30,9 @@
   are awake hold it for the others. A version that's replaced first counts as saved with the newer one.
 - A diverted copy is removed once all of the image's homes have it, and one of them is staying awake.
   If the stand-in is asleep by then, that waits until it wakes.
+- A saved version counts as diverted from a home that lacks it, if a try at writing it passed the home
+  over, or if the home is asleep, spinning up or crashed while it's still the newest. An image counts as
+  returned when the home catches up with all that was diverted, even by getting a newer write.
 - A disk that doesn't answer for five seconds is taken to have crashed. Its writes are diverted, and
   no disk sleeps by relying on it. The plan isn't changed, so reads that need it wait for it, and
   disks that were to sleep may stay awake beyond the allowance.

@@ -39,6 +39,7 @@ pub type Simulation {
   spins_up_at: Map<DiskId, Duration> = Map(),
   down_until: Map<Node, Duration> = Map(),
   unseen_plan: Plan? = none,  // Its allowance was set while the controller was down.
+  passed_over: Set<(DiskId, ImageId, Version)> = Set(),  // Homes that a write was sent without.
 }
 
 pub fn run(scenario: Scenario, faults: Faults) -> Simulation {
@@ -246,14 +247,25 @@ fn Simulation.arrive(edit self, packet: PacketId, age: Duration) {
     :from_disk(_, _) | :from_dome(_) if @is_down(:controller) => {}
     :to_disk(disk, request) => @arrive_at_disk(packet, disk, request)
     :from_disk(disk, reply) => @arrive_at_controller(packet, disk, reply, age)
-    :from_dome(call) => {
-      @perform(@controller.take_call(call, @cluster.ledger))
-      @schedule_round()
-    }
+    :from_dome(call) => @take_call(call)
     :to_dome(outcome) => if @dome.hear(outcome) and outcome is :answer(read, image, version) {
       @record(:answered(read, image, version))
     }
   }
+}
+
+fn Simulation.take_call(edit self, call: Call) {
+  intents = @controller.take_call(call, @cluster.ledger)
+  if intents.first() is some(:store(image, version, _)) {
+    for home in @cluster.ledger.entries[image].homes {
+      if not intents.has(:store(image, version, home)) {
+        _ = @passed_over.add((home, image, version))
+      }
+    }
+  }
+
+  @perform(intents)
+  @schedule_round()
 }
 
 fn Simulation.arrive_at_disk(edit self, packet: PacketId, disk: DiskId, request: Request) {
@@ -293,12 +305,13 @@ fn Simulation.arrive_at_controller(
   @schedule_round()
 }
 
-// Returns the homes that a write wasn't sent to, or that were in no state to take it.
+// Returns the homes that lack a version because some try at writing it passed them over, or because
+// they're in no state to take it.
 fn Simulation.homes_left_out(self, image: ImageId, version: Version) -> List<DiskId> {
-  entry = @cluster.ledger.entries[image]
-  entry.homes.filter(home => {
+  @cluster.ledger.entries[image].homes.filter(home => {
     disk = @cluster.disks[home]
-    disk.held(image) < version and (entry.replica(home).sent < version or not disk.is_spinning)
+    disk.held(image) < version
+      and (@passed_over.has((home, image, version)) or not disk.is_spinning)
   })
 }
 

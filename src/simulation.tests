@@ -2,6 +2,7 @@ import ./faults { DelayMs, Percent }
 import ./messages { means_sleep }
 import ./samples { Crashes, Loss, Watts, busy_hour, rough_faults }
 import ./scenario { parse }
+import ./traffic { Amount, Diversions }
 
 const one_night = """
   disk ridge 5 W
@@ -242,4 +243,87 @@ test "those runs do put disks to sleep while others have stopped answering" {
   var tried = 0
   for seed in 0..40 { tried += check_orders_to_sleep(seed) }
   expect tried >= 10
+}
+
+// Returns the homes that the next event will leave out of a write, with its image and version.
+fn Simulation.about_to_pass_over(self) -> List<(DiskId, ImageId, Version)> {
+  :arrive(packet, _, _) = (@agenda.peek() else return []).event else return []
+  :from_dome(:write(image, version)) = @cluster.in_flight[packet] else return []
+  if @is_down(:controller) { return [] }
+
+  var trial = copy @controller
+  targets = trial.take_call(:write(image, version), @cluster.ledger)
+    .filter_map(intent => if intent is :store(_, _, disk) { disk } else { none })
+  if targets.is_empty() { return [] }
+  @cluster.ledger.entries[image].homes
+    .filter(home => not targets.has(home))
+    .map(home => (home, image, version))
+}
+
+fn plus(amount: Amount, megabytes: u32) -> Amount {
+  Amount { versions: amount.versions + 1, megabytes: amount.megabytes + megabytes }
+}
+
+// Looks at every disk's platters after each event, without the history, and compares what it saw
+// with the report's figures. Returns those.
+fn check_diversions(seed: Int, end: Duration) -> List<Diversions> {
+  scenario = busy_hour(seed, 10)
+  var simulation = Simulation.new(scenario, rough_faults(seed))
+  var seen = List.filled(scenario.disks.size, Diversions {})
+  var passed_over = Set<(DiskId, ImageId, Version)>(), diverted = Set<(DiskId, ImageId, Version)>()
+  var due = Map<(DiskId, ImageId), Version>(), had = Map<(DiskId, ImageId), Version>()
+  loop {
+    passed_over.extend(simulation.about_to_pass_over())
+    if not simulation.step_before(end) { break }
+    for id, image in scenario.images {
+      saved = simulation.cluster.ledger.entries[id].saved
+      for disk in simulation.cluster.disks {
+        edit row = seen[disk.id]
+        held = disk.held(id)
+        if not image.homes.has(disk.id) {
+          if held > replace(edit had.get_or_insert((disk.id, id), 0), held) {
+            row.stood_in = plus(row.stood_in, image.megabytes)
+          }
+        } else if held < saved
+            and (not disk.is_spinning or passed_over.has((disk.id, id, saved)))
+            and diverted.add((disk.id, id, saved)) {
+          row.diverted = plus(row.diverted, image.megabytes)
+          due[(disk.id, id)] = saved
+        } else if due.get((disk.id, id)) is some(version) and held >= version {
+          row.returned = plus(row.returned, image.megabytes)
+          _ = due.swap_remove((disk.id, id))
+        }
+      }
+    }
+  }
+
+  for id, image in scenario.images {
+    for disk in simulation.cluster.disks {
+      edit row = seen[disk.id]
+      if not image.homes.has(disk.id) {
+        if disk.held(id) > 0 { row.still_held = plus(row.still_held, image.megabytes) }
+      } else if disk.held(id) < simulation.cluster.ledger.entries[id].saved {
+        row.still_owed = plus(row.still_owed, image.megabytes)
+      }
+    }
+  }
+
+  expect traffic.count(scenario, simulation.history).disks == seen
+  seen
+}
+
+test "whatever goes wrong, the diverted data that's reported is what the disks went through" (
+  seed: Int,
+  minutes: u8,
+  seconds: u8,
+) {
+  _ = check_diversions(seed, 1m * (60 - minutes % 60) + 1s * (seconds % 30))
+}
+
+test "those runs do have something in each of the figures" {
+  var rows = List<Diversions>()
+  for seed in 0..30 { rows.append(check_diversions(seed, 59m + 3s)) }
+  expect rows.any(row => row.diverted.versions > row.returned.versions > 0)
+  expect rows.any(row => row.stood_in.versions > row.still_held.versions > 0)
+  expect rows.any(row => row.still_owed.versions > 1)
 }

@@ -35,14 +35,29 @@ pub fn count(scenario: Scenario, history: [Record]) -> Traffic {
   var saved = copy at_start
   var at_home = Map<(DiskId, ImageId), Version>(), missed = Map<(DiskId, ImageId), Version>()
   var held = Set<(DiskId, ImageId)>()
+
+  // For each home, the images whose newest saved version was sent to it, but isn't stored yet.
+  var on_the_way = List.filled(scenario.disks.size, Set<ImageId>())
   for record in history {
+    if record.fact is :crashed(_) { traffic.crashes += 1 }
     match record.fact {
       :called(:write(_, _)) => traffic.writes += 1
       :saved(image, version, missed_by) => {
         traffic.writes_saved += version - replace(edit saved[image], version)
-        for home in missed_by {
+        for home in images[image].homes {
+          if missed_by.has(home) {
+            traffic.disks[home].diverted.add(images[image].megabytes)
+            missed[(home, image)] = version
+            _ = on_the_way[home].swap_remove(image)
+          } else if (at_home.get((home, image)) else 0) < version {
+            _ = on_the_way[home].add(image)
+          }
+        }
+      }
+      :slept(home) | :crashed(:disk(home)) => {
+        for image in replace(edit on_the_way[home], Set()) {
           traffic.disks[home].diverted.add(images[image].megabytes)
-          missed[(home, image)] = version
+          missed[(home, image)] = saved[image]
         }
       }
       :stored(disk, image, _) if not images[image].homes.has(disk) => {
@@ -51,6 +66,7 @@ pub fn count(scenario: Scenario, history: [Record]) -> Traffic {
       }
       :stored(home, image, version) => {
         at_home[(home, image)] = version
+        if version >= saved[image] { _ = on_the_way[home].swap_remove(image) }
         if missed.get((home, image)) is some(due) and version >= due {
           traffic.disks[home].returned.add(images[image].megabytes)
           _ = missed.swap_remove((home, image))
@@ -62,8 +78,7 @@ pub fn count(scenario: Scenario, history: [Record]) -> Traffic {
         traffic.reads_answered += 1
         if version == 0 { traffic.reads_too_early += 1 }
       }
-      :crashed(_) => traffic.crashes += 1
-      :allowed(_) | :planned(_) | :slept(_) | :woke(_) | :restarted(_) => {}
+      :allowed(_) | :planned(_) | :crashed(:controller) | :woke(_) | :restarted(_) => {}
     }
   }
 

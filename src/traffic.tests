@@ -1,4 +1,5 @@
 import ./faults { Faults }
+import ./history { Fact }
 import ./scenario { parse }
 import ./simulation
 
@@ -62,4 +63,45 @@ test "what's said to be owed and held is what the disks lack and have" (seed: In
   expect traffic.disks[0].still_held.versions == min(ridge.held(1), 1)
   expect traffic.disks[1].still_owed.versions
     == [0, 1].count(image => col.held(image) < run.cluster.ledger.entries[image].saved)
+}
+
+// The home is running, but the controller gives up on it when enough messages are lost. It may then
+// send the write there again before the stand-in's confirmation gets through.
+test "a write that only a stand-in has when it's saved was diverted from its home" {
+  scenario = parse("""
+    disk ridge 5 W
+    disk col 6 W
+    new image comet 1 MB on ridge
+    17:00 allowance 11 W
+    17:50 write comet
+    23:00 end
+    """)
+  var diverted_runs = 0
+  for seed in 1..=200 {
+    history = simulation.run(scenario, Faults { seed, loss: 40, repeats: 2, max_delay: 50 }).history
+    saved_at = history.find_where(record => record.fact is :saved(_, _, _)) else panic("it's saved")
+    if history[..saved_at].any(record => record.fact is :stored(0, _, _)) { continue }
+    diverted_runs += 1
+    expect count(scenario, history).disks == [
+      Diversions { diverted: amount(1, 1), returned: amount(1, 1) },
+      Diversions { stood_in: amount(1, 1) },
+    ]
+  }
+
+  expect diverted_runs > 0
+}
+
+test "a write is diverted from a home that stops before storing it, and is counted once" {
+  scenario = parse("{night}\n23:00 end")
+  stop: Fact = each(Fact.slept(1), Fact.crashed(:disk(1)))
+  facts: List<Fact> = [
+    :stored(0, 0, 2),
+    :saved(0, 2, []),
+    stop,
+    :crashed(:disk(1)),
+    :stored(1, 0, 2),
+    :slept(1),
+  ]
+  expect count(scenario, facts.map(fact => Record { at: 22h, fact })).disks
+    == [Diversions {}, Diversions { diverted: amount(1, 100), returned: amount(1, 100) }]
 }
