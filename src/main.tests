@@ -144,3 +144,41 @@ test "the timeline comes before the report" with scenarios {
       == "{expected}\n\n" + run_command("night {calm}").stdout
   })
 }
+
+test "each figure of the diverted data is in its own column" with scenarios {
+  input = """
+    disk ridge 5 W
+    disk col 9 W
+    image m31 100 MB on ridge
+    new image comet 40 MB on col
+    new image nova 7 MB on col
+    18:00 allowance 5 W
+    18:30 read comet
+    19:00 write comet
+    19:30 write comet
+    20:00 allowance 14 W
+    21:00 crash col for 600 min
+    21:00 crash controller for 1 min
+    21:30 write nova
+    21:40 write m31
+    22:00 end
+    """
+  expected = """
+    DIVERTED DATA, in versions
+    disk   diverted from it  returned to it  still owed  held for others  still held
+    ridge                 -               -           -        3 (87 MB)    1 (7 MB)
+    col           3 (87 MB)       1 (40 MB)    1 (7 MB)                -           -
+    The run ended before everything had gone home and been cleared.
+
+    SERVICE
+    Writes saved: 4 of 4
+    Reads answered: 1 of 1, 1 before the image existed
+    """
+  with_tool(() => {
+    output = run_command("- {calm} --timeline", input: input).stdout
+    expect output.contains(expected)
+    expect output.contains("day 1 18:30:00  a reader is told that comet doesn't exist yet\n")
+    expect output.contains("day 1 21:01:00  the controller restarts\n")
+    expect output.contains("day 1 21:40:00  m31 v2 is saved\n")
+  })
+}

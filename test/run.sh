@@ -19,3 +19,10 @@ code=0
 printf '\377' | "$PROGRAM" - 2> out || code=$?
 [ "$code" = 2 ]
 expect_text "the scenario isn't UTF-8"
+
+if [ -w /dev/full ]; then
+  code=0
+  "$PROGRAM" "$example" > /dev/full 2> out || code=$?
+  [ "$code" = 3 ]
+  expect_text 'the report is incomplete'
+fi
