@@ -8,6 +8,9 @@
   copied to other disks to let it.
 - **Is replacing a diverted version by a newer one a removal?** It's taken not to be. Only the newest
   version of an image is kept, on a home or on a stand-in.
+- **Is a disk that has crashed "staying awake"?** Not once the controller has noticed. But it doesn't
+  poll idle disks, so a disk may sleep by relying on one that crashed after it last answered. Nothing
+  is lost, and reads wait for the restart.
 
 ## Rules that must always hold
 1. A disk is told to sleep only when everything current on it is confirmed on a disk staying awake.
@@ -26,6 +29,7 @@
   Spare power goes first to disks that are awake, and then to those that cost least to wake.
 - At least one disk stays awake, to take the camera's writes.
 - An image that has never reached a home needs no home awake. Its stand-in hands it on before sleeping.
+  That's judged when the plan is made, and the plan isn't changed if the image reaches a home later.
 - A write is saved once one disk confirms it. If no awake disk is free to stand in, the homes that
   are awake hold it for the others. A version that's replaced first counts as saved with the newer one.
 - A diverted copy is removed once all of the image's homes have it, and one of them is staying awake.

@@ -42,8 +42,9 @@ Each name is one word, and is declared before it's used.
 - **The dome** (src/dome.stet) repeats each write and read until it's answered.
 
 ## What's proved
-These hold for any number of disks and images, any plan, any crashes of disks, and messages that are
-lost, repeated or delivered in any order (src/cluster.stet, with src/ledger.stet and src/disk.stet).
+**The data.** These hold for any number of disks and images, any plan, any crashes of disks, and
+messages that are lost, repeated or delivered in any order (src/cluster.stet, with src/ledger.stet
+and src/disk.stet).
 - A disk is told to sleep only when each version on it, even in its cache, is on the platters of an
   awake disk that the controller is keeping awake, or a newer version is.
 - A disk is asked for an image only after it has finished waking, and serves nothing older than what
@@ -53,16 +54,45 @@ lost, repeated or delivered in any order (src/cluster.stet, with src/ledger.stet
 - Once the camera is told that a version is saved, it or a newer one is always on a disk that's awake
   and hasn't been told to sleep.
 
-The proofs take it that the ledger and the platters survive crashes, so to them a crash of the
-controller is just lost messages. A disk that has crashed still counts as awake: it has its data,
-but can't serve it until it restarts. A version's number stands for its pixels.
+These take it that the ledger and the platters survive crashes, so to them a crash of the controller
+is just lost messages. A disk that has crashed still counts as awake: it has its data, but can't
+serve it until it restarts. A version's number stands for its pixels.
+
+**The orders to sleep and wake** (src/controller.stet and src/simulation.stet).
+- No disk is told to sleep by relying on one that hasn't answered the roll call, or that's taken to
+  have crashed. That the controller notices a crash is only tested.
+- A disk that the plan keeps gets no new order to sleep. By the end of each of the controller's
+  rounds, every disk that the plan needs is awake or has been told to wake.
+- Any other disk is told to wake only if the draw then fits the allowance. That counts every disk as
+  awake unless it's asleep, has said so, and hasn't been told to wake since.
+
+**The plan** (src/plan.stet and src/cover.stet).
+- Its draw is what its disks draw, awake or asleep.
+- It keeps at least one disk awake, and a home of every image that a home had confirmed when the
+  plan was made. It goes over its allowance only if it has no extra disks. That it's the cheapest
+  is only tested.
+
+**The report** (src/report.stet and src/energy.stet).
+- It has a TOO SMALL line for every allowance in the run's history that's below its plan's draw, even
+  if the controller never saw it. The all-clear is given only if there is no such allowance.
+- That the history has each of the scenario's allowances, and the figures in that line, are only
+  tested.
+
+The claims are about calls that return. They don't rule out a panic or an overflow.
 
 ## What's only tested
-- That things get done: writes are saved, reads are answered, disks do sleep, and data goes home and
-  is cleared. Random scenarios check this under loss, repeats, delays and crashes of every node.
-- That a plan has a home of every stored image, and fits whenever any such plan could, against
-  trying every set of a few disks. With many disks the search may be cut short, and a warning that
-  an allowance is too small then says so.
-- Reading the scenario, the simulator, and the report's figures. The energy is compared with a meter
-  on the simulated disks.
+Most of these use random scenarios with up to five disks, under loss, repeats, delays and crashes of
+every node.
+- That things get done: writes are saved, reads are answered, disks do sleep, extra disks do wake,
+  and data goes home and is cleared.
+- That a crashed disk is no longer relied on after a roll call, or five seconds after it's sent a
+  version. A test that knows which disks are down watches every order to sleep.
+- That a plan fits whenever any plan could, and an allowance is called too small just when none
+  could, against trying every set of a few disks. With many disks the search may be cut short, and
+  the warning then says so. Which disks get spare power is tested on four disks.
+- The energy of each disk and each allowance, and the time and energy over it, against a meter on the
+  simulated disks.
+- All five figures of the diverted data, against watching every disk's platters.
+- Reading the scenario, the timeline, the counts of writes and reads, and the report's wording and
+  rounding. The wording is tested on fixed runs.
 - Size: 99 disks, 100,000 images and 40,000 writes take a few seconds.
