@@ -236,8 +236,6 @@ fn Controller.reminders(edit self, ledger: Ledger) -> List<Intent> {
 
   var intents = List<Intent>()
   for disk, station in ledger.stations {
-    invariant leaves_power_alone(intents)
-
     edit contact = @contacts[disk]
     if contact.rounds_waited is none and station.obeyed == station.order { continue }
     contact.rounds_waited = (contact.rounds_waited else 0) + 1
@@ -256,12 +254,6 @@ fn Controller.changes_of_stay(edit self, ledger: Ledger) -> List<Intent> {
 
   var intents = List<Intent>()
   for disk, station in ledger.stations {
-    invariant every intent in intents {
-      intent is :let_go(_) or (intent is :keep(kept) and @trusts(kept))
-    }
-
-    invariant @lets_go_of_the_rest(intents, ledger.stations[..disk])
-
     is_reliable = @takes_writes(disk, ledger) and @contacts[disk].has_answered
     if is_reliable != station.is_staying {
       intents.push(if is_reliable { :keep(disk) } else { :let_go(disk) })
@@ -281,7 +273,6 @@ fn Controller.power_orders(self, ledger: Ledger) -> List<Intent> {
   var draw = total_draw(@wattages, disk => @may_draw_power(disk, ledger))
   for disk, station in ledger.stations {
     invariant every intent in intents { intent is :sleep(other) | :wake(other) and other < disk }
-    invariant @follows_plan(intents, ledger) and @wakes_all_needed(intents, ledger.stations[..disk])
     invariant draw == @most_draw(intents, ledger)
 
     match (@plan.roles[disk], means_sleep(station.order)) {

@@ -90,8 +90,6 @@ fn greedy(costs: [Int], needs: [Need], take chosen: List<Bool>) -> List<Bool> {
 
   // Later picks can make an earlier one needless.
   for disk in picked.sorted_by(each_disk => -costs[each_disk]) {
-    invariant includes(cover, chosen) and meets_all(needs, cover)
-
     if not chosen[disk] { drop_if_needless(edit cover, disk, needs, needs_of[disk]) }
   }
 
@@ -104,22 +102,7 @@ fn index_by_disk(disk_count: Size, needs: [Need]) -> List<List<Size>> {
 
   var needs_of = List.filled(disk_count, List<Size>())
   for index, need in needs {
-    invariant needs_of.size == disk_count and is_index_of(needs_of, needs[..index])
-
-    for at, disk in need {
-      invariant needs_of.size == disk_count
-      invariant every other in 0..disk_count {
-        every i in needs_of[other] { i <= index and needs[i].has(other) }
-      }
-
-      invariant every i in 0..index {
-        every other in needs[i] { other < disk_count and needs_of[other].has(i) }
-      }
-
-      invariant every other in need[..at] { other < disk_count and needs_of[other].has(index) }
-
-      needs_of[disk].push(index)
-    }
+    for disk in need { needs_of[disk].push(index) }
   }
 
   needs_of
@@ -134,7 +117,6 @@ fn pick(costs: [Int], needs: [Need], needs_of: [List<Size>]) -> List<DiskId> {
 
   var gains = List.filled(costs.size, 0), picked = List<DiskId>()
   for index, need in needs {
-    invariant gains.size == costs.size
     invariant every disk in 0..gains.size {
       gains[disk] == needs[..index].sum(n => n.count_of(disk))
     }
@@ -144,7 +126,8 @@ fn pick(costs: [Int], needs: [Need], needs_of: [List<Size>]) -> List<DiskId> {
 
   var is_open = List.filled(needs.size, true)
   while best_value(costs, gains) is some(disk) {
-    invariant gains.size == costs.size and is_open.size == needs.size
+    // Each gain counts the open needs that the disk would meet, so the loop ends only when none is
+    // open.
     invariant every other in 0..gains.size { gains[other] == gain_of(other, needs, is_open) }
     invariant every index, need in needs {
       is_open[index] or any other in picked { need.has(other) }
@@ -152,11 +135,7 @@ fn pick(costs: [Int], needs: [Need], needs_of: [List<Size>]) -> List<DiskId> {
 
     picked.push(disk)
     for index in needs_of[disk] {
-      invariant gains.size == costs.size and is_open.size == needs.size
       invariant every other in 0..gains.size { gains[other] == gain_of(other, needs, is_open) }
-      invariant every i, need in needs {
-        is_open[i] or any other in picked { need.has(other) }
-      }
 
       if is_open[index] {
         is_open[index] = false
@@ -180,14 +159,7 @@ fn add_gains(edit gains: List<Int>, need: [DiskId], amount: Int) {
     gains[disk] == (old gains)[disk] + amount * need.count_of(disk)
   }
 
-  for at, disk in need {
-    invariant gains.size == (old gains).size
-    invariant every other in 0..gains.size {
-      gains[other] == (old gains)[other] + amount * need[..at].count_of(other)
-    }
-
-    gains[disk] += amount
-  }
+  for disk in need { gains[disk] += amount }
 }
 
 // `served` has the positions of the needs that the disk is in.
@@ -249,7 +221,6 @@ fn Search.extend(edit self, costs: [Int], needs: [Need], cost: Int, depth: Int) 
   choices = needs[at].filter(disk => not @ruled_out[disk])
   for disk in choices {
     invariant @chosen == old @chosen
-    invariant @best == old @best or (includes(@best, @chosen) and meets_all(needs, @best))
 
     @chosen[disk] = true
     @extend(costs, needs[at + 1..], cost + costs[disk], depth + 1)

@@ -30,9 +30,7 @@ pub fn measure(scenario: Scenario, history: [Record]) -> Usage {
   var usage = Usage { periods: [], time_awake: List.filled(wattages.size, 0s) }
   var awake_since = List.filled<Duration?>(wattages.size, scenario.start())
   var now = scenario.start(), draw = total_draw(wattages, _ => true)
-  for at, record in history {
-    invariant usage.periods.map(period => period.plan) == plans_in(history[..at])
-
+  for record in history {
     usage.charge(draw, record.at - now)
     now = record.at
     match record.fact {

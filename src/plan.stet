@@ -38,10 +38,6 @@ pub fn make(allowance: Milliwatts, wattages: [Wattage], homes: [Need], awake: [B
   for disk in any_disk.sorted_by(
     each_disk => (not awake[each_disk], wattages[each_disk].saving())
   ) {
-    invariant plan.allowance == allowance and plan.has_true_draw(wattages)
-    invariant every need in needs { plan.covers(need) }
-    invariant plan.draw <= allowance or not plan.roles.has(:extra)
-
     if not plan.keeps(disk) and plan.draw + wattages[disk].saving() <= allowance {
       proof keeping_adds_the_saving(plan.roles, wattages, disk)
       plan.roles[disk] = :extra

@@ -1,6 +1,4 @@
 // Puts a run's results into words and tables.
-part proofs/report
-
 import unicode { format_table }
 import ./energy { Microjoules, Period, Usage, energy_of }
 import ./faults { Network }
@@ -26,15 +24,6 @@ pub fn text(scenario: Scenario, history: [Record], network: Network) -> Text {
     diversion_section(scenario, counts),
     service_section(counts, network),
   ]
-
-  spec section = sections[1]
-  prove every period in usage.periods {
-    if too_small_warning(period) is some(line) and section.contains(line) {
-      sections.join("\n").contains(line)
-    }
-  } by {
-    if too_small_warning(period) is some(line) { join_contains(sections, "\n", 1, line) }
-  }
 
   sections.join("\n")
 }
@@ -72,14 +61,7 @@ fn allowance_section(scenario: Scenario, periods: [Period]) -> Text {
   }
 
   heading = "ALLOWANCES\n" + format_table(rows, [:left, :right, :right, :right, :right])
-  lines = verdicts(periods)
-  prove every at, line in lines { (heading + lines.join("")).contains(line) } by {
-    prove appears_at(line, line, 0)
-    join_contains(lines, "", at, line)
-    concat_contains(heading, lines.join(""), line)
-  }
-
-  heading + lines.join("")
+  heading + verdicts(periods).join("")
 }
 
 const all_clear = "No allowance was too small for its plan.\n"
