@@ -40,7 +40,8 @@
 - A disk that doesn't answer for five seconds is taken to have crashed. Its writes are diverted, and
   no disk sleeps by relying on it. The plan isn't changed, so reads that need it wait for it, and
   disks that were to sleep may stay awake beyond the allowance.
-- An answer that's more than five seconds old is no sign of life. The nodes' clocks are taken to agree.
+- An answer that's more than ten seconds old, the longest `--delay`, is no sign of life. The nodes'
+  clocks are taken to agree.
 - Each new plan, and each restart of the controller, begins with a roll call, and no disk is relied
   on until it has answered. After that, a crash isn't noticed until the disk is asked for something.
   An order to sleep that was already given stands.

@@ -13,6 +13,9 @@ pub const round_length = 1s
 // After this many rounds with no answer, a disk is taken to have crashed until it's heard from.
 const patience = 5
 
+// No message takes longer than this to arrive, so an older one is a repeat.
+const longest_delay = 10s
+
 // It starts as a roll call, since a disk may have crashed while nothing was being asked of it.
 data Contact { has_answered: Bool = false, rounds_waited: Int? = 0 }
 
@@ -78,10 +81,10 @@ fn needed_homes(entry: Entry) -> Need? {
   }
 }
 
-// `age` is how long ago the disk sent this. An old reply is no sign of life, since the disk may
+// `age` is how long ago the disk sent this. A late repeat is no sign of life, since the disk may
 // have crashed in the meantime.
 pub fn Controller.notice(edit self, disk: DiskId, reply: Reply, age: Duration) {
-  if age <= round_length * patience {
+  if age <= longest_delay {
     if @contacts[disk].is_silent() { @unpark(disk) }
     @contacts[disk] = Contact { has_answered: true, rounds_waited: none }
   }

@@ -103,15 +103,15 @@ test "nothing sleeps on the word of a disk that misses the roll call" {
   expect site.awake() == [0]
 }
 
-test "an answer is a sign of life for five seconds, and no longer" {
+test "an answer is a sign of life for ten seconds, and no longer" {
   var site = bench([5, 9], [[0, 1]])
   site.write(0, 1)
   site.cut_off = [0]
   site.allow(5)
-  site.controller.notice(0, :obeyed(0), 5001ms)
+  site.controller.notice(0, :obeyed(0), 10_001ms)
   site.run_rounds()
   expect site.awake() == [0, 1]
-  site.controller.notice(0, :obeyed(0), 5s)
+  site.controller.notice(0, :obeyed(0), 10s)
   site.run_rounds()
   expect site.awake() == [0]
 }

@@ -192,7 +192,7 @@ fn check_orders_to_sleep(seed: Int) -> Int {
     ledger = simulation.cluster.ledger
 
     // A crash has to be noticed at a roll call, or five seconds after the disk is sent a version.
-    // What it said in its last five seconds may still be taken as a sign of life.
+    // What it said in its last ten seconds may still be on its way.
     var has_roll_call = false
     for record in simulation.history[seen..] {
       match record.fact {
@@ -207,7 +207,7 @@ fn check_orders_to_sleep(seed: Int) -> Int {
     }
 
     for disk, at in crashed_at {
-      if now <= at + 5s { continue }
+      if now <= at + 10s { continue }
       if has_roll_call { noticed_by[disk] = now }
       for image, entry in ledger.entries {
         if entry.replica(disk).sent > before.entries[image].replica(disk).sent {
