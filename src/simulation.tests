@@ -178,6 +178,29 @@ test "a late repeat of a crashed disk's answer doesn't let another disk sleep" {
   expect not run(scenario, Faults { seed: each(0..10), repeats: 100 }).facts().has(:slept(1))
 }
 
+test "a disk that has waited to sleep doesn't rely on one that crashed in the meantime" {
+  scenario = parse("""
+    disk ridge 5 W
+    disk col 5 W
+    disk summit 20 W
+    image m31 1 MB on ridge summit
+    image m42 1 MB on col summit
+    17:00 allowance 30 W
+    17:55 crash col for 60 min
+    18:00 allowance 10 W
+    18:10 crash ridge for 110 min
+    19:30 read m31
+    21:00 end
+    """)
+  expect run(scenario, Faults {}).facts().last_items(5) == [
+    :restarted(:disk(1)),
+    :called(:read(0, 0)),
+    :answered(0, 0, 1),
+    :restarted(:disk(0)),
+    :slept(2),
+  ]
+}
+
 // Watches each new order to sleep, knowing which disks are down but not what the controller thinks.
 // Returns how many were given while a disk should have been taken to have crashed.
 fn check_orders_to_sleep(seed: Int) -> Int {
