@@ -36,6 +36,30 @@ pub fn busy_hour(seed: Int, last_allowance: Int) -> Scenario {
   parse("{text}1:00 allowance {last_allowance} W\n2:00 end")
 }
 
+// An hour with no writes or reads to show up a crash, and with long crashes that keep disks waiting
+// to sleep.
+pub fn quiet_hour(seed: Int) -> Scenario {
+  var rng = random.new(seed), text = ""
+  disks = List.filled_by(5, number => "d{number}")
+  for disk in disks { text.add("disk {disk} {1 + rng.below(9)} W\n") }
+  for image in 0..6 {
+    text.add("image i{image} 1 MB on {rng.sample(disks, 2).join(" ")}\n")
+  }
+
+  for minute in 0..60 {
+    time = "0:{minute.zero_pad(2)}"
+    if minute % 10 == 0 {
+      text.add("{time} allowance {if minute % 20 == 0 { 45 } else { 0 }} W\n")
+    }
+
+    if rng.chance(0.3) {
+      text.add("{time} crash d{rng.below(5)} for {2 + rng.below(8)} min\n")
+    }
+  }
+
+  parse("{text}1:00 end")
+}
+
 // Generated numbers lean toward small ones, which make for calm runs. These are mostly rough.
 pub fn rough_faults(seed: Int) -> Faults {
   var rng = random.stream(seed, 7)

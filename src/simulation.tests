@@ -1,6 +1,6 @@
 import ./faults { DelayMs, Percent }
 import ./messages { means_sleep }
-import ./samples { Crashes, Loss, Watts, busy_hour, rough_faults }
+import ./samples { Crashes, Loss, Watts, busy_hour, quiet_hour, rough_faults }
 import ./scenario { parse }
 import ./traffic { Amount, Diversions }
 
@@ -203,8 +203,7 @@ test "a disk that has waited to sleep doesn't rely on one that crashed in the me
 
 // Watches each new order to sleep, knowing which disks are down but not what the controller thinks.
 // Returns how many were given while a disk should have been taken to have crashed.
-fn check_orders_to_sleep(seed: Int) -> Int {
-  scenario = busy_hour(seed, 10)
+fn check_orders_to_sleep(scenario: Scenario, seed: Int) -> Int {
   var simulation = Simulation.new(scenario, rough_faults(seed)), tried = 0
   var crashed_at = Map<DiskId, Duration>(), noticed_by = Map<DiskId, Duration>()
   loop {
@@ -239,7 +238,12 @@ fn check_orders_to_sleep(seed: Int) -> Int {
       }
     }
 
-    dead = noticed_by.filter_map((disk, by) => if by <= now { disk } else { none })
+    // Even if the disk is asked for nothing, it has to be noticed within 25 seconds.
+    dead = crashed_at.filter_map((disk, at) => {
+      is_noticed = at + 25s <= now or (noticed_by.get(disk) is some(by) and by <= now)
+      if is_noticed { disk } else { none }
+    })
+
     for leaving in simulation.cluster.disks {
       order = ledger.stations[leaving.id].order
       if not means_sleep(order) or order == before.stations[leaving.id].order { continue }
@@ -259,13 +263,18 @@ fn check_orders_to_sleep(seed: Int) -> Int {
 test "whatever goes wrong, no disk sleeps by relying on one that has stopped answering" (
   seed: Int,
 ) {
-  _ = check_orders_to_sleep(seed)
+  _ = check_orders_to_sleep(busy_hour(seed, 10), seed)
+  _ = check_orders_to_sleep(quiet_hour(seed), seed)
 }
 
 test "those runs do put disks to sleep while others have stopped answering" {
-  var tried = 0
-  for seed in 0..40 { tried += check_orders_to_sleep(seed) }
-  expect tried >= 10
+  var busy = 0, quiet = 0
+  for seed in 0..40 {
+    busy += check_orders_to_sleep(busy_hour(seed, 10), seed)
+    quiet += check_orders_to_sleep(quiet_hour(seed), seed)
+  }
+
+  expect busy >= 10 and quiet >= 10
 }
 
 // Returns the homes that the next event will leave out of a write, with its image and version.
