@@ -8,9 +8,9 @@
   copied to other disks to let it.
 - **Is replacing a diverted version by a newer one a removal?** It's taken not to be. Only the newest
   version of an image is kept, on a home or on a stand-in.
-- **Is a disk that has crashed "staying awake"?** Not once the controller has noticed. But it doesn't
-  poll idle disks, so a disk may sleep by relying on one that crashed after it last answered. Nothing
-  is lost, and reads wait for the restart.
+- **Is a disk that has crashed "staying awake"?** Not once the controller has noticed, which takes up
+  to 25 seconds. So a disk may sleep by relying on one that has only just crashed, as it may on one
+  that's about to. Nothing is lost, and reads wait for the restart.
 
 ## Rules that must always hold
 1. A disk is told to sleep only when everything current on it is confirmed on a disk staying awake.
@@ -43,8 +43,9 @@
 - An answer that's more than ten seconds old, the longest `--delay`, is no sign of life. The nodes'
   clocks are taken to agree.
 - Each new plan, and each restart of the controller, begins with a roll call, and no disk is relied
-  on until it has answered. After that, a crash isn't noticed until the disk is asked for something.
-  An order to sleep that was already given stands.
+  on until it has answered. While a disk is waiting to sleep, those that are staying awake are polled
+  every ten seconds. Otherwise a crash isn't noticed until the disk is asked for something. An order
+  to sleep that was already given stands.
 - A crashed disk draws what it did before. A controller that's down takes up the latest allowance when
   it restarts. One that it never saw has no plan in the report's table, but is judged by the plan that
   it would have got: TOO SMALL if that doesn't fit, or else MISSED if the disks drew more than it.

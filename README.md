@@ -85,9 +85,9 @@ Most of these use random scenarios with up to five disks, under loss, repeats, d
 every node.
 - That things get done: writes are saved, reads are answered, disks do sleep, extra disks do wake,
   and data goes home and is cleared.
-- That a disk which has been down for ten seconds is no longer relied on after a roll call, or five
-  seconds after it's sent a version. A test that knows which disks are down watches every order to
-  sleep.
+- That no disk sleeps by relying on one that has been down for 25 seconds. After ten, a roll call
+  rules it out at once, and sending it a version does in five more. A test that knows which disks are
+  down watches every order to sleep.
 - That a plan fits whenever any plan could, and an allowance is called too small just when none
   could, against trying every set of a few disks. With many disks the search may be cut short, and
   the warning then says so. Which disks get spare power is tested on four disks.

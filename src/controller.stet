@@ -13,6 +13,10 @@ pub const round_length = 1s
 // After this many rounds with no answer, a disk is taken to have crashed until it's heard from.
 const patience = 5
 
+// While a disk is waiting to sleep, those that it may rely on are asked this often if they're
+// alive.
+const rounds_per_poll = 10
+
 // No message takes longer than this to arrive, so an older one is a repeat.
 const longest_delay = 10s
 
@@ -28,6 +32,7 @@ pub type Controller {
 
   // These don't.
   contacts: List<Contact>,
+  rounds_since_poll: Int = 0,
   to_review: Set<ImageId>,
 
   // For each disk, the images whose work is held up, and might go on if the disk's state changes.
@@ -124,6 +129,8 @@ pub fn Controller.round(edit self, ledger: Ledger) -> List<Intent> {
     if work.is_empty() { @park(image, ledger) } else { _ = @to_review.add(image) }
     intents.append(work)
   }
+
+  @poll(ledger)
 
   // The orders to sleep come last, so that they're judged by which disks are staying now.
   intents.append(@reminders(ledger))
@@ -231,6 +238,22 @@ fn Controller.source(self, entry: Entry, ledger: Ledger) -> DiskId? {
   }
 
   found
+}
+
+// A disk may have to wait for hours before it can sleep, and the roll call says nothing of who has
+// crashed since. At any other time, an idle disk is left alone.
+fn Controller.poll(edit self, ledger: Ledger) {
+  var is_any_waiting = false
+  for disk, station in ledger.stations {
+    if not @plan.keeps(disk) and not means_sleep(station.order) { is_any_waiting = true }
+  }
+
+  if not is_any_waiting { return }
+  @rounds_since_poll = (@rounds_since_poll + 1) % rounds_per_poll
+  if @rounds_since_poll > 0 { return }
+  for disk, station in ledger.stations {
+    if station.is_staying { @await_answer(disk) }
+  }
 }
 
 // A reminder repeats the disk's power order. Its answer also shows that the disk is alive.
