@@ -96,4 +96,5 @@ every node.
 - All five figures of the diverted data, against watching every disk's platters.
 - Reading the scenario, the timeline, the counts of writes and reads, and the report's wording and
   rounding. The wording is tested on fixed runs.
-- Size: 99 disks, 100,000 images and 40,000 writes take a few seconds.
+- Size: 99 disks, 100,000 images and 40,000 writes take a few seconds. So does a week in which a
+  crash holds up a large archive.

@@ -37,6 +37,8 @@ pub type Controller {
 
   // For each disk, the images whose work is held up, and might go on if the disk's state changes.
   parked: List<Set<ImageId>>,
+  stranded: Set<ImageId> = Set(),  // These are waiting for any disk at all.
+  was_reachable: List<Bool>,       // Each disk, when images were last reviewed.
 }
 
 pub fn Controller.new(allowance: Milliwatts, wattages: [Wattage], ledger: Ledger) -> Controller {
@@ -74,6 +76,7 @@ fn Controller.resume(wattages: [Wattage], take adopted: Plan, ledger: Ledger) ->
     contacts: List.filled(wattages.size, Contact {}),
     to_review: Set.of(List.filled_by(ledger.entries.size, image => ImageId(image))),
     parked: List.filled(wattages.size, Set<ImageId>()),
+    was_reachable: List.filled(wattages.size, false),
   }
 }
 
@@ -90,7 +93,6 @@ fn needed_homes(entry: Entry) -> Need? {
 // have crashed in the meantime.
 pub fn Controller.notice(edit self, disk: DiskId, reply: Reply, age: Duration) {
   if age <= longest_delay {
-    if @contacts[disk].is_silent() { @unpark(disk) }
     @contacts[disk] = Contact { has_answered: true, rounds_waited: none }
   }
 
@@ -121,6 +123,8 @@ pub fn Controller.round(edit self, ledger: Ledger) -> List<Intent> {
   claim @lets_go_before_sleep(result, ledger)
   claim @follows_plan(result, ledger) and @wakes_all_needed(result, ledger.stations)
 
+  @unpark_newly_reachable(ledger)
+
   var intents = List<Intent>()
   for image in replace(edit @to_review, Set()) {
     invariant leaves_power_alone(intents)
@@ -144,14 +148,23 @@ pub fn Controller.round(edit self, ledger: Ledger) -> List<Intent> {
 fn Controller.park(edit self, image: ImageId, ledger: Ledger) {
   entry = ledger.entries[image]
   if entry.saved > 0 and @is_stranded(entry, ledger) {
-    _ = @to_review.add(image)  // It's waiting for any disk at all.
+    _ = @stranded.add(image)
   } else if not is_settled(entry) {
     for disk in entry.homes + entry.replicas.keys() { _ = @parked[disk].add(image) }
   }
 }
 
+fn Controller.unpark_newly_reachable(edit self, ledger: Ledger) {
+  for disk in 0..ledger.stations.size {
+    is_reachable = @is_reachable(disk, ledger)
+    if is_reachable and not @was_reachable[disk] { @unpark(disk) }
+    @was_reachable[disk] = is_reachable
+  }
+}
+
 fn Controller.unpark(edit self, disk: DiskId) {
   @to_review.add_all(replace(edit @parked[disk], Set()))
+  @to_review.add_all(replace(edit @stranded, Set()))
 }
 
 // Says whether every home has the newest version, and no other disk has anything.

@@ -143,3 +143,33 @@ test "work that a crash interrupts is found again in the ledger" {
   site.run_rounds()
   expect site.held(0) == [0, 1]
 }
+
+test "a stand-in hands its data on when it, or the disk that's to take it, comes back" {
+  var site = bench([9, 4, 2], [[0]])
+  site.allow(6)
+  site.write(0, 1)
+  site.cut_off = [each(1, 2)]
+  site.allow(2)
+  expect site.awake() == [1, 2] and site.held(0) == [0, 1, 0]
+  site.cut_off = []
+  site.run_rounds()
+  expect site.awake() == [2] and site.held(0) == [0, 1, 1]
+}
+
+test "a stand-in that finishes waking hands its data on, though the plan no longer keeps it" {
+  var site = bench([20, 20, 4, 3, 2], [[0, 1]])
+  site.allow(9)
+  site.write(0, 1)
+  site.allow(5)
+  site.cut_off = [2, 3]
+  site.allow(9)
+  site.allow(2)
+  expect site.held(0) == [0, 0, 1, 1, 0]
+
+  // Its answer from before it woke comes first, so it isn't silent when it says that it's awake.
+  site.controller.notice(2, :obeyed(1), 0s)
+  for intent in site.controller.round(site.cluster.ledger) { _ = site.cluster.perform(intent) }
+  site.cut_off = [3]
+  site.run_rounds()
+  expect site.held(0) == [0, 0, 1, 1, 1]
+}

@@ -8,6 +8,7 @@ pub data Station {
   order: Order = 0,
   obeyed: Order = 0,
   is_staying: Bool = true,  // It's awake, and others may rely on it so that they can sleep.
+  held_up_by: ImageId = 0,  // The image that last kept it from sleeping.
 }
 
 // Says whether the disk is known to be awake, with no order to sleep on its way.
@@ -165,10 +166,33 @@ pub fn Ledger.hear(edit self, disk: DiskId, reply: Reply) -> Message? {
 fn Ledger.sleep(edit self, disk: DiskId) -> Message? {
   station = @stations[disk]
   if station.is_staying or means_sleep(station.order) { return none }
-  if not @entries.all(entry => @is_on_staying_disk(entry, entry.replica(disk).sent)) { return none }
+  if @holdup(disk) is some(image) {
+    @stations[disk].held_up_by = image
+    return none
+  }
 
   @stations[disk].order += 1
   :to_disk(disk, :obey(@stations[disk].order))
+}
+
+// Returns an image that keeps the disk from sleeping. A disk may wait for hours and ask in every
+// round, so the search begins where the last one ended.
+fn Ledger.holdup(self, disk: DiskId) -> ImageId? {
+  claim if result is none {
+    every entry in @entries { @is_on_staying_disk(entry, entry.replica(disk).sent) }
+  }
+
+  start = @stations[disk].held_up_by
+  @first_holdup(disk, start, @entries.size) else @first_holdup(disk, 0, start)
+}
+
+fn Ledger.first_holdup(self, disk: DiskId, from: ImageId, to: ImageId) -> ImageId? {
+  for image in from..to {
+    entry = @entries[image]
+    if not @is_on_staying_disk(entry, entry.replica(disk).sent) { return image }
+  }
+
+  none
 }
 
 fn Ledger.is_on_staying_disk(self, entry: Entry, version: Version) -> Bool {
