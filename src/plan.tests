@@ -1,3 +1,5 @@
+import random
+
 const wattages: List<Wattage> = [
   Wattage { awake: 8, asleep: 1 },
   Wattage { awake: 6, asleep: 1 },
@@ -91,4 +93,28 @@ test "a plan wakes no disk that it can do without, and shares out spare power in
 
     expect plan.draw - later.sum(other => savings[other]) + savings[disk] > allowance
   }
+}
+
+test "an allowance that's too small doesn't swap a disk for one that draws the same" {
+  twins = List.filled(2, Wattage { awake: 5, asleep: 0 })
+  homes: List<Need> = [[0, 1]]
+  expect make(4, twins, homes, [false, true]).roles == [:asleep, :needed]
+}
+
+// There are too many disks here for the search to finish.
+fn large_site(seed: Int) -> (List<Wattage>, List<Need>) {
+  var rng = random.new(seed)
+  disks = List.filled_by(60, disk => DiskId(disk))
+  drawn = disks.map(_ => Wattage { awake: 5 + rng.below(8), asleep: 0 })
+  (drawn, List.filled_by(150, _ => Need(rng.sample(disks, 3))))
+}
+
+fn kept(plan: Plan) -> List<Bool> { plan.roles.map(role => role is not :asleep) }
+
+test "a lower allowance doesn't get a plan that draws more" {
+  (drawn, homes) = large_site(1)
+  evening = make(248, drawn, homes, List.filled(60, true))
+  night = make(217, drawn, homes, kept(evening))
+  expect night.draw == 214
+  expect make(213, drawn, homes, kept(night)).draw <= 214
 }
