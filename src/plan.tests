@@ -70,19 +70,20 @@ test "a plan wakes no disk that it can do without, and shares out spare power in
   homes = pairs.first_items(3).map(((a, b)) => Need(Set.of([DiskId(a), DiskId(b)]).keys()))
   plan = make(allowance, drawn, homes, awake)
 
-  // Keeping all that's awake may not fit, so each set of those disks is tried.
-  var awake_could_fit = false
+  // Keeping all that's awake may not fit, so each set of those disks is tried. If the plan doesn't
+  // fit either, they only have to do as well as it does.
+  var awake_would_do = false
   for set in 1..16 {
     chosen = [0, 1, 2, 3].filter(disk => (set >> disk) & 1 == 1)
     if chosen.all(disk => awake[disk])
         and homes.all(need => need.any(disk => chosen.has(disk)))
-        and 4 + chosen.sum(disk => savings[disk]) <= allowance {
-      awake_could_fit = true
+        and 4 + chosen.sum(disk => savings[disk]) <= max(allowance, plan.draw) {
+      awake_would_do = true
     }
   }
 
   for disk, role in plan.roles {
-    if awake_could_fit and role is :needed { expect awake[disk] }
+    if awake_would_do and role is :needed { expect awake[disk] }
     if role is not :asleep { continue }
 
     // It wouldn't fit even in place of all the extra disks that come after it.
@@ -117,4 +118,15 @@ test "a lower allowance doesn't get a plan that draws more" {
   night = make(217, drawn, homes, kept(evening))
   expect night.draw == 214
   expect make(213, drawn, homes, kept(night)).draw <= 214
+}
+
+test "however the search goes, a falling allowance wakes a disk only to draw less" {
+  (drawn, homes) = large_site(each(0..6))
+  var plan = make(250, drawn, homes, List.filled(60, true))
+  for _ in 0..5 {
+    awake = kept(plan)
+    next = make(plan.draw - 15, drawn, homes, awake)
+    expect next.draw < plan.draw or kept(next) == awake
+    plan = next
+  }
 }
