@@ -26,7 +26,8 @@
 - A disk that the plan needs is woken at once, even if that goes over the allowance until another
   can sleep. Any other disk waits for room.
 - If the disks that are awake can make a plan that fits, no other is woken in place of one of them.
-  Spare power goes first to disks that are awake, and then to those that cost least to wake.
+  If they can't, one is woken in their place only for a plan that draws less. Spare power goes first
+  to disks that are awake, and then to those that cost least to wake.
 - At least one disk stays awake, to take the camera's writes.
 - An image that has never reached a home needs no home awake. Its stand-in hands it on before sleeping.
   That's judged when the plan is made, and the plan isn't changed if the image reaches a home later.

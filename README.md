@@ -91,6 +91,7 @@ every node.
 - That a plan fits whenever any plan could, and an allowance is called too small just when none
   could, against trying every set of a few disks. With many disks the search may be cut short, and
   the warning then says so. Which disks get spare power is tested on four disks.
+- That a disk is woken in place of another only if the plan then draws less, on four disks and on 60.
 - The energy of each disk and each allowance, and the time and energy over it, against a meter on the
   simulated disks.
 - All five figures of the diverted data, against watching every disk's platters.

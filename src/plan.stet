@@ -31,10 +31,7 @@ pub fn make(allowance: Milliwatts, wattages: [Wattage], homes: [Need], awake: [B
   any_disk: Need = List.filled_by(wattages.size, disk => DiskId(disk))
   needs = homes + [any_disk]
 
-  // To swap one disk for another, both have to be awake for a while. So that's a last resort.
-  var plan =
-    without_waking(allowance, wattages, needs, awake) else least_plan(allowance, wattages, needs)
-
+  var plan = bare_plan(allowance, wattages, needs, awake)
   for disk in any_disk.sorted_by(
     each_disk => (not awake[each_disk], wattages[each_disk].saving())
   ) {
@@ -48,7 +45,21 @@ pub fn make(allowance: Milliwatts, wattages: [Wattage], homes: [Need], awake: [B
   plan
 }
 
-// Returns none if no plan that fits was found among the disks that are awake.
+// To swap one disk for another, both have to be awake for a while. So that's a last resort.
+fn bare_plan(allowance: Milliwatts, wattages: [Wattage], needs: [Need], awake: [Bool]) -> Plan {
+  claim is_bare_plan(result, allowance, wattages, needs)
+
+  unswapped = without_waking(allowance, wattages, needs, awake)
+    else return least_plan(allowance, wattages, needs)
+  if unswapped.shortfall() == 0 { return unswapped }
+
+  // A search of all the disks may be cut short, and then do worse than one of fewer.
+  least = least_plan(allowance, wattages, needs)
+  if least.draw < unswapped.draw { return least }
+  Plan { ..unswapped, may_be_improved: least.may_be_improved }
+}
+
+// Returns none if some need has no disk that's awake.
 fn without_waking(
   allowance: Milliwatts,
   wattages: [Wattage],
@@ -66,8 +77,7 @@ fn without_waking(
     narrowed.push(try Need.of(need.filter(disk => awake[disk])))
   }
 
-  plan = least_plan(allowance, wattages, narrowed)
-  if plan.shortfall() == 0 { plan } else { none }
+  least_plan(allowance, wattages, narrowed)
 }
 
 fn least_plan(allowance: Milliwatts, wattages: [Wattage], needs: [Need]) -> Plan {

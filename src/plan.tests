@@ -117,7 +117,8 @@ test "a lower allowance doesn't get a plan that draws more" {
   evening = make(248, drawn, homes, List.filled(60, true))
   night = make(217, drawn, homes, kept(evening))
   expect night.draw == 214
-  expect make(213, drawn, homes, kept(night)).draw <= 214
+  lower = make(213, drawn, homes, kept(night))
+  expect lower.draw <= 214 and lower.may_be_improved
 }
 
 test "however the search goes, a falling allowance wakes a disk only to draw less" {
