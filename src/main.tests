@@ -71,6 +71,14 @@ test "the report says when the controller never saw an allowance, or work is unf
   })
 }
 
+test "a home isn't called up to date when a write never reached any disk" with scenarios {
+  with_tool(() => {
+    output = run_command("night --loss 100").stdout
+    expect output.contains("Writes saved: 0 of 1\n")
+    expect output.contains("The run ended before everything had gone home")
+  })
+}
+
 // The controller is down from before this allowance until after the end, while the disks draw 11 W.
 fn verdict_on_unseen(watts: Int) -> Text {
   input = """
