@@ -56,3 +56,48 @@ test "those runs do have allowances that are too small, both seen and unseen" {
   expect warnings.any(line => line.contains("short of the plan."))
   expect warnings.any(line => line.contains("would have made"))
 }
+
+// Stops a run at the end of each minute, and compares the last word on the diverted data with the
+// scenario's writes and the disks' platters. Returns how often only an unsaved write was lacking.
+fn check_up_to_date(seed: Int) -> Int {
+  scenario = busy_hour(seed, 100)
+  var run = Simulation.new(scenario, rough_faults(seed)), only_unsaved = 0
+  for minute in 1..=70 {
+    end = 1m * minute
+    while run.step_before(end) {}
+    taken = List.filled_by(scenario.images.size, id => {
+      writes = scenario.steps.count(step => step.at < end and step.action == :write(id))
+      if scenario.images[id].is_new { writes } else { writes + 1 }
+    })
+
+    is_up_to_date = holds_just(run, taken)
+    report = text(Scenario { ..scenario, end }, run.history, run.network)
+    expect report.contains("Every home is up to date") == is_up_to_date
+    if not is_up_to_date and holds_just(run, run.cluster.ledger.entries.map(entry => entry.saved)) {
+      only_unsaved += 1
+    }
+  }
+
+  only_unsaved
+}
+
+// Says whether each image's homes have this version of it, and no other disk has any.
+fn holds_just(run: Simulation, versions: [Int]) -> Bool {
+  for id, entry in run.cluster.ledger.entries {
+    for disk in run.cluster.disks {
+      if disk.held(id) != if entry.homes.has(disk.id) { versions[id] } else { 0 } { return false }
+    }
+  }
+
+  true
+}
+
+test "every home is called up to date just when it has all that the camera took" (seed: Int) {
+  _ = check_up_to_date(seed)
+}
+
+test "those runs do stop while only an unsaved write is lacking" {
+  var found = 0
+  for seed in 0..10 { found += check_up_to_date(seed) }
+  expect found >= 10
+}
