@@ -38,6 +38,8 @@
 - A saved version counts as diverted from a home that lacks it, if a try at writing it passed the home
   over, or if the home is asleep, spinning up or crashed while it's still the newest. An image counts as
   returned when the home catches up with all that was diverted, even by getting a newer write.
+- Only a saved version is "still owed". But a home is called up to date only if it has the newest
+  version that the camera took, saved or not.
 - A disk that doesn't answer for five seconds is taken to have crashed. Its writes are diverted, and
   no disk sleeps by relying on it. The plan isn't changed, so reads that need it wait for it, and
   disks that were to sleep may stay awake beyond the allowance.

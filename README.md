@@ -94,7 +94,8 @@ every node.
 - That a disk is woken in place of another only if the plan then draws less, on four disks and on 60.
 - The energy of each disk and each allowance, and the time and energy over it, against a meter on the
   simulated disks.
-- All five figures of the diverted data, against watching every disk's platters.
+- All five figures of the diverted data, and the line that calls every home up to date, against
+  watching every disk's platters.
 - Reading the scenario, the timeline, the counts of writes and reads, and the report's wording and
   rounding. The wording is tested on fixed runs.
 - Size: 99 disks, 100,000 images and 40,000 writes take a few seconds. So does a week in which a

@@ -133,10 +133,9 @@ fn diversion_section(scenario: Scenario, counts: Traffic) -> Text {
     rows.push([scenario.disks[id].name] + amounts.map(amount => amount_text(amount)))
   }
 
-  is_settled = counts.disks.all(disk => disk.still_owed.versions + disk.still_held.versions == 0)
   "DIVERTED DATA, in versions\n"
     + format_table(rows, [:left, :right, :right, :right, :right, :right])
-    + if is_settled {
+    + if counts.is_settled {
       "Every home is up to date, and no diverted copy is left.\n"
     } else {
       "The run ended before everything had gone home and been cleared.\n"

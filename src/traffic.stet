@@ -26,13 +26,16 @@ pub data Traffic {
   reads_answered: Int = 0,
   reads_too_early: Int = 0,  // These were answered that the image had no version yet.
   crashes: Int = 0,
+
+  // Every home has the newest version that the camera took, and no diverted copy is left.
+  is_settled: Bool = false,
 }
 
 pub fn count(scenario: Scenario, history: [Record]) -> Traffic {
   images = scenario.images
   var traffic = Traffic { disks: List.filled(scenario.disks.size, Diversions {}) }
   at_start = images.map(image => if image.is_new { 0 } else { 1 })
-  var saved = copy at_start
+  var taken = copy at_start, saved = copy at_start
   var at_home = Map<(DiskId, ImageId), Version>(), missed = Map<(DiskId, ImageId), Version>()
   var held = Set<(DiskId, ImageId)>()
 
@@ -41,7 +44,10 @@ pub fn count(scenario: Scenario, history: [Record]) -> Traffic {
   for record in history {
     if record.fact is :crashed(_) { traffic.crashes += 1 }
     match record.fact {
-      :called(:write(_, _)) => traffic.writes += 1
+      :called(:write(image, version)) => {
+        traffic.writes += 1
+        taken[image] = version
+      }
       :saved(image, version, missed_by) => {
         traffic.writes_saved += version - replace(edit saved[image], version)
         for home in images[image].homes {
@@ -82,10 +88,12 @@ pub fn count(scenario: Scenario, history: [Record]) -> Traffic {
     }
   }
 
+  traffic.is_settled = held.is_empty()
   for id, image in images {
     for home in image.homes {
       version = at_home.get((home, id)) else at_start[id]
       if version < saved[id] { traffic.disks[home].still_owed.add(image.megabytes) }
+      if version < taken[id] { traffic.is_settled = false }
     }
   }
 
