@@ -56,11 +56,13 @@ and src/disk.stet).
 
 These take it that the ledger and the platters survive crashes, so to them a crash of the controller
 is just lost messages. A disk that has crashed still counts as awake: it has its data, but can't
-serve it until it restarts. A version's number stands for its pixels.
+serve it until it restarts. A version's number stands for its pixels. An order to sleep is judged
+when it's first given, and is then repeated until the disk obeys.
 
 **The orders to sleep and wake** (src/controller.stet and src/simulation.stet).
-- No disk is told to sleep by relying on one that hasn't answered the roll call, or that's taken to
-  have crashed. That the controller notices a crash is only tested.
+- No disk gets a new order to sleep by relying on one that hasn't answered the roll call, or that's
+  taken to have crashed. A new plan or a restart begins with no disk trusted, and only a disk's own
+  answer, at most ten seconds old, changes that. That the controller notices a crash is only tested.
 - A disk that the plan keeps gets no new order to sleep. By the end of each of the controller's
   rounds, every disk that the plan needs is awake or has been told to wake.
 - Any other disk is told to wake only if the draw then fits the allowance. That counts every disk as
@@ -74,9 +76,9 @@ serve it until it restarts. A version's number stands for its pixels.
 
 **The report** (src/report.stet and src/energy.stet).
 - It has a TOO SMALL line for every allowance in the run's history that's below its plan's draw, even
-  if the controller never saw it. The all-clear is given only if there is no such allowance.
-- That the history has each of the scenario's allowances, and the figures in that line, are only
-  tested.
+  if the controller never saw it. The all-clear is chosen only if there is no such allowance.
+- That the history has each of the scenario's allowances, the figures in that line, and that the
+  all-clear isn't printed anyway, are only tested.
 
 The claims are about calls that return. They don't rule out a panic or an overflow.
 

@@ -24,7 +24,12 @@ pub type Cluster {
   // platters.
   claim every method { loses_only_what_is_home(old @disks, @disks, @ledger) }
 
+  // Those are the homes that the cluster was made with.
+  claim every method { @ledger.follows((old self).ledger) }
+
 pub fn Cluster.new(disk_count: Size, homes: [List<DiskId>]) -> Cluster {
+  claim result.ledger.entries.map(entry => entry.homes) == homes
+
   Cluster {
     ledger: Ledger.new(disk_count, homes),
     disks: List.filled_by(disk_count, id => Disk.new(id)),

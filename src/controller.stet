@@ -42,6 +42,8 @@ pub type Controller {
 }
 
 pub fn Controller.new(allowance: Milliwatts, wattages: [Wattage], ledger: Ledger) -> Controller {
+  claim result.trusts_nobody()
+
   Controller.resume(wattages, plan_for(allowance, wattages, ledger), ledger)
 }
 
@@ -62,10 +64,14 @@ pub fn plan_for(allowance: Milliwatts, wattages: [Wattage], ledger: Ledger) -> P
 
 // A new plan starts everything afresh, but for the ledger.
 pub fn Controller.adopt(edit self, take adopted: Plan, ledger: Ledger) {
+  claim @trusts_nobody()
+
   self = Controller.resume(@wattages, adopted, ledger)
 }
 
 pub fn Controller.restart(edit self, ledger: Ledger) {
+  claim @trusts_nobody()
+
   self = Controller.resume(@wattages, @plan, ledger)
 }
 
@@ -92,6 +98,10 @@ fn needed_homes(entry: Entry) -> Need? {
 // `age` is how long ago the disk sent this. A late repeat is no sign of life, since the disk may
 // have crashed in the meantime.
 pub fn Controller.notice(edit self, disk: DiskId, reply: Reply, age: Duration) {
+  claim every other: DiskId {
+    if @trusts(other) { (old self).trusts(other) or (other == disk and age <= 10s) }
+  }
+
   if age <= longest_delay {
     @contacts[disk] = Contact { has_answered: true, rounds_waited: none }
   }
@@ -103,7 +113,7 @@ pub fn Controller.notice(edit self, disk: DiskId, reply: Reply, age: Duration) {
 }
 
 pub fn Controller.take_call(edit self, call: Call, ledger: Ledger) -> List<Intent> {
-  claim leaves_power_alone(result)
+  claim leaves_power_alone(result) and @trusts_no_more_than(old self)
 
   intents: List<Intent> = match call {
     :write(image, version) => @write(image, version, ledger)
@@ -122,6 +132,7 @@ pub fn Controller.take_call(edit self, call: Call, ledger: Ledger) -> List<Inten
 pub fn Controller.round(edit self, ledger: Ledger) -> List<Intent> {
   claim @lets_go_before_sleep(result, ledger)
   claim @follows_plan(result, ledger) and @wakes_all_needed(result, ledger.stations)
+  claim @trusts_no_more_than(old self)
 
   @unpark_newly_reachable(ledger)
 
@@ -397,6 +408,15 @@ pub spec fn Controller.trusts(self, disk: Int) -> Bool {
   @contacts.get(disk) is some(contact)
     and contact.has_answered
     and (contact.rounds_waited else 0) < 5
+}
+
+// A roll call begins like this, and from then on only an answer can make a disk trusted.
+pub spec fn Controller.trusts_nobody(self) -> Bool {
+  every disk: DiskId { not @trusts(disk) }
+}
+
+pub spec fn Controller.trusts_no_more_than(self, earlier: Controller) -> Bool {
+  every disk: DiskId { earlier.trusts(disk) or not @trusts(disk) }
 }
 
 spec fn leaves_power_alone(intents: [Intent]) -> Bool {

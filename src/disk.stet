@@ -40,9 +40,17 @@ pub fn Disk.receive(edit self, request: Request) -> Message? {
       and wanted == image
       and order == @order
       and not @is_asleep()
+      and @is_spinning
       and version == @held(image)
       and version >= at_least
   }
+
+  // A disk says that it's awake only once it's spinning, and no request gets it spinning.
+  claim if result is some(:from_disk(_, :obeyed(order))) {
+    order == @order and (means_sleep(order) or @is_spinning)
+  }
+
+  claim (old @is_spinning) or not @is_spinning
 
   match request {
     :obey(order) => @obey(order)
@@ -64,6 +72,8 @@ pub fn Disk.flush(edit self, image: ImageId) -> Message? {
 
 // The motor has come up to speed, after an order to wake or a crash.
 pub fn Disk.finish_spinning_up(edit self) -> Message? {
+  claim result is none or (result == :from_disk(@id, :obeyed(@order)) and @is_spinning)
+
   if @is_asleep() { return none }
   @is_spinning = true
   @reply(:obeyed(@order))

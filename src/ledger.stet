@@ -60,6 +60,8 @@ pub type Ledger { pub readonly stations: List<Station>, pub readonly entries: Li
 
 // Every disk starts awake and empty. `homes` has a list for each image.
 pub fn Ledger.new(disk_count: Size, homes: [List<DiskId>]) -> Ledger {
+  claim result.entries.map(entry => entry.homes) == homes
+
   Ledger {
     stations: List.filled(disk_count, Station {}),
     entries: homes.map(disks => Entry { homes: disks }),
