@@ -11,6 +11,16 @@
 - **Is a disk that has crashed "staying awake"?** Not once the controller has noticed, which takes up
   to 25 seconds. So a disk may sleep by relying on one that has only just crashed, as it may on one
   that's about to. Nothing is lost, and reads wait for the restart.
+- **Should a crash change the plan?** It doesn't. So one crashed disk that the plan needs can keep all
+  the others awake: with test/large.sh's disks, a crash of six hours doubles that night's energy. And if
+  the only disk that's awake crashes, writes and reads wait, though others could be woken. The
+  alternative is a new plan without the crashed disk, which gives an allowance several plans.
+- **Should an order to sleep be taken back?** It isn't. A disk that was down when it was told to sleep
+  obeys when it restarts, even if the disk that it relies on is by then known to have crashed. The
+  alternative is to wake it, beyond the allowance, so that reads needn't wait.
+- **Should the report warn when a plan fitted but the disks drew more?** Only if the controller never
+  saw the allowance. Otherwise hours over it show under "over for", above the line "No allowance was
+  too small for its plan". The alternative is a warning, which needs a limit on how long is too long.
 
 ## Rules that must always hold
 1. A disk is told to sleep only when everything current on it is confirmed on a disk staying awake.
