@@ -12,7 +12,7 @@
   to 25 seconds. So a disk may sleep by relying on one that has only just crashed, as it may on one
   that's about to. Nothing is lost, and reads wait for the restart.
 - **Should a crash change the plan?** It doesn't. So one crashed disk that the plan needs can keep all
-  the others awake: with test/large.sh's disks, a crash of six hours doubles that night's energy. And if
+  the others awake: with test/large.sh's disks, a crash of six hours doubles that night's energy. If
   the only disk that's awake crashes, writes and reads wait, though others could be woken. The
   alternative is a new plan without the crashed disk, which gives an allowance several plans.
 - **Should an order to sleep be taken back?** It isn't. A disk that was down when it was told to sleep

@@ -87,9 +87,9 @@ Most of these use random scenarios with up to five disks, under loss, repeats, d
 every node.
 - That things get done: writes are saved, reads are answered, disks do sleep, extra disks do wake,
   and data goes home and is cleared.
-- That no disk sleeps by relying on one that has been down for 25 seconds. After ten, a roll call
-  rules it out at once, and sending it a version does in five more. A test that knows which disks are
-  down watches every order to sleep.
+- That no disk gets a new order to sleep by relying on one that has been down for 25 seconds. After
+  ten, a roll call rules it out at once, and sending it a version does in five more. A test that knows
+  which disks are down watches every new order.
 - That a plan fits whenever any plan could, and an allowance is called too small just when none
   could, against trying every set of a few disks. With many disks the search may be cut short, and
   the warning then says so. Which disks get spare power is tested on four disks.
@@ -101,4 +101,5 @@ every node.
 - Reading the scenario, the timeline, the counts of writes and reads, and the report's wording and
   rounding. The wording is tested on fixed runs.
 - Size: 99 disks, 100,000 images and 40,000 writes take a few seconds. So does a week in which a
-  crash holds up a large archive.
+  crash holds up a large archive. With `--loss 40 --repeats 30 --delay 10000`, the first takes over a
+  minute.
