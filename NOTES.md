@@ -1,36 +1,34 @@
 # Notes
 
 ## Open questions about the spec
-- **What gives way when the allowance is too small?** The battery does. The disks that keep every image
-  readable stay awake, and the report names the allowance and the shortfall.
-- **Does "everything current on it" include a disk's own images?** It's taken to. So an image may have
-  several homes, and a disk that is the only home of a stored image never sleeps. The archive isn't
-  copied to other disks to let it.
-- **Is replacing a diverted version by a newer one a removal?** It's taken not to be. Only the newest
-  version of an image is kept, on a home or on a stand-in.
-- **Is a disk that has crashed "staying awake"?** Not once the controller has noticed, which takes up
-  to 25 seconds. So a disk may sleep by relying on one that has only just crashed, as it may on one
-  that's about to. Nothing is lost, and reads wait for the restart.
-- **Should a crash change the plan?** It doesn't. So one crashed disk that the plan needs can keep all
-  the others awake: with test/large.sh's disks, a crash of six hours doubles that night's energy. If
-  the only disk that's awake crashes, writes and reads wait, though others could be woken. The
-  alternative is a new plan without the crashed disk, which gives an allowance several plans.
-- **Should an order to sleep be taken back?** It isn't. A disk that was down when it was told to sleep
-  obeys when it restarts, even if the disk that it relies on is by then known to have crashed. The
-  alternative is to wake it, beyond the allowance, so that reads needn't wait.
-- **Should the report warn when a plan fitted but the disks drew more?** Only if the controller never
-  saw the allowance. Otherwise hours over it show under "over for", above the line "No allowance was
-  too small for its plan". The alternative is a warning, which needs a limit on how long is too long.
+- **Does a disk that crashes again and again count once in rule 7?** Each of its crashes is taken to
+  count. A disk that answers between crashes is never out, so if it's never up for the 30 seconds
+  between the dome's tries, a write goes on waiting for it. Only `--crashes` can do that.
+- **While a home is out, does another home have to be awake?** Not if a stand-in with the newest version
+  is cheaper, nor if the newest version is only on disks that are out. The ticket asks that images be
+  readable, and waking the home would spend the battery without making them more so.
 
 ## Rules that must always hold
 1. A disk is told to sleep only when everything current on it is confirmed on a disk staying awake.
+   Its own images count as current on it. A disk counts as staying awake until its crash is noticed,
+   which takes up to 25 seconds.
 2. A waking disk never serves an outdated version, and nobody is ever given one.
-3. Diverted data is removed only after its proper home confirms it.
+3. Diverted data is removed only after its proper home confirms it. Replacing a version by a newer one
+   isn't removing it.
 4. Once the camera is told that a version is saved, it or a newer one is always on a disk that's awake.
 5. When power is back and the faults stop, every home gets its newest version and no diverted copy is left.
-6. The report tells the truth about energy, and never hides an allowance that was too small.
+6. The report tells the truth about energy, and never hides an allowance that was too small. It never
+   gives the all-clear if the draw was over an allowance for more than five minutes.
+7. While the controller is up and the network is prompt and loses nothing, a write waits at most a
+   minute, plus three for each disk that's down, provided that some disk is running, awake or asleep.
+   So does a read, provided that such a disk has the newest saved version.
+8. Changing the plan never loses a saved version or serves an outdated one, however often disks go out
+   and come back.
 
 ## Other rules that a user would notice
+- The battery gives way to an allowance that's too small. The disks that keep every image readable stay
+  awake, so a disk that's the only home of a stored image never sleeps. The archive isn't copied to
+  other disks to let it.
 - The controller learns of an allowance when it starts, and not before. So the draw is over a lower
   one for the second or two that disks take to sleep, and the report shows that as "over for".
 - A disk that the plan needs is woken at once, even if that goes over the allowance until another
@@ -51,14 +49,26 @@
 - Only a saved version is "still owed". But a home is called up to date only if it has the newest
   version that the camera took, saved or not.
 - A disk that doesn't answer for five seconds is taken to have crashed. Its writes are diverted, and
-  no disk sleeps by relying on it. The plan isn't changed, so reads that need it wait for it, and
-  disks that were to sleep may stay awake beyond the allowance.
+  no disk sleeps by relying on it.
+- A disk is *out* once the controller has kept asking it for 90 seconds with no answer, and *back* when
+  it answers. Each time, there's a new plan for the current allowance, and the timeline tells both. A new
+  plan doesn't restart the 90 seconds. A crash of the controller does, but a disk that's out stays out.
+- Every plan does without the disks that are out, and gives them no new order. They count as awake
+  unless they're known to be asleep. It keeps one other disk awake, if there is one, or else the
+  timeline says that it keeps "(none)". It keeps readable every image whose newest saved version is on a
+  disk that isn't out, even a sleeping one. Reads of other images wait.
+- If only disks that are out have confirmed an image's newest version, any other disk that was sent it is
+  woken and asked, since its confirmation may have been lost. By rule 1, a disk that's awake with an
+  older version can only sleep if another stays awake with it.
+- The table of allowances, TOO SMALL and MISSED show and judge one plan for each allowance: the one that
+  it gets with no disk out. An allowance with neither line is OVERDRAWN if the draw was over it for more
+  than five minutes in all.
 - An answer that's more than ten seconds old, the longest `--delay`, is no sign of life. The nodes'
   clocks are taken to agree.
 - Each new plan, and each restart of the controller, begins with a roll call, and no disk is relied
   on until it has answered. While a disk is waiting to sleep, those that are staying awake are polled
   every ten seconds. Otherwise a crash isn't noticed until the disk is asked for something. An order
-  to sleep that was already given stands.
+  to sleep isn't taken back, but the disk is woken if a new plan needs it.
 - A crashed disk draws what it did before. A controller that's down takes up the latest allowance when
   it restarts. One that it never saw has no plan in the report's table, but is judged by the plan that
   it would have got: TOO SMALL if that doesn't fit, or else MISSED if the disks drew more than it.
