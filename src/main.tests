@@ -190,3 +190,225 @@ test "each figure of the diverted data is in its own column" with scenarios {
     expect output.contains("day 1 21:40:00  m31 v2 is saved\n")
   })
 }
+
+const evening = """
+  disk a 5 W
+  disk b 6 W
+  image x 10 MB on a b
+  17:00 allowance 11 W
+  """
+
+fn check_night(steps: Str, expected: Str) {
+  with_tool(() => {
+    expect run_command("- {calm}", input: "{evening}\n{steps}")
+      == CommandResult { stdout: "{expected}\n" }
+  })
+}
+
+test "an allowance is overdrawn while the controller that would meet it is down" with scenarios {
+  steps = """
+    17:30 crash controller for 600 min
+    18:00 allowance 6 W
+    day 2
+    06:00 end
+    """
+  check_night(steps, """
+    ENERGY, day 1 17:00 to day 2 06:00
+    disk  awake for      used
+    a      13:00:00  65.00 Wh
+    b      10:30:02  63.00 Wh
+    Used 128.00 Wh, against 143.00 Wh if no disk had slept.
+
+    ALLOWANCES
+    from         allowance  plan       used  over for  disks kept awake
+    day 1 17:00       11 W  11 W   11.00 Wh         -  (all)
+    day 1 18:00        6 W   5 W  117.00 Wh   9:30:02  a
+    OVERDRAWN from day 1 18:00: 6 W was enough for a plan, but the disks drew more for 9:30:02. 47.50 Wh was drawn beyond it.
+
+    DIVERTED DATA, in versions
+    disk  diverted from it  returned to it  still owed  held for others  still held
+    a                    -               -           -                -           -
+    b                    -               -           -                -           -
+    Every home is up to date, and no diverted copy is left.
+
+    SERVICE
+    Writes saved: 0 of 0
+    Reads answered: 0 of 0
+    Messages: 10 sent, 0 lost, 0 repeated
+    Crashes: 1
+    """)
+}
+
+test "exactly five minutes over an allowance get no warning" with scenarios {
+  steps = """
+    18:00 allowance 6 W
+    18:00 crash controller for 60 min
+    18:05 end
+    """
+  check_night(steps, """
+    ENERGY, day 1 17:00 to day 1 18:05
+    disk  awake for     used
+    a       1:05:00  5.42 Wh
+    b       1:05:00  6.50 Wh
+    Used 11.92 Wh, against 11.92 Wh if no disk had slept.
+
+    ALLOWANCES
+    from         allowance  plan      used  over for  disks kept awake
+    day 1 17:00       11 W  11 W  11.00 Wh         -  (all)
+    day 1 18:00        6 W   5 W   0.92 Wh   0:05:00  a
+    No allowance was too small for its plan.
+
+    DIVERTED DATA, in versions
+    disk  diverted from it  returned to it  still owed  held for others  still held
+    a                    -               -           -                -           -
+    b                    -               -           -                -           -
+    Every home is up to date, and no diverted copy is left.
+
+    SERVICE
+    Writes saved: 0 of 0
+    Reads answered: 0 of 0
+    Messages: 8 sent, 0 lost, 0 repeated
+    Crashes: 1
+    """)
+}
+
+test "just over five minutes get a warning" with scenarios {
+  steps = """
+    17:30 crash controller for 35 min
+    18:00 allowance 6 W
+    19:00 end
+    """
+  check_night(steps, """
+    ENERGY, day 1 17:00 to day 1 19:00
+    disk  awake for      used
+    a       2:00:00  10.00 Wh
+    b       1:05:02   6.50 Wh
+    Used 16.50 Wh, against 22.00 Wh if no disk had slept.
+
+    ALLOWANCES
+    from         allowance  plan      used  over for  disks kept awake
+    day 1 17:00       11 W  11 W  11.00 Wh         -  (all)
+    day 1 18:00        6 W   5 W   5.50 Wh   0:05:02  a
+    OVERDRAWN from day 1 18:00: 6 W was enough for a plan, but the disks drew more for 0:05:02. 0.42 Wh was drawn beyond it.
+
+    DIVERTED DATA, in versions
+    disk  diverted from it  returned to it  still owed  held for others  still held
+    a                    -               -           -                -           -
+    b                    -               -           -                -           -
+    Every home is up to date, and no diverted copy is left.
+
+    SERVICE
+    Writes saved: 0 of 0
+    Reads answered: 0 of 0
+    Messages: 10 sent, 0 lost, 0 repeated
+    Crashes: 1
+    """)
+}
+
+test "each allowance gets one warning at most, and they come in order" with scenarios {
+  steps = """
+    17:30 crash controller for 150 min
+    18:00 allowance 6 W
+    19:00 allowance 7 W
+    21:00 allowance 4 W
+    22:00 end
+    """
+  check_night(steps, """
+    ENERGY, day 1 17:00 to day 1 22:00
+    disk  awake for      used
+    a       5:00:00  25.00 Wh
+    b       3:00:02  18.00 Wh
+    Used 43.00 Wh, against 55.00 Wh if no disk had slept.
+
+    ALLOWANCES
+    from         allowance  plan      used  over for  disks kept awake
+    day 1 17:00       11 W  11 W  11.00 Wh         -  (all)
+    day 1 18:00        6 W  none  11.00 Wh   1:00:00  (the controller was down)
+    day 1 19:00        7 W   5 W  16.00 Wh   1:00:02  a
+    day 1 21:00        4 W   5 W   5.00 Wh   1:00:00  a
+    MISSED from day 1 18:00: 6 W was enough for a plan, but the controller was down. 5.00 Wh was drawn beyond it.
+    OVERDRAWN from day 1 19:00: 7 W was enough for a plan, but the disks drew more for 1:00:02. 4.00 Wh was drawn beyond it.
+    TOO SMALL from day 1 21:00: 4 W is 1 W short of the plan. 1.00 Wh was drawn beyond it.
+
+    DIVERTED DATA, in versions
+    disk  diverted from it  returned to it  still owed  held for others  still held
+    a                    -               -           -                -           -
+    b                    -               -           -                -           -
+    Every home is up to date, and no diverted copy is left.
+
+    SERVICE
+    Writes saved: 0 of 0
+    Reads answered: 0 of 0
+    Messages: 14 sent, 0 lost, 0 repeated
+    Crashes: 1
+    """)
+}
+
+test "a crash of a minute doesn't change the plan" with scenarios {
+  steps = """
+    18:00 allowance 6 W
+    20:00 crash a for 1 min
+    20:00 write x
+    21:00 read x
+    22:00 end
+    """
+  check_night(steps, """
+    ENERGY, day 1 17:00 to day 1 22:00
+    disk  awake for      used
+    a       5:00:00  25.00 Wh
+    b       1:00:02   6.00 Wh
+    Used 31.00 Wh, against 55.00 Wh if no disk had slept.
+
+    ALLOWANCES
+    from         allowance  plan      used  over for  disks kept awake
+    day 1 17:00       11 W  11 W  11.00 Wh         -  (all)
+    day 1 18:00        6 W   5 W  20.00 Wh   0:00:02  a
+    No allowance was too small for its plan.
+
+    DIVERTED DATA, in versions
+    disk  diverted from it  returned to it  still owed  held for others  still held
+    a                    -               -           -                -           -
+    b            1 (10 MB)               -   1 (10 MB)                -           -
+    The run ended before everything had gone home and been cleared.
+
+    SERVICE
+    Writes saved: 1 of 1
+    Reads answered: 1 of 1
+    Messages: 98 sent, 0 lost, 0 repeated
+    Crashes: 1
+    """)
+}
+
+test "a crash of an idle disk goes unnoticed" with scenarios {
+  steps = """
+    18:00 allowance 6 W
+    19:00 crash a for 60 min
+    21:00 read x
+    22:00 end
+    """
+  check_night(steps, """
+    ENERGY, day 1 17:00 to day 1 22:00
+    disk  awake for      used
+    a       5:00:00  25.00 Wh
+    b       1:00:02   6.00 Wh
+    Used 31.00 Wh, against 55.00 Wh if no disk had slept.
+
+    ALLOWANCES
+    from         allowance  plan      used  over for  disks kept awake
+    day 1 17:00       11 W  11 W  11.00 Wh         -  (all)
+    day 1 18:00        6 W   5 W  20.00 Wh   0:00:02  a
+    No allowance was too small for its plan.
+
+    DIVERTED DATA, in versions
+    disk  diverted from it  returned to it  still owed  held for others  still held
+    a                    -               -           -                -           -
+    b                    -               -           -                -           -
+    Every home is up to date, and no diverted copy is left.
+
+    SERVICE
+    Writes saved: 0 of 0
+    Reads answered: 1 of 1
+    Messages: 15 sent, 0 lost, 0 repeated
+    Crashes: 1
+    """)
+}

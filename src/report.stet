@@ -81,7 +81,15 @@ fn verdicts(periods: [Period]) -> List<Text> {
     }
   }
 
-  warnings = periods.filter_map(period => too_small_warning(period) else missed_warning(period))
+  // Nor is it if the batteries were overdrawn for long, whatever the reason.
+  claim if result.has(all_clear) {
+    every period in periods { period.time_over <= 5m }
+  }
+
+  warnings = periods.filter_map(period => {
+    too_small_warning(period) else missed_warning(period) else overdrawn_warning(period)
+  })
+
   if warnings.is_empty() { [all_clear] } else { warnings }
 }
 
@@ -113,6 +121,16 @@ fn missed_warning(period: Period) -> Text? {
   if period.was_seen or period.time_over == 0s { return none }
   "MISSED from {clock(period.from)}: {watts_text(period.plan.allowance)} was enough for a plan, but "
     + "the controller was down. {watt_hours(period.used_over)} was drawn beyond it.\n"
+}
+
+// Disks take a while to sleep, so any lower allowance is overdrawn at first.
+const longest_unreported_overdraft = 5m
+
+fn overdrawn_warning(period: Period) -> Text? {
+  if period.time_over <= longest_unreported_overdraft { return none }
+  "OVERDRAWN from {clock(period.from)}: {watts_text(period.plan.allowance)} was enough for a plan, "
+    + "but the disks drew more for {span(period.time_over)}. "
+    + "{watt_hours(period.used_over)} was drawn beyond it.\n"
 }
 
 pub fn kept_names(scenario: Scenario, plan: Plan) -> Text {
@@ -192,4 +210,14 @@ test "a warning admits it when a smaller plan may exist" {
   expect too_small_warning(Period { from: 0s, plan, was_seen: true })
     == "TOO SMALL from day 1 00:00: 1 W is 0.001 W short of the plan. "
       + "0.00 Wh was drawn beyond it. The search was cut short, so a smaller plan may exist.\n"
+}
+
+test "five minutes over a plan that fits get no warning, and a millisecond more does" {
+  plan = Plan { allowance: 1000, roles: [:needed], draw: 1000 }
+  period = Period { from: 0s, plan, was_seen: true, time_over: 5m }
+  expect verdicts([period]) == [all_clear]
+  expect verdicts([Period { ..period, time_over: 5m + 1ms }]) == [
+    "OVERDRAWN from day 1 00:00: 1 W was enough for a plan, but the disks drew more for 0:05:01. "
+      + "0.00 Wh was drawn beyond it.\n",
+  ]
 }

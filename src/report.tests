@@ -1,5 +1,5 @@
 import ./ledger { Ledger }
-import ./samples { Watts, busy_hour, rough_faults }
+import ./samples { Watts, busy_hour, quiet_hour, rough_faults }
 import ./simulation { Simulation }
 
 // Tries every set of disks that has a home of each image that has been home.
@@ -100,4 +100,45 @@ test "those runs do stop while only an unsaved write is lacking" {
   var found = 0
   for seed in 0..10 { found += check_up_to_date(seed) }
   expect found >= 10
+}
+
+// Meters the disks themselves. Returns how many allowances were overdrawn though their plans
+// fitted.
+fn check_overdrafts(seed: Int) -> Int {
+  scenario = quiet_hour(seed, night_watts: 20)
+  allowances = scenario.steps.filter(step => step.action is :allowance(_))
+  var run = Simulation.new(scenario, rough_faults(seed)), overdrawn = List<Duration>()
+  for at, step in allowances {
+    :allowance(allowance) = step.action else panic("these are allowances")
+    end = allowances.get(at + 1)?.at else scenario.end
+    var time_over = 0s, now = step.at
+    while now < end {
+      draw = total_draw(scenario.wattages(), disk => not run.cluster.disks[disk].is_asleep())
+      next = if run.step_before(end) { run.now } else { end }
+      if draw > allowance { time_over += next - now }
+      now = next
+    }
+
+    if time_over > 5m { overdrawn.push(step.at) }
+  }
+
+  report = text(scenario, run.history, run.network)
+  expect overdrawn.is_empty() or not report.contains("No allowance was too small")
+  for step in allowances {
+    from = "from {clock(step.at)}:"
+    has_other = report.contains("TOO SMALL {from}") or report.contains("MISSED {from}")
+    expect report.contains("OVERDRAWN {from}") == (overdrawn.has(step.at) and not has_other)
+  }
+
+  report.count("OVERDRAWN")
+}
+
+test "an allowance that the disks were over for five minutes always gets a warning" (seed: Int) {
+  _ = check_overdrafts(seed)
+}
+
+test "those runs do have allowances that are overdrawn" {
+  var found = 0
+  for seed in 0..40 { found += check_overdrafts(seed) }
+  expect found >= 5
 }

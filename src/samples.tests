@@ -38,7 +38,7 @@ pub fn busy_hour(seed: Int, last_allowance: Int) -> Scenario {
 
 // An hour with no writes or reads to show up a crash, and with long crashes that keep disks waiting
 // to sleep.
-pub fn quiet_hour(seed: Int) -> Scenario {
+pub fn quiet_hour(seed: Int, night_watts: Int = 0) -> Scenario {
   var rng = random.new(seed), text = ""
   disks = List.filled_by(5, number => "d{number}")
   for disk in disks { text.add("disk {disk} {1 + rng.below(9)} W\n") }
@@ -49,7 +49,7 @@ pub fn quiet_hour(seed: Int) -> Scenario {
   for minute in 0..60 {
     time = "0:{minute.zero_pad(2)}"
     if minute % 10 == 0 {
-      text.add("{time} allowance {if minute % 20 == 0 { 45 } else { 0 }} W\n")
+      text.add("{time} allowance {if minute % 20 == 0 { 45 } else { night_watts }} W\n")
     }
 
     if rng.chance(0.3) {
