@@ -269,7 +269,7 @@ fn Controller.source(self, entry: Entry, ledger: Ledger) -> DiskId? {
 fn Controller.poll(edit self, ledger: Ledger) {
   var is_any_waiting = false
   for disk, station in ledger.stations {
-    if not @plan.keeps(disk) and not means_sleep(station.order) { is_any_waiting = true }
+    if @plan.roles[disk] is :asleep and not means_sleep(station.order) { is_any_waiting = true }
   }
 
   if not is_any_waiting { return }
@@ -335,7 +335,7 @@ fn Controller.power_orders(self, ledger: Ledger) -> List<Intent> {
         draw += added
         intents.push(:wake(disk))
       }
-      (:asleep, true) | (:needed, false) | (:extra, false) => {}
+      (:asleep, true) | (:needed, false) | (:extra, false) | (:out(_), _) => {}
     }
   }
 
@@ -375,7 +375,7 @@ fn Controller.will_be_awake(self, disk: DiskId, ledger: Ledger) -> Bool {
   match @plan.roles[disk] {
     :needed => true
     :extra => not means_sleep(ledger.stations[disk].order)
-    :asleep => false
+    :asleep | :out(_) => false
   }
 }
 

@@ -4,7 +4,8 @@ import ./messages { DiskId }
 import ./power { Milliwatts, Wattage, total_draw }
 
 // A needed disk is awake whatever the allowance, and an extra one because there's power to spare.
-pub type Role = needed | extra | asleep
+// One that's out has stopped answering, so it's neither relied on nor given orders.
+pub type Role = needed | extra | asleep | out(is_asleep: Bool)
 
 pub data Plan {
   allowance: Milliwatts,
@@ -13,29 +14,35 @@ pub data Plan {
   may_be_improved: Bool = false,  // The search for the needed disks was cut short.
 }
 
-pub fn Plan.keeps(self, disk: DiskId) -> Bool { @roles[disk] is not :asleep }
+pub fn Plan.keeps(self, disk: DiskId) -> Bool { @roles[disk] is :needed | :extra }
 
 pub fn Plan.shortfall(self) -> Int { max(@draw - @allowance, 0) }
 
-// `homes` has the homes of each image that has to stay readable, and `awake` the disks that are
+// `needs` has the disks that would each keep an image readable, and `awake` those that count as
 // awake now.
-pub fn make(allowance: Milliwatts, wattages: [Wattage], homes: [Need], awake: [Bool]) -> Plan {
+pub fn make(
+  allowance: Milliwatts,
+  wattages: [Wattage],
+  needs: [Need],
+  awake: [Bool],
+  out: Set<DiskId> = Set(),
+) -> Plan {
   require wattages.size > 0 and awake.size == wattages.size
+  proved require avoids(needs, out)
   claim result.allowance == allowance and result.has_true_draw(wattages)
-  claim result.roles.has(:needed) and every need in homes { result.covers(need) }
+  claim result.does_without(out, awake) and every need in needs { result.covers(need) }
+  claim result.roles.has(:needed) or every disk in 0..wattages.size { out.has(disk) }
 
   // A plan goes over its allowance only for disks that it needs.
   claim result.draw <= allowance or not result.roles.has(:extra)
 
   // Even with nothing stored, some disk has to be awake to take the camera's writes.
-  any_disk: Need = List.filled_by(wattages.size, disk => DiskId(disk))
-  needs = homes + [any_disk]
+  usable = List.filled_by(wattages.size, disk => DiskId(disk)).filter(disk => not out.has(disk))
+  all_needs = if Need.of(usable) is some(any_disk) { needs + [any_disk] } else { copy needs }
 
-  var plan = bare_plan(allowance, wattages, needs, awake)
-  for disk in any_disk.sorted_by(
-    each_disk => (not awake[each_disk], wattages[each_disk].saving())
-  ) {
-    if not plan.keeps(disk) and plan.draw + wattages[disk].saving() <= allowance {
+  var plan = bare_plan(allowance, wattages, all_needs, awake, out)
+  for disk in usable.sorted_by(each_disk => (not awake[each_disk], wattages[each_disk].saving())) {
+    if plan.roles[disk] is :asleep and plan.draw + wattages[disk].saving() <= allowance {
       proof keeping_adds_the_saving(plan.roles, wattages, disk)
       plan.roles[disk] = :extra
       plan.draw += wattages[disk].saving()
@@ -46,50 +53,64 @@ pub fn make(allowance: Milliwatts, wattages: [Wattage], homes: [Need], awake: [B
 }
 
 // To swap one disk for another, both have to be awake for a while. So that's a last resort.
-fn bare_plan(allowance: Milliwatts, wattages: [Wattage], needs: [Need], awake: [Bool]) -> Plan {
-  claim is_bare_plan(result, allowance, wattages, needs)
-
-  unswapped = without_waking(allowance, wattages, needs, awake)
-    else return least_plan(allowance, wattages, needs)
-  if unswapped.shortfall() == 0 { return unswapped }
-
-  // A search of all the disks may be cut short, and then do worse than one of fewer.
-  least = least_plan(allowance, wattages, needs)
-  if least.draw < unswapped.draw { return least }
-  Plan { ..unswapped, may_be_improved: least.may_be_improved }
-}
-
-// Returns none if some need has no disk that's awake.
-fn without_waking(
+fn bare_plan(
   allowance: Milliwatts,
   wattages: [Wattage],
   needs: [Need],
   awake: [Bool],
-) -> Plan? {
-  claim if result is some(plan) { is_bare_plan(plan, allowance, wattages, needs) }
+  out: Set<DiskId>,
+) -> Plan {
+  proved require avoids(needs, out)
+  claim is_bare_plan(result, allowance, wattages, needs) and result.does_without(out, awake)
+
+  needs_awake =
+    without_waking(needs, awake) else return least_plan(allowance, wattages, needs, awake, out)
+  unswapped = least_plan(allowance, wattages, needs_awake, awake, out)
+  if unswapped.shortfall() == 0 { return unswapped }
+
+  // A search of all the disks may be cut short, and then do worse than one of fewer.
+  least = least_plan(allowance, wattages, needs, awake, out)
+  if least.draw < unswapped.draw { return least }
+  Plan { ..unswapped, may_be_improved: least.may_be_improved }
+}
+
+// Narrows each need to its disks that are awake. Returns none if some need has no such disk.
+fn without_waking(needs: [Need], awake: [Bool]) -> List<Need>? {
+  claim if result is some(narrowed) { narrows(narrowed, needs) }
 
   var narrowed = List<Need>()
   for at, need in needs {
-    invariant narrowed.size == at and every i in 0..at {
-      every disk in narrowed[i] { needs[i].has(disk) }
-    }
+    invariant narrows(narrowed, needs[..at])
 
     narrowed.push(try Need.of(need.filter(disk => awake[disk])))
   }
 
-  least_plan(allowance, wattages, narrowed)
+  narrowed
 }
 
-fn least_plan(allowance: Milliwatts, wattages: [Wattage], needs: [Need]) -> Plan {
-  claim is_bare_plan(result, allowance, wattages, needs)
+fn least_plan(
+  allowance: Milliwatts,
+  wattages: [Wattage],
+  needs: [Need],
+  awake: [Bool],
+  out: Set<DiskId>,
+) -> Plan {
+  proved require avoids(needs, out)
+  claim is_bare_plan(result, allowance, wattages, needs) and result.does_without(out, awake)
 
   found = cover.find(wattages.map(wattage => Int(wattage.saving())), needs)
-  Plan {
-    allowance,
-    roles: found.chosen.map(is_chosen => if is_chosen { Role.needed } else { Role.asleep }),
-    draw: total_draw(wattages, disk => found.chosen[disk]),
-    may_be_improved: not found.is_cheapest,
-  }
+  roles = List.filled_by(wattages.size, disk => {
+    if out.has(disk) {
+      Role.out(not awake[disk])
+    } else if found.chosen[disk] {
+      Role.needed
+    } else {
+      Role.asleep
+    }
+  })
+
+  draw = total_draw(wattages, disk => roles[disk] is :needed | :out(false))
+  Plan { allowance, roles, draw, may_be_improved: not found.is_cheapest }
 }
 
 proof fn keeping_adds_the_saving(roles: [Role], wattages: [Wattage], disk: DiskId) {
@@ -104,16 +125,37 @@ pub spec fn Plan.has_true_draw(self, wattages: [Wattage]) -> Bool {
   @roles.size == wattages.size and @draw == draw_of(@roles, wattages)
 }
 
-// The awake wattage of each disk that's kept, plus the asleep wattage of each one that isn't.
+// The asleep wattage of each disk that's to sleep or is out and asleep, and the awake wattage of
+// the rest.
 pub spec fn draw_of(roles: [Role], wattages: [Wattage]) -> Int {
   range_list(0, wattages.size).sum(disk => {
-    if roles.get(disk) == :asleep { wattages[disk].asleep } else { wattages[disk].awake }
+    is_asleep = roles.get(disk) == :asleep or roles.get(disk) == :out(true)
+    if is_asleep { wattages[disk].asleep } else { wattages[disk].awake }
   })
 }
 
 // Says whether one of these disks is awake whatever the allowance.
 pub spec fn Plan.covers(self, homes: [DiskId]) -> Bool {
   any home in homes { @roles.get(home) == :needed }
+}
+
+// Says whether these disks, and no others, are left out, and counted as they're said to be.
+pub spec fn Plan.does_without(self, out: Set<DiskId>, awake: [Bool]) -> Bool {
+  every disk, role in @roles {
+    if out.has(disk) { role == :out(awake.get(disk) == false) } else { role is not :out(_) }
+  }
+}
+
+pub spec fn avoids(needs: [Need], out: Set<DiskId>) -> Bool {
+  every need in needs {
+    every disk in need { not out.has(disk) }
+  }
+}
+
+spec fn narrows(narrowed: [Need], needs: [Need]) -> Bool {
+  narrowed.size == needs.size and every at in 0..needs.size {
+    every disk in narrowed[at] { needs[at].has(disk) }
+  }
 }
 
 // This is a plan before any spare power has been shared out.

@@ -131,3 +131,40 @@ test "however the search goes, a falling allowance wakes a disk only to draw les
     plan = next
   }
 }
+
+test "a disk that's out takes up the allowance, unless it's asleep" {
+  out = Set.of([DiskId(0)])
+  expect make(15, wattages, [], all_awake, out)
+    == Plan { allowance: 15, roles: [:out(false), :asleep, :needed, :asleep], draw: 15 }
+  expect make(15, wattages, [], [false, true, true, true], out)
+    == Plan { allowance: 15, roles: [:out(true), :extra, :needed, :asleep], draw: 13 }
+}
+
+test "a plan keeps no disk that's out, and draws the least that it can if nothing fits" (
+  allowance: Allowance,
+  pairs: List<(Disk, Disk)>,
+  awake: [Bool; 4],
+  is_out: [Bool; 4],
+) {
+  usable = [0, 1, 2, 3].filter(disk => not is_out[disk])
+  out = Set.of([0, 1, 2, 3].filter(disk => is_out[disk]).map(disk => DiskId(disk)))
+  needs = pairs.filter_map(((a, b)) => {
+    Need.of(Set.of([DiskId(a), DiskId(b)]).difference(out).keys())
+  })
+
+  plan = make(allowance, wattages, needs, awake, out)
+  var least = Int.max_value(), is_one_of_them = false
+  for set in 0..16 {
+    chosen = usable.filter(disk => (set >> disk) & 1 == 1)
+    if chosen.is_empty() and not usable.is_empty() { continue }
+    if not needs.all(need => need.any(disk => chosen.has(disk))) { continue }
+    draw = total_draw(wattages, disk => chosen.has(disk) or (is_out[disk] and awake[disk]))
+    least = min(least, draw)
+    if chosen == [0, 1, 2, 3].filter(disk => plan.keeps(disk)) and draw == plan.draw {
+      is_one_of_them = true
+    }
+  }
+
+  expect is_one_of_them and plan.shortfall() == max(least - allowance, 0)
+  expect usable.all(disk => plan.keeps(disk) or plan.draw + wattages[disk].saving() > allowance)
+}

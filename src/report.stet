@@ -139,6 +139,7 @@ pub fn kept_names(scenario: Scenario, plan: Plan) -> Text {
     if plan.keeps(id) { names.push(disk.name) }
   }
 
+  if names.is_empty() { return "(none)" }
   if names.size == scenario.disks.size { "(all)" } else { names.join(" ") }
 }
 
