@@ -412,3 +412,18 @@ test "a crash of an idle disk goes unnoticed" with scenarios {
     Crashes: 1
     """)
 }
+
+// Plays a night on which `a`, the disk that the plan keeps, crashes.
+fn night_without_a(steps: Str) -> Text {
+  input = "{evening}\n{steps}\n20:00 write x\n21:00 read x\nday 2\n06:00 end"
+  run_command("- {calm} --timeline", input: input).stdout
+}
+
+test "a write is saved on the other home when the one that the plan keeps has crashed"
+    with scenarios {
+  with_tool(() => {
+    output = night_without_a("17:30 crash a for 900 min\n18:00 allowance 6 W")
+    expect output.contains("Writes saved: 1 of 1\n")
+    expect output.contains("day 1 21:00:00  a reader gets x v2\n")
+  })
+}
