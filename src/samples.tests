@@ -60,6 +60,39 @@ pub fn quiet_hour(seed: Int, night_watts: Int = 0) -> Scenario {
   parse("{text}1:00 end")
 }
 
+// Two hours in which crashes are long and overlap, and the allowance mostly lets few disks be
+// awake.
+pub fn stormy_night(seed: Int) -> Scenario {
+  var rng = random.new(seed), text = ""
+  disks = List.filled_by(1 + rng.below(5), number => "d{number}")
+  for disk in disks { text.add("disk {disk} {1 + rng.below(9)} W\n") }
+  for image in 0..4 {
+    homes = rng.sample(disks, min(1 + rng.below(3), disks.size)).join(" ")
+    kind = if rng.chance(0.5) { "new image" } else { "image" }
+    text.add("{kind} i{image} 1 MB on {homes}\n")
+  }
+
+  minutes_per_allowance = 1 << rng.below(6)
+  for minute in 0..120 {
+    time = "{minute / 60}:{(minute % 60).zero_pad(2)}"
+    if minute % minutes_per_allowance == 0 {
+      text.add("{time} allowance {rng.below(45) >> rng.below(3)} W\n")
+    }
+
+    if rng.chance(0.2) { text.add("{time} write i{rng.below(4)}\n") }
+    if rng.chance(0.2) { text.add("{time} read i{rng.below(4)}\n") }
+    if rng.chance(0.1) {
+      text.add("{time} crash d{rng.below(disks.size)} for {1 + rng.below(1 << rng.below(8))} min\n")
+    }
+
+    if rng.chance(0.01) {
+      text.add("{time} crash controller for {1 + rng.below(5)} min\n")
+    }
+  }
+
+  parse("{text}2:30 end")
+}
+
 // Generated numbers lean toward small ones, which make for calm runs. These are mostly rough.
 pub fn rough_faults(seed: Int) -> Faults {
   var rng = random.stream(seed, 7)
