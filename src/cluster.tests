@@ -8,7 +8,7 @@ const homes: List<List<DiskId>> = [[0], [0, 1]]
 fn any_intent(edit rng: random.Rng, cluster: Cluster) -> Intent {
   disk = rng.below(disk_count)
   image = rng.below(homes.size)
-  match rng.below(16) {
+  match rng.below(17) {
     0 => :keep(disk)
     1 => :let_go(disk)
     2 => :sleep(disk)
@@ -19,6 +19,7 @@ fn any_intent(edit rng: random.Rng, cluster: Cluster) -> Intent {
     10..=12 => :release(image, disk)
     13 => :acknowledge(image)
     14 => :ask(0, image, disk)
+    15 => :mark(disk, rng.chance(0.2))
     else => :answer_missing(0, image)
   }
 }
@@ -100,6 +101,6 @@ fn run_hostile(seed: Int, steps: Int) -> Reached {
 test "no order of steps breaks a rule" (seed: Int) { _ = run_hostile(seed, 1000) }
 
 test "the hostile driver does get disks to sleep, copies removed and reads answered" {
-  reached = run_hostile(1, 20_000)
+  reached = run_hostile(1, 30_000)
   expect reached.sleeps >= 10 and reached.removals >= 10 and reached.answers >= 10
 }

@@ -2,9 +2,9 @@
 // its own work. It only proposes, and the ledger drops whatever isn't safe. Nothing here remembers
 // what was sent. Each round asks again for whatever the ledger still lacks, which is how lost
 // messages and crashes are made good.
-import ./cover { Need }
 import ./ledger { Entry, Intent, Ledger, Station }
 import ./messages { Call, DiskId, ImageId, Reply, Version, means_sleep }
+import ./needs
 import ./plan { Plan }
 import ./power { Milliwatts, Wattage, total_draw }
 
@@ -12,6 +12,9 @@ pub const round_length = 1s
 
 // After this many rounds with no answer, a disk is taken to have crashed until it's heard from.
 const patience = 5
+
+// After being asked for this long with no answer, it's out, and the plan has to do without it.
+const time_until_out = 90s
 
 // While a disk is waiting to sleep, those that it may rely on are asked this often if they're
 // alive.
@@ -21,7 +24,11 @@ const rounds_per_poll = 10
 const longest_delay = 10s
 
 // It starts as a roll call, since a disk may have crashed while nothing was being asked of it.
-data Contact { has_answered: Bool = false, rounds_waited: Int? = 0 }
+data Contact {
+  has_answered: Bool = false,
+  rounds_waited: Int? = 0,
+  asked_since: Duration? = none,  // It has been reminded in every round from then on.
+}
 
 fn Contact.is_silent(self) -> Bool { @rounds_waited is some(rounds) and rounds >= patience }
 
@@ -44,29 +51,39 @@ pub type Controller {
 pub fn Controller.new(allowance: Milliwatts, wattages: [Wattage], ledger: Ledger) -> Controller {
   claim result.trusts_nobody()
 
-  Controller.resume(wattages, plan_for(allowance, wattages, ledger), ledger)
+  Controller.resume(wattages, plan_for(allowance, wattages, ledger, ledger.disks_out()), ledger)
 }
 
-pub fn plan_for(allowance: Milliwatts, wattages: [Wattage], ledger: Ledger) -> Plan {
+pub fn plan_for(
+  allowance: Milliwatts,
+  wattages: [Wattage],
+  ledger: Ledger,
+  out: Set<DiskId>,
+) -> Plan {
   claim result.allowance == allowance and result.has_true_draw(wattages)
 
-  // An image that has ever been confirmed at home keeps one of its homes awake.
+  // With no disk out, an image that has ever been confirmed at home keeps one of its homes awake.
   claim every entry in ledger.entries {
     every home in entry.homes {
-      entry.replica(home).confirmed == 0 or result.covers(entry.homes)
+      not out.is_empty() or entry.replica(home).confirmed == 0 or result.covers(entry.homes)
     }
   }
 
-  homes = ledger.entries.filter_map(entry => needed_homes(entry))
-  awake = ledger.stations.map(station => not means_sleep(station.order))
-  plan.make(allowance, wattages, homes, awake)
+  // A disk that's out may never have heard its order to sleep.
+  awake = List.filled_by(ledger.stations.size, disk => {
+    station = ledger.stations[disk]
+    if out.has(disk) { not station.is_down() } else { not means_sleep(station.order) }
+  })
+
+  plan.make(allowance, wattages, needs.find(ledger, out), awake, out)
 }
 
-// A new plan starts everything afresh, but for the ledger.
+// A new plan starts everything afresh, but for the ledger and how long each disk has been asked.
 pub fn Controller.adopt(edit self, take adopted: Plan, ledger: Ledger) {
   claim @trusts_nobody()
 
-  self = Controller.resume(@wattages, adopted, ledger)
+  contacts = @contacts.map(contact => Contact { asked_since: contact.asked_since })
+  self = Controller { ..Controller.resume(@wattages, adopted, ledger), contacts }
 }
 
 pub fn Controller.restart(edit self, ledger: Ledger) {
@@ -86,23 +103,21 @@ fn Controller.resume(wattages: [Wattage], take adopted: Plan, ledger: Ledger) ->
   }
 }
 
-// An image that has never been home needs no home awake, since any disk can stand in.
-fn needed_homes(entry: Entry) -> Need? {
-  if entry.homes.any(home => entry.replica(home).confirmed > 0) {
-    Need.of(entry.homes)
-  } else {
-    none
-  }
+// Says whether the disk has been asked for so long that it's out.
+pub fn Controller.is_overdue(self, disk: DiskId, now: Duration) -> Bool {
+  @contacts[disk].asked_since is some(since) and now - since >= time_until_out
 }
 
-// `age` is how long ago the disk sent this. A late repeat is no sign of life, since the disk may
+// `age` is how long ago the disk sent a reply. A late repeat is no sign of life, since the disk may
 // have crashed in the meantime.
+pub fn is_sign_of_life(age: Duration) -> Bool { age <= longest_delay }
+
 pub fn Controller.notice(edit self, disk: DiskId, reply: Reply, age: Duration) {
   claim every other: DiskId {
     if @trusts(other) { (old self).trusts(other) or (other == disk and age <= 10s) }
   }
 
-  if age <= longest_delay {
+  if is_sign_of_life(age) {
     @contacts[disk] = Contact { has_answered: true, rounds_waited: none }
   }
 
@@ -129,7 +144,7 @@ pub fn Controller.take_call(edit self, call: Call, ledger: Ledger) -> List<Inten
 }
 
 // If this returns nothing, no more rounds are needed until the controller hears something.
-pub fn Controller.round(edit self, ledger: Ledger) -> List<Intent> {
+pub fn Controller.round(edit self, ledger: Ledger, now: Duration) -> List<Intent> {
   claim @lets_go_before_sleep(result, ledger)
   claim @follows_plan(result, ledger) and @wakes_all_needed(result, ledger.stations)
   claim @trusts_no_more_than(old self)
@@ -148,7 +163,7 @@ pub fn Controller.round(edit self, ledger: Ledger) -> List<Intent> {
   @poll(ledger)
 
   // The orders to sleep come last, so that they're judged by which disks are staying now.
-  intents.append(@reminders(ledger))
+  intents.append(@reminders(ledger, now))
   intents.append(@changes_of_stay(ledger))
   intents.append(@power_orders(ledger))
   @await_answers(intents)
@@ -281,7 +296,7 @@ fn Controller.poll(edit self, ledger: Ledger) {
 }
 
 // A reminder repeats the disk's power order. Its answer also shows that the disk is alive.
-fn Controller.reminders(edit self, ledger: Ledger) -> List<Intent> {
+fn Controller.reminders(edit self, ledger: Ledger, now: Duration) -> List<Intent> {
   claim leaves_power_alone(result)
 
   var intents = List<Intent>()
@@ -289,6 +304,7 @@ fn Controller.reminders(edit self, ledger: Ledger) -> List<Intent> {
     edit contact = @contacts[disk]
     if contact.rounds_waited is none and station.obeyed == station.order { continue }
     contact.rounds_waited = (contact.rounds_waited else 0) + 1
+    contact.asked_since = contact.asked_since else now
     intents.push(:remind(disk))
   }
 
@@ -352,7 +368,8 @@ fn Controller.await_answers(edit self, intents: [Intent]) {
         @await_answer(from)
         @await_answer(to)
       }
-      :keep(_) | :let_go(_) | :sleep(_) | :remind(_) | :acknowledge(_) | :answer_missing(_, _) => {}
+      :keep(_) | :let_go(_) | :mark(_, _) | :sleep(_) | :remind(_) => {}
+      :acknowledge(_) | :answer_missing(_, _) => {}
     }
   }
 }
@@ -362,7 +379,8 @@ fn Controller.await_answer(edit self, disk: DiskId) {
 }
 
 fn Controller.is_reachable(self, disk: DiskId, ledger: Ledger) -> Bool {
-  ledger.stations[disk].is_up() and not @contacts[disk].is_silent()
+  station = ledger.stations[disk]
+  station.is_up() and not station.is_out and not @contacts[disk].is_silent()
 }
 
 fn Controller.takes_writes(self, disk: DiskId, ledger: Ledger) -> Bool {

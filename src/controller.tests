@@ -28,12 +28,13 @@ fn Bench.carry(edit self, packet: PacketId?) {
 
 fn Bench.run_rounds(edit self) {
   for _ in 0..20 {
-    for intent in @controller.round(@cluster.ledger) { @carry(@cluster.perform(intent)) }
+    for intent in @controller.round(@cluster.ledger, 0s) { @carry(@cluster.perform(intent)) }
   }
 }
 
 fn Bench.adopt(edit self, allowance: Milliwatts) {
-  @controller.adopt(plan_for(allowance, @controller.wattages, @cluster.ledger), @cluster.ledger)
+  plan = plan_for(allowance, @controller.wattages, @cluster.ledger, Set())
+  @controller.adopt(plan, @cluster.ledger)
 }
 
 fn Bench.allow(edit self, allowance: Milliwatts) {
@@ -66,7 +67,7 @@ test "a write for a sleeping home is diverted, and goes home when power is back"
   expect site.held(0) == [2, 1, 2]
   site.allow(18)
   expect site.held(0) == [2, 2, 0]
-  expect site.controller.round(site.cluster.ledger).is_empty()
+  expect site.controller.round(site.cluster.ledger, 0s).is_empty()
 }
 
 test "a stand-in hands its data on before it sleeps" {
@@ -136,7 +137,9 @@ test "work that a crash interrupts is found again in the ledger" {
   site.write(0, 1)
   site.adopt(14)
   for _ in 0..each(0..5) {
-    for intent in site.controller.round(site.cluster.ledger) { _ = site.cluster.perform(intent) }
+    for intent in site.controller.round(site.cluster.ledger, 0s) {
+      _ = site.cluster.perform(intent)
+    }
   }
 
   site.controller.restart(site.cluster.ledger)
@@ -168,7 +171,7 @@ test "a stand-in that finishes waking hands its data on, though the plan no long
 
   // Its answer from before it woke comes first, so it isn't silent when it says that it's awake.
   site.controller.notice(2, :obeyed(1), 0s)
-  for intent in site.controller.round(site.cluster.ledger) { _ = site.cluster.perform(intent) }
+  for intent in site.controller.round(site.cluster.ledger, 0s) { _ = site.cluster.perform(intent) }
   site.cut_off = [3]
   site.run_rounds()
   expect site.held(0) == [0, 0, 1, 1, 1]

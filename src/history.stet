@@ -4,8 +4,10 @@ import ./plan { Plan }
 import ./scenario { Node }
 
 pub type Fact =
-  | allowed(Plan)  // An allowance starts. It has a plan even if the controller is down.
-  | planned(Plan)  // The controller takes up that plan.
+  | allowed(Plan)  // An allowance starts, with the plan that it gets if no disk is out.
+  | planned(Plan)  // The controller takes up a plan, which does without those that are.
+  | out(DiskId)
+  | back(DiskId)
   | slept(DiskId)
   | woke(DiskId)
   | crashed(Node)

@@ -8,6 +8,7 @@ pub data Station {
   order: Order = 0,
   obeyed: Order = 0,
   is_staying: Bool = true,  // It's awake, and others may rely on it so that they can sleep.
+  is_out: Bool = false,     // It has stopped answering, and plans have to do without it.
   held_up_by: ImageId = 0,  // The image that last kept it from sleeping.
 }
 
@@ -41,6 +42,7 @@ pub fn Entry.replica(self, disk: DiskId) -> Replica { @replicas.get(disk) else R
 pub type Intent =
   | keep(disk: DiskId)
   | let_go(disk: DiskId)
+  | mark(disk: DiskId, is_out: Bool)
   | sleep(disk: DiskId)
   | wake(disk: DiskId)
   | remind(disk: DiskId)
@@ -55,6 +57,7 @@ pub type Ledger { pub readonly stations: List<Station>, pub readonly entries: Li
   claim every station in @stations {
     station.obeyed <= station.order and (station.is_up() or not station.is_staying)
   }
+  claim every station in @stations { not (station.is_out and station.is_staying) }
   claim every entry in @entries { is_sound(entry, @stations) }
   claim every entry in @entries { is_readable(entry, @stations) }
 
@@ -66,6 +69,17 @@ pub fn Ledger.new(disk_count: Size, homes: [List<DiskId>]) -> Ledger {
     stations: List.filled(disk_count, Station {}),
     entries: homes.map(disks => Entry { homes: disks }),
   }
+}
+
+pub fn Ledger.disks_out(self) -> Set<DiskId> {
+  claim every disk, station in @stations { result.has(disk) == station.is_out }
+
+  var out = Set<DiskId>()
+  for disk, station in @stations {
+    if station.is_out { _ = out.add(disk) }
+  }
+
+  out
 }
 
 pub fn Ledger.perform(edit self, intent: Intent) -> Message? {
@@ -95,11 +109,15 @@ pub fn Ledger.perform(edit self, intent: Intent) -> Message? {
 
   match intent {
     :keep(disk) => {
-      @stations[disk].is_staying = @stations[disk].is_up()
+      @stations[disk].is_staying = @stations[disk].is_up() and not @stations[disk].is_out
       none
     }
     :let_go(disk) => {
       @stations[disk].is_staying = false
+      none
+    }
+    :mark(disk, is_out) => {
+      @stations[disk] = Station { ..@stations[disk], is_out, is_staying: false }
       none
     }
     :sleep(disk) => @sleep(disk)

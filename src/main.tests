@@ -32,12 +32,12 @@ test "the report has the energy, the allowance that was too small and the divert
     ENERGY, day 1 18:00 to day 2 07:00
     disk   awake for      used
     ridge   13:00:00  65.00 Wh
-    col      1:00:01  21.00 Wh
-    Used 86.00 Wh, against 182.00 Wh if no disk had slept.
+    col      1:02:41  21.36 Wh
+    Used 86.36 Wh, against 182.00 Wh if no disk had slept.
 
     ALLOWANCES
     from         allowance  plan      used  over for  disks kept awake
-    day 1 18:00        6 W   6 W  36.00 Wh   0:00:02  ridge
+    day 1 18:00        6 W   6 W  36.36 Wh   0:02:42  ridge
     day 2 00:00      4.5 W   6 W  36.00 Wh   6:00:00  ridge
     day 2 06:00       14 W  14 W  14.00 Wh         -  (all)
     TOO SMALL from day 2 00:00: 4.5 W is 1.5 W short of the plan. 9.00 Wh was drawn beyond it.
@@ -51,7 +51,7 @@ test "the report has the energy, the allowance that was too small and the divert
     SERVICE
     Writes saved: 1 of 1
     Reads answered: 1 of 1
-    Messages: 308 sent, 0 lost, 0 repeated
+    Messages: 329 sent, 0 lost, 0 repeated
     Crashes: 1
     """
   with_tool(() => {
@@ -137,7 +137,13 @@ test "the timeline comes before the report" with scenarios {
     day 1 21:00:00  comet v1 is saved, and owed to col
     day 1 22:00:00  ridge crashes
     day 1 22:01:00  a reader asks for comet
+    day 1 22:02:31  ridge is out
+    day 1 22:02:31  the plan draws 14 W, and keeps col
+    day 1 22:02:31  col wakes
     day 1 22:05:00  ridge restarts
+    day 1 22:05:10  ridge is back
+    day 1 22:05:10  the plan draws 6 W, and keeps ridge
+    day 1 22:05:11  col sleeps
     day 1 22:05:30  a reader gets comet v1
     day 2 00:00:00  the allowance is 4.5 W
     day 2 00:00:00  the plan draws 6 W, and keeps ridge
@@ -425,5 +431,40 @@ test "a write is saved on the other home when the one that the plan keeps has cr
     output = night_without_a("17:30 crash a for 900 min\n18:00 allowance 6 W")
     expect output.contains("Writes saved: 1 of 1\n")
     expect output.contains("day 1 21:00:00  a reader gets x v2\n")
+    expect output.contains("Used 143.00 Wh,")
+    expect output.contains("""
+      day 1 18:00        6 W   5 W  132.00 Wh  12:00:00  a
+      OVERDRAWN from day 1 18:00: 6 W was enough for a plan, but the disks drew more for 12:00:00. 60.00 Wh was drawn beyond it.
+
+      DIVERTED DATA, in versions
+      disk  diverted from it  returned to it  still owed  held for others  still held
+      a            1 (10 MB)               -   1 (10 MB)                -           -
+      """)
+  })
+}
+
+test "a sleeping home takes over while the other is out, and sleeps again once it's back"
+    with scenarios {
+  with_tool(() => {
+    output = night_without_a("18:00 allowance 6 W\n19:00 crash a for 600 min")
+    expect output.contains("""
+      day 1 20:00:00  the camera takes x v2
+      day 1 20:01:31  a is out
+      day 1 20:01:31  the plan draws 11 W, and keeps b
+      day 1 20:01:31  b wakes
+      day 1 20:02:00  b stores x v2
+      day 1 20:02:00  x v2 is saved, and owed to a
+      day 1 21:00:00  a reader asks for x
+      day 1 21:00:00  a reader gets x v2
+      day 2 05:00:00  a restarts
+      day 2 05:00:10  a is back
+      day 2 05:00:10  the plan draws 5 W, and keeps a
+      day 2 05:00:10  a stores x v2
+      day 2 05:00:11  b sleeps
+      """)
+    expect output.contains(
+      "OVERDRAWN from day 1 18:00: 6 W was enough for a plan, but the disks drew more for 8:58:42."
+    )
+    expect output.contains("Every home is up to date")
   })
 }

@@ -77,6 +77,6 @@ test "a write or a read waits at most a minute, plus three for each disk that's 
 
 test "those runs do have calls that wait for a disk that's down" {
   var slow = 0
-  for seed in 0..20 { slow += check_waits(seed, 0) }
+  for seed in 0..60 { slow += check_waits(seed, 0) }
   expect slow >= 20
 }

@@ -72,7 +72,7 @@ pub fn stormy_night(seed: Int) -> Scenario {
     text.add("{kind} i{image} 1 MB on {homes}\n")
   }
 
-  minutes_per_allowance = 1 << rng.below(6)
+  minutes_per_allowance = 1 << (2 * rng.below(4))
   for minute in 0..120 {
     time = "{minute / 60}:{(minute % 60).zero_pad(2)}"
     if minute % minutes_per_allowance == 0 {

@@ -1,6 +1,6 @@
 // Plays a scenario on a simulated clock. It decides when things happen, and the nodes decide what.
 import ./cluster { Cluster, PacketId }
-import ./controller { Controller, plan_for, round_length }
+import ./controller { Controller, is_sign_of_life, plan_for, round_length }
 import ./dome { Dome, first_wait, next_wait }
 import ./faults { Faults, Network, random_crashes }
 import ./history { Fact, Record }
@@ -60,7 +60,8 @@ pub fn Simulation.new(scenario: Scenario, faults: Faults) -> Simulation {
   }
 
   simulation.record(:allowed(simulation.controller.plan))
-  simulation.begin_plan()
+  simulation.record(:planned(simulation.controller.plan))
+  simulation.round()
   for step in scenario.steps[1..] + random_crashes(faults, scenario) {
     simulation.schedule(step.at - scenario.start(), :act(step.action))
   }
@@ -109,7 +110,10 @@ pub fn Simulation.step_before(edit self, end: Duration) -> Bool {
     :repeat(call, waited) => if @dome.needs_repeating(call) { @call(call, next_wait(waited)) }
     :round => {
       @is_round_scheduled = false
-      if not @is_down(:controller) { @round() }
+      if not @is_down(:controller) {
+        @mark_overdue_disks()
+        @round()
+      }
     }
     :restart(node) => if @down_until.get(node) == @now { @restart(node) }
     :flush(disk, image) => @flush(disk, image)
@@ -124,9 +128,19 @@ fn Simulation.act(edit self, action: Action) {
     :allowance(allowance) => {
       // The ledger can't change while the controller is down, so this is also the plan that it
       // would make when it restarts.
-      plan = plan_for(allowance, @controller.wattages, @cluster.ledger)
+      var plan = plan_for(allowance, @controller.wattages, @cluster.ledger, Set())
       @record(:allowed(plan))
-      if @is_down(:controller) { @unseen_plan = plan } else { @adopt(plan) }
+      out = @cluster.ledger.disks_out()
+      if not out.is_empty() {
+        plan = plan_for(allowance, @controller.wattages, @cluster.ledger, out)
+      }
+
+      if @is_down(:controller) {
+        @unseen_plan = plan
+      } else {
+        @adopt(plan)
+        @round()
+      }
     }
     :write(image) => @first_call(@dome.write(image))
     :read(image) => @first_call(@dome.read(image))
@@ -152,7 +166,8 @@ fn Simulation.restart(edit self, node: Node) {
     :disk(disk) => @spin_up(disk)
     :controller => {
       @controller.restart(@cluster.ledger)
-      if @unseen_plan.take() is some(plan) { @adopt(plan) } else { @round() }
+      if @unseen_plan.take() is some(plan) { @adopt(plan) }
+      @round()
     }
   }
 }
@@ -161,7 +176,24 @@ fn Simulation.is_down(self, node: Node) -> Bool { @down_until.has(node) }
 
 fn Simulation.adopt(edit self, take plan: Plan) {
   @controller.adopt(plan, @cluster.ledger)
-  @begin_plan()
+  @record(:planned(@controller.plan))
+}
+
+// If several disks go out at once, only the last of their plans is acted on.
+fn Simulation.mark_overdue_disks(edit self) {
+  for disk in 0..@cluster.disks.size {
+    if @controller.is_overdue(disk, @now) and not @is_out(disk) { @replan(disk, is_out: true) }
+  }
+}
+
+fn Simulation.is_out(self, disk: DiskId) -> Bool { @cluster.ledger.stations[disk].is_out }
+
+// Makes a new plan for the current allowance, since this disk is out or back.
+fn Simulation.replan(edit self, disk: DiskId, is_out: Bool) {
+  @send(@perform_one(:mark(disk, is_out)))
+  @record(if is_out { :out(disk) } else { :back(disk) })
+  out = @cluster.ledger.disks_out()
+  @adopt(plan_for(@controller.plan.allowance, @controller.wattages, @cluster.ledger, out))
 }
 
 fn Simulation.first_call(edit self, call: Call) {
@@ -174,18 +206,13 @@ fn Simulation.call(edit self, call: Call, wait: Duration) {
   @schedule(wait, :repeat(call, wait))
 }
 
-fn Simulation.begin_plan(edit self) {
-  @record(:planned(@controller.plan))
-  @round()
-}
-
 fn Simulation.round(edit self) {
   // A disk that the plan needs is woken at once.
   claim every disk, station in @cluster.ledger.stations {
     if @controller.plan.roles.get(disk) == :needed { not means_sleep(station.order) }
   }
 
-  intents = @controller.round(@cluster.ledger)
+  intents = @controller.round(@cluster.ledger, @now)
   @perform(intents)
   if not intents.is_empty() { @schedule_round() }
 }
@@ -302,6 +329,11 @@ fn Simulation.arrive_at_controller(
 
   @send(@cluster.deliver(packet))
   @controller.notice(disk, reply, age)
+  if @is_out(disk) and is_sign_of_life(age) {
+    @replan(disk, is_out: false)
+    @round()
+  }
+
   @schedule_round()
 }
 

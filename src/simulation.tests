@@ -111,7 +111,7 @@ fn check_history(scenario: Scenario, history: [Record]) -> List<Version> {
       :answered(read, image, version) => {
         expect open_reads.swap_remove(read) is some(least) and least <= version <= saved[image]
       }
-      :allowed(_) | :planned(_) | :crashed(_) | :restarted(_) => {}
+      :allowed(_) | :planned(_) | :out(_) | :back(_) | :crashed(_) | :restarted(_) => {}
     }
 
     for id, version in saved {
@@ -161,7 +161,7 @@ test "whatever goes wrong, the disks that end up awake are the ones in the plan"
 
 test "if every message is lost, nothing sleeps on a guess" {
   facts = run(parse(one_night), Faults { loss: 100 }).facts()
-  expect facts.all(fact => fact is :allowed(_) | :called(_))
+  expect facts.all(fact => fact is :allowed(_) | :called(_) | :out(_))
 }
 
 test "a late repeat of a crashed disk's answer doesn't let another disk sleep" {
@@ -179,24 +179,31 @@ test "a late repeat of a crashed disk's answer doesn't let another disk sleep" {
 }
 
 test "a disk that has waited to sleep doesn't rely on one that crashed in the meantime" {
-  scenario = parse("""
+  var scenario = parse("""
     disk ridge 5 W
     disk col 5 W
     disk summit 20 W
     image m31 1 MB on ridge summit
     image m42 1 MB on col summit
     17:00 allowance 30 W
-    17:55 crash col for 60 min
+    17:59 crash col for 2 min
     18:00 allowance 10 W
-    18:10 crash ridge for 110 min
+    18:00 crash ridge for 120 min
     19:30 read m31
     21:00 end
     """)
-  expect run(scenario, Faults {}).facts().last_items(5) == [
+
+  // ridge answers the roll call, and col answers before either of them is out.
+  scenario.steps[3].at += 20s
+  expect run(scenario, Faults {}).facts().last_items(9) == [
     :restarted(:disk(1)),
+    :out(0),
+    :slept(1),
     :called(:read(0, 0)),
     :answered(0, 0, 1),
     :restarted(:disk(0)),
+    :back(0),
+    :woke(1),
     :slept(2),
   ]
 }

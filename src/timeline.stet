@@ -21,6 +21,8 @@ fn describe(fact: Fact, scenario: Scenario) -> Text {
     :allowed(plan) => "the allowance is {watts_text(plan.allowance)}"
     :planned(plan) =>
       "the plan draws {watts_text(plan.draw)}, and keeps {kept_names(scenario, plan)}"
+    :out(disk) => "{disks[disk].name} is out"
+    :back(disk) => "{disks[disk].name} is back"
     :slept(disk) => "{disks[disk].name} sleeps"
     :woke(disk) => "{disks[disk].name} wakes"
     :crashed(node) => "{node_name(node, scenario)} crashes"

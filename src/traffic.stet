@@ -84,7 +84,13 @@ pub fn count(scenario: Scenario, history: [Record]) -> Traffic {
         traffic.reads_answered += 1
         if version == 0 { traffic.reads_too_early += 1 }
       }
-      :allowed(_) | :planned(_) | :crashed(:controller) | :woke(_) | :restarted(_) => {}
+      :allowed(_)
+        | :planned(_)
+        | :out(_)
+        | :back(_)
+        | :crashed(:controller)
+        | :woke(_)
+        | :restarted(_) => {}
     }
   }
 

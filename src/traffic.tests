@@ -44,8 +44,9 @@ test "in the morning, only the newest versions are returned" {
 }
 
 test "a write that no disk could take isn't counted as saved" {
-  traffic = traffic_of("{night}\n22:30 crash ridge for 60 min\n22:40 write m31\n23:00 end")
-  expect (traffic.writes, traffic.writes_saved, traffic.crashes) == (4, 3, 1)
+  crashes = "22:30 crash ridge for 60 min\n22:30 crash col for 60 min"
+  traffic = traffic_of("{night}\n{crashes}\n22:40 write m31\n23:00 end")
+  expect (traffic.writes, traffic.writes_saved, traffic.crashes) == (4, 3, 2)
 }
 
 test "what's said to be owed and held is what the disks lack and have" (seed: Int, is_dawn: Bool) {

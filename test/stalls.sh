@@ -14,13 +14,13 @@ expect_in_time() {
   grep -qF -- "$2" out || { echo "$1: expected '$2', but got: $(cat out)"; exit 1; }
 }
 
-# A disk can't sleep, because the other home of its last image has crashed.
+# A disk can't sleep, because the other home of its last image has crashed. It takes ridge's place.
 {
   printf '%s\n' 'disk ridge 5 W' 'disk col 5 W' 'disk summit 20 W'
   repeat 100000 'image i%d 1 MB on ridge summit'
   printf '%s\n' 'image last 1 MB on col summit' '17:00 allowance 30 W' \
     '17:55 crash col for 10085 min' '18:00 allowance 10 W' 'day 9' '06:00 end'
-} | expect_in_time 'the last image' '168:00:1'
+} | expect_in_time 'the last image' '168:00:2'
 
 # Each node crashes in turn while 10,000 images are diverted, and then the power falls or recovers.
 for node in ridge col summit controller; do
