@@ -3,8 +3,9 @@ import ./faults { Faults }
 import ./history { Record }
 import ./messages { Call, DiskId, ImageId, Version }
 import ./samples { Crashes, stormy_night }
-import ./scenario { Node, Scenario }
+import ./scenario { Node, parse }
 import ./simulation
+import ./timeline
 
 // A call that could have been answered ever since this time, and the disks that have been down.
 data Wait { since: Duration, down: List<DiskId> }
@@ -79,4 +80,140 @@ test "those runs do have calls that wait for a disk that's down" {
   var slow = 0
   for seed in 0..60 { slow += check_waits(seed, 0) }
   expect slow >= 20
+}
+
+// The timeline of a scenario on a calm network, without the day.
+fn story_of(text: Str) -> Text {
+  scenario = parse(text)
+  timeline.text(scenario, simulation.run(scenario, Faults {}).history).replace("day 1 ", "")
+}
+
+const three_disks = """
+  disk a 5 W
+  disk b 6 W
+  disk c 1 W
+  image x 1 MB on a b
+  """
+
+test "new allowances don't restart the 90 seconds, and their plans do without a disk that's out" {
+  expect story_of("""
+    {three_disks}
+    17:00 allowance 12 W
+    17:30 crash a for 600 min
+    18:00 allowance 12 W
+    18:01 allowance 13 W
+    18:02 allowance 11 W
+    19:00 end
+    """)
+    .ends_with("""
+      18:01:00  the plan draws 12 W, and keeps (all)
+      18:01:30  a is out
+      18:01:30  the plan draws 12 W, and keeps b c
+      18:02:00  the allowance is 11 W
+      18:02:00  the plan draws 11 W, and keeps b
+      18:02:00  c sleeps
+
+      """)
+}
+
+test "a disk stays out through a crash of the controller, which is no time spent asking" {
+  expect story_of("""
+    {three_disks}
+    17:00 allowance 12 W
+    17:30 crash a for 60 min
+    18:00 allowance 12 W
+    18:01 crash controller for 5 min
+    18:10 crash controller for 5 min
+    18:11 allowance 13 W
+    19:00 end
+    """)
+    .ends_with("""
+      18:06:00  the controller restarts
+      18:07:30  a is out
+      18:07:30  the plan draws 12 W, and keeps b c
+      18:10:00  the controller crashes
+      18:11:00  the allowance is 13 W
+      18:15:00  the controller restarts
+      18:15:00  the plan draws 12 W, and keeps b c
+      18:30:00  a restarts
+      18:30:10  a is back
+      18:30:10  the plan draws 12 W, and keeps (all)
+
+      """)
+}
+
+test "each disk that goes out gets a plan, and only one that's known to be asleep counts so" {
+  expect story_of("""
+    {three_disks}
+    17:00 allowance 6 W
+    17:30 crash a for 600 min
+    17:30 crash b for 600 min
+    17:30 crash c for 600 min
+    18:00 allowance 5 W
+    19:00 end
+    """)
+    .ends_with("""
+      18:01:30  a is out
+      18:01:30  the plan draws 11 W, and keeps b
+      18:01:30  b is out
+      18:01:30  the plan draws 6 W, and keeps c
+      18:01:30  c is out
+      18:01:30  the plan draws 6 W, and keeps (none)
+
+      """)
+}
+
+test "a sleeping stand-in is woken for the newest version, and not a home that lacks it" {
+  expect story_of("""
+    {three_disks}
+    17:00 allowance 6 W
+    17:30 write x
+    18:00 allowance 5 W
+    19:00 crash a for 600 min
+    20:00 read x
+    21:00 end
+    """)
+    .ends_with("""
+      20:01:31  a is out
+      20:01:31  the plan draws 6 W, and keeps c
+      20:01:31  c wakes
+      20:02:00  a reader gets x v2
+
+      """)
+}
+
+test "a disk that was down when it was told to sleep obeys, and is woken if it's needed" {
+  expect story_of("""
+    disk a 5 W
+    disk b 6 W
+    image x 1 MB on a b
+    17:00 allowance 11 W
+    17:59 crash b for 30 min
+    18:00 allowance 6 W
+    18:10 crash a for 600 min
+    18:20 read x
+    19:00 end
+    """)
+    .ends_with("""
+      18:21:31  the plan draws 11 W, and keeps (none)
+      18:29:00  b restarts
+      18:29:00  b sleeps
+      18:29:00  b is back
+      18:29:00  the plan draws 11 W, and keeps b
+      18:29:00  b wakes
+      18:29:30  a reader gets x v1
+
+      """)
+}
+
+test "while a disk is out, the idle ones aren't polled" {
+  expect story_of("""
+    {three_disks}
+    17:00 allowance 12 W
+    17:30 crash a for 600 min
+    18:00 allowance 11 W
+    18:30 crash b for 600 min
+    23:00 end
+    """)
+    .ends_with("18:30:00  b crashes\n")
 }

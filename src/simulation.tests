@@ -1,7 +1,7 @@
 import ./faults { DelayMs, Percent }
 import ./messages { means_sleep }
-import ./samples { Crashes, Loss, Watts, busy_hour, quiet_hour, rough_faults }
-import ./scenario { parse }
+import ./samples { Crashes, Loss, Watts, busy_hour, quiet_hour, rough_faults, stormy_night }
+import ./scenario { Step, parse }
 import ./traffic { Amount, Diversions }
 
 const one_night = """
@@ -157,6 +157,36 @@ test "whatever goes wrong, the disks that end up awake are the ones in the plan"
   for disk in simulation.cluster.disks {
     expect disk.is_asleep() != simulation.controller.plan.keeps(disk.id)
   }
+}
+
+// At this rate of loss, disks that are running go out and come back too. Returns how often one did.
+fn check_comings_and_goings(seed: Int) -> Int {
+  var scenario = stormy_night(seed)
+  scenario.steps.push(Step { at: 2h, action: :allowance(45_000) })
+  scenario.end = 2h + 1s
+  var simulation = Simulation.new(scenario, Faults { ..rough_faults(seed), loss: 85 })
+  while simulation.step_before(scenario.end) {}
+  simulation.network = Network.new(Faults {})
+  while simulation.step_before(5h) {}
+
+  newest = check_history(scenario, simulation.history)
+  for disk in simulation.cluster.disks {
+    for id, image in scenario.images {
+      expect disk.held(id) == if image.homes.has(disk.id) { newest[id] } else { 0 }
+    }
+  }
+
+  simulation.history.count(record => record.fact is :back(_))
+}
+
+test "however often disks go out and come back, nothing is lost or served outdated" (seed: Int) {
+  _ = check_comings_and_goings(seed)
+}
+
+test "those runs do have disks coming back again and again" {
+  var returns = 0
+  for seed in 0..5 { returns += check_comings_and_goings(seed) }
+  expect returns >= 50
 }
 
 test "if every message is lost, nothing sleeps on a guess" {
