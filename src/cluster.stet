@@ -172,7 +172,8 @@ spec fn is_known(disk: Disk, ledger: Ledger) -> Bool {
       replica = ledger.entries[image].replica(disk.id)
       replica.confirmed <= disk.slot(image).stored <= replica.sent
         and disk.cached(image) <= replica.sent
-        and disk.slot(image).released <= replica.released
+        and (disk.cached(image) == 0 or disk.cached(image) > disk.slot(image).released)
+        and replica.removed <= disk.slot(image).released <= replica.released
     }
 }
 
@@ -183,7 +184,8 @@ spec fn is_accounted_for(message: Message, ledger: Ledger, disks: [Disk]) -> Boo
     :from_disk(disk, :obeyed(order)) => disk < disks.size and order <= disks[disk].order
     :from_disk(id, :stored(image, version)) | :from_disk(id, :served(_, image, version)) =>
       id < disks.size and image < ledger.entries.size and version <= disks[id].slot(image).stored
-    :from_disk(disk, :released(_, _)) => disk < disks.size
+    :from_disk(id, :released(image, up_to)) =>
+      id < disks.size and image < ledger.entries.size and up_to <= disks[id].slot(image).released
     :to_dome(:saved(image, version)) | :to_dome(:answer(_, image, version)) =>
       image < ledger.entries.size and version <= ledger.entries[image].saved
     :from_dome(_) => true

@@ -113,6 +113,7 @@ fn Disk.forward(self, image: ImageId, version: Version, to: DiskId) -> Message? 
 fn Disk.release(edit self, image: ImageId, up_to: Version) -> Message {
   slot = @slot(image)
   @slots[image] = Slot { ..slot, released: max(slot.released, up_to) }
+  if @cached(image) <= up_to { _ = @cache.swap_remove(image) }
   @reply(:released(image, up_to))
 }
 

@@ -30,6 +30,10 @@ pub fn Replica.has(self, version: Version) -> Bool {
   @confirmed >= version and @confirmed > @released
 }
 
+// Says whether the disk is sure to have nothing of the image, and to take nothing that's on its
+// way.
+pub fn Replica.is_cleared(self) -> Bool { @removed >= @sent }
+
 pub data Entry {
   homes: List<DiskId>,
   saved: Version = 0,  // The newest version that any disk has confirmed.
@@ -95,7 +99,8 @@ pub fn Ledger.perform(edit self, intent: Intent) -> Message? {
     is_up(@stations, disk) and order == @stations[disk].order and at_least == @entries[image].saved
   }
 
-  // A disk gets a new order to sleep only if all that it was ever sent is on a disk that's staying.
+  // A disk gets a new order to sleep only if all that it was ever sent, and hasn't removed, is on a
+  // disk that's staying.
   claim every disk in 0..@stations.size {
     if means_sleep(@stations[disk].order) and @stations[disk].order != (old @stations)[disk].order {
       every entry in @entries { is_safe_without(entry, disk, @stations) }
@@ -156,6 +161,14 @@ pub fn Ledger.hear(edit self, disk: DiskId, reply: Reply) -> Message? {
     }
   }
 
+  claim every image, entry in @entries {
+    every id: DiskId {
+      removed = entry.replica(id).removed
+      removed == (old @entries)[image].replica(id).removed
+        or (id == disk and reply is :released(which, up_to) and which == image and up_to == removed)
+    }
+  }
+
   claim result is none or (result is some(message) and @tells_newest(message))
 
   match reply {
@@ -199,7 +212,7 @@ fn Ledger.sleep(edit self, disk: DiskId) -> Message? {
 // round, so the search begins where the last one ended.
 fn Ledger.holdup(self, disk: DiskId) -> ImageId? {
   claim if result is none {
-    every entry in @entries { @is_on_staying_disk(entry, entry.replica(disk).sent) }
+    every entry in @entries { @can_spare(disk, entry) }
   }
 
   start = @stations[disk].held_up_by
@@ -208,11 +221,17 @@ fn Ledger.holdup(self, disk: DiskId) -> ImageId? {
 
 fn Ledger.first_holdup(self, disk: DiskId, from: ImageId, to: ImageId) -> ImageId? {
   for image in from..to {
-    entry = @entries[image]
-    if not @is_on_staying_disk(entry, entry.replica(disk).sent) { return image }
+    if not @can_spare(disk, @entries[image]) { return image }
   }
 
   none
+}
+
+// A stand-in that has been cleared would wait all night for an image whose home is out.
+fn Ledger.can_spare(self, disk: DiskId, entry: Entry) -> Bool {
+  replica = entry.replica(disk)
+  @is_on_staying_disk(entry, replica.sent)
+    or (replica.is_cleared() and @stations.any(station => station.is_out))
 }
 
 fn Ledger.is_on_staying_disk(self, entry: Entry, version: Version) -> Bool {
@@ -281,7 +300,7 @@ spec fn is_sound(entry: Entry, stations: [Station]) -> Bool {
   every disk, replica in entry.replicas {
     (replica.sent == 0 or disk < stations.size)
       and replica.confirmed <= replica.sent
-      and replica.released <= replica.sent
+      and replica.removed <= replica.released <= replica.sent
       and replica.confirmed <= entry.saved
       and replica.released <= entry.saved
       and (replica.sent <= entry.saved or is_up(stations, disk))
@@ -295,9 +314,12 @@ spec fn may_remove(entry: Entry, disk: DiskId, version: Version) -> Bool {
 }
 
 pub spec fn is_safe_without(entry: Entry, leaving: DiskId, stations: [Station]) -> Bool {
-  entry.replica(leaving).sent == 0 or any disk, replica in entry.replicas {
-    replica.has(entry.replica(leaving).sent) and disk < stations.size and stations[disk].is_staying
-  }
+  entry.replica(leaving).removed >= entry.replica(leaving).sent
+    or any disk, replica in entry.replicas {
+      replica.has(entry.replica(leaving).sent)
+        and disk < stations.size
+        and stations[disk].is_staying
+    }
 }
 
 // The newest saved version is on a disk that's awake, and hasn't been told to sleep.
@@ -330,6 +352,7 @@ pub spec fn Ledger.has_heard_no_more(self, earlier: Ledger) -> Bool {
     and every image in 0..@entries.size {
       every disk: DiskId {
         @entries[image].replica(disk).confirmed == earlier.entries[image].replica(disk).confirmed
+          and @entries[image].replica(disk).removed == earlier.entries[image].replica(disk).removed
       }
     }
 }
@@ -370,6 +393,7 @@ pub spec fn Ledger.could_hear(self, disk: DiskId, reply: Reply) -> Bool {
     :obeyed(order) => order <= @stations[disk].order
     :stored(image, version) | :served(_, image, version) =>
       image < @entries.size and version <= @entries[image].replica(disk).sent
-    :released(_, _) => true
+    :released(image, up_to) =>
+      image < @entries.size and up_to <= @entries[image].replica(disk).released
   }
 }

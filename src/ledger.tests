@@ -81,3 +81,17 @@ test "a reader gets only the newest saved version" {
   ledger.put(2, 1)
   expect ledger.hear(0, :served(9, 0, 1)) is none
 }
+
+test "while its homes are out, a stand-in sleeps only once it has said that its copy is gone" {
+  var ledger = three_disks()
+  for disk in 0..3 { ledger.put(1, disk) }
+  _ = ledger.perform(:release(0, 2))
+  for home in 0..2 {
+    _ = ledger.perform(:mark(home, is_out: true))
+    _ = ledger.perform(:keep(home))
+  }
+
+  expect not ledger.try_sleep(2)
+  _ = ledger.hear(2, :released(0, 1))
+  expect ledger.try_sleep(2)
+}

@@ -217,3 +217,25 @@ test "while a disk is out, the idle ones aren't polled" {
     """)
     .ends_with("18:30:00  b crashes\n")
 }
+
+test "a disk that once stood in for a home isn't kept awake when that home is out" {
+  expect story_of("""
+    disk a 5 W
+    disk b 9 W
+    disk c 1 W
+    image x 1 MB on c
+    new image y 1 MB on a
+    12:00 allowance 15 W
+    12:10 crash a for 1 min
+    12:10 write y
+    17:30 crash a for 600 min
+    18:00 allowance 6 W
+    19:00 end
+    """)
+    .ends_with("""
+      18:01:30  a is out
+      18:01:30  the plan draws 6 W, and keeps c
+      18:01:30  b sleeps
+
+      """)
+}
