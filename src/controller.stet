@@ -133,10 +133,8 @@ pub fn Controller.take_call(edit self, call: Call, ledger: Ledger) -> List<Inten
   intents: List<Intent> = match call {
     :write(image, version) => @write(image, version, ledger)
     :read(read, image) if ledger.entries[image].saved == 0 => [:answer_missing(read, image)]
-    :read(read, image) => match @source(ledger.entries[image], ledger) {
-      some(disk) => [:ask(read, image, disk)]
-      none => []
-    }
+    :read(read, image) =>
+      @disks_to_ask(ledger.entries[image], ledger).map(disk => Intent.ask(read, image, disk))
   }
 
   @await_answers(intents)
@@ -264,6 +262,15 @@ fn Controller.releases(self, image: ImageId, ledger: Ledger) -> List<Intent> {
   ledger.entries[image].replicas.filter_map((disk, replica) => {
     is_due = replica.removed < replica.sent and ledger.may_release(image, disk)
     if is_due and @is_reachable(disk, ledger) { Intent.release(image, disk) } else { none }
+  })
+}
+
+// There's no use in waiting for a disk that's out, so then each that may have the image is tried.
+fn Controller.disks_to_ask(self, entry: Entry, ledger: Ledger) -> List<DiskId> {
+  if @source(entry, ledger) is some(disk) { return [disk] }
+  if not entry.replicas.any((disk, _) => ledger.stations[disk].is_out) { return [] }
+  entry.replicas.filter_map((disk, replica) => {
+    if replica.may_have(entry.saved) and @is_reachable(disk, ledger) { disk } else { none }
   })
 }
 

@@ -34,6 +34,9 @@ pub fn Replica.has(self, version: Version) -> Bool {
 // way.
 pub fn Replica.is_cleared(self) -> Bool { @removed >= @sent }
 
+// A disk may have more than the ledger is sure of, if a confirmation or a release was lost.
+pub fn Replica.may_have(self, version: Version) -> Bool { @sent >= version and not @is_cleared() }
+
 pub data Entry {
   homes: List<DiskId>,
   saved: Version = 0,  // The newest version that any disk has confirmed.

@@ -1,41 +1,53 @@
 // Works out from the ledger which disks a plan has to choose among, to keep each image readable.
 import ./cover { Need }
 import ./ledger { Entry, Ledger, Station }
-import ./messages { DiskId, means_sleep }
+import ./messages { DiskId, Version, means_sleep }
 import ./plan { avoids }
 
 pub fn find(ledger: Ledger, out: Set<DiskId>) -> List<Need> {
   claim avoids(result, out)
 
-  ledger.entries.filter_map(entry => {
-    if entry.homes.any(home => out.has(home)) or entry.replicas.any((disk, _) => out.has(disk)) {
-      need_without(out, entry, ledger.stations)
-    } else if has_been_home(entry) {
-      Need.of(entry.homes)
-    } else {
-      none
-    }
-  })
+  ledger.entries.flat_map(entry => needs_of(entry, ledger.stations, out))
 }
 
-// An image that has never been home needs no home awake, since any disk can stand in.
-fn has_been_home(entry: Entry) -> Bool {
-  entry.homes.any(home => entry.replica(home).confirmed > 0)
-}
+fn needs_of(entry: Entry, stations: [Station], out: Set<DiskId>) -> List<Need> {
+  claim avoids(result, out)
 
-// This is for an image that has a home or a stand-in that's out.
-fn need_without(out: Set<DiskId>, entry: Entry, stations: [Station]) -> Need? {
-  holders = entry.replicas.filter_map((disk, replica) => {
-    if replica.has(entry.saved) and not out.has(disk) { disk } else { none }
-  })
+  if entry.saved == 0 { return [] }
+  holders = holders_of(entry.saved, entry, out)
+  if holders.is_empty() { return needs_without_holder(entry, stations, out) }
+  if holders.all(disk => means_sleep(stations[disk].order)) { return [holders] }
 
-  if holders.all(disk => means_sleep(stations[disk].order)) { return Need.of(holders) }
-
-  // A holder that's awake hands the image on before it sleeps: to a home, or else to any disk.
+  // A holder that's awake hands the image on before it sleeps. If it has never been home, or its
+  // homes are all out, any disk can stand in.
   homes = entry.homes.filter(home => not out.has(home))
-  if homes.is_empty() or not has_been_home(entry) { return none }
+  has_been_home = entry.homes.any(home => entry.replica(home).confirmed > 0)
+  if homes.is_empty() or not has_been_home {
+    // But a disk never takes back a version that it has removed.
+    is_refused = entry.replicas.any((_, replica) => replica.released >= entry.saved)
+    return if is_refused { [holders] } else { [] }
+  }
+
+  if homes.size == entry.homes.size { return [homes] }
 
   // A stand-in takes the place of a home that's out, in the plan too.
-  if homes.size == entry.homes.size { return Need.of(homes) }
-  Need.of(homes + holders.filter(disk => not homes.has(disk)))
+  [homes + holders.filter(disk => not homes.has(disk))]
+}
+
+// Only disks that are out are sure to have the newest version. Any other that may have it is needed
+// for reads. One that's awake with an older version can't sleep unless another stays awake with it.
+fn needs_without_holder(entry: Entry, stations: [Station], out: Set<DiskId>) -> List<Need> {
+  claim avoids(result, out)
+
+  entry.replicas.filter_map((disk, replica) => {
+    is_held_up = not means_sleep(stations[disk].order) and not replica.is_cleared()
+    if out.has(disk) or not (replica.may_have(entry.saved) or is_held_up) { return none }
+    Need.of(holders_of(replica.sent, entry, out).filter(other => other != disk) + [disk])
+  })
+}
+
+fn holders_of(version: Version, entry: Entry, out: Set<DiskId>) -> List<DiskId> {
+  entry.replicas.filter_map((disk, replica) => {
+    if replica.has(version) and not out.has(disk) { disk } else { none }
+  })
 }

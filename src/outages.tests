@@ -239,3 +239,37 @@ test "a disk that once stood in for a home isn't kept awake when that home is ou
 
       """)
 }
+
+test "a disk that can't sleep for an older version is kept in place of a cheaper one" {
+  expect story_of("""
+    {three_disks}
+    17:00 allowance 5 W
+    17:30 write x
+    17:40 crash a for 600 min
+    18:00 allowance 12 W
+    19:00 allowance 6 W
+    20:00 end
+    """)
+    .ends_with("""
+      19:00:00  the plan draws 11 W, and keeps b
+      19:00:00  c sleeps
+
+      """)
+}
+
+test "a read is served by a disk whose confirmation was lost in a crash of the controller" {
+  var scenario = parse("""
+    {three_disks}
+    17:00 allowance 5 W
+    17:30 write x
+    18:00 allowance 12 W
+    18:00 crash controller for 5 min
+    18:01 crash a for 600 min
+    19:00 read x
+    20:00 end
+    """)
+  scenario.steps[3].at += 11_100ms
+  story = timeline.text(scenario, simulation.run(scenario, Faults {}).history)
+  expect story.contains("18:00:11  the controller crashes\nday 1 18:00:11  b stores x v2\n")
+  expect story.ends_with("19:00:00  a reader gets x v2\n")
+}

@@ -189,6 +189,57 @@ test "those runs do have disks coming back again and again" {
   expect returns >= 50
 }
 
+// Stops the scenario's steps at some minute, keeps the disks that are down so, and lets the rest
+// settle. Returns how many disks are out.
+fn check_plan_is_carried_out(seed: Int, minutes: Int) -> Int {
+  stop = 1m * minutes
+  var scenario = stormy_night(seed)
+  scenario.steps.retain(step => step.at <= stop)
+  for edit step in scenario.steps {
+    if step.action is :crash(:disk(disk), downtime) and step.at + downtime > stop {
+      step.action = :crash(:disk(disk), 24h)
+    }
+  }
+
+  // This has a roll call, and the reads show whether each image that can be read is.
+  scenario.steps.push(Step { at: stop + 10m, action: :allowance(1000 * seed.floor_mod(20)) })
+  for image in 0..scenario.images.size {
+    scenario.steps.push(Step { at: stop + 20m, action: :read(image) })
+  }
+
+  scenario.end = stop + 20m + 1s
+  simulation = run(scenario, Faults { seed, max_delay: 50 })
+  running = simulation.cluster.disks.filter(disk => not simulation.is_down(:disk(disk.id)))
+  for disk in simulation.cluster.disks {
+    expect simulation.is_out(disk.id) == simulation.is_down(:disk(disk.id))
+  }
+
+  expect running.all(disk => disk.is_asleep() != simulation.controller.plan.keeps(disk.id))
+  expect running.is_empty() or running.any(disk => not disk.is_asleep())
+  for image, entry in simulation.cluster.ledger.entries {
+    is_answered = simulation.history.any(record => {
+      record.at >= stop + 20m and record.fact is :answered(_, which, _) and which == image
+    })
+
+    expect is_answered or running.all(disk => disk.held(image) < entry.saved)
+  }
+
+  simulation.cluster.disks.size - running.size
+}
+
+test "while disks are out, the rest follow the plan, and what they have can be read at once" (
+  seed: Int,
+  minutes: u8,
+) {
+  _ = check_plan_is_carried_out(seed, 120 - minutes % 120)
+}
+
+test "those runs do end with disks that are out" {
+  var out = 0
+  for seed in 0..100 { out += check_plan_is_carried_out(seed, 120 - seed) }
+  expect out >= 50
+}
+
 test "if every message is lost, nothing sleeps on a guess" {
   facts = run(parse(one_night), Faults { loss: 100 }).facts()
   expect facts.all(fact => fact is :allowed(_) | :called(_) | :out(_))
