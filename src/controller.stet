@@ -4,7 +4,7 @@
 // messages and crashes are made good.
 import ./ledger { Entry, Intent, Ledger, Station }
 import ./messages { Call, DiskId, ImageId, Reply, Version, means_sleep }
-import ./needs
+import ./needs { is_holder, is_only_asleep }
 import ./plan { Plan }
 import ./power { Milliwatts, Wattage, total_draw }
 
@@ -66,6 +66,20 @@ pub fn plan_for(
   claim every entry in ledger.entries {
     every home in entry.homes {
       not out.is_empty() or entry.replica(home).confirmed == 0 or result.covers(entry.homes)
+    }
+  }
+
+  // The plan keeps no disk that's out, and counts one as asleep only if it has said so.
+  claim every disk, station in ledger.stations {
+    if out.has(disk) { result.roles.get(disk) == :out(station.is_down()) }
+  }
+
+  claim result.roles.has(:needed) or every disk in 0..wattages.size { out.has(disk) }
+
+  // An image whose newest version is only on sleeping disks, but for those that are out, wakes one.
+  claim every entry in ledger.entries {
+    if is_only_asleep(entry, ledger.stations, out) {
+      any disk, role in result.roles { role == :needed and is_holder(disk, entry, out) }
     }
   }
 

@@ -6,12 +6,13 @@ import ./plan { avoids }
 
 pub fn find(ledger: Ledger, out: Set<DiskId>) -> List<Need> {
   claim avoids(result, out)
+  claim every entry in ledger.entries { provides_for(entry, result, ledger.stations, out) }
 
   ledger.entries.flat_map(entry => needs_of(entry, ledger.stations, out))
 }
 
 fn needs_of(entry: Entry, stations: [Station], out: Set<DiskId>) -> List<Need> {
-  claim avoids(result, out)
+  claim avoids(result, out) and provides_for(entry, result, stations, out)
 
   if entry.saved == 0 { return [] }
   holders = holders_of(entry.saved, entry, out)
@@ -50,4 +51,39 @@ fn holders_of(version: Version, entry: Entry, out: Set<DiskId>) -> List<DiskId> 
   entry.replicas.filter_map((disk, replica) => {
     if replica.has(version) and not out.has(disk) { disk } else { none }
   })
+}
+
+// The rest of this file defines the terms that the claims use.
+
+// Says whether the disk is sure to have the newest saved version, and isn't out.
+pub spec fn is_holder(disk: Int, entry: Entry, out: Set<DiskId>) -> Bool {
+  any id, replica in entry.replicas {
+    id == disk and entry.saved > 0 and replica.has(entry.saved) and not out.has(id)
+  }
+}
+
+spec fn has_holder_awake(entry: Entry, stations: [Station], out: Set<DiskId>) -> Bool {
+  any disk, station in stations {
+    is_holder(disk, entry, out) and not means_sleep(station.order)
+  }
+}
+
+pub spec fn is_only_asleep(entry: Entry, stations: [Station], out: Set<DiskId>) -> Bool {
+  not has_holder_awake(entry, stations, out)
+    and any disk, _ in entry.replicas { is_holder(disk, entry, out) }
+}
+
+spec fn provides_for(entry: Entry, needs: [Need], stations: [Station], out: Set<DiskId>) -> Bool {
+  (if is_only_asleep(entry, stations, out) {
+    any need in needs {
+      every disk in need { is_holder(disk, entry, out) }
+    }
+  })
+    and if out.is_empty()
+        and has_holder_awake(entry, stations, out)
+        and (any home in entry.homes { entry.replica(home).confirmed > 0 }) {
+          any need in needs {
+            every disk in need { entry.homes.has(disk) }
+          }
+        }
 }
