@@ -30,8 +30,7 @@ pub fn Replica.has(self, version: Version) -> Bool {
   @confirmed >= version and @confirmed > @released
 }
 
-// Says whether the disk is sure to have nothing of the image, and to take nothing that's on its
-// way.
+// Says whether the disk is sure to have nothing of the image, even if a late copy arrives.
 pub fn Replica.is_cleared(self) -> Bool { @removed >= @sent }
 
 // A disk may have more than the ledger is sure of, if a confirmation or a release was lost.
@@ -230,7 +229,8 @@ fn Ledger.first_holdup(self, disk: DiskId, from: ImageId, to: ImageId) -> ImageI
   none
 }
 
-// A stand-in that has been cleared would wait all night for an image whose home is out.
+// A stand-in that has been cleared has nothing to lose. It usually waits a second for the image's
+// home to answer the roll call, but it mustn't wait all night for a disk that's out.
 fn Ledger.can_spare(self, disk: DiskId, entry: Entry) -> Bool {
   replica = entry.replica(disk)
   @is_on_staying_disk(entry, replica.sent)

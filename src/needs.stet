@@ -74,16 +74,17 @@ pub spec fn is_only_asleep(entry: Entry, stations: [Station], out: Set<DiskId>) 
 }
 
 spec fn provides_for(entry: Entry, needs: [Need], stations: [Station], out: Set<DiskId>) -> Bool {
-  (if is_only_asleep(entry, stations, out) {
-    any need in needs {
-      every disk in need { is_holder(disk, entry, out) }
+  needs_holder = any need in needs {
+    every disk in need { is_holder(disk, entry, out) }
+  }
+
+  needs_home = any need in needs {
+    every disk in need { entry.homes.has(disk) }
+  }
+
+  has_been_home = any home in entry.homes { entry.replica(home).confirmed > 0 }
+  (if is_only_asleep(entry, stations, out) { needs_holder })
+    and if out.is_empty() and has_been_home and has_holder_awake(entry, stations, out) {
+      needs_home
     }
-  })
-    and if out.is_empty()
-        and has_holder_awake(entry, stations, out)
-        and (any home in entry.homes { entry.replica(home).confirmed > 0 }) {
-          any need in needs {
-            every disk in need { entry.homes.has(disk) }
-          }
-        }
 }

@@ -79,11 +79,7 @@ fn without_waking(needs: [Need], awake: [Bool]) -> List<Need>? {
   claim if result is some(narrowed) { narrows(narrowed, needs) }
 
   var narrowed = List<Need>()
-  for at, need in needs {
-    invariant narrows(narrowed, needs[..at])
-
-    narrowed.push(try Need.of(need.filter(disk => awake[disk])))
-  }
+  for need in needs { narrowed.push(try Need.of(need.filter(disk => awake[disk]))) }
 
   narrowed
 }
