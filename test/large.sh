@@ -21,11 +21,19 @@ awk 'BEGIN {
   print "12:00 end"
 }' > scenario
 
-"$PROGRAM" scenario --loss 15 --crashes 50 > out
-for line in \
-  'No allowance was too small for its plan.' \
-  'Every home is up to date, and no diverted copy is left.' \
-  'Writes saved: 40,000 of 40,000'
-do
-  grep -qF "$line" out || { echo "expected '$line', but got: $(cat out)"; exit 1; }
-done
+expect_all_well() {
+  "$PROGRAM" "$@" > out
+  for line in \
+    'No allowance was too small for its plan.' \
+    'Every home is up to date, and no diverted copy is left.' \
+    'Writes saved: 40,000 of 40,000'
+  do
+    grep -qF "$line" out || { echo "$*: expected '$line', but got: $(cat out)"; exit 1; }
+  done
+}
+
+expect_all_well scenario --loss 15 --crashes 50
+
+# A disk that the plan needs is down for most of each night, and another third takes over.
+awk '{ print } $0 == "0:00 allowance 350 W" { print "0:00 crash d3 for 350 min" }' scenario > outage
+expect_all_well outage
