@@ -7,6 +7,9 @@
 - **While a home is out, does another home have to be awake?** Not if a stand-in with the newest version
   is cheaper, nor if the newest version is only on disks that are out. The ticket asks that images be
   readable, and waking the home would spend the battery without making them more so.
+- **Should a new plan's roll call reach the sleeping disks?** It does, as it always has. So a disk that
+  crashed in its sleep may be found out by another's crash. At about `--loss 85` or more, running disks
+  miss roll calls too, each new plan leads to the next, and half or more of the saving is lost.
 
 ## Rules that must always hold
 1. A disk is told to sleep only when everything current on it is confirmed on a disk staying awake.
@@ -60,6 +63,8 @@
 - If only disks that are out have confirmed an image's newest version, any other disk that was sent it is
   woken and asked, since its confirmation may have been lost. By rule 1, a disk that's awake with an
   older version can only sleep if another stays awake with it.
+- If all of an image's homes are out, its stand-in hands it on and sleeps. But it stays awake if another
+  stand-in has removed that version, since a disk never takes one back.
 - The table of allowances, TOO SMALL and MISSED show and judge one plan for each allowance: the one that
   it gets with no disk out. An allowance with neither line is OVERDRAWN if the draw was over it for more
   than five minutes in all.

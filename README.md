@@ -3,7 +3,8 @@
 Simulates an observatory's storage nodes, which power down at night to fit a battery budget. A
 controller picks the disks to keep awake. Those hold new versions for the sleeping ones, and hand
 them back when power recovers, through lost messages and crashes. The report shows the energy used,
-the data diverted, and any allowance that was too small for the plan that was found.
+the data diverted, and any allowance that was too small for the plan that was found, or that the disks
+were over for more than five minutes.
 
     stet build
     tmp/main examples/two-nights.txt
@@ -33,6 +34,10 @@ Each name is one word, and is declared before it's used.
 ## How it works
 - **The plan** (src/plan.stet) keeps awake a cheap set of disks that includes a home of every stored
   image, and then as many others as fit. So only images with several homes let their disks sleep.
+- **A disk is *out*** after 90 seconds of being asked with no answer, and *back* when it answers. Each
+  time there's a new plan, which does without the disks that are out and keeps readable all that the
+  others have (src/needs.stet). `--timeline` shows these plans. The report's table shows the one that
+  each allowance gets with no disk out.
 - **The controller** (src/controller.stet) sends each write to the homes that are awake, and to a
   *stand-in* for each one that isn't. Once a second, it asks again for whatever is still undone.
 - **Its ledger** (src/ledger.stet) records what each disk was sent and has confirmed, and refuses
@@ -61,24 +66,31 @@ when it's first given, and is then repeated until the disk obeys.
 
 **The orders to sleep and wake** (src/controller.stet and src/simulation.stet).
 - No disk gets a new order to sleep by relying on one that hasn't answered the roll call, or that's
-  taken to have crashed. A new plan or a restart begins with no disk trusted, and only a disk's own
-  answer, at most ten seconds old, changes that. That the controller notices a crash is only tested.
-- A disk that the plan keeps gets no new order to sleep. By the end of each of the controller's
-  rounds, every disk that the plan needs is awake or has been told to wake.
+  taken to have crashed, or is out. A new plan or a restart begins with no disk trusted, and only a
+  disk's own answer, at most ten seconds old, changes that. That the controller notices a crash is only
+  tested.
+- A disk that the plan keeps gets no new order to sleep, and one that it counts as out gets no new order
+  at all. By the end of each of the controller's rounds, every disk that the plan needs is awake or has
+  been told to wake.
 - Any other disk is told to wake only if the draw then fits the allowance. That counts every disk as
   awake unless it's asleep, has said so, and hasn't been told to wake since.
 
-**The plan** (src/plan.stet and src/cover.stet).
-- Its draw is what its disks draw, awake or asleep.
-- It keeps at least one disk awake, and a home of every image that a home had confirmed when the
-  plan was made. It goes over its allowance only if it has no extra disks. That it's the cheapest
-  is only tested.
+**The plan** (src/plan.stet, src/needs.stet and src/cover.stet).
+- Its draw is what its disks draw, awake or asleep. A disk that's out counts as awake, unless it has
+  said that it's asleep and hasn't been told to wake since.
+- It keeps no disk that's out, and at least one other, if there is one.
+- With no disk out, it keeps a home of every image that a home had confirmed when the plan was made.
+- If the disks that have confirmed an image's newest version are all out or told to sleep, it keeps one
+  that isn't out, if there is one.
+- It goes over its allowance only if it has no extra disks. That it's the cheapest is only tested, and
+  so is that a new one is made, for the right disks, whenever one goes out or comes back.
 
 **The report** (src/report.stet and src/energy.stet).
 - It has a TOO SMALL line for every allowance in the run's history that's below its plan's draw, even
-  if the controller never saw it. The all-clear is chosen only if there is no such allowance.
-- That the history has each of the scenario's allowances, the figures in that line, and that the
-  all-clear isn't printed anyway, are only tested.
+  if the controller never saw it. The all-clear is chosen only if there is no such allowance, and none
+  whose "over for" is more than five minutes.
+- That the history has each of the scenario's allowances, the figures in those lines, which allowances
+  are called OVERDRAWN, and that the all-clear isn't printed anyway, are only tested.
 
 The claims are about calls that return. They don't rule out a panic or an overflow.
 
@@ -87,6 +99,11 @@ Most of these use random scenarios with up to five disks, under loss, repeats, d
 every node.
 - That things get done: writes are saved, reads are answered, disks do sleep, extra disks do wake,
   and data goes home and is cleared.
+- That a write or a read waits at most a minute, plus three for each disk that's down, while the
+  controller is up and some running disk could answer it. These runs lose no messages, and delay them
+  by 50 ms at most. With `--crashes`, each crash counts, even of the same disk.
+- That while disks are out, the rest come to be awake or asleep as the plan says, and all that they have
+  can be read. The 90 seconds, and that idle disks aren't polled, are tested on fixed runs.
 - That no disk gets a new order to sleep by relying on one that has been down for 25 seconds. After
   ten, a roll call rules it out at once, and sending it a version does in five more. A test that knows
   which disks are down watches every new order.
@@ -101,5 +118,5 @@ every node.
 - Reading the scenario, the timeline, the counts of writes and reads, and the report's wording and
   rounding. The wording is tested on fixed runs.
 - Size: 99 disks, 100,000 images and 40,000 writes take a few seconds. So does a week in which a
-  crash holds up a large archive. With `--loss 40 --repeats 30 --delay 10000`, the first takes over a
-  minute.
+  crash holds up a large archive. With `--loss 40 --repeats 30 --delay 10000`, the first can take over a
+  minute. Each new plan goes over every image, so with `--crashes 1000` it takes about eight seconds.
