@@ -1,37 +1,56 @@
 # Notes
 
 ## Open questions about the spec
-- **Does a disk that crashes again and again count once in rule 7?** Each of its crashes is taken to
-  count. A disk that answers between crashes is never out, so if it's never up for the 30 seconds
-  between the dome's tries, a write goes on waiting for it. Only `--crashes` can do that.
-- **While a home is out, does another home have to be awake?** Not if a stand-in with the newest version
-  is cheaper, nor if the newest version is only on disks that are out. The ticket asks that images be
-  readable, and waking the home would spend the battery without making them more so.
-- **Should a new plan's roll call reach the sleeping disks?** It does, as it always has. So a disk that
-  crashed in its sleep may be found out by another's crash. At about `--loss 85` or more, running disks
-  miss roll calls too, each new plan leads to the next, and half or more of the saving is lost.
+- **Is bringing a night copy up to date another copy made?** If the copy missed a write, as when its disk
+  was out, it's copied again in the same room. That counts as a copy made, and not as diverted data. So
+  does turning a diverted copy into a night copy, which then shows in both tables.
+- **May a sleeping disk be woken just to be copied from?** It may, while the disks that were awake with
+  the image are out. It's woken at once, whatever the allowance, and sleeps again once the copy is
+  confirmed. But if a home that isn't out lacks the newest version, the disk is kept awake, as before.
+- **Should a plan count on room that it would free?** It doesn't, since a write can put off a removal
+  until morning. If a smaller plan would exist with no copy in place, TOO SMALL says that the search was
+  cut short.
 
 ## Rules that must always hold
 1. A disk is told to sleep only when everything current on it is confirmed on a disk staying awake.
    Its own images count as current on it. A disk counts as staying awake until its crash is noticed,
    which takes up to 25 seconds.
 2. A waking disk never serves an outdated version, and nobody is ever given one.
-3. Diverted data is removed only after its proper home confirms it. Replacing a version by a newer one
-   isn't removing it.
+3. Diverted data or a night copy is removed only after its proper home confirms it. Replacing a version
+   by a newer one isn't removing it.
 4. Once the camera is told that a version is saved, it or a newer one is always on a disk that's awake.
-5. When power is back and the faults stop, every home gets its newest version and no diverted copy is left.
+5. When power is back and the faults stop, every home gets its newest version, and no diverted copy or
+   night copy is left.
 6. The report tells the truth about energy, and never hides an allowance that was too small. It never
    gives the all-clear if the draw was over an allowance for more than five minutes.
 7. While the controller is up and the network is prompt and loses nothing, a write waits at most a
    minute, plus three for each disk that's down, provided that some disk is running, awake or asleep.
-   So does a read, provided that such a disk has the newest saved version.
+   So does a read, provided that such a disk has the newest saved version. Each crash counts, even of
+   the same disk.
 8. Changing the plan never loses a saved version or serves an outdated one, however often disks go out
    and come back.
+9. The night copies on a disk never take more than its spare room, even for a moment, whatever crashes
+   and whatever messages are lost, late or repeated.
+10. A late message from one night never removes the next night's copy.
+11. Night copies change nothing in the output of a scenario with no spare room.
 
 ## Other rules that a user would notice
 - The battery gives way to an allowance that's too small. The disks that keep every image readable stay
-  awake, so a disk that's the only home of a stored image never sleeps. The archive isn't copied to
-  other disks to let it.
+  awake, so a disk that's the only home of a stored image sleeps only if that image has a night copy.
+- A plan uses night copies only if none fits without them. An image that would need a home awake may then
+  get one copy, whole, in the spare room of a disk that the plan keeps. The same preferences apply, and
+  if nothing fits, the plan with the least draw is carried out, copies included.
+- With up to six disks and eight images, and no night copy in place, the search is exact. It never does
+  worse than it would without copies.
+- An image gets no night copy if the plan keeps one of its homes, even on spare power. The plan then
+  needs that home.
+- A home sleeps only once its images' night copies are confirmed, and reads are answered from them.
+- A kept disk with an image's night copy is its first stand-in. A write replaces the copy in the same
+  room. It counts as diverted, and not as a copy made. Other diverted writes take no spare room, and no
+  write is refused for lack of room.
+- A night copy is removed by the same rule as a diverted copy. Its room is taken from when it's first
+  sent until its disk says that it's gone, even while that disk sleeps. So if a later plan copies the
+  image to another disk, both copies stay until a home is awake.
 - The controller learns of an allowance when it starts, and not before. So the draw is over a lower
   one for the second or two that disks take to sleep, and the report shows that as "over for".
 - A disk that the plan needs is woken at once, even if that goes over the allowance until another
@@ -60,25 +79,26 @@
   unless they're known to be asleep. It keeps one other disk awake, if there is one, or else the
   timeline says that it keeps "(none)". It keeps readable every image whose newest saved version is on a
   disk that isn't out, even a sleeping one. Reads of other images wait.
+- While a home is out, a stand-in with the newest version may be kept in place of another home.
 - If only disks that are out have confirmed an image's newest version, any other disk that was sent it is
   woken and asked, since its confirmation may have been lost. By rule 1, a disk that's awake with an
   older version can only sleep if another stays awake with it.
 - If all of an image's homes are out, its stand-in hands it on and sleeps. But it stays awake if another
-  stand-in has removed that version, since a disk never takes one back.
+  stand-in has removed that version, since a disk takes one back only as a night copy.
 - The table of allowances, TOO SMALL and MISSED show and judge one plan for each allowance: the one that
   it gets with no disk out. An allowance with neither line is OVERDRAWN if the draw was over it for more
   than five minutes in all.
 - An answer that's more than ten seconds old, the longest `--delay`, is no sign of life. The nodes'
   clocks are taken to agree.
-- Each new plan, and each restart of the controller, begins with a roll call, and no disk is relied
-  on until it has answered. While a disk is waiting to sleep, those that are staying awake are polled
-  every ten seconds. Otherwise a crash isn't noticed until the disk is asked for something. An order
-  to sleep isn't taken back, but the disk is woken if a new plan needs it.
+- Each new plan, and each restart of the controller, begins with a roll call, which reaches sleeping
+  disks too. No disk is relied on until it has answered. While a disk is waiting to sleep, those that are
+  staying awake are polled every ten seconds. Otherwise a crash isn't noticed until the disk is asked for
+  something. An order to sleep isn't taken back, but the disk is woken if a new plan needs it.
 - A crashed disk draws what it did before. A controller that's down takes up the latest allowance when
   it restarts. One that it never saw has no plan in the report's table, but is judged by the plan that
   it would have got: TOO SMALL if that doesn't fit, or else MISSED if the disks drew more than it.
-- A disk takes 10 s to spin up, at its awake wattage, and 200 ms to write. Sizes only affect the
-  report, and disks never fill up. The controller's own power isn't counted.
+- A disk takes 10 s to spin up, at its awake wattage, and 200 ms to write or copy. Only spare room ever
+  fills up. The controller's own power isn't counted.
 - Half of the `--crashes` come just after a line of the scenario. Each lasts up to 20 minutes.
 - A scenario's numbers go up to 1,000,000 W (with three decimals), 1,000,000,000 MB, 1,000,000 minutes
   and day 65,535.
