@@ -4,6 +4,7 @@
 pub type DiskId = Size
 pub type ImageId = Size
 pub type ReadId = Size
+pub type Megabytes = u32
 
 // The camera numbers each image's versions from 1, and 0 means that there is none. In this
 // simulation, a version's number stands for its pixels.

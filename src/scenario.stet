@@ -1,10 +1,10 @@
 // What the staff write down: the disks, where the images live, and what happens when. README.md
 // describes the file.
-import ./messages { DiskId, ImageId }
+import ./messages { DiskId, ImageId, Megabytes }
 import ./power { Milliwatts, Wattage, parse_watts }
 
-pub data DiskSpec { name: Text, wattage: Wattage }
-pub data ImageSpec { name: Text, megabytes: u32, homes: List<DiskId>, is_new: Bool }
+pub data DiskSpec { name: Text, wattage: Wattage, spare: Megabytes = 0 }
+pub data ImageSpec { name: Text, megabytes: Megabytes, homes: List<DiskId>, is_new: Bool }
 
 pub type Node = controller | disk(DiskId)
 pub type Action = allowance(Milliwatts) | write(ImageId) | read(ImageId) | crash(Node, Duration)
@@ -57,6 +57,11 @@ fn Parser.read_line(edit self, words: [Str]) {
   match words {
     ["disk", name, awake, "W"] => @add_disk(name, awake, "0")
     ["disk", name, awake, "W", "asleep", asleep, "W"] => @add_disk(name, awake, asleep)
+    ["disk", name, awake, "W", "spare", room, "MB"] => @add_disk(name, awake, "0", size_of(room))
+    ["disk", name, awake, "W", "asleep", asleep, "W", "spare", room, "MB"] =>
+      @add_disk(name, awake, asleep, size_of(room))
+    ["disk", _, ..] if words[2..].has("spare") =>
+      fail mistake("expected `disk NAME 8 W [asleep 0.5 W] spare 500 MB`")
     ["disk", ..] => fail mistake("expected `disk NAME 8 W` or `disk NAME 8 W asleep 0.5 W`")
     ["image", name, size, "MB", "on", _, ..] => @add_image(name, size, words[5..], is_new: false)
     ["new", "image", name, size, "MB", "on", _, ..] =>
@@ -67,19 +72,19 @@ fn Parser.read_line(edit self, words: [Str]) {
   }
 }
 
-fn Parser.add_disk(edit self, name: Str, awake_text: Str, asleep_text: Str) {
+fn Parser.add_disk(edit self, name: Str, awake_text: Str, asleep_text: Str, spare: Megabytes = 0) {
   if name == "controller" or @disk_ids.has(name) { fail mistake("the name {name} is taken") }
   awake = watts(awake_text)
   asleep = watts(asleep_text)
   if asleep > awake { fail mistake("a disk can't draw more asleep than awake") }
 
   @disk_ids[name] = @disks.size
-  @disks.push(DiskSpec { name, wattage: Wattage { awake, asleep } })
+  @disks.push(DiskSpec { name, wattage: Wattage { awake, asleep }, spare })
 }
 
 fn Parser.add_image(edit self, name: Str, size: Str, home_names: [Str], is_new: Bool) {
   if @image_ids.has(name) { fail mistake("the name {name} is taken") }
-  megabytes = u32(whole_number(size, "a size in MB", 1_000_000_000))
+  megabytes = size_of(size)
   homes = home_names.map(home => @disk_id(home))
   if Set.of(homes).size < homes.size { fail mistake("a home is named twice") }
 
@@ -147,6 +152,8 @@ fn watts(text: Str) -> Milliwatts {
   parse_watts(text)
     else fail mistake("expected 0 to 1,000,000 watts, with at most 3 decimals, not {text}")
 }
+
+fn size_of(text: Str) -> Megabytes { u32(whole_number(text, "a size in MB", 1_000_000_000)) }
 
 fn whole_number(text: Str, what: Str, most: Int) -> Int {
   if text.to_int() is some(number) and 1 <= number <= most { return number }

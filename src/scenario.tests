@@ -35,6 +35,15 @@ test "every kind of line is read" {
   }
 }
 
+test "a disk's line may end with its spare room" {
+  disks = "disk a 5 W spare 1 MB\ndisk b 9 W asleep 1 W spare 1000000000 MB\ndisk spare 1 W"
+  expect parse("{disks}\n1:00 allowance 1 W\n2:00 end").disks == [
+    DiskSpec { name: "a", wattage: Wattage { awake: 5000, asleep: 0 }, spare: 1 },
+    DiskSpec { name: "b", wattage: Wattage { awake: 9000, asleep: 1000 }, spare: 1_000_000_000 },
+    DiskSpec { name: "spare", wattage: Wattage { awake: 1000, asleep: 0 }, spare: 0 },
+  ]
+}
+
 fn complaint(text: Str) -> Text {
   _ = parse(text) catch e { return "{e.line_number else 0}: {e.message}" }
   "accepted"
@@ -46,6 +55,11 @@ const wrong_lines: List<(Text, Text)> = [
   ("disk b 9", "expected `disk NAME"),
   ("disk b -9 W", "expected 0 to 1,000,000 watts"),
   ("disk b 1 W asleep 2 W", "a disk can't draw more"),
+  ("disk b 5 W spare 0 MB", "expected a size in MB"),
+  ("disk b 5 W spare 1000000001 MB", "expected a size in MB"),
+  ("disk b 5 W spare 1.5 MB", "expected a size in MB"),
+  ("disk b 5 W spare 30", "expected `disk NAME 8 W [asleep 0.5 W] spare"),
+  ("disk b 5 W spare 30 MB asleep 1 W", "expected `disk NAME 8 W [asleep 0.5 W] spare"),
   ("image x 1 MB on a", "the name x is taken"),
   ("image y 1 MB on", "expected `[new] image"),
   ("image y 0 MB on a", "expected a size in MB"),
