@@ -5,7 +5,7 @@ part proofs/cluster
 
 import ./disk { Disk }
 import ./ledger { Intent, Ledger, is_safe_without }
-import ./messages { Call, DiskId, ImageId, Message, means_sleep }
+import ./messages { Call, DiskId, ImageId, Message, Stamp, means_sleep }
 import ./power { Wattage }
 
 pub type PacketId = Size
@@ -145,7 +145,7 @@ spec fn is_awake(disk: Disk, ledger: Ledger) -> Bool {
 
 spec fn Cluster.is_kept_without(self, leaving: Int, image: Int) -> Bool {
   0 <= leaving < @disks.size and 0 <= image < @ledger.entries.size and {
-    newest = max(@disks[leaving].held(image), @disks[leaving].cached(image))
+    newest = max(@disks[leaving].held(image), @disks[leaving].cached(image).version)
     newest == 0 or any other in @disks {
       is_awake(other, @ledger)
         and @ledger.stations[other.id].is_staying
@@ -172,7 +172,7 @@ spec fn is_known(disk: Disk, ledger: Ledger) -> Bool {
       replica = ledger.entries[image].replica(disk.id)
       replica.confirmed <= disk.slot(image).stored <= replica.sent
         and disk.cached(image) <= replica.sent
-        and (disk.cached(image) == 0 or disk.cached(image) > disk.slot(image).released)
+        and (disk.cached(image) == Stamp {} or disk.cached(image) > disk.slot(image).released)
         and replica.removed <= disk.slot(image).released <= replica.released
     }
 }
@@ -182,8 +182,8 @@ spec fn is_accounted_for(message: Message, ledger: Ledger, disks: [Disk]) -> Boo
   match message {
     :to_disk(disk, request) => ledger.has_booked(disk, request)
     :from_disk(disk, :obeyed(order)) => disk < disks.size and order <= disks[disk].order
-    :from_disk(id, :stored(image, version)) | :from_disk(id, :served(_, image, version)) =>
-      id < disks.size and image < ledger.entries.size and version <= disks[id].slot(image).stored
+    :from_disk(id, :stored(image, stamp)) | :from_disk(id, :served(_, image, stamp)) =>
+      id < disks.size and image < ledger.entries.size and stamp <= disks[id].slot(image).stored
     :from_disk(id, :released(image, up_to)) =>
       id < disks.size and image < ledger.entries.size and up_to <= disks[id].slot(image).released
     :to_dome(:saved(image, version)) | :to_dome(:answer(_, image, version)) =>

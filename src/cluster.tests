@@ -77,7 +77,7 @@ fn run_hostile(seed: Int, steps: Int) -> Reached {
       some(:to_disk(disk, :obey(order))) if means_sleep(order) => {
         for image in 0..homes.size {
           expect cluster.is_kept_awake(image, cluster.disks[disk].held(image))
-          expect cluster.is_kept_awake(image, cluster.disks[disk].cached(image))
+          expect cluster.is_kept_awake(image, cluster.disks[disk].cached(image).version)
         }
 
         reached.sleeps += 1

@@ -65,7 +65,7 @@ pub fn plan_for(
   // With no disk out, an image that has ever been confirmed at home keeps one of its homes awake.
   claim every entry in ledger.entries {
     every home in entry.homes {
-      not out.is_empty() or entry.replica(home).confirmed == 0 or result.covers(entry.homes)
+      not out.is_empty() or entry.replica(home).confirmed.version == 0 or result.covers(entry.homes)
     }
   }
 
@@ -207,7 +207,7 @@ fn Controller.unpark(edit self, disk: DiskId) {
 
 // Says whether every home has the newest version, and no other disk has anything.
 fn is_settled(entry: Entry) -> Bool {
-  entry.homes.all(home => entry.replica(home).confirmed == entry.saved)
+  entry.homes.all(home => entry.replica(home).confirmed.version == entry.saved)
     and entry.replicas.all(
       (disk, replica) => entry.homes.has(disk) or replica.removed == replica.sent
     )
@@ -248,10 +248,10 @@ fn Controller.copies(self, image: ImageId, ledger: Ledger) -> List<Intent> {
   entry = ledger.entries[image]
   from = @source(entry, ledger) else return []
 
-  var targets = entry.homes.filter(home => entry.replica(home).confirmed < entry.saved)
+  var targets = entry.homes.filter(home => entry.replica(home).confirmed.version < entry.saved)
   for disk, replica in entry.replicas {
-    is_waiting =
-      replica.confirmed < min(replica.sent, entry.saved) and replica.released < entry.saved
+    is_waiting = replica.confirmed.version < min(replica.sent.version, entry.saved)
+      and replica.released.version < entry.saved
     if is_waiting and not entry.homes.has(disk) and not ledger.may_release(image, disk) {
       targets.push(disk)
     }

@@ -1,7 +1,9 @@
 // The controller's safety rules, and the record on its own flash that they rest on. The controller
 // sends nothing except through `perform` and `hear`, which write the record first, so a crash can
 // lose a message but never the knowledge that it may have been sent.
-import ./messages { DiskId, ImageId, Message, Order, ReadId, Reply, Request, Version, means_sleep }
+import ./messages {
+  DiskId, ImageId, Message, Order, ReadId, Reply, Request, Stamp, Version, means_sleep,
+}
 
 // What the controller knows of one disk's power.
 pub data Station {
@@ -19,22 +21,24 @@ pub fn Station.is_down(self) -> Bool { means_sleep(@order) and @obeyed == @order
 
 // What the controller knows of one image on one disk. These only ever rise.
 pub data Replica {
-  sent: Version = 0,  // Nothing newer is on the disk, or on its way there.
-  confirmed: Version = 0,
-  released: Version = 0,  // The disk may have been told to remove this version.
-  removed: Version = 0,   // It has said that it did.
+  sent: Stamp = Stamp {},  // Nothing newer is on the disk, or on its way there.
+  confirmed: Stamp = Stamp {},
+  released: Stamp = Stamp {},  // The disk may have been told to remove this.
+  removed: Stamp = Stamp {},   // It has said that it did.
 }
 
 // Says whether the disk is sure to have this version or a newer one.
 pub fn Replica.has(self, version: Version) -> Bool {
-  @confirmed >= version and @confirmed > @released
+  @confirmed.version >= version and @confirmed > @released
 }
 
 // Says whether the disk is sure to have nothing of the image, even if a late copy arrives.
 pub fn Replica.is_cleared(self) -> Bool { @removed >= @sent }
 
 // A disk may have more than the ledger is sure of, if a confirmation or a release was lost.
-pub fn Replica.may_have(self, version: Version) -> Bool { @sent >= version and not @is_cleared() }
+pub fn Replica.may_have(self, version: Version) -> Bool {
+  @sent.version >= version and not @is_cleared()
+}
 
 pub data Entry {
   homes: List<DiskId>,
@@ -131,13 +135,14 @@ pub fn Ledger.perform(edit self, intent: Intent) -> Message? {
     :wake(disk) => @wake(disk)
     :remind(disk) => :to_disk(disk, :obey(@stations[disk].order))
     :store(image, version, to) => {
-      if not @book(image, version, to) { return none }
-      :to_disk(to, :store(image, version))
+      stamp = Stamp { version }
+      if not @book(image, stamp, to) { return none }
+      :to_disk(to, :store(image, stamp))
     }
     :forward(image, from, to) => {
-      version = @entries[image].saved
-      if version == 0 or not @book(image, version, to) { return none }
-      :to_disk(from, :forward(image, version, to))
+      stamp = Stamp { version: @entries[image].saved }
+      if stamp.version == 0 or not @book(image, stamp, to) { return none }
+      :to_disk(from, :forward(image, stamp, to))
     }
     :release(image, disk) => @release(image, disk)
     :acknowledge(image) => :to_dome(:saved(image, @entries[image].saved))
@@ -178,20 +183,20 @@ pub fn Ledger.hear(edit self, disk: DiskId, reply: Reply) -> Message? {
       @stations[disk].obeyed = max(@stations[disk].obeyed, order)
       none
     }
-    :stored(image, version) => {
-      is_news = version > @entries[image].saved
-      @confirm(image, version, disk)
-      if is_news { :to_dome(:saved(image, version)) } else { none }
+    :stored(image, stamp) => {
+      is_news = stamp.version > @entries[image].saved
+      @confirm(image, stamp, disk)
+      if is_news { :to_dome(:saved(image, stamp.version)) } else { none }
     }
     :released(image, up_to) => {
       replica = @entries[image].replica(disk)
       @entries[image].replicas[disk] = Replica { ..replica, removed: max(replica.removed, up_to) }
       none
     }
-    :served(read, image, version) => {
+    :served(read, image, stamp) => {
       // The disk may be ahead of its confirmations. No later read may go back on this one.
-      @confirm(image, version, disk)
-      @answer(read, image, version)
+      @confirm(image, stamp, disk)
+      @answer(read, image, stamp.version)
     }
   }
 }
@@ -233,7 +238,7 @@ fn Ledger.first_holdup(self, disk: DiskId, from: ImageId, to: ImageId) -> ImageI
 // home to answer the roll call, but it mustn't wait all night for a disk that's out.
 fn Ledger.can_spare(self, disk: DiskId, entry: Entry) -> Bool {
   replica = entry.replica(disk)
-  @is_on_staying_disk(entry, replica.sent)
+  @is_on_staying_disk(entry, replica.sent.version)
     or (replica.is_cleared() and @stations.any(station => station.is_out))
 }
 
@@ -250,10 +255,10 @@ fn Ledger.wake(edit self, disk: DiskId) -> Message? {
 
 // Records that a version is about to go to a disk. Returns false if the disk can't be counted on to
 // be awake.
-fn Ledger.book(edit self, image: ImageId, version: Version, to: DiskId) -> Bool {
+fn Ledger.book(edit self, image: ImageId, stamp: Stamp, to: DiskId) -> Bool {
   if not @stations[to].is_up() { return false }
   replica = @entries[image].replica(to)
-  @entries[image].replicas[to] = Replica { ..replica, sent: max(replica.sent, version) }
+  @entries[image].replicas[to] = Replica { ..replica, sent: max(replica.sent, stamp) }
   true
 }
 
@@ -262,7 +267,9 @@ fn Ledger.book(edit self, image: ImageId, version: Version, to: DiskId) -> Bool 
 pub fn Ledger.may_release(self, image: ImageId, disk: DiskId) -> Bool {
   entry = @entries[image]
   not entry.homes.has(disk)
-    and entry.homes.all(home => entry.replica(home).confirmed >= entry.replica(disk).sent)
+    and entry.homes.all(
+      home => entry.replica(home).confirmed.version >= entry.replica(disk).sent.version
+    )
     and entry.homes.any(home => @stations[home].is_staying and entry.replica(home).has(entry.saved))
 }
 
@@ -279,13 +286,13 @@ fn Ledger.ask(self, read: ReadId, image: ImageId, disk: DiskId) -> Message? {
   :to_disk(disk, :serve(read, image, @entries[image].saved, @stations[disk].order))
 }
 
-fn Ledger.confirm(edit self, image: ImageId, version: Version, disk: DiskId) {
-  proved require @could_hear(disk, :stored(image, version))
+fn Ledger.confirm(edit self, image: ImageId, stamp: Stamp, disk: DiskId) {
+  proved require @could_hear(disk, :stored(image, stamp))
 
   edit entry = @entries[image]
   replica = entry.replica(disk)
-  entry.replicas[disk] = Replica { ..replica, confirmed: max(replica.confirmed, version) }
-  entry.saved = max(entry.saved, version)
+  entry.replicas[disk] = Replica { ..replica, confirmed: max(replica.confirmed, stamp) }
+  entry.saved = max(entry.saved, stamp.version)
 }
 
 // An answer that was overtaken by a write is dropped, and the dome asks again.
@@ -301,25 +308,25 @@ spec fn is_up(stations: [Station], disk: DiskId) -> Bool {
 
 spec fn is_sound(entry: Entry, stations: [Station]) -> Bool {
   every disk, replica in entry.replicas {
-    (replica.sent == 0 or disk < stations.size)
+    (replica.sent == Stamp {} or disk < stations.size)
       and replica.confirmed <= replica.sent
       and replica.removed <= replica.released <= replica.sent
-      and replica.confirmed <= entry.saved
-      and replica.released <= entry.saved
-      and (replica.sent <= entry.saved or is_up(stations, disk))
-      and (replica.released == 0 or may_remove(entry, disk, replica.released))
+      and replica.confirmed.version <= entry.saved
+      and replica.released.version <= entry.saved
+      and (replica.sent.version <= entry.saved or is_up(stations, disk))
+      and (replica.released == Stamp {} or may_remove(entry, disk, replica.released.version))
   }
 }
 
 spec fn may_remove(entry: Entry, disk: DiskId, version: Version) -> Bool {
   not entry.homes.has(disk)
-    and every home in entry.homes { entry.replica(home).confirmed >= version }
+    and every home in entry.homes { entry.replica(home).confirmed.version >= version }
 }
 
 pub spec fn is_safe_without(entry: Entry, leaving: DiskId, stations: [Station]) -> Bool {
   entry.replica(leaving).removed >= entry.replica(leaving).sent
     or any disk, replica in entry.replicas {
-      replica.has(entry.replica(leaving).sent)
+      replica.has(entry.replica(leaving).sent.version)
         and disk < stations.size
         and stations[disk].is_staying
     }
@@ -364,10 +371,9 @@ pub spec fn Ledger.has_heard_no_more(self, earlier: Ledger) -> Bool {
 pub spec fn Ledger.has_booked(self, disk: DiskId, request: Request) -> Bool {
   match request {
     :obey(order) => disk < @stations.size and order <= @stations[disk].order
-    :store(image, version) =>
-      image < @entries.size and version <= @entries[image].replica(disk).sent
-    :forward(image, version, to) =>
-      image < @entries.size and version <= @entries[image].replica(to).sent
+    :store(image, stamp) => image < @entries.size and stamp <= @entries[image].replica(disk).sent
+    :forward(image, stamp, to) =>
+      image < @entries.size and stamp <= @entries[image].replica(to).sent
     :release(image, up_to) =>
       image < @entries.size and up_to <= @entries[image].replica(disk).released
     :serve(_, image, _, _) => image < @entries.size
@@ -383,9 +389,9 @@ pub spec fn Ledger.tells_newest(self, message: Message) -> Bool {
   }
 }
 
-pub spec fn confirms(reply: Reply, image: Int, version: Int) -> Bool {
+pub spec fn confirms(reply: Reply, image: Int, stamp: Stamp) -> Bool {
   match reply {
-    :stored(which, held) | :served(_, which, held) => which == image and held == version
+    :stored(which, held) | :served(_, which, held) => which == image and held == stamp
     :obeyed(_) | :released(_, _) => false
   }
 }
@@ -394,8 +400,8 @@ pub spec fn confirms(reply: Reply, image: Int, version: Int) -> Bool {
 pub spec fn Ledger.could_hear(self, disk: DiskId, reply: Reply) -> Bool {
   disk < @stations.size and match reply {
     :obeyed(order) => order <= @stations[disk].order
-    :stored(image, version) | :served(_, image, version) =>
-      image < @entries.size and version <= @entries[image].replica(disk).sent
+    :stored(image, stamp) | :served(_, image, stamp) =>
+      image < @entries.size and stamp <= @entries[image].replica(disk).sent
     :released(image, up_to) =>
       image < @entries.size and up_to <= @entries[image].replica(disk).released
   }

@@ -1,9 +1,11 @@
 // One image lives on disks 0 and 1. Disk 2 can only stand in for them.
 fn three_disks() -> Ledger { Ledger.new(3, [[0, 1]]) }
 
+fn v(version: Version) -> Stamp { Stamp { version } }
+
 fn Ledger.put(edit self, version: Version, disk: DiskId) {
   _ = @perform(:store(0, version, disk))
-  _ = @hear(disk, :stored(0, version))
+  _ = @hear(disk, :stored(0, v(version)))
 }
 
 fn Ledger.try_sleep(edit self, disk: DiskId) -> Bool {
@@ -18,7 +20,7 @@ test "a disk sleeps once another that's staying has confirmed its newest version
   expect not ledger.try_sleep(0)
   _ = ledger.perform(:forward(0, 0, 1))
   expect not ledger.try_sleep(0)
-  _ = ledger.hear(1, :stored(0, 2))
+  _ = ledger.hear(1, :stored(0, v(2)))
   expect ledger.try_sleep(0)
 }
 
@@ -47,7 +49,7 @@ test "nothing is sent to a disk until it says that it's awake" {
   expect ledger.perform(:store(0, 1, 0)) is none
   expect ledger.perform(:ask(9, 0, 0)) is none
   _ = ledger.hear(0, :obeyed(2))
-  expect ledger.perform(:store(0, 1, 0)) == :to_disk(0, :store(0, 1))
+  expect ledger.perform(:store(0, 1, 0)) == :to_disk(0, :store(0, v(1)))
 }
 
 test "a diverted copy is released once every home has confirmed it, and a home's never is" {
@@ -57,7 +59,7 @@ test "a diverted copy is released once every home has confirmed it, and a home's
   expect ledger.perform(:release(0, 2)) is none
   ledger.put(1, 1)
   expect ledger.perform(:release(0, 0)) is none
-  expect ledger.perform(:release(0, 2)) == :to_disk(2, :release(0, 1))
+  expect ledger.perform(:release(0, 2)) == :to_disk(2, :release(0, v(1)))
 
   // The released copy no longer lets the last home sleep.
   expect ledger.try_sleep(0)
@@ -77,9 +79,9 @@ test "a reader gets only the newest saved version" {
   ledger.put(1, 0)
   expect ledger.perform(:answer_missing(9, 0)) is none
   expect ledger.perform(:ask(9, 0, 0)) == :to_disk(0, :serve(9, 0, 1, 0))
-  expect ledger.hear(0, :served(9, 0, 1)) == :to_dome(:answer(9, 0, 1))
+  expect ledger.hear(0, :served(9, 0, v(1))) == :to_dome(:answer(9, 0, 1))
   ledger.put(2, 1)
-  expect ledger.hear(0, :served(9, 0, 1)) is none
+  expect ledger.hear(0, :served(9, 0, v(1))) is none
 }
 
 test "while its homes are out, a stand-in sleeps only once it has said that its copy is gone" {
@@ -92,6 +94,6 @@ test "while its homes are out, a stand-in sleeps only once it has said that its 
   }
 
   expect not ledger.try_sleep(2)
-  _ = ledger.hear(2, :released(0, 1))
+  _ = ledger.hear(2, :released(0, v(1)))
   expect ledger.try_sleep(2)
 }

@@ -10,6 +10,15 @@ pub type Megabytes = u32
 // simulation, a version's number stands for its pixels.
 pub type Version = Size
 
+// What a disk holds of an image. `night` is 0 unless it's a night copy, in the disk's spare room.
+// A version that's copied to the same disk again gets a higher one, so that a late message about
+// the last copy can't touch the new one. Stamps are compared by version first.
+pub data Stamp { version: Version = 0, night: Size = 0 }
+
+Stamp is Ordered
+
+pub fn Stamp.is_night_copy(self) -> Bool { @night > 0 }
+
 // The controller numbers its power orders to each disk, so that a late one can't undo a later one.
 // They alternate: a disk starts awake under order 0, sleeps under 1, wakes under 2, and so on.
 pub type Order = Size
@@ -19,17 +28,17 @@ pub fn means_sleep(order: Order) -> Bool { order % 2 == 1 }
 // What a disk is asked to do.
 pub type Request =
   | obey(order: Order)
-  | store(image: ImageId, version: Version)
-  | forward(image: ImageId, version: Version, to: DiskId)
-  | release(image: ImageId, up_to: Version)
+  | store(image: ImageId, stamp: Stamp)
+  | forward(image: ImageId, stamp: Stamp, to: DiskId)
+  | release(image: ImageId, up_to: Stamp)
   | serve(read: ReadId, image: ImageId, at_least: Version, order: Order)
 
 // What a disk tells the controller.
 pub type Reply =
   | obeyed(order: Order)
-  | stored(image: ImageId, version: Version)
-  | released(image: ImageId, up_to: Version)
-  | served(read: ReadId, image: ImageId, version: Version)
+  | stored(image: ImageId, stamp: Stamp)
+  | released(image: ImageId, up_to: Stamp)
+  | served(read: ReadId, image: ImageId, stamp: Stamp)
 
 // What the dome, which has the camera and the astronomers, asks of the controller.
 pub type Call = write(image: ImageId, version: Version) | read(read: ReadId, image: ImageId)

@@ -22,10 +22,10 @@ fn needs_of(entry: Entry, stations: [Station], out: Set<DiskId>) -> List<Need> {
   // A holder that's awake hands the image on before it sleeps. If it has never been home, or its
   // homes are all out, any disk can stand in.
   homes = entry.homes.filter(home => not out.has(home))
-  has_been_home = entry.homes.any(home => entry.replica(home).confirmed > 0)
+  has_been_home = entry.homes.any(home => entry.replica(home).confirmed.version > 0)
   if homes.is_empty() or not has_been_home {
     // But a disk never takes back a version that it has removed.
-    is_refused = entry.replicas.any((_, replica) => replica.released >= entry.saved)
+    is_refused = entry.replicas.any((_, replica) => replica.released.version >= entry.saved)
     return if is_refused { [holders] } else { [] }
   }
 
@@ -43,7 +43,7 @@ fn needs_without_holder(entry: Entry, stations: [Station], out: Set<DiskId>) -> 
   entry.replicas.filter_map((disk, replica) => {
     is_held_up = not means_sleep(stations[disk].order) and not replica.is_cleared()
     if out.has(disk) or not (replica.may_have(entry.saved) or is_held_up) { return none }
-    Need.of(holders_of(replica.sent, entry, out).filter(other => other != disk) + [disk])
+    Need.of(holders_of(replica.sent.version, entry, out).filter(other => other != disk) + [disk])
   })
 }
 
@@ -82,7 +82,7 @@ spec fn provides_for(entry: Entry, needs: [Need], stations: [Station], out: Set<
     every disk in need { entry.homes.has(disk) }
   }
 
-  has_been_home = any home in entry.homes { entry.replica(home).confirmed > 0 }
+  has_been_home = any home in entry.homes { entry.replica(home).confirmed.version > 0 }
   (if is_only_asleep(entry, stations, out) { needs_holder })
     and if out.is_empty() and has_been_home and has_holder_awake(entry, stations, out) {
       needs_home

@@ -4,8 +4,9 @@ import ./simulation { Simulation }
 
 // Tries every set of disks that has a home of each image that has been home.
 fn least_draw(scenario: Scenario, ledger: Ledger) -> Int {
-  stored =
-    ledger.entries.filter(entry => entry.homes.any(home => entry.replica(home).confirmed > 0))
+  stored = ledger.entries.filter(
+    entry => entry.homes.any(home => entry.replica(home).confirmed.version > 0)
+  )
   var least = Int.max_value()
   for set in 1..(1 << scenario.disks.size) {
     if not stored.all(entry => entry.homes.any(home => (set >> home) & 1 == 1)) { continue }

@@ -322,9 +322,9 @@ fn Simulation.arrive_at_controller(
   reply: Reply,
   age: Duration,
 ) {
-  if reply is :stored(image, version) | :served(_, image, version)
-      and version > @cluster.ledger.entries[image].saved {
-    @record(:saved(image, version, @homes_left_out(image, version)))
+  if reply is :stored(image, stamp) | :served(_, image, stamp)
+      and stamp.version > @cluster.ledger.entries[image].saved {
+    @record(:saved(image, stamp.version, @homes_left_out(image, stamp.version)))
   }
 
   @send(@cluster.deliver(packet))

@@ -337,7 +337,7 @@ fn check_orders_to_sleep(scenario: Scenario, seed: Int) -> Int {
       if not means_sleep(order) or order == before.stations[leaving.id].order { continue }
       if not dead.is_empty() { tried += 1 }
       for image in 0..scenario.images.size {
-        newest = max(leaving.held(image), leaving.cached(image))
+        newest = max(leaving.held(image), leaving.cached(image).version)
         expect newest == 0 or simulation.cluster.disks.any(other => {
           not means_sleep(ledger.stations[other.id].order)
             and not dead.has(other.id)

@@ -18,7 +18,7 @@ proof fn one_image_is_kept(cluster: Cluster, leaving: DiskId, image: ImageId) {
   }
 
   entry = cluster.ledger.entries[image]
-  sent = entry.replica(leaving).sent
+  sent = entry.replica(leaving).sent.version
   prove every id, replica in entry.replicas {
     if replica.has(sent) and id < cluster.disks.size and cluster.ledger.stations[id].is_staying {
       is_awake(cluster.disks[id], cluster.ledger) and cluster.disks[id].held(image) >= sent
@@ -29,8 +29,9 @@ proof fn one_image_is_kept(cluster: Cluster, leaving: DiskId, image: ImageId) {
 proof fn released_is_home(cluster: Cluster) {
   claim every disk in cluster.disks {
     every image, entry in cluster.ledger.entries {
-      disk.slot(image).released == 0 or every home in entry.homes {
-        home < cluster.disks.size and cluster.disks[home].held(image) >= disk.slot(image).released
+      disk.slot(image).released == Stamp {} or every home in entry.homes {
+        home < cluster.disks.size
+          and cluster.disks[home].held(image) >= disk.slot(image).released.version
       }
     }
   }
