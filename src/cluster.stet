@@ -5,7 +5,7 @@ part proofs/cluster
 
 import ./disk { Disk }
 import ./ledger { Intent, Ledger, is_safe_without }
-import ./messages { Call, DiskId, ImageId, Message, Stamp, means_sleep }
+import ./messages { Call, DiskId, ImageId, Megabytes, Message, Stamp, means_sleep }
 import ./power { Wattage }
 
 pub type PacketId = Size
@@ -27,12 +27,12 @@ pub type Cluster {
   // Those are the homes that the cluster was made with.
   claim every method { @ledger.follows((old self).ledger) }
 
-pub fn Cluster.new(disk_count: Size, homes: [List<DiskId>]) -> Cluster {
+pub fn Cluster.new(spare: [Megabytes], homes: [List<DiskId>], sizes: [Megabytes]) -> Cluster {
   claim result.ledger.entries.map(entry => entry.homes) == homes
 
   Cluster {
-    ledger: Ledger.new(disk_count, homes),
-    disks: List.filled_by(disk_count, id => Disk.new(id)),
+    ledger: Ledger.new(spare, homes, sizes),
+    disks: List.filled_by(spare.size, id => Disk.new(id)),
   }
 }
 

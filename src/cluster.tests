@@ -4,11 +4,15 @@ import ./messages { Version, means_sleep }
 
 const disk_count = 3
 const homes: List<List<DiskId>> = [[0], [0, 1]]
+const sizes: List<Megabytes> = [2, 3]
+
+// Disk 2 has room for either image, but not for both.
+const spare: List<Megabytes> = [9, 2, 4]
 
 fn any_intent(edit rng: random.Rng, cluster: Cluster) -> Intent {
   disk = rng.below(disk_count)
   image = rng.below(homes.size)
-  match rng.below(17) {
+  match rng.below(19) {
     0 => :keep(disk)
     1 => :let_go(disk)
     2 => :sleep(disk)
@@ -20,6 +24,7 @@ fn any_intent(edit rng: random.Rng, cluster: Cluster) -> Intent {
     13 => :acknowledge(image)
     14 => :ask(0, image, disk)
     15 => :mark(disk, rng.chance(0.2))
+    16 | 17 => :night_copy(image, rng.below(disk_count), disk)
     else => :answer_missing(0, image)
   }
 }
@@ -59,11 +64,17 @@ fn Cluster.is_kept_awake(self, image: ImageId, version: Version) -> Bool {
     )
 }
 
+fn room_used(disk: Disk) -> Int {
+  [0, 1]
+    .filter(image => disk.on_platters(image).is_night_copy() or disk.cached(image).is_night_copy())
+    .sum(image => Int(sizes[image]))
+}
+
 // How often a run reached the steps that the rules are about.
-data Reached { sleeps: Int = 0, removals: Int = 0, answers: Int = 0 }
+data Reached { sleeps: Int = 0, removals: Int = 0, answers: Int = 0, copies_again: Int = 0 }
 
 fn run_hostile(seed: Int, steps: Int) -> Reached {
-  var rng = random.new(seed), cluster = Cluster.new(disk_count, homes), reached = Reached {}
+  var rng = random.new(seed), cluster = Cluster.new(spare, homes, sizes), reached = Reached {}
   var promised: List<Version> = [0, 0]
   for _ in 0..steps {
     before = copy cluster.disks
@@ -85,9 +96,15 @@ fn run_hostile(seed: Int, steps: Int) -> Reached {
       else => {}
     }
 
+    expect cluster.disks.all(disk => room_used(disk) <= spare[disk.id])
     for image in 0..homes.size {
       expect cluster.is_kept_awake(image, promised[image])
       for disk in before {
+        if disk.held(image) == 0
+            and cluster.disks[disk.id].held(image) == disk.slot(image).released.version > 0 {
+          reached.copies_again += 1
+        }
+
         if cluster.disks[disk.id].held(image) >= disk.held(image) { continue }
         expect homes[image].all(home => cluster.disks[home].held(image) >= disk.held(image))
         reached.removals += 1
@@ -100,7 +117,8 @@ fn run_hostile(seed: Int, steps: Int) -> Reached {
 
 test "no order of steps breaks a rule" (seed: Int) { _ = run_hostile(seed, 1000) }
 
-test "the hostile driver does get disks to sleep, copies removed and reads answered" {
+test "the hostile driver does get disks to sleep, copies removed and made again, and reads answered" {
   reached = run_hostile(1, 30_000)
   expect reached.sleeps >= 10 and reached.removals >= 10 and reached.answers >= 10
+  expect reached.copies_again >= 10
 }

@@ -385,7 +385,7 @@ fn Controller.await_answers(edit self, intents: [Intent]) {
   for intent in intents {
     match intent {
       :wake(disk) | :store(_, _, disk) | :release(_, disk) | :ask(_, _, disk) => @await_answer(disk)
-      :forward(_, from, to) => {
+      :forward(_, from, to) | :night_copy(_, from, to) => {
         @await_answer(from)
         @await_answer(to)
       }

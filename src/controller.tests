@@ -4,7 +4,7 @@ import ./cluster { Cluster, PacketId }
 type Bench { cluster: Cluster, controller: Controller, cut_off: List<DiskId> = [] }
 
 fn bench(watts: [Milliwatts], homes: [List<DiskId>]) -> Bench {
-  cluster = Cluster.new(watts.size, homes)
+  cluster = Cluster.new(watts.map(_ => u32(0)), homes, homes.map(_ => u32(1)))
   wattages = watts.map(awake => Wattage { awake, asleep: 0 })
   Bench { controller: Controller.new(1000, wattages, cluster.ledger), cluster }
 }

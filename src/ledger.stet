@@ -2,7 +2,7 @@
 // sends nothing except through `perform` and `hear`, which write the record first, so a crash can
 // lose a message but never the knowledge that it may have been sent.
 import ./messages {
-  DiskId, ImageId, Message, Order, ReadId, Reply, Request, Stamp, Version, means_sleep,
+  DiskId, ImageId, Megabytes, Message, Order, ReadId, Reply, Request, Stamp, Version, means_sleep,
 }
 
 // What the controller knows of one disk's power.
@@ -40,8 +40,27 @@ pub fn Replica.may_have(self, version: Version) -> Bool {
   @sent.version >= version and not @is_cleared()
 }
 
+// Says whether a night copy may be on the disk, or may yet arrive there.
+pub fn Replica.takes_room(self) -> Bool { @sent.is_night_copy() and not @is_cleared() }
+
+// Says whether the disk is sure to have a night copy of this version or a newer one.
+pub fn Replica.has_night_copy(self, version: Version) -> Bool {
+  @has(version) and @confirmed.is_night_copy()
+}
+
+// Whatever is sent to a disk with a night copy replaces that, in the same room.
+pub fn Replica.stamp_for(self, version: Version) -> Stamp {
+  Stamp { version, night: if @takes_room() { @sent.night } else { 0 } }
+}
+
+// A disk's spare room, and the megabytes of it that are set aside for night copies.
+pub data Room { spare: Megabytes, taken: Int = 0 }
+
+pub fn Room.free(self) -> Int { @spare - @taken }
+
 pub data Entry {
   homes: List<DiskId>,
+  megabytes: Megabytes,
   saved: Version = 0,  // The newest version that any disk has confirmed.
   replicas: Map<DiskId, Replica> = Map(),
 }
@@ -58,12 +77,17 @@ pub type Intent =
   | remind(disk: DiskId)
   | store(image: ImageId, version: Version, to: DiskId)
   | forward(image: ImageId, from: DiskId, to: DiskId)
+  | night_copy(image: ImageId, from: DiskId, to: DiskId)
   | release(image: ImageId, disk: DiskId)
   | acknowledge(image: ImageId)
   | ask(read: ReadId, image: ImageId, disk: DiskId)
   | answer_missing(read: ReadId, image: ImageId)
 
-pub type Ledger { pub readonly stations: List<Station>, pub readonly entries: List<Entry> }
+pub type Ledger {
+  pub readonly stations: List<Station>,
+  pub readonly rooms: List<Room>,
+  pub readonly entries: List<Entry>,
+}
   claim every station in @stations {
     station.obeyed <= station.order and (station.is_up() or not station.is_staying)
   }
@@ -71,13 +95,19 @@ pub type Ledger { pub readonly stations: List<Station>, pub readonly entries: Li
   claim every entry in @entries { is_sound(entry, @stations) }
   claim every entry in @entries { is_readable(entry, @stations) }
 
-// Every disk starts awake and empty. `homes` has a list for each image.
-pub fn Ledger.new(disk_count: Size, homes: [List<DiskId>]) -> Ledger {
+// Every disk starts awake and empty. `spare` has an item for each disk, and the others for each
+// image.
+pub fn Ledger.new(spare: [Megabytes], homes: [List<DiskId>], sizes: [Megabytes]) -> Ledger {
+  require sizes.size == homes.size
   claim result.entries.map(entry => entry.homes) == homes
 
   Ledger {
-    stations: List.filled(disk_count, Station {}),
-    entries: homes.map(disks => Entry { homes: disks }),
+    stations: List.filled(spare.size, Station {}),
+    rooms: spare.map(megabytes => Room { spare: megabytes }),
+    entries: List.filled_by(homes.size, image => Entry {
+      homes: homes[image],
+      megabytes: sizes[image],
+    }),
   }
 }
 
@@ -135,15 +165,13 @@ pub fn Ledger.perform(edit self, intent: Intent) -> Message? {
     :wake(disk) => @wake(disk)
     :remind(disk) => :to_disk(disk, :obey(@stations[disk].order))
     :store(image, version, to) => {
-      stamp = Stamp { version }
+      stamp = @entries[image].replica(to).stamp_for(version)
       if not @book(image, stamp, to) { return none }
       :to_disk(to, :store(image, stamp))
     }
-    :forward(image, from, to) => {
-      stamp = Stamp { version: @entries[image].saved }
-      if stamp.version == 0 or not @book(image, stamp, to) { return none }
-      :to_disk(from, :forward(image, stamp, to))
-    }
+    :forward(image, from, to) =>
+      @forward(image, @entries[image].replica(to).stamp_for(@entries[image].saved), from, to)
+    :night_copy(image, from, to) => @forward(image, try @night_stamp(image, to), from, to)
     :release(image, disk) => @release(image, disk)
     :acknowledge(image) => :to_dome(:saved(image, @entries[image].saved))
     :ask(read, image, disk) => @ask(read, image, disk)
@@ -190,7 +218,7 @@ pub fn Ledger.hear(edit self, disk: DiskId, reply: Reply) -> Message? {
     }
     :released(image, up_to) => {
       replica = @entries[image].replica(disk)
-      @entries[image].replicas[disk] = Replica { ..replica, removed: max(replica.removed, up_to) }
+      @update(image, disk, Replica { ..replica, removed: max(replica.removed, up_to) })
       none
     }
     :served(read, image, stamp) => {
@@ -253,17 +281,45 @@ fn Ledger.wake(edit self, disk: DiskId) -> Message? {
   :to_disk(disk, :obey(@stations[disk].order))
 }
 
+fn Ledger.forward(edit self, image: ImageId, stamp: Stamp, from: DiskId, to: DiskId) -> Message? {
+  if stamp.version == 0 or not @book(image, stamp, to) { return none }
+  :to_disk(from, :forward(image, stamp, to))
+}
+
+// Returns the stamp for a night copy of the newest saved version, or none if the disk can't take
+// one.
+fn Ledger.night_stamp(self, image: ImageId, to: DiskId) -> Stamp? {
+  entry = @entries[image]
+  replica = entry.replica(to)
+  if replica.takes_room() and replica.sent > replica.released {
+    return replica.stamp_for(entry.saved)
+  }
+
+  // A new copy has to outrank all that went before, and it can't outrank a write that's on its way.
+  has_room = replica.takes_room() or entry.megabytes <= @rooms[to].free()
+  if not has_room or entry.homes.has(to) or replica.sent.version > entry.saved { return none }
+  Stamp { version: entry.saved, night: replica.sent.night + 1 }
+}
+
 // Records that a version is about to go to a disk. Returns false if the disk can't be counted on to
 // be awake.
 fn Ledger.book(edit self, image: ImageId, stamp: Stamp, to: DiskId) -> Bool {
   if not @stations[to].is_up() { return false }
   replica = @entries[image].replica(to)
-  @entries[image].replicas[to] = Replica { ..replica, sent: max(replica.sent, stamp) }
+  @update(image, to, Replica { ..replica, sent: max(replica.sent, stamp) })
   true
 }
 
-// A diverted copy goes once every home has confirmed it. One of those has to be staying awake with
-// the newest version, or the copy might be the only one that can be read.
+// Sets room aside, or gives it back, if the change calls for that.
+fn Ledger.update(edit self, image: ImageId, disk: DiskId, replica: Replica) {
+  edit entry = @entries[image]
+  if entry.replica(disk).takes_room() { @rooms[disk].taken -= entry.megabytes }
+  if replica.takes_room() { @rooms[disk].taken += entry.megabytes }
+  entry.replicas[disk] = replica
+}
+
+// A diverted copy or a night copy goes once every home has confirmed it. One of those has to be
+// staying awake with the newest version, or the copy might be the only one that can be read.
 pub fn Ledger.may_release(self, image: ImageId, disk: DiskId) -> Bool {
   entry = @entries[image]
   not entry.homes.has(disk)

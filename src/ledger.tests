@@ -1,5 +1,5 @@
 // One image lives on disks 0 and 1. Disk 2 can only stand in for them.
-fn three_disks() -> Ledger { Ledger.new(3, [[0, 1]]) }
+fn three_disks() -> Ledger { Ledger.new([0, 0, 0], [[0, 1]], [1]) }
 
 fn v(version: Version) -> Stamp { Stamp { version } }
 
@@ -96,4 +96,58 @@ test "while its homes are out, a stand-in sleeps only once it has said that its 
   expect not ledger.try_sleep(2)
   _ = ledger.hear(2, :released(0, v(1)))
   expect ledger.try_sleep(2)
+}
+
+// Two images of 30 MB live on disk 0, and disk 1 has room for one of them.
+fn room_for_one() -> Ledger {
+  var ledger = Ledger.new([90, 59], [[0], [0]], [30, 30])
+  for image in 0..2 {
+    _ = ledger.perform(:store(image, 1, 0))
+    _ = ledger.hear(0, :stored(image, v(1)))
+  }
+
+  ledger
+}
+
+const first_copy = Stamp { version: 1, night: 1 }
+
+test "a night copy takes its room from when it's sent until its disk says that it's gone" {
+  var ledger = room_for_one()
+  expect ledger.perform(:night_copy(0, 0, 0)) is none
+  for _ in 0..2 {
+    expect ledger.perform(:night_copy(0, 0, 1)) == :to_disk(0, :forward(0, first_copy, 1))
+  }
+
+  expect ledger.perform(:night_copy(1, 0, 1)) is none
+  expect ledger.perform(:release(0, 1)) == :to_disk(1, :release(0, first_copy))
+  expect ledger.perform(:night_copy(1, 0, 1)) is none
+  _ = ledger.hear(1, :released(0, first_copy))
+  expect ledger.perform(:night_copy(1, 0, 1)) is not none
+}
+
+test "late word of one night's copy says nothing of the next night's" {
+  var ledger = room_for_one()
+  _ = ledger.perform(:night_copy(0, 0, 1))
+  _ = ledger.perform(:release(0, 1))
+  expect ledger.perform(:night_copy(0, 0, 1))
+    == :to_disk(0, :forward(0, Stamp { version: 1, night: 2 }, 1))
+  _ = ledger.hear(1, :stored(0, first_copy))
+  _ = ledger.hear(1, :released(0, first_copy))
+  expect not ledger.entries[0].replica(1).has(1) and ledger.rooms[1].taken == 30
+}
+
+test "a write replaces a night copy in the same room, and any other takes none" {
+  var ledger = room_for_one()
+  _ = ledger.perform(:night_copy(0, 0, 1))
+  expect ledger.perform(:store(0, 2, 1)) == :to_disk(1, :store(0, Stamp { version: 2, night: 1 }))
+  expect ledger.perform(:store(1, 2, 1)) == :to_disk(1, :store(1, v(2)))
+  expect ledger.rooms[1].taken == 30
+}
+
+test "a diverted write becomes a night copy only once it's saved" {
+  var ledger = room_for_one()
+  _ = ledger.perform(:store(0, 2, 1))
+  expect ledger.perform(:night_copy(0, 0, 1)) is none
+  _ = ledger.hear(1, :stored(0, v(2)))
+  expect ledger.perform(:night_copy(0, 1, 1)) is not none and ledger.rooms[1].taken == 30
 }

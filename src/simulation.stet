@@ -72,7 +72,12 @@ pub fn Simulation.new(scenario: Scenario, faults: Faults) -> Simulation {
 // The images that are there at the start are written by the same rules as any others, so a run
 // begins in a state that the cluster's claims cover.
 fn cluster_with_archive(scenario: Scenario) -> Cluster {
-  var cluster = Cluster.new(scenario.disks.size, scenario.images.map(image => image.homes))
+  var cluster = Cluster.new(
+    scenario.disks.map(disk => disk.spare),
+    scenario.images.map(image => image.homes),
+    scenario.images.map(image => image.megabytes),
+  )
+
   for id, image in scenario.images {
     if image.is_new { continue }
     for home in image.homes {
