@@ -372,7 +372,7 @@ fn Controller.power_orders(self, ledger: Ledger) -> List<Intent> {
         draw += added
         intents.push(:wake(disk))
       }
-      (:asleep, true) | (:needed, false) | (:extra, false) | (:out(_), _) => {}
+      (:asleep, true) | (:needed, false) | (:extra, false) | (:source, _) | (:out(_), _) => {}
     }
   }
 
@@ -414,7 +414,7 @@ fn Controller.will_be_awake(self, disk: DiskId, ledger: Ledger) -> Bool {
   match @plan.roles[disk] {
     :needed => true
     :extra => not means_sleep(ledger.stations[disk].order)
-    :asleep | :out(_) => false
+    :asleep | :source | :out(_) => false
   }
 }
 

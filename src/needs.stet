@@ -1,7 +1,7 @@
 // Works out from the ledger which disks a plan has to choose among, to keep each image readable.
 import ./cover { Need }
 import ./ledger { Entry, Ledger, Station }
-import ./messages { DiskId, Version, means_sleep }
+import ./messages { DiskId, Megabytes, Version, means_sleep }
 import ./plan { avoids }
 
 pub fn find(ledger: Ledger, out: Set<DiskId>) -> List<Need> {
@@ -9,6 +9,49 @@ pub fn find(ledger: Ledger, out: Set<DiskId>) -> List<Need> {
   claim every entry in ledger.entries { provides_for(entry, result, ledger.stations, out) }
 
   ledger.entries.flat_map(entry => needs_of(entry, ledger.stations, out))
+}
+
+// What it takes to keep an image readable, if night copies are allowed.
+pub type Want = disks(List<Need>) | disk_or_copy(Need, Copying)
+
+pub data Copying {
+  megabytes: Megabytes,
+  in_place: List<DiskId>,  // These have set room aside for the image already.
+  sources: List<DiskId>,   // These have to be awake until the copy is confirmed.
+}
+
+// Returns an item for each image.
+pub fn find_with_copies(ledger: Ledger, out: Set<DiskId>) -> List<Want> {
+  var most_spare: Megabytes = 0
+  for disk, room in ledger.rooms {
+    if not out.has(disk) { most_spare = max(most_spare, room.spare) }
+  }
+
+  ledger.entries.map(entry => want_of(entry, ledger.stations, out, most_spare))
+}
+
+fn want_of(entry: Entry, stations: [Station], out: Set<DiskId>, most_spare: Megabytes) -> Want {
+  needs = needs_of(entry, stations, out)
+  if needs.size != 1 or entry.megabytes > most_spare { return :disks(needs) }
+
+  // An image gets no copy while any of its homes is kept, so each of them has to meet the need.
+  homes = entry.homes.filter(home => not out.has(home))
+  holders = holders_of(entry.saved, entry, out)
+  if holders.is_empty() or homes.is_empty() or not homes.all(home => needs[0].has(home)) {
+    return :disks(needs)
+  }
+
+  sources: List<DiskId> = if holders.all(disk => means_sleep(stations[disk].order)) {
+    [holders[0]]
+  } else {
+    homes.filter(home => not means_sleep(stations[home].order))
+  }
+
+  in_place = entry.replicas.filter_map((disk, replica) => {
+    if replica.takes_room() and not out.has(disk) { disk } else { none }
+  })
+
+  :disk_or_copy(needs[0], Copying { megabytes: entry.megabytes, in_place, sources })
 }
 
 fn needs_of(entry: Entry, stations: [Station], out: Set<DiskId>) -> List<Need> {

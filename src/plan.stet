@@ -1,17 +1,19 @@
 // Picks the disks to keep awake under an allowance. No safety rule depends on the choice.
 import ./cover { Need }
-import ./messages { DiskId }
+import ./messages { DiskId, ImageId }
 import ./power { Milliwatts, Wattage, total_draw }
 
 // A needed disk is awake whatever the allowance, and an extra one because there's power to spare.
 // One that's out has stopped answering, so it's neither relied on nor given orders.
-pub type Role = needed | extra | asleep | out(is_asleep: Bool)
+// A source is awake only until night copies have been made of what it has, so it counts as asleep.
+pub type Role = needed | extra | asleep | source | out(is_asleep: Bool)
 
 pub data Plan {
   allowance: Milliwatts,
   roles: List<Role>,
-  draw: Int,                      // in milliwatts, counting the sleeping disks
-  may_be_improved: Bool = false,  // The search for the needed disks was cut short.
+  draw: Int,                             // in milliwatts, counting the sleeping disks
+  may_be_improved: Bool = false,         // The search for the needed disks was cut short.
+  copies: Map<ImageId, DiskId> = Map(),  // Where each night copy goes, or already is.
 }
 
 pub fn Plan.keeps(self, disk: DiskId) -> Bool { @roles[disk] is :needed | :extra }
@@ -40,9 +42,14 @@ pub fn make(
   usable = List.filled_by(wattages.size, disk => DiskId(disk)).filter(disk => not out.has(disk))
   all_needs = if Need.of(usable) is some(any_disk) { needs + [any_disk] } else { copy needs }
 
-  var plan = bare_plan(allowance, wattages, all_needs, awake, out)
-  for disk in usable.sorted_by(each_disk => (not awake[each_disk], wattages[each_disk].saving())) {
-    if plan.roles[disk] is :asleep and plan.draw + wattages[disk].saving() <= allowance {
+  share_out(bare_plan(allowance, wattages, all_needs, awake, out), wattages, awake)
+}
+
+// Spends the power that's left over on extra disks.
+pub fn share_out(take plan: Plan, wattages: [Wattage], awake: [Bool]) -> Plan {
+  disks = List.filled_by(wattages.size, disk => DiskId(disk))
+  for disk in disks.sorted_by(each_disk => (not awake[each_disk], wattages[each_disk].saving())) {
+    if plan.roles[disk] is :asleep and plan.draw + wattages[disk].saving() <= plan.allowance {
       proof keeping_adds_the_saving(plan.roles, wattages, disk)
       plan.roles[disk] = :extra
       plan.draw += wattages[disk].saving()
@@ -125,7 +132,7 @@ pub spec fn Plan.has_true_draw(self, wattages: [Wattage]) -> Bool {
 // the rest.
 pub spec fn draw_of(roles: [Role], wattages: [Wattage]) -> Int {
   range_list(0, wattages.size).sum(disk => {
-    is_asleep = roles.get(disk) == :asleep or roles.get(disk) == :out(true)
+    is_asleep = roles.get(disk) is some(:asleep | :source | :out(true))
     if is_asleep { wattages[disk].asleep } else { wattages[disk].awake }
   })
 }
