@@ -2,6 +2,7 @@
 // its own work. It only proposes, and the ledger drops whatever isn't safe. Nothing here remembers
 // what was sent. Each round asks again for whatever the ledger still lacks, which is how lost
 // messages and crashes are made good.
+import ./copy_plan
 import ./ledger { Entry, Intent, Ledger, Station }
 import ./messages { Call, DiskId, ImageId, Reply, Version, means_sleep }
 import ./needs { is_holder, is_only_asleep }
@@ -40,6 +41,7 @@ pub type Controller {
   // These don't.
   contacts: List<Contact>,
   rounds_since_poll: Int = 0,
+  uncopied: List<ImageId>,  // The plan's night copies of these haven't been confirmed yet.
   to_review: Set<ImageId>,
 
   // For each disk, the images whose work is held up, and might go on if the disk's state changes.
@@ -89,7 +91,9 @@ pub fn plan_for(
     if out.has(disk) { not station.is_down() } else { not means_sleep(station.order) }
   })
 
-  plan.make(allowance, wattages, needs.find(ledger, out), awake, out)
+  plain = plan.make(allowance, wattages, needs.find(ledger, out), awake, out)
+  if plain.shortfall() == 0 or ledger.rooms.all(room => room.spare == 0) { return plain }
+  copy_plan.improve(plain, wattages, needs.find_with_copies(ledger, out), ledger.rooms, awake)
 }
 
 // A new plan starts everything afresh, but for the ledger and how long each disk has been asked.
@@ -109,6 +113,7 @@ pub fn Controller.restart(edit self, ledger: Ledger) {
 fn Controller.resume(wattages: [Wattage], take adopted: Plan, ledger: Ledger) -> Controller {
   Controller {
     wattages,
+    uncopied: adopted.copies.keys(),
     plan: adopted,
     contacts: List.filled(wattages.size, Contact {}),
     to_review: Set.of(List.filled_by(ledger.entries.size, image => ImageId(image))),
@@ -161,13 +166,15 @@ pub fn Controller.round(edit self, ledger: Ledger, now: Duration) -> List<Intent
   claim @follows_plan(result, ledger) and @wakes_all_needed(result, ledger.stations)
   claim @trusts_no_more_than(old self)
 
+  @dismiss_sources(ledger)
   @unpark_newly_reachable(ledger)
 
   var intents = List<Intent>()
   for image in replace(edit @to_review, Set()) {
     invariant leaves_power_alone(intents)
 
-    work = @copies(image, ledger) + @releases(image, ledger)
+    var work = @copies(image, ledger) + @releases(image, ledger)
+    if @night_copy(image, ledger) is some(intent) { work.push(intent) }
     if work.is_empty() { @park(image, ledger) } else { _ = @to_review.add(image) }
     intents.append(work)
   }
@@ -182,12 +189,31 @@ pub fn Controller.round(edit self, ledger: Ledger, now: Duration) -> List<Intent
   intents
 }
 
+// A source may sleep once the night copies of all its images are confirmed.
+fn Controller.dismiss_sources(edit self, ledger: Ledger) {
+  @uncopied.retain(image => not has_night_copy(ledger.entries[image], @plan.copies[image]))
+  var is_waiting = List.filled(@plan.roles.size, false)
+  for image in @uncopied {
+    entry = ledger.entries[image]
+    for disk in entry.homes + entry.replicas.keys() { is_waiting[disk] = true }
+  }
+
+  for disk in 0..@plan.roles.size {
+    if @plan.roles[disk] is :source and not is_waiting[disk] { @plan.roles[disk] = :asleep }
+  }
+}
+
+fn has_night_copy(entry: Entry, disk: DiskId) -> Bool {
+  entry.replica(disk).has_night_copy(entry.saved)
+}
+
 // Sets aside an image for which nothing can be done just now.
 fn Controller.park(edit self, image: ImageId, ledger: Ledger) {
   entry = ledger.entries[image]
-  if entry.saved > 0 and @is_stranded(entry, ledger) {
+  if @plan.copies.get(image) is some(host) { _ = @parked[host].add(image) }
+  if entry.saved > 0 and @is_stranded(image, ledger) {
     _ = @stranded.add(image)
-  } else if not is_settled(entry) {
+  } else if not is_settled(entry) or @plan.copies.has(image) {
     for disk in entry.homes + entry.replicas.keys() { _ = @parked[disk].add(image) }
   }
 }
@@ -225,8 +251,9 @@ fn Controller.write(self, image: ImageId, version: Version, ledger: Ledger) -> L
   targets.map(disk => Intent.store(image, version, disk))
 }
 
-// Returns at most `count` disks. Those that stand in for the image already come first, and the rest
-// are taken in an order that differs by image, to spread the load.
+// Returns at most `count` disks. One with the image's night copy comes first, and then those that
+// stand in for it already. The rest are taken in an order that differs by image, to spread the
+// load.
 fn Controller.stand_ins(self, image: ImageId, count: Int, ledger: Ledger) -> List<DiskId> {
   if count == 0 { return [] }
   entry = ledger.entries[image]
@@ -236,7 +263,19 @@ fn Controller.stand_ins(self, image: ImageId, count: Int, ledger: Ledger) -> Lis
     if @takes_writes(disk, ledger) and not entry.homes.has(disk) { disks.push(disk) }
   }
 
-  disks.sort_by(disk => entry.replica(disk).sent == entry.replica(disk).released)
+  disks.sort_by(disk => {
+    replica = entry.replica(disk)
+    if replica.sent == replica.released {
+      3
+    } else if not replica.takes_room() {
+      2
+    } else if @plan.copies.get(image) != disk {
+      1
+    } else {
+      0
+    }
+  })
+
   disks.first_items(count)
 }
 
@@ -252,19 +291,33 @@ fn Controller.copies(self, image: ImageId, ledger: Ledger) -> List<Intent> {
   for disk, replica in entry.replicas {
     is_waiting = replica.confirmed.version < min(replica.sent.version, entry.saved)
       and replica.released.version < entry.saved
-    if is_waiting and not entry.homes.has(disk) and not ledger.may_release(image, disk) {
-      targets.push(disk)
-    }
+
+    // Whether to go on with a night copy that never arrived is up to the plan.
+    is_unmade = replica.takes_room() and not replica.has(1)
+    if not is_waiting or is_unmade or @plan.copies.get(image) == disk { continue }
+    if not entry.homes.has(disk) and not ledger.may_release(image, disk) { targets.push(disk) }
   }
 
   targets.retain(disk => @takes_writes(disk, ledger))
-  if targets.is_empty() and @is_stranded(entry, ledger) { targets = @stand_ins(image, 1, ledger) }
+  if targets.is_empty() and @is_stranded(image, ledger) { targets = @stand_ins(image, 1, ledger) }
   targets.map(to => Intent.forward(image, from, to))
 }
 
-// Says whether the newest version is only on disks that are to sleep, with no home to go to.
-fn Controller.is_stranded(self, entry: Entry, ledger: Ledger) -> Bool {
-  not entry.homes.any(home => @will_be_awake(home, ledger))
+// Makes the night copy that the plan calls for, or brings it up to date.
+fn Controller.night_copy(self, image: ImageId, ledger: Ledger) -> Intent? {
+  claim result is none | some(:night_copy(_, _, _))
+
+  to = try @plan.copies.get(image)
+  entry = ledger.entries[image]
+  if has_night_copy(entry, to) or not @takes_writes(to, ledger) { return none }
+  :night_copy(image, try @source(entry, ledger), to)
+}
+
+// Says whether the newest version is only on disks that are to sleep, with nowhere to go.
+fn Controller.is_stranded(self, image: ImageId, ledger: Ledger) -> Bool {
+  entry = ledger.entries[image]
+  not @plan.copies.has(image)
+    and not entry.homes.any(home => @will_be_awake(home, ledger))
     and not entry.replicas.any(
       (disk, replica) => replica.has(entry.saved) and @will_be_awake(disk, ledger)
     )
@@ -273,7 +326,11 @@ fn Controller.is_stranded(self, entry: Entry, ledger: Ledger) -> Bool {
 fn Controller.releases(self, image: ImageId, ledger: Ledger) -> List<Intent> {
   claim leaves_power_alone(result)
 
-  ledger.entries[image].replicas.filter_map((disk, replica) => {
+  // In a plan's first round, a home that's to sleep still counts as staying.
+  if @plan.copies.has(image) { return [] }
+  entry = ledger.entries[image]
+  entry.replicas.filter_map((disk, replica) => {
+    if replica.takes_room() and not entry.homes.any(home => @plan.keeps(home)) { return none }
     is_due = replica.removed < replica.sent and ledger.may_release(image, disk)
     if is_due and @is_reachable(disk, ledger) { Intent.release(image, disk) } else { none }
   })
@@ -305,7 +362,9 @@ fn Controller.source(self, entry: Entry, ledger: Ledger) -> DiskId? {
 fn Controller.poll(edit self, ledger: Ledger) {
   var is_any_waiting = false
   for disk, station in ledger.stations {
-    if @plan.roles[disk] is :asleep and not means_sleep(station.order) { is_any_waiting = true }
+    if @plan.roles[disk] is :asleep | :source and not means_sleep(station.order) {
+      is_any_waiting = true
+    }
   }
 
   if not is_any_waiting { return }
@@ -351,7 +410,8 @@ fn Controller.changes_of_stay(edit self, ledger: Ledger) -> List<Intent> {
   intents
 }
 
-// A needed disk is woken at once. An extra one waits until others have made room by sleeping.
+// A needed disk or a source is woken at once. An extra one waits until others have made room by
+// sleeping.
 fn Controller.power_orders(self, ledger: Ledger) -> List<Intent> {
   claim every intent in result { intent is :sleep(_) | :wake(_) }
   claim @follows_plan(result, ledger) and @wakes_all_needed(result, ledger.stations)
@@ -364,7 +424,7 @@ fn Controller.power_orders(self, ledger: Ledger) -> List<Intent> {
 
     match (@plan.roles[disk], means_sleep(station.order)) {
       (:asleep, false) => intents.push(:sleep(disk))
-      (:needed, true) => intents.push(:wake(disk))
+      (:needed | :source, true) => intents.push(:wake(disk))
       (:extra, true) => {
         added = if station.is_down() { @wattages[disk].saving() } else { 0 }
         if draw + added > @plan.allowance { continue }
@@ -372,7 +432,7 @@ fn Controller.power_orders(self, ledger: Ledger) -> List<Intent> {
         draw += added
         intents.push(:wake(disk))
       }
-      (:asleep, true) | (:needed, false) | (:extra, false) | (:source, _) | (:out(_), _) => {}
+      (:asleep, true) | (:needed | :extra | :source, false) | (:out(_), _) => {}
     }
   }
 
@@ -419,7 +479,7 @@ fn Controller.will_be_awake(self, disk: DiskId, ledger: Ledger) -> Bool {
 }
 
 fn Controller.may_draw_power(self, disk: DiskId, ledger: Ledger) -> Bool {
-  @plan.roles[disk] is :needed or not ledger.stations[disk].is_down()
+  @plan.roles[disk] is :needed | :source or not ledger.stations[disk].is_down()
 }
 
 proof fn waking_adds_the_saving(
@@ -480,13 +540,14 @@ spec fn Controller.lets_go_of_the_rest(self, intents: [Intent], stations: [Stati
   }
 }
 
-// Says whether these put to sleep only disks that the plan doesn't keep, and wake only ones that it
-// does. If one of those is an extra disk, then all that may be awake has to fit the allowance.
+// Says whether these put to sleep only disks that the plan doesn't keep, and wake only its sources
+// and ones that it does. If one of those is an extra disk, then all that may be awake has to fit
+// the allowance.
 pub spec fn Controller.follows_plan(self, intents: [Intent], ledger: Ledger) -> Bool {
   every intent in intents {
     match intent {
       :sleep(disk) => @plan.roles.get(disk) == :asleep
-      :wake(disk) => @plan.roles.get(disk) == :needed
+      :wake(disk) => @plan.wakes_at_once(disk)
         or (@plan.roles.get(disk) == :extra and @most_draw(intents, ledger) <= @plan.allowance)
       else => true
     }
@@ -495,7 +556,7 @@ pub spec fn Controller.follows_plan(self, intents: [Intent], ledger: Ledger) -> 
 
 pub spec fn Controller.wakes_all_needed(self, intents: [Intent], stations: [Station]) -> Bool {
   every disk, station in stations {
-    if @plan.roles.get(disk) == :needed and means_sleep(station.order) { intents.has(:wake(disk)) }
+    if @plan.wakes_at_once(disk) and means_sleep(station.order) { intents.has(:wake(disk)) }
   }
 }
 
@@ -504,7 +565,7 @@ pub spec fn Controller.most_draw(self, intents: [Intent], ledger: Ledger) -> Int
   range_list(0, @wattages.size).sum(disk => {
     stays_down = ledger.stations.get(disk) is some(station)
       and station.is_down()
-      and @plan.roles.get(disk) != :needed
+      and not @plan.wakes_at_once(disk)
       and not intents.has(:wake(disk))
     if stays_down { @wattages[disk].asleep } else { @wattages[disk].awake }
   })

@@ -14,6 +14,7 @@ pub type Fact =
   | restarted(Node)
   | called(Call)
   | stored(disk: DiskId, image: ImageId, version: Version)
+  | copied(disk: DiskId, image: ImageId, version: Version)  // A night copy reaches the platters.
   | saved(image: ImageId, version: Version, missed_by: List<DiskId>)
   | removed(disk: DiskId, image: ImageId, version: Version)
   | answered(read: ReadId, image: ImageId, version: Version)

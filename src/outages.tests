@@ -35,7 +35,7 @@ fn check_waits(seed: Int, crashes: Crashes) -> Int {
     match record.fact {
       :crashed(node) => _ = down.add(node)
       :restarted(node) => _ = down.swap_remove(node)
-      :stored(disk, image, version) => held[(disk, image)] = version
+      :stored(disk, image, version) | :copied(disk, image, version) => held[(disk, image)] = version
       :removed(disk, image, _) => held[(disk, image)] = 0
       :called(call) => open[call] = none
       :answered(read, image, _) => _ = open.swap_remove(:read(read, image))

@@ -18,6 +18,11 @@ pub data Plan {
 
 pub fn Plan.keeps(self, disk: DiskId) -> Bool { @roles[disk] is :needed | :extra }
 
+// The history leaves out the night copies, which would fill memory at a large site.
+pub fn Plan.outline(self) -> Plan {
+  Plan { allowance: @allowance, roles: @roles, draw: @draw, may_be_improved: @may_be_improved }
+}
+
 pub fn Plan.shortfall(self) -> Int { max(@draw - @allowance, 0) }
 
 // `needs` has the disks that would each keep an image readable, and `awake` those that count as
@@ -135,6 +140,10 @@ pub spec fn draw_of(roles: [Role], wattages: [Wattage]) -> Int {
     is_asleep = roles.get(disk) is some(:asleep | :source | :out(true))
     if is_asleep { wattages[disk].asleep } else { wattages[disk].awake }
   })
+}
+
+pub spec fn Plan.wakes_at_once(self, disk: Int) -> Bool {
+  @roles.get(disk) is some(:needed | :source)
 }
 
 // Says whether one of these disks is awake whatever the allowance.

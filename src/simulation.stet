@@ -5,7 +5,7 @@ import ./dome { Dome, first_wait, next_wait }
 import ./faults { Faults, Network, random_crashes }
 import ./history { Fact, Record }
 import ./ledger { Intent, Ledger }
-import ./messages { Call, DiskId, ImageId, Reply, Request, Version, means_sleep }
+import ./messages { Call, DiskId, ImageId, Reply, Request, Stamp, Version, means_sleep }
 import ./plan { Plan }
 import ./scenario { Action, Node, Scenario }
 
@@ -40,6 +40,7 @@ pub type Simulation {
   down_until: Map<Node, Duration> = Map(),
   unseen_plan: Plan? = none,  // Its allowance was set while the controller was down.
   passed_over: Set<(DiskId, ImageId, Version)> = Set(),  // Homes that a write was sent without.
+  replacements: Set<(DiskId, ImageId, Stamp)> = Set(),  // Writes that were sent to a night copy.
 }
 
 pub fn run(scenario: Scenario, faults: Faults) -> Simulation {
@@ -59,8 +60,8 @@ pub fn Simulation.new(scenario: Scenario, faults: Faults) -> Simulation {
     now: scenario.start(),
   }
 
-  simulation.record(:allowed(simulation.controller.plan))
-  simulation.record(:planned(simulation.controller.plan))
+  simulation.record(:allowed(simulation.controller.plan.outline()))
+  simulation.record(:planned(simulation.controller.plan.outline()))
   simulation.round()
   for step in scenario.steps[1..] + random_crashes(faults, scenario) {
     simulation.schedule(step.at - scenario.start(), :act(step.action))
@@ -134,7 +135,7 @@ fn Simulation.act(edit self, action: Action) {
       // The ledger can't change while the controller is down, so this is also the plan that it
       // would make when it restarts.
       var plan = plan_for(allowance, @controller.wattages, @cluster.ledger, Set())
-      @record(:allowed(plan))
+      @record(:allowed(plan.outline()))
       out = @cluster.ledger.disks_out()
       if not out.is_empty() {
         plan = plan_for(allowance, @controller.wattages, @cluster.ledger, out)
@@ -181,7 +182,7 @@ fn Simulation.is_down(self, node: Node) -> Bool { @down_until.has(node) }
 
 fn Simulation.adopt(edit self, take plan: Plan) {
   @controller.adopt(plan, @cluster.ledger)
-  @record(:planned(@controller.plan))
+  @record(:planned(@controller.plan.outline()))
 }
 
 // If several disks go out at once, only the last of their plans is acted on.
@@ -212,9 +213,9 @@ fn Simulation.call(edit self, call: Call, wait: Duration) {
 }
 
 fn Simulation.round(edit self) {
-  // A disk that the plan needs is woken at once.
+  // A disk that the plan needs, or has to copy from, is woken at once.
   claim every disk, station in @cluster.ledger.stations {
-    if @controller.plan.roles.get(disk) == :needed { not means_sleep(station.order) }
+    if @controller.plan.wakes_at_once(disk) { not means_sleep(station.order) }
   }
 
   intents = @controller.round(@cluster.ledger, @now)
@@ -231,11 +232,11 @@ fn Simulation.perform(edit self, intents: [Intent]) {
   proved require @controller.follows_plan(intents, @cluster.ledger)
   claim @controller == (old self).controller and @has_given(intents, (old self).cluster.ledger)
 
-  // Any disk but a needed one is woken only if all that may then be awake fits the allowance.
+  // Any other disk is woken only if all that may then be awake fits the allowance.
   claim every disk, station in @cluster.ledger.stations {
     is_woken =
       means_sleep((old self).cluster.ledger.stations[disk].order) and not means_sleep(station.order)
-    if is_woken and @controller.plan.roles.get(disk) != :needed {
+    if is_woken and not @controller.plan.wakes_at_once(disk) {
       @cluster.most_draw(@controller.wattages) <= @controller.plan.allowance
     }
   }
@@ -296,6 +297,12 @@ fn Simulation.take_call(edit self, call: Call) {
     }
   }
 
+  for intent in intents {
+    :store(image, version, disk) = intent else continue
+    stamp = @cluster.ledger.entries[image].replica(disk).stamp_for(version)
+    if stamp.is_night_copy() { _ = @replacements.add((disk, image, stamp)) }
+  }
+
   @perform(intents)
   @schedule_round()
 }
@@ -353,10 +360,18 @@ fn Simulation.homes_left_out(self, image: ImageId, version: Version) -> List<Dis
 }
 
 fn Simulation.flush(edit self, disk: DiskId, image: ImageId) {
-  held = @cluster.disks[disk].held(image)
+  before = @cluster.disks[disk].on_platters(image)
   @send(@cluster.flush(disk, image))
-  version = @cluster.disks[disk].held(image)
-  if version > held { @record(:stored(disk, image, version)) }
+  stamp = @cluster.disks[disk].on_platters(image)
+  if stamp == before { return }
+
+  // A write that overtakes the night copy that it was to replace is both.
+  is_write = not stamp.is_night_copy() or @replacements.has((disk, image, stamp))
+  if stamp.is_night_copy() and not (is_write and before.is_night_copy()) {
+    @record(:copied(disk, image, stamp.version))
+  }
+
+  if is_write { @record(:stored(disk, image, stamp.version)) }
 }
 
 // If the motor is stopped and started again meanwhile, only the later start counts.

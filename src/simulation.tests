@@ -102,7 +102,7 @@ fn check_history(scenario: Scenario, history: [Record]) -> List<Version> {
       :woke(disk) => awake[disk] = true
       :called(:write(image, version)) => newest[image] = version
       :called(:read(read, image)) => open_reads[read] = saved[image]
-      :stored(disk, image, version) => held[(disk, image)] = version
+      :stored(disk, image, version) | :copied(disk, image, version) => held[(disk, image)] = version
       :saved(image, version, _) => saved[image] = version
       :removed(disk, image, version) => {
         held[(disk, image)] = 0

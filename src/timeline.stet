@@ -33,6 +33,7 @@ fn describe(fact: Fact, scenario: Scenario) -> Text {
       verb = if images[image].homes.has(disk) { "stores" } else { "stands in for" }
       "{disks[disk].name} {verb} {images[image].name} v{version}"
     }
+    :copied(disk, image, version) => "{disks[disk].name} copies {images[image].name} v{version}"
     :saved(image, version, []) => "{images[image].name} v{version} is saved"
     :saved(image, version, missed_by) => {
       names = missed_by.map(disk => disks[disk].name).join(" ")

@@ -86,6 +86,7 @@ pub fn count(scenario: Scenario, history: [Record]) -> Traffic {
       }
       :allowed(_)
         | :planned(_)
+        | :copied(_, _, _)
         | :out(_)
         | :back(_)
         | :crashed(:controller)
