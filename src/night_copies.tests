@@ -1,5 +1,6 @@
 // These follow night copies through whole runs.
 import ./faults { Faults }
+import ./report
 import ./scenario { parse }
 import ./simulation
 import ./timeline
@@ -170,4 +171,74 @@ test "a copy on a sleeping disk stays until that disk wakes" {
       19:00:11  a removes y v1
 
       """)
+}
+
+fn report_of(text: Str) -> Text {
+  scenario = parse(text)
+  run = simulation.run(scenario, Faults {})
+  report.text(scenario, run.history, run.network)
+}
+
+test "the report counts a write that replaces a night copy as diverted, and not as a copy" {
+  output = report_of(two_nights)
+  expect output.contains("Used 302.00 Wh, against 494.00 Wh")
+  expect output.contains("""
+    No allowance was too small for its plan.
+
+    DIVERTED DATA, in versions
+    disk  diverted from it  returned to it  still owed  held for others  still held
+    a                    -               -           -        1 (30 MB)           -
+    b            1 (30 MB)       1 (30 MB)           -                -           -
+    Every home is up to date, and no diverted copy is left.
+
+    NIGHT COPIES
+    disk  spare  copies made  most held  still held
+    a     30 MB    2 (60 MB)      30 MB           -
+
+    SERVICE
+    """)
+}
+
+test "a night is overdrawn while its copy's disk is out" {
+  output = report_of(two_nights.replace("20:00", "19:00 crash a for 600 min\n20:00"))
+  expect output.count("OVERDRAWN") == 1 and output.contains("OVERDRAWN from day 1 18:00")
+  expect output.contains("Every home is up to date")
+}
+
+const tight_fit = """
+  disk a 2 W spare 60 MB
+  disk b 3 W spare 40 MB
+  disk c 20 W
+  image x 40 MB on c
+  image y 30 MB on c
+  image z 30 MB on c
+  17:00 allowance 25 W
+  18:00 allowance 5 W
+  19:00 end
+  """
+
+test "a run that ends at night leaves its copies held" {
+  output = report_of(tight_fit)
+  expect output.contains("  a b\nNo allowance was too small for its plan.\n")
+  expect output.contains("""
+    a                    -               -           -                -           -
+    b                    -               -           -                -           -
+    c                    -               -           -                -           -
+    The run ended before everything had gone home and been cleared.
+
+    NIGHT COPIES
+    disk  spare  copies made  most held  still held
+    a     60 MB    2 (60 MB)      60 MB   2 (60 MB)
+    b     40 MB    1 (40 MB)      40 MB   1 (40 MB)
+    """)
+}
+
+test "nothing is copied if the images don't all fit" {
+  output = report_of(tight_fit.replace("60 MB", "59 MB"))
+  expect output.contains("  c\nTOO SMALL from day 1 18:00: 5 W is 15 W short of the plan. ")
+  expect output.contains("""
+    a     59 MB            -          -           -
+    b     40 MB            -          -           -
+    """)
+  expect not output.contains("cut short")
 }

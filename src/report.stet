@@ -18,13 +18,14 @@ pub fn text(scenario: Scenario, history: [Record], network: Network) -> Text {
 
   usage = energy.measure(scenario, history)
   counts = traffic.count(scenario, history)
-  sections = [
+  var sections: List<Text> = [
     energy_section(scenario, usage),
     allowance_section(scenario, usage.periods),
     diversion_section(scenario, counts),
-    service_section(counts, network),
   ]
 
+  if scenario.disks.any(disk => disk.spare > 0) { sections.push(copy_section(scenario, history)) }
+  sections.push(service_section(counts, network))
   sections.join("\n")
 }
 
@@ -161,6 +162,23 @@ fn diversion_section(scenario: Scenario, counts: Traffic) -> Text {
     }
 }
 
+fn copy_section(scenario: Scenario, history: [Record]) -> Text {
+  var rows: List<List<Text>> = [["disk", "spare", "copies made", "most held", "still held"]]
+  for id, copies in traffic.count_night_copies(scenario, history) {
+    disk = scenario.disks[id]
+    if disk.spare == 0 { continue }
+    rows.push([
+      disk.name,
+      size_text(disk.spare),
+      amount_text(copies.made),
+      if copies.most_held == 0 { "-" } else { size_text(copies.most_held) },
+      amount_text(copies.still_held),
+    ])
+  }
+
+  "NIGHT COPIES\n" + format_table(rows, [:left, :right, :right, :right, :right])
+}
+
 fn service_section(counts: Traffic, network: Network) -> Text {
   too_early = if counts.reads_too_early == 0 {
     ""
@@ -182,8 +200,10 @@ fn service_section(counts: Traffic, network: Network) -> Text {
 
 fn amount_text(amount: Amount) -> Text {
   if amount.versions == 0 { return "-" }
-  "{amount.versions.with_commas()} ({amount.megabytes.with_commas()} MB)"
+  "{amount.versions.with_commas()} ({size_text(amount.megabytes)})"
 }
+
+fn size_text(megabytes: Int) -> Text { "{megabytes.with_commas()} MB" }
 
 // Rounds to the nearest hundredth.
 fn watt_hours(energy_used: Microjoules) -> Text {

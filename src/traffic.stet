@@ -1,4 +1,4 @@
-// Works out from a run's history what became of the writes and reads.
+// Works out from a run's history what became of the writes, the reads and the night copies.
 import ./history { Record }
 import ./messages { DiskId, ImageId, Version }
 import ./scenario { Scenario }
@@ -10,11 +10,22 @@ fn Amount.add(edit self, megabytes: u32) {
   @megabytes += megabytes
 }
 
+fn Amount.remove(edit self, megabytes: u32) {
+  @versions -= 1
+  @megabytes -= megabytes
+}
+
 pub data Diversions {
   diverted: Amount = Amount {},    // Writes for this disk that were saved without it.
   returned: Amount = Amount {},    // It only gets the newest, if it missed several of an image.
   still_owed: Amount = Amount {},  // Images whose newest saved version it lacks at the end.
   stood_in: Amount = Amount {},    // Versions that it stored of images that don't live on it.
+  still_held: Amount = Amount {},
+}
+
+pub data NightCopies {
+  made: Amount = Amount {},
+  most_held: Int = 0,  // in megabytes, at one time
   still_held: Amount = Amount {},
 }
 
@@ -27,7 +38,7 @@ pub data Traffic {
   reads_too_early: Int = 0,  // These were answered that the image had no version yet.
   crashes: Int = 0,
 
-  // Every home has the newest version that the camera took, and no diverted copy is left.
+  // Every home has the newest version that the camera took, and no other disk has a copy left.
   is_settled: Bool = false,
 }
 
@@ -37,7 +48,7 @@ pub fn count(scenario: Scenario, history: [Record]) -> Traffic {
   at_start = images.map(image => if image.is_new { 0 } else { 1 })
   var taken = copy at_start, saved = copy at_start
   var at_home = Map<(DiskId, ImageId), Version>(), missed = Map<(DiskId, ImageId), Version>()
-  var held = Set<(DiskId, ImageId)>()
+  var held = Set<(DiskId, ImageId)>(), copied = Set<(DiskId, ImageId)>()
 
   // For each home, the images whose newest saved version was sent to it, but isn't stored yet.
   var on_the_way = List.filled(scenario.disks.size, Set<ImageId>())
@@ -78,7 +89,11 @@ pub fn count(scenario: Scenario, history: [Record]) -> Traffic {
           _ = missed.swap_remove((home, image))
         }
       }
-      :removed(disk, image, _) => _ = held.swap_remove((disk, image))
+      :copied(disk, image, _) => _ = copied.add((disk, image))
+      :removed(disk, image, _) => {
+        _ = copied.swap_remove((disk, image))
+        _ = held.swap_remove((disk, image))
+      }
       :called(:read(_, _)) => traffic.reads += 1
       :answered(_, _, version) => {
         traffic.reads_answered += 1
@@ -86,7 +101,6 @@ pub fn count(scenario: Scenario, history: [Record]) -> Traffic {
       }
       :allowed(_)
         | :planned(_)
-        | :copied(_, _, _)
         | :out(_)
         | :back(_)
         | :crashed(:controller)
@@ -95,7 +109,7 @@ pub fn count(scenario: Scenario, history: [Record]) -> Traffic {
     }
   }
 
-  traffic.is_settled = held.is_empty()
+  traffic.is_settled = held.is_empty() and copied.is_empty()
   for id, image in images {
     for home in image.homes {
       version = at_home.get((home, id)) else at_start[id]
@@ -106,4 +120,26 @@ pub fn count(scenario: Scenario, history: [Record]) -> Traffic {
 
   for (disk, image) in held { traffic.disks[disk].still_held.add(images[image].megabytes) }
   traffic
+}
+
+// Returns an item for each disk.
+pub fn count_night_copies(scenario: Scenario, history: [Record]) -> List<NightCopies> {
+  var disks = List.filled(scenario.disks.size, NightCopies {}), held = Set<(DiskId, ImageId)>()
+  for record in history {
+    match record.fact {
+      :copied(disk, image, _) => {
+        edit row = disks[disk]
+        row.made.add(scenario.images[image].megabytes)
+        if held.add((disk, image)) { row.still_held.add(scenario.images[image].megabytes) }
+        row.most_held = max(row.most_held, row.still_held.megabytes)
+      }
+      :removed(disk, image, _) if held.has((disk, image)) => {
+        _ = held.swap_remove((disk, image))
+        disks[disk].still_held.remove(scenario.images[image].megabytes)
+      }
+      else => {}
+    }
+  }
+
+  disks
 }
