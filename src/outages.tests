@@ -2,8 +2,8 @@
 import ./faults { Faults }
 import ./history { Record }
 import ./messages { Call, DiskId, ImageId, Version }
-import ./samples { Crashes, stormy_night }
-import ./scenario { Node, parse }
+import ./samples { Crashes, both_kinds, stormy_night }
+import ./scenario { Node, Scenario, parse }
 import ./simulation
 import ./timeline
 
@@ -12,8 +12,7 @@ data Wait { since: Duration, down: List<DiskId> }
 
 // Checks how long each write and read waits while the controller is up, and some running disk could
 // answer it. Returns how many waited for over a minute.
-fn check_waits(seed: Int, crashes: Crashes) -> Int {
-  scenario = stormy_night(seed)
+fn check_waits(scenario: Scenario, seed: Int, crashes: Crashes) -> Int {
   faults = Faults { seed, repeats: 10, max_delay: 50, crashes }
   history = simulation.run(scenario, faults).history
   disks = List.filled_by(scenario.disks.size, disk => DiskId(disk))
@@ -72,13 +71,15 @@ test "a write or a read waits at most a minute, plus three for each disk that's 
   seed: Int,
   crashes: Crashes,
 ) {
-  _ = check_waits(seed, 0)
-  _ = check_waits(seed, crashes)
+  for scenario in both_kinds(stormy_night(seed), seed) {
+    _ = check_waits(scenario, seed, 0)
+    _ = check_waits(scenario, seed, crashes)
+  }
 }
 
 test "those runs do have calls that wait for a disk that's down" {
   var slow = 0
-  for seed in 0..60 { slow += check_waits(seed, 0) }
+  for seed in 0..60 { slow += check_waits(stormy_night(seed), seed, 0) }
   expect slow >= 20
 }
 

@@ -1,5 +1,5 @@
 import ./ledger { Ledger }
-import ./samples { Watts, busy_hour, quiet_hour, rough_faults }
+import ./samples { Watts, both_kinds, busy_hour, quiet_hour, rough_faults, with_spare_room }
 import ./simulation { Simulation }
 
 // Tries every set of disks that has a home of each image that has been home.
@@ -58,10 +58,56 @@ test "those runs do have allowances that are too small, both seen and unseen" {
   expect warnings.any(line => line.contains("would have made"))
 }
 
+// Gives each image that has been home to each disk in turn, to keep at home or as a night copy.
+fn least_draw_with_copies(scenario: Scenario, ledger: Ledger) -> Int {
+  count = scenario.disks.size
+  var least = Int.max_value()
+  for code in 0..count.pow(scenario.images.size) {
+    var kept = Set<Int>(), free = scenario.disks.map(disk => Int(disk.spare))
+    for id, image in scenario.images {
+      if image.homes.all(home => ledger.entries[id].replica(home).confirmed.version == 0) {
+        continue
+      }
+
+      disk = code / count.pow(id) % count
+      _ = kept.add(disk)
+      if not image.homes.has(disk) { free[disk] -= image.megabytes }
+    }
+
+    if kept.is_empty() { _ = kept.add(code % count) }
+    if free.all(left => left >= 0) {
+      least = min(least, total_draw(scenario.wattages(), disk => kept.has(disk)))
+    }
+  }
+
+  least
+}
+
+test "with spare room, a plan is the least that any could be, or says that it may not be" (
+  seed: Int,
+) {
+  scenario = with_spare_room(busy_hour(seed, 5), seed)
+  var run = Simulation.new(scenario, rough_faults(seed))
+  for step in scenario.steps {
+    :allowance(allowance) = step.action else continue
+    while run.step_before(step.at) {}
+    ledger = copy run.cluster.ledger
+    while not run.history.any(record => record.at == step.at and record.fact is :allowed(_)) {
+      expect run.step_before(scenario.end)
+    }
+
+    :allowed(plan) =
+      run.history.last_where(record => record.fact is :allowed(_))?.fact else panic("it's there")
+    least = least_draw_with_copies(scenario, ledger)
+    expect least <= plan.draw <= max(allowance, least_draw(scenario, ledger))
+    expect plan.may_be_improved == (plan.draw > max(allowance, least))
+    expect not plan.may_be_improved or ledger.rooms.any(room => room.taken > 0)
+  }
+}
+
 // Stops a run at the end of each minute, and compares the last word on the diverted data with the
 // scenario's writes and the disks' platters. Returns how often only an unsaved write was lacking.
-fn check_up_to_date(seed: Int) -> Int {
-  scenario = busy_hour(seed, 100)
+fn check_up_to_date(scenario: Scenario, seed: Int) -> Int {
   var run = Simulation.new(scenario, rough_faults(seed)), only_unsaved = 0
   for minute in 1..=70 {
     end = 1m * minute
@@ -94,12 +140,12 @@ fn holds_just(run: Simulation, versions: [Int]) -> Bool {
 }
 
 test "every home is called up to date just when it has all that the camera took" (seed: Int) {
-  _ = check_up_to_date(seed)
+  for scenario in both_kinds(busy_hour(seed, 100), seed) { _ = check_up_to_date(scenario, seed) }
 }
 
 test "those runs do stop while only an unsaved write is lacking" {
   var found = 0
-  for seed in 0..10 { found += check_up_to_date(seed) }
+  for seed in 0..10 { found += check_up_to_date(busy_hour(seed, 100), seed) }
   expect found >= 10
 }
 

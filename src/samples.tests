@@ -93,6 +93,24 @@ pub fn stormy_night(seed: Int) -> Scenario {
   parse("{text}2:30 end")
 }
 
+// Gives most disks just enough spare room for some of the images.
+pub fn with_spare_room(take scenario: Scenario, seed: Int) -> Scenario {
+  var rng = random.stream(seed, 8)
+  for edit disk in scenario.disks {
+    share = rng.float()
+    for image in scenario.images {
+      if rng.chance(share) { disk.spare += image.megabytes }
+    }
+  }
+
+  scenario
+}
+
+// Returns the scenario as it is, and with spare room.
+pub fn both_kinds(scenario: Scenario, seed: Int) -> List<Scenario> {
+  [scenario, with_spare_room(scenario, seed)]
+}
+
 // Generated numbers lean toward small ones, which make for calm runs. These are mostly rough.
 pub fn rough_faults(seed: Int) -> Faults {
   var rng = random.stream(seed, 7)

@@ -1,8 +1,11 @@
 import ./faults { DelayMs, Percent }
 import ./messages { means_sleep }
-import ./samples { Crashes, Loss, Watts, busy_hour, quiet_hour, rough_faults, stormy_night }
+import ./samples {
+  Crashes, Loss, Watts, both_kinds, busy_hour, quiet_hour, rough_faults, stormy_night,
+  with_spare_room,
+}
 import ./scenario { Step, parse }
-import ./traffic { Amount, Diversions }
+import ./traffic { Amount, Diversions, NightCopies }
 
 const one_night = """
   disk ridge 5 W
@@ -131,7 +134,7 @@ test "whatever goes wrong, everything is home and nothing is left over once powe
   max_delay: DelayMs,
   crashes: Crashes,
 ) {
-  scenario = busy_hour(seed, 100)
+  scenario = both_kinds(busy_hour(seed, 100), seed)[each(0, 1)]
   simulation = run_and_settle(scenario, Faults { seed, loss, repeats, max_delay, crashes })
   newest = check_history(scenario, simulation.history)
   for disk in simulation.cluster.disks {
@@ -150,18 +153,22 @@ test "whatever goes wrong, the disks that end up awake are the ones in the plan"
   max_delay: DelayMs,
   crashes: Crashes,
 ) {
-  scenario = busy_hour(seed, last_allowance)
+  scenario = both_kinds(busy_hour(seed, last_allowance), seed)[each(0, 1)]
   simulation = run_and_settle(scenario, Faults { seed, loss, repeats, max_delay, crashes })
   _ = check_history(scenario, simulation.history)
   expect simulation.controller.plan.allowance == last_allowance * 1000
   for disk in simulation.cluster.disks {
     expect disk.is_asleep() != simulation.controller.plan.keeps(disk.id)
   }
+
+  for image, disk in simulation.controller.plan.copies {
+    stamp = simulation.cluster.disks[disk].on_platters(image)
+    expect stamp.is_night_copy() and stamp.version == simulation.cluster.ledger.entries[image].saved
+  }
 }
 
 // At this rate of loss, disks that are running go out and come back too. Returns how often one did.
-fn check_comings_and_goings(seed: Int) -> Int {
-  var scenario = stormy_night(seed)
+fn check_comings_and_goings(take scenario: Scenario, seed: Int) -> Int {
   scenario.steps.push(Step { at: 2h, action: :allowance(45_000) })
   scenario.end = 2h + 1s
   var simulation = Simulation.new(scenario, Faults { ..rough_faults(seed), loss: 85 })
@@ -180,20 +187,24 @@ fn check_comings_and_goings(seed: Int) -> Int {
 }
 
 test "however often disks go out and come back, nothing is lost or served outdated" (seed: Int) {
-  _ = check_comings_and_goings(seed)
+  for scenario in both_kinds(stormy_night(seed), seed) {
+    _ = check_comings_and_goings(scenario, seed)
+  }
 }
 
 test "those runs do have disks coming back again and again" {
   var returns = 0
-  for seed in 0..5 { returns += check_comings_and_goings(seed) }
+  for seed in 0..5 {
+    returns += check_comings_and_goings(stormy_night(seed), seed)
+  }
+
   expect returns >= 50
 }
 
 // Stops the scenario's steps at some minute, keeps the disks that are down so, and lets the rest
 // settle. Returns how many disks are out.
-fn check_plan_is_carried_out(seed: Int, minutes: Int) -> Int {
+fn check_plan_is_carried_out(take scenario: Scenario, seed: Int, minutes: Int) -> Int {
   stop = 1m * minutes
-  var scenario = stormy_night(seed)
   scenario.steps.retain(step => step.at <= stop)
   for edit step in scenario.steps {
     if step.action is :crash(:disk(disk), downtime) and step.at + downtime > stop {
@@ -231,12 +242,17 @@ test "while disks are out, the rest follow the plan, and what they have can be r
   seed: Int,
   minutes: u8,
 ) {
-  _ = check_plan_is_carried_out(seed, 120 - minutes % 120)
+  for scenario in both_kinds(stormy_night(seed), seed) {
+    _ = check_plan_is_carried_out(scenario, seed, 120 - minutes % 120)
+  }
 }
 
 test "those runs do end with disks that are out" {
   var out = 0
-  for seed in 0..100 { out += check_plan_is_carried_out(seed, 120 - seed) }
+  for seed in 0..100 {
+    out += check_plan_is_carried_out(stormy_night(seed), seed, 120 - seed)
+  }
+
   expect out >= 50
 }
 
@@ -351,8 +367,9 @@ fn check_orders_to_sleep(scenario: Scenario, seed: Int) -> Int {
 test "whatever goes wrong, no disk sleeps by relying on one that has stopped answering" (
   seed: Int,
 ) {
-  _ = check_orders_to_sleep(busy_hour(seed, 10), seed)
-  _ = check_orders_to_sleep(quiet_hour(seed), seed)
+  for scenario in both_kinds(busy_hour(seed, 10), seed) + both_kinds(quiet_hour(seed), seed) {
+    _ = check_orders_to_sleep(scenario, seed)
+  }
 }
 
 test "those runs do put disks to sleep while others have stopped answering" {
@@ -446,4 +463,80 @@ test "those runs do have something in each of the figures" {
   expect rows.any(row => row.diverted.versions > row.returned.versions > 0)
   expect rows.any(row => row.stood_in.versions > row.still_held.versions > 0)
   expect rows.any(row => row.still_owed.versions > 1)
+}
+
+// Looks at every disk's night copies after each event, and compares what it saw with the report's
+// figures. Returns those.
+fn check_night_copies(seed: Int, end: Duration) -> List<NightCopies> {
+  scenario = with_spare_room(busy_hour(seed, 10), seed)
+  var simulation = Simulation.new(scenario, rough_faults(seed))
+  var seen = List.filled(scenario.disks.size, NightCopies {})
+  var written = Set<(DiskId, ImageId, Stamp)>()
+  loop {
+    before = copy simulation.cluster
+    is_call = simulation.agenda.peek()?.event is some(:arrive(packet, _, _))
+      and before.in_flight[packet] is :from_dome(_)
+    if not simulation.step_before(end) { break }
+    for disk in simulation.cluster.disks {
+      edit row = seen[disk.id]
+      row.still_held = Amount {}
+      for id, image in scenario.images {
+        stamp = disk.on_platters(id)
+        if not stamp.is_night_copy() { continue }
+        row.still_held = plus(row.still_held, image.megabytes)
+        was = before.disks[disk.id].on_platters(id)
+        if stamp != was and not (was.is_night_copy() and written.has((disk.id, id, stamp))) {
+          row.made = plus(row.made, image.megabytes)
+        }
+      }
+
+      row.most_held = max(row.most_held, row.still_held.megabytes)
+      expect row.most_held <= scenario.disks[disk.id].spare
+      check_new_orders(simulation, before, disk.id)
+    }
+
+    // A write that's lost at once is in the ledger all the same.
+    for id, entry in simulation.cluster.ledger.entries {
+      for disk, replica in entry.replicas {
+        if is_call and replica.sent != before.ledger.entries[id].replica(disk).sent {
+          _ = written.add((disk, id, replica.sent))
+        }
+      }
+    }
+  }
+
+  expect traffic.count_night_copies(scenario, simulation.history) == seen
+  seen
+}
+
+// A home is told to sleep only once its images' copies are on the platters, and room is set aside
+// only for an image with no home that the plan keeps.
+fn check_new_orders(simulation: Simulation, before: Cluster, disk: DiskId) {
+  plan = simulation.controller.plan
+  order = simulation.cluster.ledger.stations[disk].order
+  is_sent_to_sleep = means_sleep(order) and order != before.ledger.stations[disk].order
+  for image, entry in simulation.cluster.ledger.entries {
+    if is_sent_to_sleep and entry.homes.has(disk) and plan.copies.get(image) is some(host) {
+      expect simulation.cluster.disks[host].on_platters(image).is_night_copy()
+    }
+
+    if entry.replica(disk).takes_room()
+        and not before.ledger.entries[image].replica(disk).takes_room() {
+      expect plan.keeps(disk) and not entry.homes.any(home => plan.keeps(home))
+    }
+  }
+}
+
+test "whatever goes wrong, night copies fit their room, and are reported as they were" (
+  seed: Int,
+  minutes: u8,
+) {
+  _ = check_night_copies(seed, 1m * (61 - minutes % 60))
+}
+
+test "those runs do make night copies, remove them and make more" {
+  var rows = List<NightCopies>()
+  for seed in 0..60 { rows.append(check_night_copies(seed, 1h)) }
+  expect rows.count(row => row.made.megabytes > row.most_held > row.still_held.megabytes) >= 10
+  expect rows.any(row => row.still_held.versions > 1)
 }
