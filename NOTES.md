@@ -6,7 +6,8 @@
   does turning a diverted copy into a night copy, which then shows in both tables.
 - **May a sleeping disk be woken just to be copied from?** It may, while the disks that were awake with
   the image are out. It's woken at once, whatever the allowance, and sleeps again once the copy is
-  confirmed. But if a home that isn't out lacks the newest version, the disk is kept awake, as before.
+  confirmed. But it's kept awake, as before, if a home that isn't out lacks the newest version, or if it
+  has an older version of an image that can't be read, which by rule 1 may stop it from sleeping again.
 - **Should a plan count on room that it would free?** It doesn't, since a write can put off a removal
   until morning. If a smaller plan would exist with no copy in place, TOO SMALL says that the search was
   cut short.

@@ -27,10 +27,31 @@ pub fn find_with_copies(ledger: Ledger, out: Set<DiskId>) -> List<Want> {
     if not out.has(disk) { most_spare = max(most_spare, room.spare) }
   }
 
-  ledger.entries.map(entry => want_of(entry, ledger.stations, out, most_spare))
+  stuck = stuck_if_woken(ledger, out)
+  ledger.entries.map(entry => want_of(entry, ledger.stations, out, stuck, most_spare))
 }
 
-fn want_of(entry: Entry, stations: [Station], out: Set<DiskId>, most_spare: Megabytes) -> Want {
+// Returns the disks with a version of an image whose newest is only on disks that are out. They
+// have nobody to hand it on to, so they may be unable to sleep again.
+fn stuck_if_woken(ledger: Ledger, out: Set<DiskId>) -> Set<DiskId> {
+  var stuck = Set<DiskId>()
+  for entry in ledger.entries {
+    if out.is_empty() or not holders_of(entry.saved, entry, out).is_empty() { continue }
+    for disk, replica in entry.replicas {
+      if not replica.is_cleared() { _ = stuck.add(disk) }
+    }
+  }
+
+  stuck
+}
+
+fn want_of(
+  entry: Entry,
+  stations: [Station],
+  out: Set<DiskId>,
+  stuck: Set<DiskId>,
+  most_spare: Megabytes,
+) -> Want {
   needs = needs_of(entry, stations, out)
   if needs.size != 1 or entry.megabytes > most_spare { return :disks(needs) }
 
@@ -42,7 +63,7 @@ fn want_of(entry: Entry, stations: [Station], out: Set<DiskId>, most_spare: Mega
   }
 
   sources: List<DiskId> = if holders.all(disk => means_sleep(stations[disk].order)) {
-    [holders[0]]
+    [holders.first_where(disk => not stuck.has(disk)) else return :disks(needs)]
   } else {
     homes.filter(home => not means_sleep(stations[home].order))
   }

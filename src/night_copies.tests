@@ -103,6 +103,28 @@ test "a sleeping home is woken just to be copied from" {
       """)
 }
 
+test "a home isn't woken just to be copied from if it couldn't sleep again" {
+  expect story_of("""
+    disk a 1 W spare 60 MB
+    disk b 20 W
+    disk c 3 W spare 30 MB
+    image x 30 MB on b
+    image y 30 MB on b
+    17:00 allowance 24 W
+    18:00 allowance 1 W
+    18:30 write x
+    19:00 crash a for 600 min
+    20:00 read y
+    21:00 end
+    """)
+    .ends_with("""
+      20:01:31  the plan draws 21 W, and keeps b
+      20:01:31  b wakes
+      20:02:00  a reader gets y v1
+
+      """)
+}
+
 test "a night copy's disk is the first stand-in, even for a write that overtakes the copy" {
   expect story_of("""
     disk a 1 W

@@ -474,8 +474,12 @@ fn check_night_copies(seed: Int, end: Duration) -> List<NightCopies> {
   var written = Set<(DiskId, ImageId, Stamp)>()
   loop {
     before = copy simulation.cluster
-    is_call = simulation.agenda.peek()?.event is some(:arrive(packet, _, _))
-      and before.in_flight[packet] is :from_dome(_)
+    arriving = if simulation.agenda.peek()?.event is some(:arrive(packet, _, _)) {
+      before.in_flight.get(packet)
+    } else {
+      none
+    }
+
     if not simulation.step_before(end) { break }
     for disk in simulation.cluster.disks {
       edit row = seen[disk.id]
@@ -496,10 +500,11 @@ fn check_night_copies(seed: Int, end: Duration) -> List<NightCopies> {
     }
 
     // A write that's lost at once is in the ledger all the same.
-    for id, entry in simulation.cluster.ledger.entries {
-      for disk, replica in entry.replicas {
-        if is_call and replica.sent != before.ledger.entries[id].replica(disk).sent {
-          _ = written.add((disk, id, replica.sent))
+    if arriving is some(:from_dome(:write(id, version)))
+        and version > before.ledger.entries[id].saved {
+      for disk, replica in simulation.cluster.ledger.entries[id].replicas {
+        if replica.sent.version >= version {
+          _ = written.add((disk, id, replica.stamp_for(version)))
         }
       }
     }
@@ -536,7 +541,7 @@ test "whatever goes wrong, night copies fit their room, and are reported as they
 
 test "those runs do make night copies, remove them and make more" {
   var rows = List<NightCopies>()
-  for seed in 0..60 { rows.append(check_night_copies(seed, 1h)) }
+  for seed in 0..80 { rows.append(check_night_copies(seed, 1h)) }
   expect rows.count(row => row.made.megabytes > row.most_held > row.still_held.megabytes) >= 10
   expect rows.any(row => row.still_held.versions > 1)
 }
