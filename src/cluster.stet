@@ -4,7 +4,7 @@
 part proofs/cluster
 
 import ./disk { Disk }
-import ./ledger { Intent, Ledger, is_safe_without }
+import ./ledger { Intent, Ledger, is_safe_without, room_taken }
 import ./messages { Call, DiskId, ImageId, Megabytes, Message, Stamp, means_sleep }
 import ./power { Wattage }
 
@@ -24,11 +24,11 @@ pub type Cluster {
   // platters.
   claim every method { loses_only_what_is_home(old @disks, @disks, @ledger) }
 
-  // Those are the homes that the cluster was made with.
+  // Those are the homes, and the sizes and spare rooms, that the cluster was made with.
   claim every method { @ledger.follows((old self).ledger) }
 
 pub fn Cluster.new(spare: [Megabytes], homes: [List<DiskId>], sizes: [Megabytes]) -> Cluster {
-  claim result.ledger.entries.map(entry => entry.homes) == homes
+  claim result.ledger.is_made_with(spare, homes, sizes)
 
   Cluster {
     ledger: Ledger.new(spare, homes, sizes),
@@ -59,6 +59,12 @@ pub fn Cluster.perform(edit self, intent: Intent) -> PacketId? {
           and intent == if means_sleep(was.order) { :wake(id) } else { :sleep(id) }))
   }
 
+  // A night copy outranks every release that's still on the network, so none of those removes it.
+  claim if intent is :night_copy(image, _, to) and result is some(id) {
+    @in_flight.get(id) is some(:to_disk(_, :forward(_, stamp, _)))
+      and @outranks_releases(to, image, stamp)
+  }
+
   claim if intent is :wake(id) {
     id < @disks.size and not means_sleep(@ledger.stations[id].order)
   }
@@ -80,6 +86,8 @@ pub fn Cluster.deliver(edit self, packet: PacketId) -> PacketId? {
     :from_disk(disk, reply) => @ledger.hear(disk, reply)
     :from_dome(_) | :to_dome(_) => none
   }
+
+  prove every disk in @disks { is_known(disk, @ledger) } by { cases (old @in_flight)[packet] }
 
   sent = @send(response)
   proof released_is_home(self)
@@ -126,6 +134,14 @@ pub proof fn saved_stays_awake(cluster: Cluster, image: ImageId) {
   }
 }
 
+// The night copies on a disk, even counting those in its cache, fit its spare room.
+pub proof fn copies_fit_their_room(cluster: Cluster, id: DiskId) {
+  require id < cluster.disks.size
+  claim room_used(cluster.disks[id], cluster.ledger) <= cluster.ledger.rooms[id].spare
+
+  prove room_used(cluster.disks[id], cluster.ledger) <= room_taken(cluster.ledger.entries, id)
+}
+
 // A disk counts as drawing its asleep wattage only if it's asleep, has said so, and hasn't been
 // told to wake since.
 pub spec fn Cluster.most_draw(self, wattages: [Wattage]) -> Int {
@@ -154,6 +170,23 @@ spec fn Cluster.is_kept_without(self, leaving: Int, image: Int) -> Bool {
   }
 }
 
+spec fn room_used(disk: Disk, ledger: Ledger) -> Int {
+  range_list(0, ledger.entries.size).sum(image => {
+    has_copy = disk.on_platters(image).night > 0 or disk.cached(image).night > 0
+    if has_copy { Int(ledger.entries[image].megabytes) } else { 0 }
+  })
+}
+
+spec fn Cluster.outranks_releases(self, disk: DiskId, image: ImageId, stamp: Stamp) -> Bool {
+  disk < @disks.size
+    and stamp > @disks[disk].slot(image).released
+    and every _, message in @in_flight {
+      if message is :to_disk(to, :release(which, up_to)) and to == disk and which == image {
+        stamp > up_to
+      }
+    }
+}
+
 spec fn loses_only_what_is_home(before: [Disk], after: [Disk], ledger: Ledger) -> Bool {
   before.size == after.size and every id in 0..after.size {
     every image, entry in ledger.entries {
@@ -170,8 +203,9 @@ spec fn is_known(disk: Disk, ledger: Ledger) -> Bool {
     and ledger.stations[disk.id].obeyed <= disk.order <= ledger.stations[disk.id].order
     and every image in 0..ledger.entries.size {
       replica = ledger.entries[image].replica(disk.id)
-      replica.confirmed <= disk.slot(image).stored <= replica.sent
-        and disk.cached(image) <= replica.sent
+      replica.confirmed <= disk.slot(image).stored
+        and replica.allows_for(disk.slot(image).stored)
+        and replica.allows_for(disk.cached(image))
         and (disk.cached(image) == Stamp {} or disk.cached(image) > disk.slot(image).released)
         and replica.removed <= disk.slot(image).released <= replica.released
     }

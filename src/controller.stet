@@ -2,7 +2,7 @@
 // its own work. It only proposes, and the ledger drops whatever isn't safe. Nothing here remembers
 // what was sent. Each round asks again for whatever the ledger still lacks, which is how lost
 // messages and crashes are made good.
-import ./copy_plan
+import ./copy_plan { keeps_readable, meeting_the_want_is_enough }
 import ./ledger { Entry, Intent, Ledger, Station }
 import ./messages { Call, DiskId, ImageId, Reply, Version, means_sleep }
 import ./needs { is_holder, is_only_asleep }
@@ -64,10 +64,14 @@ pub fn plan_for(
 ) -> Plan {
   claim result.allowance == allowance and result.has_true_draw(wattages)
 
-  // With no disk out, an image that has ever been confirmed at home keeps one of its homes awake.
-  claim every entry in ledger.entries {
+  // With no disk out, an image that has ever been confirmed at home keeps one of its homes awake,
+  // or else a disk for its night copy.
+  claim every image, entry in ledger.entries {
     every home in entry.homes {
-      not out.is_empty() or entry.replica(home).confirmed.version == 0 or result.covers(entry.homes)
+      not out.is_empty()
+        or entry.replica(home).confirmed.version == 0
+        or result.covers(entry.homes)
+        or result.has_copy_of(image)
     }
   }
 
@@ -79,11 +83,25 @@ pub fn plan_for(
   claim result.roles.has(:needed) or every disk in 0..wattages.size { out.has(disk) }
 
   // An image whose newest version is only on sleeping disks, but for those that are out, wakes one.
-  claim every entry in ledger.entries {
+  // That's kept, unless the image is to be copied from it.
+  claim every image, entry in ledger.entries {
     if is_only_asleep(entry, ledger.stations, out) {
-      any disk, role in result.roles { role == :needed and is_holder(disk, entry, out) }
+      any disk, role in result.roles {
+        (role == :needed or (role == :source and result.has_copy_of(image)))
+          and is_holder(disk, entry, out)
+      }
     }
   }
+
+  // A plan goes over its allowance only for disks that it needs.
+  claim result.draw <= allowance or not result.roles.has(:extra)
+
+  // An image gets no night copy if one of its homes is kept, or if no disk has spare room.
+  claim every image, entry in ledger.entries {
+    if result.copies.has(image) { result.keeps_none(entry.homes) }
+  }
+
+  claim result.copies.is_empty() or any room in ledger.rooms { room.spare > 0 }
 
   // A disk that's out may never have heard its order to sleep.
   awake = List.filled_by(ledger.stations.size, disk => {
@@ -93,7 +111,16 @@ pub fn plan_for(
 
   plain = plan.make(allowance, wattages, needs.find(ledger, out), awake, out)
   if plain.shortfall() == 0 or ledger.rooms.all(room => room.spare == 0) { return plain }
-  copy_plan.improve(plain, wattages, needs.find_with_copies(ledger, out), ledger.rooms, awake)
+  wants = needs.find_with_copies(ledger, out)
+  improved = copy_plan.improve(plain, wattages, wants, ledger.rooms, awake)
+  prove every image, entry in ledger.entries {
+    (improved.roles == plain.roles and improved.copies.is_empty())
+      or keeps_readable(improved, image, entry, ledger.stations, out)
+  } by {
+    meeting_the_want_is_enough(improved, image, wants[image], entry, ledger.stations, out)
+  }
+
+  improved
 }
 
 // A new plan starts everything afresh, but for the ledger and how long each disk has been asked.

@@ -1,9 +1,9 @@
 // Improves on a plan that doesn't fit its allowance, by giving images night copies.
 import ./copy_search { Choice, Demand, Found, Problem }
-import ./ledger { Room }
+import ./ledger { Entry, Room, Station }
 import ./messages { DiskId, ImageId }
-import ./needs { Copying, Want }
-import ./plan { Plan, Role, share_out }
+import ./needs { Copying, Want, has_holder_awake, is_holder, is_only_asleep, is_want_of }
+import ./plan { Plan, Role, draw_of, share_out }
 import ./power { Wattage, total_draw }
 
 // `plain` is the plan without copies, and `awake` has the disks that count as awake now.
@@ -14,6 +14,23 @@ pub fn improve(
   rooms: [Room],
   awake: [Bool],
 ) -> Plan {
+  proved require plain.has_true_draw(wattages)
+  claim result.allowance == plain.allowance and result.has_true_draw(wattages)
+  claim result.draw <= result.allowance
+    or not result.roles.has(:extra)
+    or result.roles == plain.roles
+  claim every disk, role in result.roles {
+    if role is :out(_) or plain.roles[disk] is :out(_) { role == plain.roles[disk] }
+  }
+
+  // It's never worse than the plain one, which it leaves alone if that fits.
+  claim result.draw <= max(plain.draw, plain.allowance)
+  claim if plain.draw <= plain.allowance { identical(result, plain) }
+
+  // If it's another plan, it gives every image what it wants.
+  claim (result.roles == plain.roles and identical(result.copies, plain.copies))
+    or (result.roles.has(:needed) and every image, want in wants { meets(result, image, want) })
+
   if plain.shortfall() == 0 or wants.all(want => want is :disks(_)) { return plain }
 
   // What the plan would draw if it kept no disk.
@@ -23,11 +40,15 @@ pub fn improve(
   choice = found.best else return unchanged
 
   // Of two plans that draw the same, the one without copies is taken, unless only it wakes a disk.
-  with_copies = (floor + choice.cost, wakes_any(choice.kept, awake))
+  bare = Plan { ..keeping(choice.kept, plain, wattages), may_be_improved: not found.is_cheapest }
+  with_copies = (bare.draw, wakes_any(choice.kept, awake))
   if (plain.draw, wakes_any(kept_by(plain), awake)) <= with_copies { return unchanged }
 
-  bare = Plan { ..keeping(choice.kept, plain, wattages), may_be_improved: not found.is_cheapest }
-  place_copies(share_out(bare, wattages, awake), wants, choice, awake)
+  shared_out = share_out(bare, wattages, awake)
+  spec roles = shared_out.roles
+  placed = place_copies(shared_out, wants, choice, awake)
+  proof firming_up_keeps_the_draw(roles, placed.roles, wattages)
+  placed
 }
 
 // A choice fits the allowance if it costs no more than `most`. As without copies, to wake one disk
@@ -119,35 +140,137 @@ fn keeping(kept: [Bool], plain: Plan, wattages: [Wattage]) -> Plan {
   Plan { allowance: plain.allowance, roles, draw }
 }
 
-// Spare power may have gone to a home, or to a disk with a copy in place, which then saves making
-// one. The search isn't proved, so this also checks that it has left no image out.
 fn place_copies(take plan: Plan, wants: [Want], choice: Choice, awake: [Bool]) -> Plan {
+  proved require plan.copies.is_empty()
+  claim result.allowance == (old plan).allowance and result.draw == (old plan).draw
+  claim firms_up((old plan).roles, result.roles)
+  claim every image, want in wants { meets(result, image, want) }
+
   for image, want in wants {
-    match want {
-      :disks(all_needs) => for need in all_needs {
-        _ = rely_on_one(edit plan.roles, need, awake) else panic("the search meets every need")
-      }
-      :disk_or_copy(need, copying) => {
-        if rely_on_one(edit plan.roles, need, awake) is not none { continue }
-        plan.copies[image] = rely_on_one(edit plan.roles, copying.in_place, awake)
-          else rely_on_one(edit plan.roles, [choice.copies[image]], awake)
-          else panic("the search puts each copy on a disk that it keeps")
-        for disk in copying.sources {
-          if plan.roles[disk] is :asleep { plan.roles[disk] = :source }
-        }
-      }
+    invariant plan.allowance == (old plan).allowance and plan.draw == (old plan).draw
+    invariant firms_up((old plan).roles, plan.roles)
+    invariant every copied, _ in plan.copies { copied < image }
+    invariant every done in 0..image { meets(plan, done, wants[done]) }
+
+    spec before = plan
+    meet(edit plan, image, want, choice, awake)
+    prove every done in 0..image { meets(plan, done, wants[done]) } by {
+      stays_met(before, plan, done, wants[done])
     }
   }
 
   plan
 }
 
+// Spare power may have gone to a home, or to a disk with a copy in place, which saves making one.
+// The search isn't proved, so this also checks that it hasn't left the image out.
+fn meet(edit plan: Plan, image: ImageId, want: Want, choice: Choice, awake: [Bool]) {
+  proved require not plan.copies.has(image)
+  claim plan.allowance == (old plan).allowance and plan.draw == (old plan).draw
+  claim firms_up((old plan).roles, plan.roles) and meets(plan, image, want)
+  claim every other: ImageId {
+    other == image or plan.copies.get(other) == (old plan).copies.get(other)
+  }
+
+  match want {
+    :disks(all_needs) => for need in all_needs {
+      _ = rely_on_one(edit plan.roles, need, awake) else panic("the search meets every need")
+    }
+    :disk_or_copy(need, copying) => {
+      if rely_on_one(edit plan.roles, need, awake) is not none { return }
+      plan.copies[image] = rely_on_one(edit plan.roles, copying.in_place, awake)
+        else rely_on_one(edit plan.roles, [choice.copies[image]], awake)
+        else panic("the search puts each copy on a disk that it keeps")
+      for disk in copying.sources {
+        if plan.roles[disk] is :asleep { plan.roles[disk] = :source }
+      }
+    }
+  }
+}
+
 // Returns one of these disks that's kept, if there is one. It's needed from now on: an extra disk
 // would wait to wake until others slept, and they may be waiting for it.
 fn rely_on_one(edit roles: List<Role>, disks: [DiskId], awake: [Bool]) -> DiskId? {
+  claim match result {
+    some(disk) => disks.has(disk)
+      and disk < roles.size
+      and (old roles)[disk] is :needed | :extra
+      and roles == (old roles).with_item_at(disk, :needed)
+    none => roles == old roles
+      and every disk in disks { roles.get(disk) is not some(:needed | :extra) }
+  }
+
   disk =
     try disks.min_by(one => (roles[one] is not :needed, roles[one] is not :extra, not awake[one]))
   if roles[disk] is not (:needed | :extra) { return none }
   roles[disk] = :needed
   disk
+}
+
+pub proof fn meeting_the_want_is_enough(
+  plan: Plan,
+  image: ImageId,
+  want: Want,
+  entry: Entry,
+  stations: [Station],
+  out: Set<DiskId>,
+) {
+  require is_want_of(want, entry, stations, out),
+    every disk, role in plan.roles { role is not :out(_) or out.has(disk) }
+  claim if meets(plan, image, want) { keeps_readable(plan, image, entry, stations, out) }
+}
+
+proof fn stays_met(before: Plan, after: Plan, image: ImageId, want: Want) {
+  require firms_up(before.roles, after.roles), after.copies.get(image) == before.copies.get(image)
+  claim if meets(before, image, want) { meets(after, image, want) }
+}
+
+proof fn firming_up_keeps_the_draw(before: [Role], after: [Role], wattages: [Wattage]) {
+  require firms_up(before, after)
+  claim draw_of(after, wattages) == draw_of(before, wattages)
+}
+
+// The rest of this file defines the terms that the claims use.
+
+// Says whether the only changes are extra disks that are now needed, and sleepers that are now
+// sources.
+spec fn firms_up(before: [Role], after: [Role]) -> Bool {
+  after.size == before.size and every disk in 0..before.size {
+    after[disk] == before[disk]
+      or (before[disk] is :extra and after[disk] is :needed)
+      or (before[disk] is :asleep and after[disk] is :source)
+  }
+}
+
+// An image has a copy only if none of the disks that would do in its place is kept.
+pub spec fn meets(plan: Plan, image: ImageId, want: Want) -> Bool {
+  match want {
+    :disks(all_needs) => not plan.copies.has(image)
+      and every need in all_needs { plan.covers(need) }
+    :disk_or_copy(need, copying) => if plan.copies.has(image) {
+      plan.has_copy_of(image)
+        and plan.keeps_none(need)
+        and every disk in copying.sources { plan.roles.get(disk) is some(role) and role != :asleep }
+    } else {
+      plan.covers(need)
+    }
+  }
+}
+
+pub spec fn keeps_readable(
+  plan: Plan,
+  image: ImageId,
+  entry: Entry,
+  stations: [Station],
+  out: Set<DiskId>,
+) -> Bool {
+  has_been_home = any home in entry.homes { entry.replica(home).confirmed.version > 0 }
+  wakes_holder = any disk, role in plan.roles {
+    (role == :needed or (role == :source and plan.has_copy_of(image)))
+      and is_holder(disk, entry, out)
+  }
+
+  (if out.is_empty() and has_been_home and has_holder_awake(entry, stations, out) {
+    plan.covers(entry.homes) or plan.has_copy_of(image)
+  }) and if is_only_asleep(entry, stations, out) { wakes_holder }
 }

@@ -56,6 +56,16 @@ pub fn Disk.receive(edit self, request: Request) -> Message? {
 
   claim (old @is_spinning) or not @is_spinning
 
+  // What it has, even in its cache, is removed only by a release that's stamped as high.
+  claim every image: ImageId {
+    was = (old self).on_platters(image)
+    cached = (old self).cached(image)
+    (@on_platters(image) == was or is_released_by(request, image, was))
+      and (@cached(image) >= cached
+        or request is :obey(_)
+        or is_released_by(request, image, cached))
+  }
+
   match request {
     :obey(order) => @obey(order)
     _ if not @is_spinning => none
@@ -131,3 +141,7 @@ fn Disk.confirmation(self, image: ImageId) -> Message? {
 }
 
 fn Disk.reply(self, reply: Reply) -> Message { :from_disk(@id, reply) }
+
+spec fn is_released_by(request: Request, image: ImageId, stamp: Stamp) -> Bool {
+  request is :release(which, up_to) and which == image and stamp <= up_to
+}

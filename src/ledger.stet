@@ -94,12 +94,17 @@ pub type Ledger {
   claim every station in @stations { not (station.is_out and station.is_staying) }
   claim every entry in @entries { is_sound(entry, @stations) }
   claim every entry in @entries { is_readable(entry, @stations) }
+  claim @rooms.size == @stations.size
+
+  // The room that's set aside is that of the night copies that may be on the disk, and never too
+  // much.
+  claim every disk, room in @rooms { room.taken == room_taken(@entries, disk) <= room.spare }
 
 // Every disk starts awake and empty. `spare` has an item for each disk, and the others for each
 // image.
 pub fn Ledger.new(spare: [Megabytes], homes: [List<DiskId>], sizes: [Megabytes]) -> Ledger {
   require sizes.size == homes.size
-  claim result.entries.map(entry => entry.homes) == homes
+  claim result.is_made_with(spare, homes, sizes)
 
   Ledger {
     stations: List.filled(spare.size, Station {}),
@@ -141,6 +146,15 @@ pub fn Ledger.perform(edit self, intent: Intent) -> Message? {
     if means_sleep(@stations[disk].order) and @stations[disk].order != (old @stations)[disk].order {
       every entry in @entries { is_safe_without(entry, disk, @stations) }
     }
+  }
+
+  // A night copy outranks every release that the disk has been sent.
+  claim if intent is :night_copy(image, _, to) and result is some(message) {
+    message is :to_disk(_, :forward(which, stamp, host))
+      and which == image
+      and host == to
+      and stamp.is_night_copy()
+      and stamp > @entries[image].replica(to).released
   }
 
   // Each new power order is sent.
@@ -218,7 +232,11 @@ pub fn Ledger.hear(edit self, disk: DiskId, reply: Reply) -> Message? {
     }
     :released(image, up_to) => {
       replica = @entries[image].replica(disk)
-      @update(image, disk, Replica { ..replica, removed: max(replica.removed, up_to) })
+      update(edit @entries, edit @rooms, image, disk, Replica {
+        ..replica,
+        removed: max(replica.removed, up_to),
+      })
+
       none
     }
     :served(read, image, stamp) => {
@@ -282,6 +300,8 @@ fn Ledger.wake(edit self, disk: DiskId) -> Message? {
 }
 
 fn Ledger.forward(edit self, image: ImageId, stamp: Stamp, from: DiskId, to: DiskId) -> Message? {
+  proved require @has_room_for(image, stamp, to)
+
   if stamp.version == 0 or not @book(image, stamp, to) { return none }
   :to_disk(from, :forward(image, stamp, to))
 }
@@ -291,9 +311,8 @@ fn Ledger.forward(edit self, image: ImageId, stamp: Stamp, from: DiskId, to: Dis
 fn Ledger.night_stamp(self, image: ImageId, to: DiskId) -> Stamp? {
   entry = @entries[image]
   replica = entry.replica(to)
-  if replica.takes_room() and replica.sent > replica.released {
-    return replica.stamp_for(entry.saved)
-  }
+  same_room = replica.stamp_for(entry.saved)
+  if same_room.is_night_copy() and same_room > replica.released { return same_room }
 
   // A new copy has to outrank all that went before, and it can't outrank a write that's on its way.
   has_room = replica.takes_room() or entry.megabytes <= @rooms[to].free()
@@ -304,17 +323,37 @@ fn Ledger.night_stamp(self, image: ImageId, to: DiskId) -> Stamp? {
 // Records that a version is about to go to a disk. Returns false if the disk can't be counted on to
 // be awake.
 fn Ledger.book(edit self, image: ImageId, stamp: Stamp, to: DiskId) -> Bool {
+  proved require @has_room_for(image, stamp, to)
+    and (stamp.version > 0 or stamp <= @entries[image].replica(to).sent)
+
   if not @stations[to].is_up() { return false }
   replica = @entries[image].replica(to)
-  @update(image, to, Replica { ..replica, sent: max(replica.sent, stamp) })
+  update(edit @entries, edit @rooms, image, to, Replica {
+    ..replica,
+    sent: max(replica.sent, stamp),
+  })
+
   true
 }
 
 // Sets room aside, or gives it back, if the change calls for that.
-fn Ledger.update(edit self, image: ImageId, disk: DiskId, replica: Replica) {
-  edit entry = @entries[image]
-  if entry.replica(disk).takes_room() { @rooms[disk].taken -= entry.megabytes }
-  if replica.takes_room() { @rooms[disk].taken += entry.megabytes }
+fn update(
+  edit entries: List<Entry>,
+  edit rooms: List<Room>,
+  image: ImageId,
+  disk: DiskId,
+  replica: Replica,
+) {
+  claim rooms.size == (old rooms).size
+  claim every id, room in rooms {
+    room.taken - room_taken(entries, id) == (old rooms)[id].taken - room_taken(old entries, id)
+  } by {
+    one_entry_changes(old entries, entries, image, id)
+  }
+
+  edit entry = entries[image]
+  if entry.replica(disk).takes_room() { rooms[disk].taken -= entry.megabytes }
+  if replica.takes_room() { rooms[disk].taken += entry.megabytes }
   entry.replicas[disk] = replica
 }
 
@@ -356,6 +395,24 @@ fn Ledger.answer(self, read: ReadId, image: ImageId, version: Version) -> Messag
   if version == @entries[image].saved { :to_dome(:answer(read, image, version)) } else { none }
 }
 
+proof fn one_entry_changes(before: [Entry], after: [Entry], image: ImageId, disk: DiskId) {
+  require image < before.size,
+    after.size == before.size,
+    every other in 0..before.size {
+      other == image or share_of(after[other], disk) == share_of(before[other], disk)
+    }
+
+  claim room_taken(after, disk)
+    == room_taken(before, disk) - share_of(before[image], disk) + share_of(after[image], disk)
+
+  sum_differs_at(
+    range_list(0, before.size),
+    image,
+    at => share_of(before[at], disk),
+    at => share_of(after[at], disk),
+  )
+}
+
 // The rest of this file defines the terms that the claims use.
 
 spec fn is_up(stations: [Station], disk: DiskId) -> Bool {
@@ -364,7 +421,7 @@ spec fn is_up(stations: [Station], disk: DiskId) -> Bool {
 
 spec fn is_sound(entry: Entry, stations: [Station]) -> Bool {
   every disk, replica in entry.replicas {
-    (replica.sent == Stamp {} or disk < stations.size)
+    (replica.sent == Stamp {} or (disk < stations.size and replica.sent.version > 0))
       and replica.confirmed <= replica.sent
       and replica.removed <= replica.released <= replica.sent
       and replica.confirmed.version <= entry.saved
@@ -372,6 +429,44 @@ spec fn is_sound(entry: Entry, stations: [Station]) -> Bool {
       and (replica.sent.version <= entry.saved or is_up(stations, disk))
       and (replica.released == Stamp {} or may_remove(entry, disk, replica.released.version))
   }
+}
+
+// Says whether this replaces a night copy, or is one that there's room for, or else takes no room.
+spec fn Ledger.has_room_for(self, image: ImageId, stamp: Stamp, to: DiskId) -> Bool {
+  image < @entries.size
+    and if @entries[image].replica(to).takes_room() {
+      stamp.is_night_copy()
+    } else {
+      not stamp.is_night_copy()
+        or (to < @rooms.size
+          and @entries[image].megabytes <= @rooms[to].spare - @rooms[to].taken
+          and (stamp.version == 0 or stamp > @entries[image].replica(to).sent))
+    }
+}
+
+pub spec fn room_taken(entries: [Entry], disk: DiskId) -> Int {
+  range_list(0, entries.size).sum(image => share_of(entries[image], disk))
+}
+
+spec fn share_of(entry: Entry, disk: DiskId) -> Int {
+  if entry.replica(disk).takes_room() { Int(entry.megabytes) } else { 0 }
+}
+
+// Says whether this may have been sent, and has room set aside if it's a night copy that may
+// remain.
+pub spec fn Replica.allows_for(self, stamp: Stamp) -> Bool {
+  stamp <= @sent and (not stamp.is_night_copy() or stamp <= @removed or @takes_room())
+}
+
+pub spec fn Ledger.is_made_with(
+  self,
+  spare: [Megabytes],
+  homes: [List<DiskId>],
+  sizes: [Megabytes],
+) -> Bool {
+  @rooms.map(room => room.spare) == spare
+    and @entries.map(entry => entry.homes) == homes
+    and @entries.map(entry => entry.megabytes) == sizes
 }
 
 spec fn may_remove(entry: Entry, disk: DiskId, version: Version) -> Bool {
@@ -398,15 +493,25 @@ spec fn is_readable(entry: Entry, stations: [Station]) -> Bool {
 pub spec fn Ledger.follows(self, earlier: Ledger) -> Bool {
   @stations.size == earlier.stations.size
     and @entries.size == earlier.entries.size
+    and @rooms.size == earlier.rooms.size
+    and (every disk in 0..@rooms.size { @rooms[disk].spare == earlier.rooms[disk].spare })
     and (every disk in 0..@stations.size { @stations[disk].order >= earlier.stations[disk].order })
     and every image in 0..@entries.size {
       now = @entries[image]
       was = earlier.entries[image]
-      now.homes == was.homes and now.saved >= was.saved and every disk: DiskId {
-        now.replica(disk).sent >= was.replica(disk).sent
-          and now.replica(disk).released >= was.replica(disk).released
-      }
+      now.homes == was.homes
+        and now.megabytes == was.megabytes
+        and now.saved >= was.saved
+        and every disk: DiskId { now.replica(disk).follows(was.replica(disk)) }
     }
+}
+
+// Room is given back only once all that was sent has been removed.
+spec fn Replica.follows(self, earlier: Replica) -> Bool {
+  @sent >= earlier.sent
+    and @released >= earlier.released
+    and @removed >= earlier.removed
+    and (@takes_room() or not earlier.takes_room() or @removed >= earlier.sent)
 }
 
 // Says whether an earlier ledger had heard all that this one has.
@@ -427,9 +532,10 @@ pub spec fn Ledger.has_heard_no_more(self, earlier: Ledger) -> Bool {
 pub spec fn Ledger.has_booked(self, disk: DiskId, request: Request) -> Bool {
   match request {
     :obey(order) => disk < @stations.size and order <= @stations[disk].order
-    :store(image, stamp) => image < @entries.size and stamp <= @entries[image].replica(disk).sent
+    :store(image, stamp) =>
+      image < @entries.size and @entries[image].replica(disk).allows_for(stamp)
     :forward(image, stamp, to) =>
-      image < @entries.size and stamp <= @entries[image].replica(to).sent
+      image < @entries.size and @entries[image].replica(to).allows_for(stamp)
     :release(image, up_to) =>
       image < @entries.size and up_to <= @entries[image].replica(disk).released
     :serve(_, image, _, _) => image < @entries.size

@@ -22,6 +22,11 @@ pub data Copying {
 
 // Returns an item for each image.
 pub fn find_with_copies(ledger: Ledger, out: Set<DiskId>) -> List<Want> {
+  claim result.size == ledger.entries.size
+  claim every image, entry in ledger.entries {
+    is_want_of(result[image], entry, ledger.stations, out)
+  }
+
   var most_spare: Megabytes = 0
   for disk, room in ledger.rooms {
     if not out.has(disk) { most_spare = max(most_spare, room.spare) }
@@ -52,6 +57,8 @@ fn want_of(
   stuck: Set<DiskId>,
   most_spare: Megabytes,
 ) -> Want {
+  claim is_want_of(result, entry, stations, out)
+
   needs = needs_of(entry, stations, out)
   if needs.size != 1 or entry.megabytes > most_spare { return :disks(needs) }
 
@@ -126,7 +133,7 @@ pub spec fn is_holder(disk: Int, entry: Entry, out: Set<DiskId>) -> Bool {
   }
 }
 
-spec fn has_holder_awake(entry: Entry, stations: [Station], out: Set<DiskId>) -> Bool {
+pub spec fn has_holder_awake(entry: Entry, stations: [Station], out: Set<DiskId>) -> Bool {
   any disk, station in stations {
     is_holder(disk, entry, out) and not means_sleep(station.order)
   }
@@ -151,4 +158,15 @@ spec fn provides_for(entry: Entry, needs: [Need], stations: [Station], out: Set<
     and if out.is_empty() and has_been_home and has_holder_awake(entry, stations, out) {
       needs_home
     }
+}
+
+pub spec fn is_want_of(want: Want, entry: Entry, stations: [Station], out: Set<DiskId>) -> Bool {
+  match want {
+    :disks(needs) => provides_for(entry, needs, stations, out)
+    :disk_or_copy(need, copying) => provides_for(entry, [need], stations, out)
+      and (every home in entry.homes { out.has(home) or need.has(home) })
+      and if is_only_asleep(entry, stations, out) {
+        any disk in copying.sources { is_holder(disk, entry, out) and need.has(disk) }
+      }
+  }
 }

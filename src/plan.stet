@@ -43,6 +43,9 @@ pub fn make(
   // A plan goes over its allowance only for disks that it needs.
   claim result.draw <= allowance or not result.roles.has(:extra)
 
+  // Night copies come later, if this doesn't fit.
+  claim result.copies.is_empty()
+
   // Even with nothing stored, some disk has to be awake to take the camera's writes.
   usable = List.filled_by(wattages.size, disk => DiskId(disk)).filter(disk => not out.has(disk))
   all_needs = if Need.of(usable) is some(any_disk) { needs + [any_disk] } else { copy needs }
@@ -52,6 +55,16 @@ pub fn make(
 
 // Spends the power that's left over on extra disks.
 pub fn share_out(take plan: Plan, wattages: [Wattage], awake: [Bool]) -> Plan {
+  proved require plan.has_true_draw(wattages)
+  claim result.has_true_draw(wattages) and result.allowance == (old plan).allowance
+  claim identical(result.copies, (old plan).copies)
+  claim result.draw <= result.allowance
+    or (result.draw == (old plan).draw and result.roles == (old plan).roles)
+  claim every disk, role in result.roles {
+    was = (old plan).roles.get(disk)
+    was == role or (was == :asleep and role == :extra)
+  }
+
   disks = List.filled_by(wattages.size, disk => DiskId(disk))
   for disk in disks.sorted_by(each_disk => (not awake[each_disk], wattages[each_disk].saving())) {
     if plan.roles[disk] is :asleep and plan.draw + wattages[disk].saving() <= plan.allowance {
@@ -151,6 +164,15 @@ pub spec fn Plan.covers(self, homes: [DiskId]) -> Bool {
   any home in homes { @roles.get(home) == :needed }
 }
 
+pub spec fn Plan.keeps_none(self, disks: [DiskId]) -> Bool {
+  every disk in disks { @roles.get(disk) is not some(:needed | :extra) }
+}
+
+// Says whether the image has a night copy on a disk that's awake whatever the allowance.
+pub spec fn Plan.has_copy_of(self, image: ImageId) -> Bool {
+  @copies.get(image) is some(disk) and @roles.get(disk) == :needed
+}
+
 // Says whether these disks, and no others, are left out, and counted as they're said to be.
 pub spec fn Plan.does_without(self, out: Set<DiskId>, awake: [Bool]) -> Bool {
   every disk, role in @roles {
@@ -175,5 +197,6 @@ spec fn is_bare_plan(plan: Plan, allowance: Int, wattages: [Wattage], needs: [Ne
   plan.allowance == allowance
     and plan.has_true_draw(wattages)
     and not plan.roles.has(:extra)
+    and plan.copies.is_empty()
     and every need in needs { plan.covers(need) }
 }

@@ -29,7 +29,7 @@ proof fn one_image_is_kept(cluster: Cluster, leaving: DiskId, image: ImageId) {
 proof fn released_is_home(cluster: Cluster) {
   claim every disk in cluster.disks {
     every image, entry in cluster.ledger.entries {
-      disk.slot(image).released == Stamp {} or every home in entry.homes {
+      disk.slot(image).released.version == 0 or every home in entry.homes {
         home < cluster.disks.size
           and cluster.disks[home].held(image) >= disk.slot(image).released.version
       }
