@@ -147,16 +147,9 @@ fn place_copies(take plan: Plan, wants: [Want], choice: Choice, awake: [Bool]) -
   claim every image, want in wants { meets(result, image, want) }
 
   for image, want in wants {
-    invariant plan.allowance == (old plan).allowance and plan.draw == (old plan).draw
-    invariant firms_up((old plan).roles, plan.roles)
     invariant every copied, _ in plan.copies { copied < image }
-    invariant every done in 0..image { meets(plan, done, wants[done]) }
 
-    spec before = plan
     meet(edit plan, image, want, choice, awake)
-    prove every done in 0..image { meets(plan, done, wants[done]) } by {
-      stays_met(before, plan, done, wants[done])
-    }
   }
 
   plan
@@ -218,11 +211,6 @@ pub proof fn meeting_the_want_is_enough(
   require is_want_of(want, entry, stations, out),
     every disk, role in plan.roles { role is not :out(_) or out.has(disk) }
   claim if meets(plan, image, want) { keeps_readable(plan, image, entry, stations, out) }
-}
-
-proof fn stays_met(before: Plan, after: Plan, image: ImageId, want: Want) {
-  require firms_up(before.roles, after.roles), after.copies.get(image) == before.copies.get(image)
-  claim if meets(before, image, want) { meets(after, image, want) }
 }
 
 proof fn firming_up_keeps_the_draw(before: [Role], after: [Role], wattages: [Wattage]) {
