@@ -471,7 +471,7 @@ fn check_night_copies(seed: Int, end: Duration) -> List<NightCopies> {
   scenario = with_spare_room(busy_hour(seed, 10), seed)
   var simulation = Simulation.new(scenario, rough_faults(seed))
   var seen = List.filled(scenario.disks.size, NightCopies {})
-  var written = Set<(DiskId, ImageId, Stamp)>()
+  var written = Set<(DiskId, ImageId, Stamp)>(), stood_in = seen.map(_ => Amount {})
   loop {
     before = copy simulation.cluster
     arriving = if simulation.agenda.peek()?.event is some(:arrive(packet, _, _)) {
@@ -486,10 +486,15 @@ fn check_night_copies(seed: Int, end: Duration) -> List<NightCopies> {
       row.still_held = Amount {}
       for id, image in scenario.images {
         stamp = disk.on_platters(id)
+        was = before.disks[disk.id].on_platters(id)
+        is_write = not stamp.is_night_copy() or written.has((disk.id, id, stamp))
+        if stamp > was and is_write and not image.homes.has(disk.id) {
+          stood_in[disk.id] = plus(stood_in[disk.id], image.megabytes)
+        }
+
         if not stamp.is_night_copy() { continue }
         row.still_held = plus(row.still_held, image.megabytes)
-        was = before.disks[disk.id].on_platters(id)
-        if stamp != was and not (was.is_night_copy() and written.has((disk.id, id, stamp))) {
+        if stamp > was and not (was.is_night_copy() and is_write) {
           row.made = plus(row.made, image.megabytes)
         }
       }
@@ -511,6 +516,7 @@ fn check_night_copies(seed: Int, end: Duration) -> List<NightCopies> {
   }
 
   expect traffic.count_night_copies(scenario, simulation.history) == seen
+  expect traffic.count(scenario, simulation.history).disks.map(row => row.stood_in) == stood_in
   seen
 }
 
