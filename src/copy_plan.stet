@@ -67,7 +67,7 @@ fn search(
     costs: wattages.map(wattage => Int(wattage.saving())),
     rooms: rooms.map(room => room.free()),
     demands: demands_of(wants, use_copies_in_place: true),
-    hint: kept_by(plain),
+    hint: List.filled_by(rooms.size, disk => plain.roles[disk] is :needed or rooms[disk].taken > 0),
   }
 
   var found = copy_search.find(problem, usable_awake)

@@ -8,7 +8,7 @@ import ./packing { Verdict, pack }
 pub data Demand { image: ImageId, disks: List<DiskId>, megabytes: Int? }
 
 // `costs`, `rooms` and `hint` have an item for each disk. The hint is a set of disks that needs no
-// copies, and only guides the greedy pass.
+// new copies, and only guides the greedy pass.
 pub data Problem { costs: List<Int>, rooms: List<Int>, demands: List<Demand>, hint: List<Bool> }
 
 pub data Choice { kept: List<Bool>, cost: Int, copies: Map<ImageId, DiskId> }
@@ -92,14 +92,18 @@ fn Search.set_kept(edit self, disk: DiskId, is_kept: Bool) {
 }
 
 // First come the disks that neither have room nor are in the hint. Then come those that cost most
-// for the data that they can keep readable.
+// for the data that they can keep readable. Of two that are equal, the one with more free room
+// goes.
 fn Search.drop_order(self) -> List<DiskId> {
   problem = @problem
   total = problem.demands.sum(demand => demand.megabytes else 0)
   var worth = problem.rooms.map(room => F64(1 + min(room, total)))
-  for demand in problem.demands {
-    share = F64(demand.megabytes else 0) / F64(demand.disks.size)
-    for disk in demand.disks { worth[disk] += share }
+  for index, demand in problem.demands {
+    for disk in demand.disks {
+      if @kept[disk] {
+        worth[disk] += F64(demand.megabytes else 0) / F64(@meeting[index])
+      }
+    }
   }
 
   List
@@ -109,6 +113,7 @@ fn Search.drop_order(self) -> List<DiskId> {
       disk => (
         problem.hint[disk] or problem.rooms[disk] > 0,
         -F64(problem.costs[disk]) / worth[disk],
+        -problem.rooms[disk],
       )
     )
 }

@@ -100,3 +100,15 @@ test "the greedy pass keeps the disks with room, among too many to search" {
   found = find(problem, List.filled(60, true), budget: 0)
   expect found.best?.cost == 160 and not found.is_cheapest
 }
+
+// Disk 0 is a home that's asleep. Disk 1 is full of its copies, and disk 2 has as much room free.
+test "the greedy pass doesn't move the copies in place to a disk that's no better" {
+  problem = Problem {
+    costs: [9, 5, 5],
+    rooms: [0, 0, 30],
+    demands: List.filled_by(3, image => Demand { image, disks: [0, 1], megabytes: 10 }),
+    hint: [true, true, true],
+  }
+
+  expect find(problem, [false, true, true]).best?.kept == [false, true, false]
+}
