@@ -2,9 +2,10 @@
 
 Simulates an observatory's storage nodes, which power down at night to fit a battery budget. A
 controller picks the disks to keep awake. Those hold new versions for the sleeping ones, and hand
-them back when power recovers, through lost messages and crashes. The report shows the energy used,
-the data diverted, and any allowance that was too small for the plan that was found, or that the disks
-were over for more than five minutes.
+them back when power recovers, through lost messages and crashes. If that isn't enough, images are
+copied into spare room for the night. The report shows the energy used, the data diverted and copied,
+and any allowance that was too small for the plan that was found, or that the disks were over for more
+than five minutes.
 
     stet build
     tmp/main examples/two-nights.txt
@@ -18,6 +19,7 @@ is 0 with a report, whatever it says, 2 for bad input, and 3 if the report could
 
     disk ridge 5 W                    # What it draws while it's awake.
     disk col 9 W asleep 1 W           # Asleep, it draws nothing unless you say so.
+    disk cairn 2 W spare 500 MB       # Its spare room, for night copies, ends the line.
     image m31 100 MB on ridge col     # It's stored on each of these homes at the start.
     new image comet 40 MB on col      # It doesn't exist until it's written.
 
@@ -29,11 +31,16 @@ is 0 with a report, whatever it says, 2 for bad input, and 3 if the report could
     06:00 allowance 14 W
     07:00 end
 
-Each name is one word, and is declared before it's used.
+Each name is one word, and is declared before it's used. Sizes take no time to move: a write or a night
+copy takes 200 ms, however large the image is and however many there are at once.
 
 ## How it works
 - **The plan** (src/plan.stet) keeps awake a cheap set of disks that includes a home of every stored
-  image, and then as many others as fit. So only images with several homes let their disks sleep.
+  image, and then as many others as fit.
+- **Night copies** (src/copy_plan.stet) are used if no such plan fits. An image may then be copied, whole,
+  into the spare room of a disk that's kept, so that its homes can sleep. A write replaces the copy, and
+  it's removed as a diverted one is. Each has a *stamp* (src/messages.stet), which tells it from the last
+  night's copy of the same version.
 - **A disk is *out*** after 90 seconds of being asked with no answer, and *back* when it answers. Each
   time there's a new plan, which does without the disks that are out and keeps readable all that the
   others have (src/needs.stet). `--timeline` shows these plans. The report's table shows the one that
@@ -58,6 +65,9 @@ and src/disk.stet).
 - A disk removes a version only when every home of the image has it, or a newer one, on its platters.
 - Once the camera is told that a version is saved, it or a newer one is always on a disk that's awake
   and hasn't been told to sleep.
+- The night copies on a disk, even counting those in its cache, never take more than its spare room.
+- A night copy is stamped higher than every order to remove that image that's still on its way to its
+  disk, and an order removes nothing that's stamped higher. So a late one never removes a later copy.
 
 These take it that the ledger and the platters survive crashes, so to them a crash of the controller
 is just lost messages. A disk that has crashed still counts as awake: it has its data, but can't
@@ -70,18 +80,23 @@ when it's first given, and is then repeated until the disk obeys.
   disk's own answer, at most ten seconds old, changes that. That the controller notices a crash is only
   tested.
 - A disk that the plan keeps gets no new order to sleep, and one that it counts as out gets no new order
-  at all. By the end of each of the controller's rounds, every disk that the plan needs is awake or has
-  been told to wake.
+  at all. By the end of each of the controller's rounds, every disk that the plan needs, or is still to
+  copy from, is awake or has been told to wake.
 - Any other disk is told to wake only if the draw then fits the allowance. That counts every disk as
   awake unless it's asleep, has said so, and hasn't been told to wake since.
 
-**The plan** (src/plan.stet, src/needs.stet and src/cover.stet).
+**The plan** (src/plan.stet, src/copy_plan.stet, src/needs.stet and src/cover.stet).
 - Its draw is what its disks draw, awake or asleep. A disk that's out counts as awake, unless it has
   said that it's asleep and hasn't been told to wake since.
 - It keeps no disk that's out, and at least one other, if there is one.
-- With no disk out, it keeps a home of every image that a home had confirmed when the plan was made.
+- With no disk out, it keeps a home of every image that a home had confirmed when the plan was made, or
+  else a disk for its night copy.
 - If the disks that have confirmed an image's newest version are all out or told to sleep, it keeps one
-  that isn't out, if there is one.
+  that isn't out, if there is one, or wakes it to be copied from.
+- It has no night copies if the plan that was found without them fits, and it never draws more than both
+  that plan and the allowance. It gives none to an image with a home that it keeps.
+- The search for night copies isn't proved. That its plan leaves no image out is checked on every call,
+  and that the plan's copies fit is only tested. The ledger would refuse one that didn't.
 - It goes over its allowance only if it has no extra disks. That it's the cheapest is only tested, and
   so is that a new one is made, for the right disks, whenever one goes out or comes back.
 
@@ -96,7 +111,7 @@ The claims are about calls that return. They don't rule out a panic or an overfl
 
 ## What's only tested
 Most of these use random scenarios with up to five disks, under loss, repeats, delays and crashes of
-every node.
+every node. Those on the data, the waits and the orders are run both with spare room and without.
 - That things get done: writes are saved, reads are answered, disks do sleep, extra disks do wake,
   and data goes home and is cleared.
 - That a write or a read waits at most a minute, plus three for each disk that's down, while the
@@ -110,13 +125,19 @@ every node.
 - That a plan fits whenever any plan could, and an allowance is called too small just when none
   could, against trying every set of a few disks. With many disks the search may be cut short, and
   the warning then says so. Which disks get spare power is tested on four disks.
+- The same with night copies, against trying every placement of up to eight images on six disks.
+- That a home sleeps only once its images' night copies are on the platters. That a copy's disk is the
+  first stand-in is tested on a fixed run.
 - That a disk is woken in place of another only if the plan then draws less, on four disks and on 60.
 - The energy of each disk and each allowance, and the time and energy over it, against a meter on the
   simulated disks.
 - All five figures of the diverted data, and the line that calls every home up to date, against
-  watching every disk's platters.
+  watching every disk's platters. With spare room, that's done for the night copies' figures, "held for
+  others" and that line.
 - Reading the scenario, the timeline, the counts of writes and reads, and the report's wording and
   rounding. The wording is tested on fixed runs.
 - Size: 99 disks, 100,000 images and 40,000 writes take a few seconds. So does a week in which a
   crash holds up a large archive. With `--loss 40 --repeats 30 --delay 10000`, the first can take over a
-  minute. Each new plan goes over every image, so with `--crashes 1000` it takes about eight seconds.
+  minute. Each new plan goes over every image, so with `--crashes 1000` it takes about fifteen seconds.
+  If its images have one home each, and 45,000 are copied each night, it takes a few seconds too. But a
+  disk that goes out can then cause thousands more copies, and `--crashes 1000` takes minutes.

@@ -38,7 +38,7 @@ expect_all_well scenario --loss 15 --crashes 50
 awk '{ print } $0 == "0:00 allowance 350 W" { print "0:00 crash d3 for 350 min" }' scenario > outage
 expect_all_well outage
 
-# Each image has just one home, so disks can sleep only by copying over 50,000 images each night.
+# Each image has just one home, so disks can sleep only by copying about 45,000 images each night.
 awk '$1 == "disk" { print $0, "spare 150000 MB"; next }
   / on / { sub(/ on .*/, " on d" NR % 99) } { print }' scenario > copies
 expect_all_well copies --loss 15
