@@ -81,7 +81,8 @@ when it's first given, and is then repeated until the disk obeys.
   tested.
 - A disk that the plan keeps gets no new order to sleep, and one that it counts as out gets no new order
   at all. By the end of each of the controller's rounds, every disk that the plan needs, or is still to
-  copy from, is awake or has been told to wake.
+  copy from, is awake or has been told to wake. Which disks it copies from, and that they then sleep, is
+  only tested.
 - Any other disk is told to wake only if the draw then fits the allowance. That counts every disk as
   awake unless it's asleep, has said so, and hasn't been told to wake since.
 
@@ -93,8 +94,8 @@ when it's first given, and is then repeated until the disk obeys.
   else a disk for its night copy.
 - If the disks that have confirmed an image's newest version are all out or told to sleep, it keeps one
   that isn't out, if there is one, or wakes it to be copied from.
-- It has no night copies if the plan that was found without them fits, and it never draws more than both
-  that plan and the allowance. It gives none to an image with a home that it keeps.
+- It has no night copies if the plan that was found without them fits. If it goes over its allowance, it
+  draws no more than that one. It gives no copy to an image with a home that it keeps.
 - The search for night copies isn't proved. That its plan leaves no image out is checked on every call,
   and that the plan's copies fit is only tested. The ledger would refuse one that didn't.
 - It goes over its allowance only if it has no extra disks. That it's the cheapest is only tested, and
