@@ -1,16 +1,15 @@
 # Notes
 
 ## Open questions about the spec
-- **Is bringing a night copy up to date another copy made?** If the copy missed a write, as when its disk
-  was out, it's copied again in the same room. That counts as a copy made, and not as diverted data. So
-  does turning a diverted copy into a night copy, which then shows in both tables.
-- **May a sleeping disk be woken just to be copied from?** It may, while the disks that were awake with
-  the image are out. It's woken at once, whatever the allowance, and sleeps again once the copy is
-  confirmed. But it's kept awake, as before, if a home that isn't out lacks the newest version, or if it
-  has an older version of an image that can't be read, which by rule 1 may stop it from sleeping again.
-- **Should a plan count on room that it would free?** It doesn't, since a write can put off a removal
-  until morning. If a smaller plan would exist with no copy in place, TOO SMALL says that the search was
-  cut short.
+- **What should a `spare` line do if the disk's night copies take more than its figure?** The ticket has
+  the figure replace the old one, but that would break rule 9, and rule 3 forbids dropping the copies. So
+  the line waits, and takes effect once enough of them have been removed. The timeline tells it then, and
+  a run that ends first shows the old room. A later line for the disk replaces one that's waiting.
+  Meanwhile the disk gets no new copy, and plans go by the new figure: they count on only as many of its
+  copies as fit that, taken in the order that the images were declared.
+- **What if a line takes away room for a copy that the plan hasn't sent yet?** The line takes effect, and
+  makes no new plan. So the copy isn't made, and the disk that has the image stays awake until there's
+  room again or a new plan. The report calls that OVERDRAWN as it would any other overdraft.
 
 ## Rules that must always hold
 1. A disk is told to sleep only when everything current on it is confirmed on a disk staying awake.
@@ -38,6 +37,10 @@
 ## Other rules that a user would notice
 - The battery gives way to an allowance that's too small. The disks that keep every image readable stay
   awake, so a disk that's the only home of a stored image sleeps only if that image has a night copy.
+- A `spare` line replaces a disk's spare room, even while the disk is asleep or crashed, or the controller
+  is down. It makes no plan and sends no message. Each plan goes by the lines that came before it was
+  made, so a controller that restarts and takes up an allowance goes by those up to its restart.
+- NIGHT COPIES has a row for each disk that ever had spare room in the run, with its room at the end.
 - A plan uses night copies only if none fits without them. An image that would need a home awake may then
   get one copy, whole, in the spare room of a disk that the plan keeps. The same preferences apply, and
   if nothing fits, the plan with the least draw is carried out, copies included.
@@ -52,6 +55,14 @@
 - A night copy is removed by the same rule as a diverted copy. Its room is taken from when it's first
   sent until its disk says that it's gone, even while that disk sleeps. So if a later plan copies the
   image to another disk, both copies stay until a home is awake.
+- Bringing a night copy up to date after it missed a write counts as a copy made, and not as diverted
+  data. So does turning a diverted copy into a night copy, which then shows in both tables.
+- A sleeping disk may be woken just to be copied from, while the disks that were awake with the image are
+  out. It's woken at once, whatever the allowance, and sleeps again once the copy is confirmed. But it's
+  kept awake if a home that isn't out lacks the newest version, or if it has an older version of an image
+  that can't be read, which by rule 1 may stop it from sleeping again.
+- A plan doesn't count on room that it would free, since a write can put off a removal until morning. If
+  a smaller plan would exist with no copy in place, TOO SMALL says that the search was cut short.
 - The controller learns of an allowance when it starts, and not before. So the draw is over a lower
   one for the second or two that disks take to sleep, and the report shows that as "over for".
 - A disk that the plan needs is woken at once, even if that goes over the allowance until another
@@ -87,8 +98,8 @@
 - If all of an image's homes are out, its stand-in hands it on and sleeps. But it stays awake if another
   stand-in has removed that version, since a disk takes one back only as a night copy.
 - The table of allowances, TOO SMALL and MISSED show and judge one plan for each allowance: the one that
-  it gets with no disk out. An allowance with neither line is OVERDRAWN if the draw was over it for more
-  than five minutes in all.
+  it gets at its start, with no disk out. An allowance with neither line is OVERDRAWN if the draw was over
+  it for more than five minutes in all.
 - An answer that's more than ten seconds old, the longest `--delay`, is no sign of life. The nodes'
   clocks are taken to agree.
 - Each new plan, and each restart of the controller, begins with a roll call, which reaches sleeping
