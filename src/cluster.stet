@@ -24,8 +24,11 @@ pub type Cluster {
   // platters.
   claim every method { loses_only_what_is_home(old @disks, @disks, @ledger) }
 
-  // Those are the homes, and the sizes and spare rooms, that the cluster was made with.
+  // Those are the homes and the sizes that the cluster was made with.
   claim every method { @ledger.follows((old self).ledger) }
+
+  // Nothing else changes a disk's spare room.
+  claim every method except [set_spare] { @ledger.has_same_spare((old self).ledger) }
 
 pub fn Cluster.new(spare: [Megabytes], homes: [List<DiskId>], sizes: [Megabytes]) -> Cluster {
   claim result.ledger.is_made_with(spare, homes, sizes)
@@ -34,6 +37,11 @@ pub fn Cluster.new(spare: [Megabytes], homes: [List<DiskId>], sizes: [Megabytes]
     ledger: Ledger.new(spare, homes, sizes),
     disks: List.filled_by(spare.size, id => Disk.new(id)),
   }
+}
+
+// Returns false if the disk's night copies don't fit the new figure yet.
+pub fn Cluster.set_spare(edit self, disk: DiskId, megabytes: Megabytes) -> Bool {
+  @ledger.set_spare(disk, megabytes)
 }
 
 // Each of these steps returns the packet that it put on the network, if any.

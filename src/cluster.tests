@@ -6,7 +6,7 @@ const disk_count = 3
 const homes: List<List<DiskId>> = [[0], [0, 1]]
 const sizes: List<Megabytes> = [2, 3]
 
-// Disk 2 has room for either image, but not for both.
+// At first, disk 2 has room for either image, but not for both.
 const spare: List<Megabytes> = [9, 2, 4]
 
 fn any_intent(edit rng: random.Rng, cluster: Cluster) -> Intent {
@@ -71,12 +71,24 @@ fn room_used(disk: Disk) -> Int {
 }
 
 // How often a run reached the steps that the rules are about.
-data Reached { sleeps: Int = 0, removals: Int = 0, answers: Int = 0, copies_again: Int = 0 }
+data Reached {
+  sleeps: Int = 0,
+  removals: Int = 0,
+  answers: Int = 0,
+  copies_again: Int = 0,
+  cuts_held: Int = 0,
+}
 
-fn run_hostile(seed: Int, steps: Int) -> Reached {
+fn run_hostile(seed: Int, steps: Int, changes_spare: Bool = false) -> Reached {
   var rng = random.new(seed), cluster = Cluster.new(spare, homes, sizes), reached = Reached {}
-  var promised: List<Version> = [0, 0]
+  var promised: List<Version> = [0, 0], rooms = copy spare
   for _ in 0..steps {
+    if changes_spare and rng.chance(0.02) {
+      id = rng.below(disk_count)
+      megabytes = u32(rng.below(7))
+      if cluster.set_spare(id, megabytes) { rooms[id] = megabytes } else { reached.cuts_held += 1 }
+    }
+
     before = copy cluster.disks
     match cluster.take_any_step(edit rng) {
       some(:to_dome(:saved(image, version))) => promised[image] = max(promised[image], version)
@@ -96,7 +108,7 @@ fn run_hostile(seed: Int, steps: Int) -> Reached {
       else => {}
     }
 
-    expect cluster.disks.all(disk => room_used(disk) <= spare[disk.id])
+    expect cluster.disks.all(disk => room_used(disk) <= rooms[disk.id])
     for image in 0..homes.size {
       expect cluster.is_kept_awake(image, promised[image])
       for disk in before {
@@ -115,10 +127,13 @@ fn run_hostile(seed: Int, steps: Int) -> Reached {
   reached
 }
 
-test "no order of steps breaks a rule" (seed: Int) { _ = run_hostile(seed, 1000) }
+test "no order of steps breaks a rule" (seed: Int) {
+  _ = run_hostile(seed, 1000, changes_spare: each(false, true))
+}
 
 test "the hostile driver does get disks to sleep, copies removed and made again, and reads answered" {
   reached = run_hostile(1, 30_000)
   expect reached.sleeps >= 10 and reached.removals >= 10 and reached.answers >= 10
   expect reached.copies_again >= 10
+  expect run_hostile(1, 30_000, changes_spare: true).cuts_held >= 10
 }

@@ -54,9 +54,16 @@ pub fn Replica.stamp_for(self, version: Version) -> Stamp {
 }
 
 // A disk's spare room, and the megabytes of it that are set aside for night copies.
-pub data Room { spare: Megabytes, taken: Int = 0 }
+pub data Room {
+  spare: Megabytes,
+  taken: Int = 0,
+  cut_to: Megabytes? = none,  // The room is to shrink to this, once the copies fit it.
+}
 
-pub fn Room.free(self) -> Int { @spare - @taken }
+// The figure that the staff gave last, which plans and new copies go by.
+pub fn Room.limit(self) -> Megabytes { @cut_to else @spare }
+
+pub fn Room.free(self) -> Int { max(@limit() - @taken, 0) }
 
 pub data Entry {
   homes: List<DiskId>,
@@ -99,6 +106,7 @@ pub type Ledger {
   // The room that's set aside is that of the night copies that may be on the disk, and never too
   // much.
   claim every disk, room in @rooms { room.taken == room_taken(@entries, disk) <= room.spare }
+  claim every room in @rooms { room.limit() <= room.spare }
 
 // Every disk starts awake and empty. `spare` has an item for each disk, and the others for each
 // image.
@@ -127,8 +135,28 @@ pub fn Ledger.disks_out(self) -> Set<DiskId> {
   out
 }
 
+// Night copies can't be dropped to make way. So if they take more than the new figure, this returns
+// false, and has to be called again once some have been removed.
+pub fn Ledger.set_spare(edit self, disk: DiskId, megabytes: Megabytes) -> Bool {
+  claim result == (@rooms[disk].taken <= megabytes) and @rooms[disk].limit() == megabytes
+  claim @rooms[disk].spare == if result { megabytes } else { (old @rooms)[disk].spare }
+  claim every id, room in @rooms { id == disk or room == (old @rooms)[id] }
+
+  edit room = @rooms[disk]
+  if room.taken > megabytes {
+    room.cut_to = megabytes
+    return false
+  }
+
+  room = Room { spare: megabytes, taken: room.taken }
+  true
+}
+
 pub fn Ledger.perform(edit self, intent: Intent) -> Message? {
-  claim @has_heard_no_more(old self)
+  claim @has_heard_no_more(old self) and @has_same_spare(old self)
+
+  // No more room is set aside beyond the figure that was given last, even while that's waiting.
+  claim every disk, room in @rooms { room.taken <= max((old @rooms)[disk].taken, room.limit()) }
   claim match result {
     some(:to_disk(disk, request)) => @has_booked(disk, request)
     some(message) => @tells_newest(message)
@@ -195,7 +223,7 @@ pub fn Ledger.perform(edit self, intent: Intent) -> Message? {
 
 pub fn Ledger.hear(edit self, disk: DiskId, reply: Reply) -> Message? {
   proved require @could_hear(disk, reply)
-  claim @follows(old self)
+  claim @follows(old self) and @has_same_spare(old self)
   claim every id, station in @stations { station.order == (old @stations)[id].order }
   claim every id, station in @stations {
     station.obeyed == (old @stations)[id].obeyed
@@ -439,7 +467,7 @@ spec fn Ledger.has_room_for(self, image: ImageId, stamp: Stamp, to: DiskId) -> B
     } else {
       not stamp.is_night_copy()
         or (to < @rooms.size
-          and @entries[image].megabytes <= @rooms[to].spare - @rooms[to].taken
+          and @entries[image].megabytes <= max(@rooms[to].limit() - @rooms[to].taken, 0)
           and (stamp.version == 0 or stamp > @entries[image].replica(to).sent))
     }
 }
@@ -494,7 +522,6 @@ pub spec fn Ledger.follows(self, earlier: Ledger) -> Bool {
   @stations.size == earlier.stations.size
     and @entries.size == earlier.entries.size
     and @rooms.size == earlier.rooms.size
-    and (every disk in 0..@rooms.size { @rooms[disk].spare == earlier.rooms[disk].spare })
     and (every disk in 0..@stations.size { @stations[disk].order >= earlier.stations[disk].order })
     and every image in 0..@entries.size {
       now = @entries[image]
@@ -504,6 +531,13 @@ pub spec fn Ledger.follows(self, earlier: Ledger) -> Bool {
         and now.saved >= was.saved
         and every disk: DiskId { now.replica(disk).follows(was.replica(disk)) }
     }
+}
+
+pub spec fn Ledger.has_same_spare(self, earlier: Ledger) -> Bool {
+  @rooms.size == earlier.rooms.size and every disk in 0..@rooms.size {
+    @rooms[disk].spare == earlier.rooms[disk].spare
+      and @rooms[disk].cut_to == earlier.rooms[disk].cut_to
+  }
 }
 
 // Room is given back only once all that was sent has been removed.

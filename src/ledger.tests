@@ -151,3 +151,22 @@ test "a diverted write becomes a night copy only once it's saved" {
   _ = ledger.hear(1, :stored(0, v(2)))
   expect ledger.perform(:night_copy(0, 1, 1)) is not none and ledger.rooms[1].taken == 30
 }
+
+test "spare room shrinks at once if the copies still fit, and grows at once" {
+  var ledger = room_for_one()
+  _ = ledger.perform(:night_copy(0, 0, 1))
+  expect ledger.set_spare(1, 30) and ledger.rooms[1] == Room { spare: 30, taken: 30 }
+  expect ledger.set_spare(1, 60) and ledger.perform(:night_copy(1, 0, 1)) is not none
+}
+
+test "a cut waits for the copies that don't fit it, and no other is sent meanwhile" {
+  var ledger = room_for_one()
+  expect ledger.set_spare(1, 90)
+  _ = ledger.perform(:night_copy(0, 0, 1))
+  expect not ledger.set_spare(1, 29) and ledger.rooms[1].spare == 90
+  expect ledger.perform(:night_copy(1, 0, 1)) is none
+  _ = ledger.perform(:release(0, 1))
+  expect not ledger.set_spare(1, 29)
+  _ = ledger.hear(1, :released(0, first_copy))
+  expect ledger.set_spare(1, 29) and ledger.rooms[1] == Room { spare: 29 }
+}
