@@ -1,11 +1,12 @@
 // What happened in a run, as seen from outside the nodes. The report is worked out from this alone.
-import ./messages { Call, DiskId, ImageId, ReadId, Version }
+import ./messages { Call, DiskId, ImageId, Megabytes, ReadId, Version }
 import ./plan { Plan }
 import ./scenario { Node }
 
 pub type Fact =
-  | allowed(Plan)  // An allowance starts, with the plan that it gets if no disk is out.
-  | planned(Plan)  // The controller takes up a plan, which does without those that are.
+  | allowed(Plan)             // An allowance starts, with the plan that it gets if no disk is out.
+  | planned(Plan)             // The controller takes up a plan, which does without those that are.
+  | spare(DiskId, Megabytes)  // A new figure for its spare room takes effect.
   | out(DiskId)
   | back(DiskId)
   | slept(DiskId)

@@ -264,3 +264,44 @@ test "nothing is copied if the images don't all fit" {
     """)
   expect not output.contains("cut short")
 }
+
+// Puts these lines into the first of the two nights.
+fn at_night(lines: Str) -> Text { two_nights.replace("20:00", "{lines}\n20:00") }
+
+test "a line that the copies fit takes effect at once, and changes nothing else" {
+  story = story_of(at_night("19:00 spare a 30 MB\n19:00 spare b 0 MB"))
+  told = "19:00:00  a has 30 MB spare\n19:00:00  b has 0 MB spare\n"
+  expect story.contains(told) and story.replace(told, "") == story_of(two_nights)
+  expect report_of(at_night("19:00 spare a 30 MB\n19:00 spare b 0 MB")) == report_of(two_nights)
+}
+
+test "a line works on a disk that's asleep or crashed" {
+  expect story_of(at_night("19:00 crash a for 5 min\n19:01 spare a 40 MB\n19:01 spare b 1 MB"))
+    .contains("19:01:00  a has 40 MB spare\n19:01:00  b has 1 MB spare\n")
+}
+
+test "a line that the copies don't fit takes effect once they're removed" {
+  story = story_of(at_night("19:00 spare a 29 MB"))
+  expect story.count("spare") == 1 and story.contains("""
+    06:00:12  a removes y v2
+    06:00:12  a has 29 MB spare
+    18:00:00  the allowance is 6 W
+    18:00:00  the plan draws 13 W, and keeps (all)
+    """)
+}
+
+test "a later line replaces one that's waiting" {
+  story = story_of(at_night("19:00 spare a 0 MB\n19:30 spare a 31 MB"))
+  expect story.count("spare") == 1 and story.contains("19:30:00  a has 31 MB spare")
+}
+
+test "a run that ends while a line is waiting shows the old room" {
+  expect report_of(tight_fit.replace("19:00", "18:00 spare a 59 MB\n19:00")) == report_of(tight_fit)
+}
+
+test "NIGHT COPIES is there only if some disk had room, however briefly" {
+  start = "disk a 1 W\n1:00 allowance 1 W\n1:00 spare a 0 MB\n"
+  expect not report_of("{start}2:00 end").contains("NIGHT COPIES")
+  expect report_of("{start}1:00 spare a 1 MB\n1:00 spare a 0 MB\n2:00 end")
+    .contains("\na      0 MB  ")
+}

@@ -3,6 +3,7 @@ import unicode { format_table }
 import ./energy { Microjoules, Period, Usage, energy_of }
 import ./faults { Network }
 import ./history { Record }
+import ./messages { Megabytes }
 import ./plan { Plan }
 import ./power { total_draw, watts_text }
 import ./scenario { Scenario }
@@ -24,7 +25,8 @@ pub fn text(scenario: Scenario, history: [Record], network: Network) -> Text {
     diversion_section(scenario, counts),
   ]
 
-  if scenario.disks.any(disk => disk.spare > 0) { sections.push(copy_section(scenario, history)) }
+  spare = spare_at_end(scenario, history)
+  if spare.any(room => room is not none) { sections.push(copy_section(scenario, history, spare)) }
   sections.push(service_section(counts, network))
   sections.join("\n")
 }
@@ -162,14 +164,25 @@ fn diversion_section(scenario: Scenario, counts: Traffic) -> Text {
     }
 }
 
-fn copy_section(scenario: Scenario, history: [Record]) -> Text {
+// Returns an item for each disk, which is none if it never had spare room.
+fn spare_at_end(scenario: Scenario, history: [Record]) -> List<Megabytes?> {
+  var rooms: List<Megabytes?> =
+    scenario.disks.map(disk => if disk.spare > 0 { disk.spare } else { none })
+  for record in history {
+    :spare(disk, megabytes) = record.fact else continue
+    if megabytes > 0 or rooms[disk] is not none { rooms[disk] = megabytes }
+  }
+
+  rooms
+}
+
+fn copy_section(scenario: Scenario, history: [Record], spare: [Megabytes?]) -> Text {
   var rows: List<List<Text>> = [["disk", "spare", "copies made", "most held", "still held"]]
   for id, copies in traffic.count_night_copies(scenario, history) {
-    disk = scenario.disks[id]
-    if disk.spare == 0 { continue }
+    room = spare[id] else continue
     rows.push([
-      disk.name,
-      size_text(disk.spare),
+      scenario.disks[id].name,
+      size_text(room),
       amount_text(copies.made),
       if copies.most_held == 0 { "-" } else { size_text(copies.most_held) },
       amount_text(copies.still_held),
@@ -203,7 +216,7 @@ fn amount_text(amount: Amount) -> Text {
   "{amount.versions.with_commas()} ({size_text(amount.megabytes)})"
 }
 
-fn size_text(megabytes: Int) -> Text { "{megabytes.with_commas()} MB" }
+pub fn size_text(megabytes: Int) -> Text { "{megabytes.with_commas()} MB" }
 
 // Rounds to the nearest hundredth.
 fn watt_hours(energy_used: Microjoules) -> Text {

@@ -7,7 +7,13 @@ pub data DiskSpec { name: Text, wattage: Wattage, spare: Megabytes = 0 }
 pub data ImageSpec { name: Text, megabytes: Megabytes, homes: List<DiskId>, is_new: Bool }
 
 pub type Node = controller | disk(DiskId)
-pub type Action = allowance(Milliwatts) | write(ImageId) | read(ImageId) | crash(Node, Duration)
+
+pub type Action =
+  | allowance(Milliwatts)
+  | write(ImageId)
+  | read(ImageId)
+  | crash(Node, Duration)
+  | spare(DiskId, Megabytes)
 
 // Times are counted from the midnight that begins day 1.
 pub data Step { at: Duration, action: Action }
@@ -114,6 +120,8 @@ fn Parser.add_step(edit self, at: Duration, words: [Str]) {
       node: Node = if name == "controller" { :controller } else { :disk(@disk_id(name)) }
       :crash(node, 1m * whole_number(minutes, "a number of minutes", 1_000_000))
     }
+    ["spare", disk, room, "MB"] => :spare(@disk_id(disk), size_of(room, least: 0))
+    ["spare", ..] => fail mistake("expected `spare DISK 200 MB`")
     ["end"] => {
       if last == at { fail mistake("the end has to be later than the line before") }
       @end = at
@@ -153,11 +161,13 @@ fn watts(text: Str) -> Milliwatts {
     else fail mistake("expected 0 to 1,000,000 watts, with at most 3 decimals, not {text}")
 }
 
-fn size_of(text: Str) -> Megabytes { u32(whole_number(text, "a size in MB", 1_000_000_000)) }
+fn size_of(text: Str, least: Int = 1) -> Megabytes {
+  u32(whole_number(text, "a size in MB", 1_000_000_000, least))
+}
 
-fn whole_number(text: Str, what: Str, most: Int) -> Int {
-  if text.to_int() is some(number) and 1 <= number <= most { return number }
-  fail mistake("expected {what} from 1 to {most.with_commas()}, not {text}")
+fn whole_number(text: Str, what: Str, most: Int, least: Int = 1) -> Int {
+  if text.to_int() is some(number) and least <= number <= most { return number }
+  fail mistake("expected {what} from {least} to {most.with_commas()}, not {text}")
 }
 
 fn mistake(message: Str) -> Mistake { Mistake { message } }

@@ -44,6 +44,12 @@ test "a disk's line may end with its spare room" {
   ]
 }
 
+test "a timed line sets a disk's spare room" {
+  lines = "1:00 spare spare 0 MB\n1:00 spare a 1000000000 MB"
+  expect parse("disk a 5 W\ndisk spare 1 W\n1:00 allowance 1 W\n{lines}\n2:00 end").steps[1..]
+    == [Step { at: 1h, action: :spare(1, 0) }, Step { at: 1h, action: :spare(0, 1_000_000_000) }]
+}
+
 fn complaint(text: Str) -> Text {
   _ = parse(text) catch e { return "{e.line_number else 0}: {e.message}" }
   "accepted"
@@ -74,6 +80,14 @@ const wrong_lines: List<(Text, Text)> = [
   ("18:00 end", "the end has to be later"),
   ("19:00 write y", "no image above is named y"),
   ("19:00 crash a for 99999999999999999999 min", "expected a number of minutes"),
+  ("19:00 spare b 5 MB", "no disk above is named b"),
+  ("19:00 spare controller 5 MB", "no disk above is named controller"),
+  ("19:00 spare a -1 MB", "expected a size in MB from 0 to 1,000,000,000"),
+  ("19:00 spare a 1000000001 MB", "expected a size in MB from 0 to 1,000,000,000"),
+  ("19:00 spare a 1.5 MB", "expected a size in MB"),
+  ("19:00 spare a 5", "expected `spare DISK"),
+  ("19:00 spare a 5 GB", "expected `spare DISK"),
+  ("19:00 spare a 5 MB more", "expected `spare DISK"),
   ("19:00", "expected `allowance"),
 ]
 

@@ -5,7 +5,7 @@ import ./dome { Dome, first_wait, next_wait }
 import ./faults { Faults, Network, random_crashes }
 import ./history { Fact, Record }
 import ./ledger { Intent, Ledger }
-import ./messages { Call, DiskId, ImageId, Reply, Request, Stamp, Version, means_sleep }
+import ./messages { Call, DiskId, ImageId, Megabytes, Reply, Request, Stamp, Version, means_sleep }
 import ./plan { Plan }
 import ./scenario { Action, Node, Scenario }
 
@@ -151,7 +151,17 @@ fn Simulation.act(edit self, action: Action) {
     :write(image) => @first_call(@dome.write(image))
     :read(image) => @first_call(@dome.read(image))
     :crash(node, downtime) => @crash(node, downtime)
+    :spare(disk, megabytes) => @set_spare(disk, megabytes)
   }
+}
+
+// If the disk's night copies don't fit the figure, it's tried again whenever one has been removed.
+fn Simulation.set_spare(edit self, disk: DiskId, megabytes: Megabytes) {
+  // The line makes no new plan and sends no message.
+  claim @controller == (old self).controller
+  claim @cluster.in_flight == (old self).cluster.in_flight
+
+  if @cluster.set_spare(disk, megabytes) { @record(:spare(disk, megabytes)) }
 }
 
 // A second crash of a node that's down can only keep it down for longer.
@@ -340,6 +350,7 @@ fn Simulation.arrive_at_controller(
   }
 
   @send(@cluster.deliver(packet))
+  if @cluster.ledger.rooms[disk].cut_to is some(megabytes) { @set_spare(disk, megabytes) }
   @controller.notice(disk, reply, age)
   if @is_out(disk) and is_sign_of_life(age) {
     @replan(disk, is_out: false)

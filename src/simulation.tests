@@ -114,7 +114,13 @@ fn check_history(scenario: Scenario, history: [Record]) -> List<Version> {
       :answered(read, image, version) => {
         expect open_reads.swap_remove(read) is some(least) and least <= version <= saved[image]
       }
-      :allowed(_) | :planned(_) | :out(_) | :back(_) | :crashed(_) | :restarted(_) => {}
+      :allowed(_)
+        | :planned(_)
+        | :out(_)
+        | :back(_)
+        | :crashed(_)
+        | :restarted(_)
+        | :spare(_, _) => {}
     }
 
     for id, version in saved {

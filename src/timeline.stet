@@ -2,7 +2,7 @@
 import unicode { format_table }
 import ./history { Fact, Record }
 import ./power { watts_text }
-import ./report { clock, kept_names }
+import ./report { clock, kept_names, size_text }
 import ./scenario { Node, Scenario }
 
 pub fn text(scenario: Scenario, history: [Record]) -> Text {
@@ -21,6 +21,7 @@ fn describe(fact: Fact, scenario: Scenario) -> Text {
     :allowed(plan) => "the allowance is {watts_text(plan.allowance)}"
     :planned(plan) =>
       "the plan draws {watts_text(plan.draw)}, and keeps {kept_names(scenario, plan)}"
+    :spare(disk, megabytes) => "{disks[disk].name} has {size_text(megabytes)} spare"
     :out(disk) => "{disks[disk].name} is out"
     :back(disk) => "{disks[disk].name} is back"
     :slept(disk) => "{disks[disk].name} sleeps"

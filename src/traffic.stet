@@ -101,6 +101,7 @@ pub fn count(scenario: Scenario, history: [Record]) -> Traffic {
       }
       :allowed(_)
         | :planned(_)
+        | :spare(_, _)
         | :out(_)
         | :back(_)
         | :crashed(:controller)
