@@ -305,3 +305,36 @@ test "NIGHT COPIES is there only if some disk had room, however briefly" {
   expect report_of("{start}1:00 spare a 1 MB\n1:00 spare a 0 MB\n2:00 end")
     .contains("\na      0 MB  ")
 }
+
+// The controller is down when the allowance starts, and when the room changes.
+fn unseen_change(before: Int, after: Int) -> Text {
+  """
+    disk a 5 W spare {before} MB
+    disk b 8 W
+    image x 10 MB on a
+    image y 30 MB on b
+    17:00 allowance 13 W
+    17:30 crash controller for 90 min
+    18:00 allowance 6 W
+    18:30 spare a {after} MB
+    20:00 end
+    """
+}
+
+test "a controller that restarts plans by the room that there is by then" {
+  expect story_of(unseen_change(29, 30)).ends_with("""
+    18:30:00  a has 30 MB spare
+    19:00:00  the controller restarts
+    19:00:00  the plan draws 5 W, and keeps a
+    19:00:00  a copies y v1
+    19:00:01  b sleeps
+
+    """)
+  expect story_of(unseen_change(30, 29))
+    .ends_with("19:00:00  the plan draws 13 W, and keeps (all)\n")
+}
+
+test "the report still judges the plan that such an allowance got at its start" {
+  expect report_of(unseen_change(29, 30)).contains("  (all)\nTOO SMALL from day 1 18:00")
+  expect report_of(unseen_change(30, 29)).contains("  a\nOVERDRAWN from day 1 18:00")
+}

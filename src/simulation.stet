@@ -7,6 +7,7 @@ import ./history { Fact, Record }
 import ./ledger { Intent, Ledger }
 import ./messages { Call, DiskId, ImageId, Megabytes, Reply, Request, Stamp, Version, means_sleep }
 import ./plan { Plan }
+import ./power { Milliwatts }
 import ./scenario { Action, Node, Scenario }
 
 const flush_time = 200ms
@@ -38,7 +39,7 @@ pub type Simulation {
   is_round_scheduled: Bool = false,
   spins_up_at: Map<DiskId, Duration> = Map(),
   down_until: Map<Node, Duration> = Map(),
-  unseen_plan: Plan? = none,  // Its allowance was set while the controller was down.
+  unseen_allowance: Milliwatts? = none,  // It was set while the controller was down.
   passed_over: Set<(DiskId, ImageId, Version)> = Set(),  // Homes that a write was sent without.
   replacements: Set<(DiskId, ImageId, Stamp)> = Set(),  // Writes that were sent to a night copy.
 }
@@ -132,19 +133,13 @@ pub fn Simulation.step_before(edit self, end: Duration) -> Bool {
 fn Simulation.act(edit self, action: Action) {
   match action {
     :allowance(allowance) => {
-      // The ledger can't change while the controller is down, so this is also the plan that it
-      // would make when it restarts.
-      var plan = plan_for(allowance, @controller.wattages, @cluster.ledger, Set())
+      plan = plan_for(allowance, @controller.wattages, @cluster.ledger, Set())
       @record(:allowed(plan.outline()))
-      out = @cluster.ledger.disks_out()
-      if not out.is_empty() {
-        plan = plan_for(allowance, @controller.wattages, @cluster.ledger, out)
-      }
-
       if @is_down(:controller) {
-        @unseen_plan = plan
+        // Spare room may change before it restarts, so its own plan is made then.
+        @unseen_allowance = allowance
       } else {
-        @adopt(plan)
+        @adopt(if @cluster.ledger.disks_out().is_empty() { plan } else { @plan_now(allowance) })
         @round()
       }
     }
@@ -182,13 +177,17 @@ fn Simulation.restart(edit self, node: Node) {
     :disk(disk) => @spin_up(disk)
     :controller => {
       @controller.restart(@cluster.ledger)
-      if @unseen_plan.take() is some(plan) { @adopt(plan) }
+      if @unseen_allowance.take() is some(allowance) { @adopt(@plan_now(allowance)) }
       @round()
     }
   }
 }
 
 fn Simulation.is_down(self, node: Node) -> Bool { @down_until.has(node) }
+
+fn Simulation.plan_now(self, allowance: Milliwatts) -> Plan {
+  plan_for(allowance, @controller.wattages, @cluster.ledger, @cluster.ledger.disks_out())
+}
 
 fn Simulation.adopt(edit self, take plan: Plan) {
   @controller.adopt(plan, @cluster.ledger)
@@ -208,8 +207,7 @@ fn Simulation.is_out(self, disk: DiskId) -> Bool { @cluster.ledger.stations[disk
 fn Simulation.replan(edit self, disk: DiskId, is_out: Bool) {
   @send(@perform_one(:mark(disk, is_out)))
   @record(if is_out { :out(disk) } else { :back(disk) })
-  out = @cluster.ledger.disks_out()
-  @adopt(plan_for(@controller.plan.allowance, @controller.wattages, @cluster.ledger, out))
+  @adopt(@plan_now(@controller.plan.allowance))
 }
 
 fn Simulation.first_call(edit self, call: Call) {
