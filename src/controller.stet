@@ -101,7 +101,7 @@ pub fn plan_for(
     if result.copies.has(image) { result.keeps_none(entry.homes) }
   }
 
-  claim result.copies.is_empty() or any room in ledger.rooms { room.spare > 0 }
+  claim result.copies.is_empty() or any room in ledger.rooms { room.limit() > 0 }
 
   // A disk that's out may never have heard its order to sleep.
   awake = List.filled_by(ledger.stations.size, disk => {
@@ -110,7 +110,7 @@ pub fn plan_for(
   })
 
   plain = plan.make(allowance, wattages, needs.find(ledger, out), awake, out)
-  if plain.shortfall() == 0 or ledger.rooms.all(room => room.spare == 0) { return plain }
+  if plain.shortfall() == 0 or ledger.rooms.all(room => room.limit() == 0) { return plain }
   wants = needs.find_with_copies(ledger, out)
   improved = copy_plan.improve(plain, wattages, wants, ledger.rooms, awake)
   prove every image, entry in ledger.entries {

@@ -84,7 +84,7 @@ fn search(
     afresh = copy_search.find(
       Problem {
         ..problem,
-        rooms: rooms.map(room => Int(room.spare)),
+        rooms: rooms.map(room => Int(room.limit())),
         demands: demands_of(wants, use_copies_in_place: false),
       },
       usable,

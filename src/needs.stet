@@ -1,7 +1,7 @@
 // Works out from the ledger which disks a plan has to choose among, to keep each image readable.
 import ./cover { Need }
 import ./ledger { Entry, Ledger, Station }
-import ./messages { DiskId, Megabytes, Version, means_sleep }
+import ./messages { DiskId, ImageId, Megabytes, Version, means_sleep }
 import ./plan { avoids }
 
 pub fn find(ledger: Ledger, out: Set<DiskId>) -> List<Need> {
@@ -29,11 +29,35 @@ pub fn find_with_copies(ledger: Ledger, out: Set<DiskId>) -> List<Want> {
 
   var most_spare: Megabytes = 0
   for disk, room in ledger.rooms {
-    if not out.has(disk) { most_spare = max(most_spare, room.spare) }
+    if not out.has(disk) { most_spare = max(most_spare, room.limit()) }
   }
 
   stuck = stuck_if_woken(ledger, out)
-  ledger.entries.map(entry => want_of(entry, ledger.stations, out, stuck, most_spare))
+  surplus = surplus_copies(ledger)
+  List.filled_by(ledger.entries.size, image => {
+    want_of(image, ledger.entries[image], ledger.stations, out, stuck, surplus, most_spare)
+  })
+}
+
+// While a cut is waiting, a plan counts on only as many of the disk's copies as fit the new figure.
+// Returns the rest. One that's being removed is among them, as there may be no room to make it
+// again.
+fn surplus_copies(ledger: Ledger) -> Set<(DiskId, ImageId)> {
+  var surplus = Set<(DiskId, ImageId)>()
+  for disk, room in ledger.rooms {
+    var left = room.cut_to else continue
+    for image, entry in ledger.entries {
+      replica = entry.replica(disk)
+      if not replica.takes_room() { continue }
+      if entry.megabytes <= left and replica.released < replica.sent {
+        left -= entry.megabytes
+      } else {
+        _ = surplus.add((disk, image))
+      }
+    }
+  }
+
+  surplus
 }
 
 // Returns the disks with a version of an image whose newest is only on disks that are out. They
@@ -51,10 +75,12 @@ fn stuck_if_woken(ledger: Ledger, out: Set<DiskId>) -> Set<DiskId> {
 }
 
 fn want_of(
+  image: ImageId,
   entry: Entry,
   stations: [Station],
   out: Set<DiskId>,
   stuck: Set<DiskId>,
+  surplus: Set<(DiskId, ImageId)>,
   most_spare: Megabytes,
 ) -> Want {
   claim is_want_of(result, entry, stations, out)
@@ -76,7 +102,8 @@ fn want_of(
   }
 
   in_place = entry.replicas.filter_map((disk, replica) => {
-    if replica.takes_room() and not out.has(disk) { disk } else { none }
+    is_counted = replica.takes_room() and not surplus.has((disk, image))
+    if is_counted and not out.has(disk) { disk } else { none }
   })
 
   :disk_or_copy(needs[0], Copying { megabytes: entry.megabytes, in_place, sources })

@@ -338,3 +338,42 @@ test "the report still judges the plan that such an allowance got at its start" 
   expect report_of(unseen_change(29, 30)).contains("  (all)\nTOO SMALL from day 1 18:00")
   expect report_of(unseen_change(30, 29)).contains("  a\nOVERDRAWN from day 1 18:00")
 }
+
+const cut_at_night = """
+  disk a 1 W spare 50 MB
+  disk b 8 W
+  disk c 9 W
+  image x 30 MB on c
+  image y 20 MB on b
+  17:00 allowance 1 W
+  18:00 spare a 30 MB
+  19:00 allowance 1 W
+  20:00 end
+  """
+
+test "while a line is waiting, a plan counts on only the copies that fit its figure" {
+  expect story_of(cut_at_night).ends_with("""
+    19:00:00  the plan draws 9 W, and keeps a b
+    19:00:00  b wakes
+    19:00:12  a removes y v1
+    19:00:12  a has 30 MB spare
+
+    """)
+  expect report_of(cut_at_night).contains("TOO SMALL from day 1 19:00: 1 W is 8 W short")
+  expect not report_of(cut_at_night).contains("cut short")
+}
+
+test "a warning admits it if other copies would have been better to count on" {
+  expect report_of(cut_at_night.replace("disk b 8 W", "disk b 10 W")).contains("cut short")
+}
+
+test "a copy that a waiting line leaves no room for may go to another disk" {
+  story = story_of(
+    cut_at_night.replace(
+      "19:00 allowance 1 W",
+      "18:00 spare b 30 MB\n18:00 spare a 0 MB\n19:00 allowance 8 W",
+    )
+  )
+  expect story.contains("19:00:00  the plan draws 8 W, and keeps b")
+  expect story.contains("b copies x v1") and story.ends_with("a sleeps\n")
+}
