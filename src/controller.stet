@@ -4,7 +4,7 @@
 // messages and crashes are made good.
 import ./copy_plan { keeps_readable, meeting_the_want_is_enough }
 import ./ledger { Entry, Intent, Ledger, Station }
-import ./messages { Call, DiskId, ImageId, Reply, Version, means_sleep }
+import ./messages { Call, DiskId, ImageId, Megabytes, Reply, Version, means_sleep }
 import ./needs { is_holder, is_only_asleep }
 import ./plan { Plan }
 import ./power { Milliwatts, Wattage, total_draw }
@@ -48,6 +48,9 @@ pub type Controller {
   parked: List<Set<ImageId>>,
   stranded: Set<ImageId> = Set(),  // These are waiting for any disk at all.
   was_reachable: List<Bool>,       // Each disk, when images were last reviewed.
+
+  // The disks that have lost the room for some of the plan's copies, with the smallest of those.
+  short_of_room: Map<DiskId, Megabytes> = Map(),
 }
 
 pub fn Controller.new(allowance: Milliwatts, wattages: [Wattage], ledger: Ledger) -> Controller {
@@ -187,7 +190,8 @@ pub fn Controller.take_call(edit self, call: Call, ledger: Ledger) -> List<Inten
   intents
 }
 
-// If this returns nothing, no more rounds are needed until the controller hears something.
+// If this returns nothing, and no copy is waiting for room, no more rounds are needed until the
+// controller hears something.
 pub fn Controller.round(edit self, ledger: Ledger, now: Duration) -> List<Intent> {
   claim @lets_go_before_sleep(result, ledger)
   claim @follows_plan(result, ledger) and @wakes_all_needed(result, ledger.stations)
@@ -195,6 +199,7 @@ pub fn Controller.round(edit self, ledger: Ledger, now: Duration) -> List<Intent
 
   @dismiss_sources(ledger)
   @unpark_newly_reachable(ledger)
+  @unpark_where_room_has_grown(ledger)
 
   var intents = List<Intent>()
   for image in replace(edit @to_review, Set()) {
@@ -215,6 +220,9 @@ pub fn Controller.round(edit self, ledger: Ledger, now: Duration) -> List<Intent
   @await_answers(intents)
   intents
 }
+
+// No message tells of more room, and the polls have to go on while a disk is waiting to sleep.
+pub fn Controller.is_waiting_for_room(self) -> Bool { not @short_of_room.is_empty() }
 
 // A source may sleep once the night copies of all its images are confirmed.
 fn Controller.dismiss_sources(edit self, ledger: Ledger) {
@@ -237,7 +245,14 @@ fn has_night_copy(entry: Entry, disk: DiskId) -> Bool {
 // Sets aside an image for which nothing can be done just now.
 fn Controller.park(edit self, image: ImageId, ledger: Ledger) {
   entry = ledger.entries[image]
-  if @plan.copies.get(image) is some(host) { _ = @parked[host].add(image) }
+  if @plan.copies.get(image) is some(host) {
+    _ = @parked[host].add(image)
+    if not ledger.has_room(image, host) {
+      edit smallest = @short_of_room.get_or_insert(host, entry.megabytes)
+      smallest = min(smallest, entry.megabytes)
+    }
+  }
+
   if entry.saved > 0 and @is_stranded(image, ledger) {
     _ = @stranded.add(image)
   } else if not is_settled(entry) or @plan.copies.has(image) {
@@ -250,6 +265,14 @@ fn Controller.unpark_newly_reachable(edit self, ledger: Ledger) {
     is_reachable = @is_reachable(disk, ledger)
     if is_reachable and not @was_reachable[disk] { @unpark(disk) }
     @was_reachable[disk] = is_reachable
+  }
+}
+
+fn Controller.unpark_where_room_has_grown(edit self, ledger: Ledger) {
+  for disk, smallest in copy @short_of_room {
+    if smallest > ledger.rooms[disk].free() { continue }
+    _ = @short_of_room.swap_remove(disk)
+    @unpark(disk)
   }
 }
 
@@ -337,6 +360,7 @@ fn Controller.night_copy(self, image: ImageId, ledger: Ledger) -> Intent? {
   to = try @plan.copies.get(image)
   entry = ledger.entries[image]
   if has_night_copy(entry, to) or not @takes_writes(to, ledger) { return none }
+  if not ledger.has_room(image, to) { return none }
   :night_copy(image, try @source(entry, ledger), to)
 }
 

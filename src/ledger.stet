@@ -343,9 +343,17 @@ fn Ledger.night_stamp(self, image: ImageId, to: DiskId) -> Stamp? {
   if same_room.is_night_copy() and same_room > replica.released { return same_room }
 
   // A new copy has to outrank all that went before, and it can't outrank a write that's on its way.
-  has_room = replica.takes_room() or entry.megabytes <= @rooms[to].free()
-  if not has_room or entry.homes.has(to) or replica.sent.version > entry.saved { return none }
+  if not @has_room(image, to) or entry.homes.has(to) or replica.sent.version > entry.saved {
+    return none
+  }
+
   Stamp { version: entry.saved, night: replica.sent.night + 1 }
+}
+
+// Says whether the disk has room for a night copy of the image, or has set it aside already.
+pub fn Ledger.has_room(self, image: ImageId, disk: DiskId) -> Bool {
+  entry = @entries[image]
+  entry.replica(disk).takes_room() or entry.megabytes <= @rooms[disk].free()
 }
 
 // Records that a version is about to go to a disk. Returns false if the disk can't be counted on to

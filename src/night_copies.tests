@@ -377,3 +377,41 @@ test "a copy that a waiting line leaves no room for may go to another disk" {
   expect story.contains("19:00:00  the plan draws 8 W, and keeps b")
   expect story.contains("b copies x v1") and story.ends_with("a sleeps\n")
 }
+
+// The line comes while a is spinning up, before the plan's copy can be sent.
+const room_taken_away = """
+  disk a 5 W spare 30 MB
+  disk b 8 W
+  image y 30 MB on b
+  17:00 allowance 8 W
+  18:00 allowance 5 W
+  18:00 spare a 29 MB
+  20:00 end
+  """
+
+test "a copy whose room is taken before it's sent isn't made, and its home stays awake" {
+  expect story_of(room_taken_away).ends_with("""
+    18:00:00  the plan draws 5 W, and keeps a
+    18:00:00  a has 29 MB spare
+    18:00:00  a wakes
+
+    """)
+  expect report_of(room_taken_away).contains("OVERDRAWN from day 1 18:00")
+
+  // For two hours, nothing is sent but a poll and its answer every ten seconds.
+  expect 1440 <= simulation.run(parse(room_taken_away), Faults {}).network.sent < 1480
+}
+
+test "that copy is made once there's room again" {
+  expect story_of(room_taken_away.replace("20:00", "19:00 spare a 30 MB\n20:00")).ends_with("""
+    19:00:00  a has 30 MB spare
+    19:00:00  a copies y v1
+    19:00:01  b sleeps
+
+    """)
+}
+
+test "a crash is noticed while a copy is waiting for room" {
+  expect story_of(room_taken_away.replace("20:00", "19:00 crash a for 90 min\n20:00"))
+    .contains("a is out")
+}

@@ -228,7 +228,7 @@ fn Simulation.round(edit self) {
 
   intents = @controller.round(@cluster.ledger, @now)
   @perform(intents)
-  if not intents.is_empty() { @schedule_round() }
+  if not intents.is_empty() or @controller.is_waiting_for_room() { @schedule_round() }
 }
 
 fn Simulation.schedule_round(edit self) {
