@@ -2,7 +2,7 @@
 import ./faults { Faults }
 import ./history { Record }
 import ./messages { Call, DiskId, ImageId, Version }
-import ./samples { Crashes, both_kinds, stormy_night }
+import ./samples { Crashes, all_kinds, stormy_night }
 import ./scenario { Node, Scenario, parse }
 import ./simulation
 import ./timeline
@@ -71,7 +71,7 @@ test "a write or a read waits at most a minute, plus three for each disk that's 
   seed: Int,
   crashes: Crashes,
 ) {
-  for scenario in both_kinds(stormy_night(seed), seed) {
+  for scenario in all_kinds(stormy_night(seed), seed) {
     _ = check_waits(scenario, seed, 0)
     _ = check_waits(scenario, seed, crashes)
   }

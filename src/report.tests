@@ -1,5 +1,7 @@
 import ./ledger { Ledger }
-import ./samples { Watts, both_kinds, busy_hour, quiet_hour, rough_faults, with_spare_room }
+import ./samples {
+  Watts, all_kinds, busy_hour, quiet_hour, rough_faults, with_changing_room, with_spare_room,
+}
 import ./simulation { Simulation }
 
 // Tries every set of disks that has a home of each image that has been home.
@@ -59,11 +61,11 @@ test "those runs do have allowances that are too small, both seen and unseen" {
 }
 
 // Gives each image that has been home to each disk in turn, to keep at home or as a night copy.
-fn least_draw_with_copies(scenario: Scenario, ledger: Ledger) -> Int {
+fn least_draw_with_copies(scenario: Scenario, spare: [Int], ledger: Ledger) -> Int {
   count = scenario.disks.size
   var least = Int.max_value()
   for code in 0..count.pow(scenario.images.size) {
-    var kept = Set<Int>(), free = scenario.disks.map(disk => Int(disk.spare))
+    var kept = Set<Int>(), free = copy spare
     for id, image in scenario.images {
       if image.homes.all(home => ledger.entries[id].replica(home).confirmed.version == 0) {
         continue
@@ -86,9 +88,17 @@ fn least_draw_with_copies(scenario: Scenario, ledger: Ledger) -> Int {
 test "with spare room, a plan is the least that any could be, or says that it may not be" (
   seed: Int,
 ) {
-  scenario = with_spare_room(busy_hour(seed, 5), seed)
+  hour = busy_hour(seed, 5)
+  scenario = if each(false, true) {
+    with_changing_room(hour, seed)
+  } else {
+    with_spare_room(hour, seed)
+  }
+
   var run = Simulation.new(scenario, rough_faults(seed))
+  var spare = scenario.disks.map(disk => Int(disk.spare))
   for step in scenario.steps {
+    if step.action is :spare(disk, megabytes) { spare[disk] = megabytes }
     :allowance(allowance) = step.action else continue
     while run.step_before(step.at) {}
     ledger = copy run.cluster.ledger
@@ -98,7 +108,7 @@ test "with spare room, a plan is the least that any could be, or says that it ma
 
     :allowed(plan) =
       run.history.last_where(record => record.fact is :allowed(_))?.fact else panic("it's there")
-    least = least_draw_with_copies(scenario, ledger)
+    least = least_draw_with_copies(scenario, spare, ledger)
     expect least <= plan.draw <= max(allowance, least_draw(scenario, ledger))
     expect plan.may_be_improved == (plan.draw > max(allowance, least))
     expect not plan.may_be_improved or ledger.rooms.any(room => room.taken > 0)
@@ -140,7 +150,7 @@ fn holds_just(run: Simulation, versions: [Int]) -> Bool {
 }
 
 test "every home is called up to date just when it has all that the camera took" (seed: Int) {
-  for scenario in both_kinds(busy_hour(seed, 100), seed) { _ = check_up_to_date(scenario, seed) }
+  for scenario in all_kinds(busy_hour(seed, 100), seed) { _ = check_up_to_date(scenario, seed) }
 }
 
 test "those runs do stop while only an unsaved write is lacking" {

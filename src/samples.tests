@@ -1,7 +1,7 @@
 // Random scenarios and faults, which the tests of several modules share.
 import random
 import ./faults { Faults, Percent }
-import ./scenario { Scenario, parse }
+import ./scenario { Scenario, Step, parse }
 
 pub type Loss = Percent where it <= 50
 pub type Crashes = u16 where it <= 20
@@ -106,9 +106,30 @@ pub fn with_spare_room(take scenario: Scenario, seed: Int) -> Scenario {
   scenario
 }
 
-// Returns the scenario as it is, and with spare room.
-pub fn both_kinds(scenario: Scenario, seed: Int) -> List<Scenario> {
-  [scenario, with_spare_room(scenario, seed)]
+// Gives disks spare room, and changes it among the steps, often just after an allowance. No change
+// comes after the last step.
+pub fn with_changing_room(scenario: Scenario, seed: Int) -> Scenario {
+  var rng = random.stream(seed, 9), steps = List<Step>()
+  for index, step in scenario.steps {
+    steps.push(step)
+    if index == scenario.steps.size - 1 { break }
+    while rng.chance(if step.action is :allowance(_) { 0.5 } else { 0.15 }) {
+      share = rng.float()
+      var room: u32 = 0
+      for image in scenario.images {
+        if rng.chance(share) { room += image.megabytes }
+      }
+
+      steps.push(Step { at: step.at, action: :spare(rng.below(scenario.disks.size), room) })
+    }
+  }
+
+  Scenario { ..with_spare_room(scenario, seed), steps }
+}
+
+// Returns the scenario as it is, with spare room, and with room that changes.
+pub fn all_kinds(scenario: Scenario, seed: Int) -> List<Scenario> {
+  [scenario, with_spare_room(scenario, seed), with_changing_room(scenario, seed)]
 }
 
 // Generated numbers lean toward small ones, which make for calm runs. These are mostly rough.

@@ -1,8 +1,8 @@
 import ./faults { DelayMs, Percent }
 import ./messages { means_sleep }
 import ./samples {
-  Crashes, Loss, Watts, both_kinds, busy_hour, quiet_hour, rough_faults, stormy_night,
-  with_spare_room,
+  Crashes, Loss, Watts, all_kinds, busy_hour, quiet_hour, rough_faults, stormy_night,
+  with_changing_room, with_spare_room,
 }
 import ./scenario { Step, parse }
 import ./traffic { Amount, Diversions, NightCopies }
@@ -140,7 +140,7 @@ test "whatever goes wrong, everything is home and nothing is left over once powe
   max_delay: DelayMs,
   crashes: Crashes,
 ) {
-  scenario = both_kinds(busy_hour(seed, 100), seed)[each(0, 1)]
+  scenario = all_kinds(busy_hour(seed, 100), seed)[each(0..3)]
   simulation = run_and_settle(scenario, Faults { seed, loss, repeats, max_delay, crashes })
   newest = check_history(scenario, simulation.history)
   for disk in simulation.cluster.disks {
@@ -159,7 +159,7 @@ test "whatever goes wrong, the disks that end up awake are the ones in the plan"
   max_delay: DelayMs,
   crashes: Crashes,
 ) {
-  scenario = both_kinds(busy_hour(seed, last_allowance), seed)[each(0, 1)]
+  scenario = all_kinds(busy_hour(seed, last_allowance), seed)[each(0..3)]
   simulation = run_and_settle(scenario, Faults { seed, loss, repeats, max_delay, crashes })
   _ = check_history(scenario, simulation.history)
   expect simulation.controller.plan.allowance == last_allowance * 1000
@@ -193,7 +193,7 @@ fn check_comings_and_goings(take scenario: Scenario, seed: Int) -> Int {
 }
 
 test "however often disks go out and come back, nothing is lost or served outdated" (seed: Int) {
-  for scenario in both_kinds(stormy_night(seed), seed) {
+  for scenario in all_kinds(stormy_night(seed), seed) {
     _ = check_comings_and_goings(scenario, seed)
   }
 }
@@ -248,7 +248,7 @@ test "while disks are out, the rest follow the plan, and what they have can be r
   seed: Int,
   minutes: u8,
 ) {
-  for scenario in both_kinds(stormy_night(seed), seed) {
+  for scenario in all_kinds(stormy_night(seed), seed) {
     _ = check_plan_is_carried_out(scenario, seed, 120 - minutes % 120)
   }
 }
@@ -373,7 +373,7 @@ fn check_orders_to_sleep(scenario: Scenario, seed: Int) -> Int {
 test "whatever goes wrong, no disk sleeps by relying on one that has stopped answering" (
   seed: Int,
 ) {
-  for scenario in both_kinds(busy_hour(seed, 10), seed) + both_kinds(quiet_hour(seed), seed) {
+  for scenario in all_kinds(busy_hour(seed, 10), seed) + all_kinds(quiet_hour(seed), seed) {
     _ = check_orders_to_sleep(scenario, seed)
   }
 }
@@ -556,4 +556,77 @@ test "those runs do make night copies, remove them and make more" {
   for seed in 0..80 { rows.append(check_night_copies(seed, 1h)) }
   expect rows.count(row => row.made.megabytes > row.most_held > row.still_held.megabytes) >= 10
   expect rows.any(row => row.still_held.versions > 1)
+}
+
+// How often a run's lines met the night copies.
+data Clashes { lines_held: Int = 0, plans_meanwhile: Int = 0, copies_held: Int = 0 }
+
+// Follows the scenario's lines and the history, and judges the platters and each new plan by those.
+fn check_changing_room(scenario: Scenario, seed: Int, edit clashes: Clashes) {
+  var simulation = Simulation.new(scenario, rough_faults(seed))
+  var given = scenario.disks.map(disk => disk.spare), told = copy given
+  loop {
+    seen = simulation.history.size
+    next = simulation.agenda.peek()?.event
+    was_waiting = simulation.controller.is_waiting_for_room()
+    if not simulation.step_before(scenario.end) { break }
+    ledger = simulation.cluster.ledger
+    if simulation.controller.is_waiting_for_room() and not was_waiting { clashes.copies_held += 1 }
+    if next is some(:act(:spare(disk, megabytes))) {
+      given[disk] = megabytes
+      facts = simulation.history[seen..].map(record => record.fact)
+      if ledger.rooms[disk].taken <= megabytes {
+        expect facts == [:spare(disk, megabytes)]
+      } else {
+        expect facts.is_empty()
+        clashes.lines_held += 1
+      }
+    }
+
+    for record in simulation.history[seen..] {
+      if record.fact is :spare(disk, megabytes) { told[disk] = megabytes }
+    }
+
+    if simulation.history[seen..].any(record => record.fact is :planned(_)) {
+      var left = given.map(megabytes => Int(megabytes))
+      for image, disk in simulation.controller.plan.copies {
+        left[disk] -= scenario.images[image].megabytes
+      }
+
+      expect left.all(megabytes => megabytes >= 0)
+      if told != given { clashes.plans_meanwhile += 1 }
+    }
+
+    for disk in simulation.cluster.disks {
+      var used = 0
+      for id, image in scenario.images {
+        if disk.on_platters(id).is_night_copy() or disk.cached(id).is_night_copy() {
+          used += image.megabytes
+        }
+      }
+
+      expect used <= told[disk.id]
+
+      // A line waits no longer than it has to.
+      expect told[disk.id] == given[disk.id] or ledger.rooms[disk.id].taken > given[disk.id]
+    }
+  }
+}
+
+test "however room changes, the copies fit what the timeline says, and each plan fits the lines" (
+  seed: Int,
+) {
+  var clashes = Clashes {}
+  for scenario in [busy_hour(seed, 10), stormy_night(seed)] {
+    check_changing_room(with_changing_room(scenario, seed), seed, edit clashes)
+  }
+}
+
+test "those runs do have lines that wait, plans made meanwhile and copies that lose their room" {
+  var clashes = Clashes {}
+  for seed in 0..200 {
+    check_changing_room(with_changing_room(busy_hour(seed, 10), seed), seed, edit clashes)
+  }
+
+  expect clashes.lines_held >= 20 and clashes.plans_meanwhile >= 20 and clashes.copies_held >= 5
 }
