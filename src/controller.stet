@@ -41,7 +41,7 @@ pub type Controller {
   // These don't.
   contacts: List<Contact>,
   rounds_since_poll: Int = 0,
-  uncopied: List<ImageId>,  // The plan's night copies of these haven't been confirmed yet.
+  uncopied: Set<ImageId>,  // The plan's night copies of these haven't been confirmed yet.
   to_review: Set<ImageId>,
 
   // For each disk, the images whose work is held up, and might go on if the disk's state changes.
@@ -143,7 +143,7 @@ pub fn Controller.restart(edit self, ledger: Ledger) {
 fn Controller.resume(wattages: [Wattage], take adopted: Plan, ledger: Ledger) -> Controller {
   Controller {
     wattages,
-    uncopied: adopted.copies.keys(),
+    uncopied: Set.of(adopted.copies.keys()),
     plan: adopted,
     contacts: List.filled(wattages.size, Contact {}),
     to_review: Set.of(List.filled_by(ledger.entries.size, image => ImageId(image))),
@@ -226,7 +226,15 @@ pub fn Controller.is_waiting_for_room(self) -> Bool { not @short_of_room.is_empt
 
 // A source may sleep once the night copies of all its images are confirmed.
 fn Controller.dismiss_sources(edit self, ledger: Ledger) {
-  @uncopied.retain(image => not has_night_copy(ledger.entries[image], @plan.copies[image]))
+  // Copies may wait all night for room, so they're gone over only when one has just been confirmed.
+  waiting = @uncopied.size
+  for image in @to_review {
+    if @uncopied.has(image) and has_night_copy(ledger.entries[image], @plan.copies[image]) {
+      _ = @uncopied.swap_remove(image)
+    }
+  }
+
+  if @uncopied.size == waiting { return }
   var is_waiting = List.filled(@plan.roles.size, false)
   for image in @uncopied {
     entry = ledger.entries[image]

@@ -42,3 +42,11 @@ expect_all_well outage
 awk '$1 == "disk" { print $0, "spare 150000 MB"; next }
   / on / { sub(/ on .*/, " on d" NR % 99) } { print }' scenario > copies
 expect_all_well copies --loss 15
+
+# Every disk loses its room each night while it's full of copies, and gets it back the next midnight.
+awk '$0 == "0:00 allowance 350 W" { for (d = 0; started && d < 99; d++) print "0:00 spare d" d, "150000 MB" }
+  { print }
+  $0 == "0:00 allowance 350 W" { started = 1; for (d = 0; d < 99; d++) print "0:00 spare d" d, "0 MB" }
+' copies > cuts
+expect_all_well cuts --loss 15
+[ "$(grep -c '^d[0-9]*  *0 MB ' out)" = 99 ] || { echo "expected no room left: $(cat out)"; exit 1; }

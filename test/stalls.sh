@@ -22,6 +22,13 @@ expect_in_time() {
     '17:55 crash col for 10085 min' '18:00 allowance 10 W' 'day 9' '06:00 end'
 } | expect_in_time 'the last image' '168:00:2'
 
+# The room for 100,000 night copies is taken away while their disk is spinning up.
+{
+  printf '%s\n' 'disk ridge 5 W spare 100000 MB' 'disk summit 20 W'
+  repeat 100000 'image i%d 1 MB on summit'
+  printf '%s\n' '17:00 allowance 20 W' '18:00 allowance 5 W' '18:00 spare ridge 0 MB' 'day 9' '06:00 end'
+} | expect_in_time 'no room' 'OVERDRAWN from day 1 18:00'
+
 # Each node crashes in turn while 10,000 images are diverted, and then the power falls or recovers.
 for node in ridge col summit controller; do
   for watts in 2 26; do
