@@ -29,10 +29,16 @@ is 0 with a report, whatever it says, 2 for bad input, and 3 if the report could
     22:01 read comet
     day 2                             # The times have to be in order.
     06:00 allowance 14 W
+    06:30 spare ridge 200 MB          # Replaces its spare room, with 0 MB or more.
     07:00 end
 
 Each name is one word, and is declared before it's used. Sizes take no time to move: a write or a night
 copy takes 200 ms, however large the image is and however many there are at once.
+
+A `spare` line makes no new plan, but later plans go by it. Lines with the same time are taken in order,
+so put it before an allowance that should use it. If the disk's night copies take more than the new
+figure, the line takes effect only once enough of them have been removed, and `--timeline` shows when.
+NOTES.md has the details.
 
 ## How it works
 - **The plan** (src/plan.stet) keeps awake a cheap set of disks that includes a home of every stored
@@ -65,7 +71,10 @@ and src/disk.stet).
 - A disk removes a version only when every home of the image has it, or a newer one, on its platters.
 - Once the camera is told that a version is saved, it or a newer one is always on a disk that's awake
   and hasn't been told to sleep.
-- The night copies on a disk, even counting those in its cache, never take more than its spare room.
+- The night copies on a disk, even counting those in its cache, never take more than its spare room,
+  however that changes. A new figure is put in force just when the room set aside for copies fits it, and
+  no more is set aside beyond it meanwhile. Setting it changes no plan and sends no message. That each
+  `spare` line gets to its disk, and that one that waits is tried again, is only tested.
 - A night copy is stamped higher than every order to remove that image that's still on its way to its
   disk, and an order removes nothing that's stamped higher. So a late one never removes a later copy.
 
@@ -112,7 +121,8 @@ The claims are about calls that return. They don't rule out a panic or an overfl
 
 ## What's only tested
 Most of these use random scenarios with up to five disks, under loss, repeats, delays and crashes of
-every node. Those on the data, the waits and the orders are run both with spare room and without.
+every node. Those on the data, the waits and the orders are run without spare room, with it, and with
+room that changes.
 - That things get done: writes are saved, reads are answered, disks do sleep, extra disks do wake,
   and data goes home and is cleared.
 - That a write or a read waits at most a minute, plus three for each disk that's down, while the
@@ -127,6 +137,9 @@ every node. Those on the data, the waits and the orders are run both with spare 
   could, against trying every set of a few disks. With many disks the search may be cut short, and
   the warning then says so. Which disks get spare power is tested on four disks.
 - The same with night copies, against trying every placement of up to eight images on six disks.
+- That each plan's copies fit the last `spare` line before it, even one that's waiting, and that the
+  copies on a disk fit what the timeline last said. That a copy whose room was taken is made once it's
+  back, and the "spare" column, are tested on fixed runs.
 - That a home sleeps only once its images' night copies are on the platters. That a copy's disk is the
   first stand-in is tested on a fixed run.
 - That a disk is woken in place of another only if the plan then draws less, on four disks and on 60.
