@@ -224,6 +224,7 @@ pub fn Ledger.perform(edit self, intent: Intent) -> Message? {
 pub fn Ledger.hear(edit self, disk: DiskId, reply: Reply) -> Message? {
   proved require @could_hear(disk, reply)
   claim @follows(old self) and @has_same_spare(old self)
+  claim every id, room in @rooms { room.taken <= (old @rooms)[id].taken }
   claim every id, station in @stations { station.order == (old @stations)[id].order }
   claim every id, station in @stations {
     station.obeyed == (old @stations)[id].obeyed
