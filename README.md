@@ -66,38 +66,41 @@ and src/disk.stet).
 - A disk is told to sleep only when each version on it, even in its cache, is on the platters of an
   awake disk that the controller is keeping awake, or a newer version is.
 - A disk is asked for an image only after it has finished waking, and serves nothing older than what
-  had been saved when it was asked. It ignores requests from before it slept. The controller passes
+  had been saved when it was asked. It ignores reads from before it slept. The controller passes
   on an answer only if it's the newest saved version at that moment.
 - A disk removes a version only when every home of the image has it, or a newer one, on its platters.
 - Once the camera is told that a version is saved, it or a newer one is always on a disk that's awake
   and hasn't been told to sleep.
-- The night copies on a disk, even counting those in its cache, never take more than its spare room,
-  however that changes. A new figure is put in force just when the room set aside for copies fits it, and
-  no more is set aside beyond it meanwhile. Setting it changes no plan and sends no message. That each
-  `spare` line gets to its disk, and that one that waits is tried again, is only tested.
-- A night copy is stamped higher than every order to remove that image that's still on its way to its
-  disk, and an order removes nothing that's stamped higher. So a late one never removes a later copy.
+- The night copies on a disk, even counting those in its cache, never take more than the spare room
+  that's in force. That's still the old figure while a `spare` line is waiting.
+- A `spare` line waits only if more room than its figure is set aside for copies, which counts those that
+  were asked for and never arrived. Meanwhile, no more is set aside. The line changes no plan and sends no
+  message. That each line gets to its disk, and that one that waits takes effect later, is only tested.
+- A late order to remove an image never removes a night copy that was sent after that order.
 
 These take it that the ledger and the platters survive crashes, so to them a crash of the controller
 is just lost messages. A disk that has crashed still counts as awake: it has its data, but can't
 serve it until it restarts. A version's number stands for its pixels. An order to sleep is judged
 when it's first given, and is then repeated until the disk obeys.
 
-**The orders to sleep and wake** (src/controller.stet and src/simulation.stet).
-- No disk gets a new order to sleep by relying on one that hasn't answered the roll call, or that's
-  taken to have crashed, or is out. A new plan or a restart begins with no disk trusted, and only a
-  disk's own answer, at most ten seconds old, changes that. That the controller notices a crash is only
-  tested.
+**The orders to sleep and wake** (src/controller.stet and src/simulation.stet). A plan keeps the disks
+that it *needs*, whatever the allowance, and *extra* ones if there's power to spare.
+- No disk gets a new order to sleep by relying on one that's out, or that's taken to have crashed. After
+  a new plan or a restart of the controller, no disk is relied on until an answer comes from it that's at
+  most ten seconds old. That the controller notices a crash is only tested.
 - A disk that the plan keeps gets no new order to sleep, and one that it counts as out gets no new order
-  at all. By the end of each of the controller's rounds, every disk that the plan needs, or is still to
-  copy from, is awake or has been told to wake. Which disks it copies from, and that they then sleep, is
-  only tested.
+  at all.
+- A disk that the plan needs, or is still to copy from, is told to wake as soon as the controller acts on
+  the plan. Which disks it copies from is only tested.
 - Any other disk is told to wake only if the draw then fits the allowance. That counts every disk as
   awake unless it's asleep, has said so, and hasn't been told to wake since.
 
-**The plan** (src/plan.stet, src/copy_plan.stet, src/needs.stet and src/cover.stet).
-- Its draw is what its disks draw, awake or asleep. A disk that's out counts as awake, unless it has
-  said that it's asleep and hasn't been told to wake since.
+**The plan** (src/plan.stet, src/copy_plan.stet, src/needs.stet and src/cover.stet). These rules are
+about the plan as it's made. That it's carried out isn't proved: a disk that should sleep may stay awake,
+and the disks then draw more than the plan says.
+- Its draw counts the disks that it keeps as awake, and the rest as asleep, even one that's woken to be
+  copied from. But a disk that's out counts as awake, unless it has said that it's asleep and hasn't been
+  told to wake since.
 - It keeps no disk that's out, and at least one other, if there is one.
 - With no disk out, it keeps a home of every image that a home had confirmed when the plan was made, or
   else a disk for its night copy.
@@ -111,11 +114,13 @@ when it's first given, and is then repeated until the disk obeys.
   so is that a new one is made, for the right disks, whenever one goes out or comes back.
 
 **The report** (src/report.stet and src/energy.stet).
-- It has a TOO SMALL line for every allowance in the run's history that's below its plan's draw, even
-  if the controller never saw it. The all-clear is chosen only if there is no such allowance, and none
-  whose "over for" is more than five minutes.
-- That the history has each of the scenario's allowances, the figures in those lines, which allowances
-  are called OVERDRAWN, and that the all-clear isn't printed anyway, are only tested.
+- It has a TOO SMALL line for every allowance that's below its plan's draw, even if the controller never
+  saw it. That's the plan that it gets at its start with no disk out, which may not be the one carried out.
+- The all-clear, "No allowance was too small for its plan", is chosen only if there is no such allowance,
+  and none whose "over for" is more than five minutes. Each `allowance` line has its own five minutes, so
+  a long overdraft that's spread over many of them can still get the all-clear.
+- The rest is only tested: that each of the scenario's allowances reaches the report with the right plan,
+  the figures, which allowances are called OVERDRAWN, and that the all-clear is printed only when chosen.
 
 The claims are about calls that return. They don't rule out a panic or an overflow.
 
