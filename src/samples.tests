@@ -132,6 +132,11 @@ pub fn all_kinds(scenario: Scenario, seed: Int) -> List<Scenario> {
   [scenario, with_spare_room(scenario, seed), with_changing_room(scenario, seed)]
 }
 
+// The command's default options, with and without `--loss 0 --repeats 0`.
+pub fn usual_faults(is_lossy: Bool) -> Faults {
+  if is_lossy { Faults { loss: 5, repeats: 2, max_delay: 50 } } else { Faults { max_delay: 50 } }
+}
+
 // Generated numbers lean toward small ones, which make for calm runs. These are mostly rough.
 pub fn rough_faults(seed: Int) -> Faults {
   var rng = random.stream(seed, 7)
