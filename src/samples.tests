@@ -93,6 +93,33 @@ pub fn stormy_night(seed: Int) -> Scenario {
   parse("{text}2:30 end")
 }
 
+// Hours in which a disk crashes while it may be standing in, the homes catch up without it, and it
+// comes back to a low allowance while another disk is down.
+pub fn comebacks(seed: Int) -> Scenario {
+  var rng = random.new(seed), text = ""
+  watts = List.filled_by(3 + rng.below(2), _ => 1 + rng.below(9))
+  disks = List.filled_by(watts.size, number => "d{number}")
+  for id, disk in disks { text.add("disk {disk} {watts[id]} W\n") }
+  for image in 0..3 {
+    text.add("image i{image} 1 MB on {rng.sample(disks, 1 + min(rng.below(4), 1)).join(" ")}\n")
+  }
+
+  for hour in 0..6 {
+    crashing = rng.sample(disks, 2)
+    text.add("{hour}:00 allowance {rng.below(watts.sum())} W\n")
+    for image in 0..3 {
+      if rng.chance(0.7) { text.add("{hour}:01 write i{image}\n") }
+    }
+
+    text.add("{hour}:02 crash {crashing[0]} for {5 + rng.below(5)} min\n")
+    text.add("{hour}:02 allowance {watts.sum()} W\n")
+    text.add("{hour}:05 crash {crashing[1]} for {1 + rng.below(20)} min\n")
+    text.add("{hour}:05 allowance {rng.below(watts.sum())} W\n")
+  }
+
+  parse("{text}6:00 end")
+}
+
 // Gives most disks just enough spare room for some of the images.
 pub fn with_spare_room(take scenario: Scenario, seed: Int) -> Scenario {
   var rng = random.stream(seed, 8)

@@ -1,7 +1,7 @@
 import ./faults { DelayMs, Percent }
 import ./messages { means_sleep }
 import ./samples {
-  Crashes, Loss, Watts, all_kinds, busy_hour, quiet_hour, rough_faults, stormy_night,
+  Crashes, Loss, Watts, all_kinds, busy_hour, comebacks, quiet_hour, rough_faults, stormy_night,
   with_changing_room, with_spare_room,
 }
 import ./scenario { Step, parse }
@@ -260,6 +260,47 @@ test "those runs do end with disks that are out" {
   }
 
   expect out >= 50
+}
+
+// Looks at the disks whenever nothing has happened for five minutes, under whichever plan is the
+// latest. Returns how often that was made for a disk that came back while another was out.
+fn check_disks_follow_every_plan(scenario: Scenario, faults: Faults) -> Int {
+  var simulation = Simulation.new(scenario, faults), after_comeback = 0
+  for minute in 1..=scenario.end / 1m {
+    while simulation.step_before(1m * minute) {}
+    last = simulation.history.last() else panic("a run starts with an allowance")
+    if 1m * minute - last.at < 5m or simulation.is_down(:controller) { continue }
+
+    // A disk does stay awake for a copy whose room a line has taken.
+    if simulation.controller.is_waiting_for_room() { continue }
+    for disk in simulation.cluster.disks {
+      if simulation.is_down(:disk(disk.id)) { continue }
+      expect disk.is_asleep() or simulation.controller.plan.keeps(disk.id)
+    }
+
+    cause = simulation.history.last_where(record => record.fact is :allowed(_) | :out(_) | :back(_))
+    if cause?.fact is some(:back(_)) and not simulation.cluster.ledger.disks_out().is_empty() {
+      after_comeback += 1
+    }
+  }
+
+  after_comeback
+}
+
+test "a disk that the latest plan puts to sleep does sleep, whatever led to that plan" (seed: Int) {
+  for scenario in all_kinds(comebacks(seed), seed) + all_kinds(stormy_night(seed), seed) {
+    faults = Faults { seed, loss: 5, repeats: 10, max_delay: 50, crashes: u16(seed.floor_mod(4)) }
+    _ = check_disks_follow_every_plan(scenario, faults)
+  }
+}
+
+test "so it does in runs where disks do come back while others are out" {
+  var looks = 0
+  for seed in 0..40 {
+    looks += check_disks_follow_every_plan(with_spare_room(comebacks(seed), seed), Faults {})
+  }
+
+  expect looks >= 100
 }
 
 test "if every message is lost, nothing sleeps on a guess" {
