@@ -33,6 +33,7 @@
    and whatever messages are lost, late or repeated.
 10. A late message from one night never removes the next night's copy.
 11. Night copies change nothing in the output of a scenario with no spare room.
+12. A disk that the latest plan puts to sleep does sleep, but for the exceptions that these notes give.
 
 ## Other rules that a user would notice
 - The battery gives way to an allowance that's too small. The disks that keep every image readable stay
@@ -76,7 +77,8 @@
 - A write is saved once one disk confirms it. If no awake disk is free to stand in, the homes that
   are awake hold it for the others. A version that's replaced first counts as saved with the newer one.
 - A diverted copy is removed once all of the image's homes have it, and one of them is staying awake.
-  If the stand-in is asleep by then, that waits until it wakes.
+  If the stand-in is asleep by then, that waits until it wakes. A disk that the plan keeps in place of a
+  home keeps its copy.
 - A saved version counts as diverted from a home that lacks it, if a try at writing it passed the home
   over, or if the home is asleep, spinning up or crashed while it's still the newest. An image counts as
   returned when the home catches up with all that was diverted, even by getting a newer write.

@@ -390,6 +390,12 @@ fn Controller.releases(self, image: ImageId, ledger: Ledger) -> List<Intent> {
   entry = ledger.entries[image]
   entry.replicas.filter_map((disk, replica) => {
     if replica.takes_room() and not entry.homes.any(home => @plan.keeps(home)) { return none }
+
+    // The plan may keep this disk in place of a home, and it would never take the version back.
+    if @plan.keeps(disk) and not entry.homes.any(home => @will_be_awake(home, ledger)) {
+      return none
+    }
+
     is_due = replica.removed < replica.sent and ledger.may_release(image, disk)
     if is_due and @is_reachable(disk, ledger) { Intent.release(image, disk) } else { none }
   })
