@@ -984,3 +984,210 @@ test "a spare line needs a known disk and a figure in range" with scenarios {
       == refusal("line 4: expected a size in MB from 0 to 1,000,000,000, not 1000000001")
   })
 }
+
+test "an overdraft that runs through several allowances gets one line" with scenarios {
+  input = """
+    disk ridge 5 W
+    disk col 20 W
+    image m31 100 MB on ridge col
+    17:00 allowance 25 W
+    17:59 crash col for 600 min
+    18:00 allowance 5 W
+    18:05 allowance 7 W
+    18:10 allowance 13 W
+    18:15 end
+    """
+  expected = """
+    ENERGY, day 1 17:00 to day 1 18:15
+    disk   awake for      used
+    ridge    1:15:00   6.25 Wh
+    col      1:15:00  25.00 Wh
+    Used 31.25 Wh, against 31.25 Wh if no disk had slept.
+
+    ALLOWANCES
+    from         allowance  plan      used  over for  disks kept awake
+    day 1 17:00       25 W  25 W  25.00 Wh         -  (all)
+    day 1 18:00        5 W   5 W   2.08 Wh   0:05:00  ridge
+    day 1 18:05        7 W   5 W   2.08 Wh   0:05:00  ridge
+    day 1 18:10       13 W   5 W   2.08 Wh   0:05:00  ridge
+    OVERDRAWN from day 1 18:00: 3 allowances in a row were each enough for a plan, but the disks drew more for 0:15:00. 4.17 Wh was drawn beyond them.
+
+    DIVERTED DATA, in versions
+    disk   diverted from it  returned to it  still owed  held for others  still held
+    ridge                 -               -           -                -           -
+    col                   -               -           -                -           -
+    Every home is up to date, and no diverted copy is left.
+
+    SERVICE
+    Writes saved: 0 of 0
+    Reads answered: 0 of 0
+    Messages: 919 sent, 0 lost, 0 repeated
+    Crashes: 1
+    """
+  check_report(input, expected)
+}
+
+test "two stretches of exactly five minutes get no warning" with scenarios {
+  input = """
+    disk ridge 5 W
+    disk col 20 W
+    image m31 100 MB on ridge col
+    17:00 allowance 25 W
+    17:59 crash col for 600 min
+    18:00 allowance 5 W
+    18:03 allowance 7 W
+    18:05 allowance 25 W
+    18:06 allowance 5 W
+    18:09 allowance 7 W
+    18:11 end
+    """
+  expected = """
+    ENERGY, day 1 17:00 to day 1 18:11
+    disk   awake for      used
+    ridge    1:11:00   5.92 Wh
+    col      1:11:00  23.67 Wh
+    Used 29.58 Wh, against 29.58 Wh if no disk had slept.
+
+    ALLOWANCES
+    from         allowance  plan      used  over for  disks kept awake
+    day 1 17:00       25 W  25 W  25.00 Wh         -  (all)
+    day 1 18:00        5 W   5 W   1.25 Wh   0:03:00  ridge
+    day 1 18:03        7 W   5 W   0.83 Wh   0:02:00  ridge
+    day 1 18:05       25 W  25 W   0.42 Wh         -  (all)
+    day 1 18:06        5 W   5 W   1.25 Wh   0:03:00  ridge
+    day 1 18:09        7 W   5 W   0.83 Wh   0:02:00  ridge
+    No allowance was too small for its plan.
+
+    DIVERTED DATA, in versions
+    disk   diverted from it  returned to it  still owed  held for others  still held
+    ridge                 -               -           -                -           -
+    col                   -               -           -                -           -
+    Every home is up to date, and no diverted copy is left.
+
+    SERVICE
+    Writes saved: 0 of 0
+    Reads answered: 0 of 0
+    Messages: 689 sent, 0 lost, 0 repeated
+    Crashes: 1
+    """
+  check_report(input, expected)
+}
+
+test "an allowance with a line of its own ends a stretch, and is part of none" with scenarios {
+  input = """
+    disk ridge 5 W
+    disk col 20 W
+    image m31 100 MB on ridge col
+    17:00 allowance 25 W
+    17:59 crash col for 600 min
+    18:00 allowance 5 W
+    18:03 allowance 7 W
+    18:06 allowance 4 W
+    18:07 allowance 5 W
+    18:10 allowance 13 W
+    18:20 allowance 7 W
+    18:24 allowance 5 W
+    18:28 end
+    """
+  expected = """
+    ENERGY, day 1 17:00 to day 1 18:28
+    disk   awake for      used
+    ridge    1:28:00   7.33 Wh
+    col      1:28:00  29.33 Wh
+    Used 36.67 Wh, against 36.67 Wh if no disk had slept.
+
+    ALLOWANCES
+    from         allowance  plan      used  over for  disks kept awake
+    day 1 17:00       25 W  25 W  25.00 Wh         -  (all)
+    day 1 18:00        5 W   5 W   1.25 Wh   0:03:00  ridge
+    day 1 18:03        7 W   5 W   1.25 Wh   0:03:00  ridge
+    day 1 18:06        4 W   5 W   0.42 Wh   0:01:00  ridge
+    day 1 18:07        5 W   5 W   1.25 Wh   0:03:00  ridge
+    day 1 18:10       13 W   5 W   4.17 Wh   0:10:00  ridge
+    day 1 18:20        7 W   5 W   1.67 Wh   0:04:00  ridge
+    day 1 18:24        5 W   5 W   1.67 Wh   0:04:00  ridge
+    OVERDRAWN from day 1 18:00: 2 allowances in a row were each enough for a plan, but the disks drew more for 0:06:00. 1.90 Wh was drawn beyond them.
+    TOO SMALL from day 1 18:06: 4 W is 1 W short of the plan. 0.35 Wh was drawn beyond it.
+    OVERDRAWN from day 1 18:10: 13 W was enough for a plan, but the disks drew more for 0:10:00. 2.00 Wh was drawn beyond it.
+    OVERDRAWN from day 1 18:20: 2 allowances in a row were each enough for a plan, but the disks drew more for 0:08:00. 2.53 Wh was drawn beyond them.
+
+    DIVERTED DATA, in versions
+    disk   diverted from it  returned to it  still owed  held for others  still held
+    ridge                 -               -           -                -           -
+    col                   -               -           -                -           -
+    Every home is up to date, and no diverted copy is left.
+
+    SERVICE
+    Writes saved: 0 of 0
+    Reads answered: 0 of 0
+    Messages: 1,719 sent, 0 lost, 0 repeated
+    Crashes: 1
+    """
+  check_report(input, expected)
+}
+
+test "a stretch ends when the disks get under the allowance" with scenarios {
+  input = """
+    disk ridge 5 W
+    disk col 20 W
+    image m31 100 MB on ridge col
+    17:00 allowance 25 W
+    17:59 crash col for 7 min
+    18:00 allowance 5 W
+    18:04 allowance 5 W
+    19:00 allowance 5 W
+    20:00 end
+    """
+  expected = """
+    ENERGY, day 1 17:00 to day 1 20:00
+    disk   awake for      used
+    ridge    3:00:00  15.00 Wh
+    col      1:06:01  22.00 Wh
+    Used 37.00 Wh, against 75.00 Wh if no disk had slept.
+
+    ALLOWANCES
+    from         allowance  plan      used  over for  disks kept awake
+    day 1 17:00       25 W  25 W  25.00 Wh         -  (all)
+    day 1 18:00        5 W   5 W   1.67 Wh   0:04:00  ridge
+    day 1 18:04        5 W   5 W   5.33 Wh   0:02:01  ridge
+    day 1 19:00        5 W   5 W   5.00 Wh         -  ridge
+    OVERDRAWN from day 1 18:00: 2 allowances in a row were each enough for a plan, but the disks drew more for 0:06:01. 2.00 Wh was drawn beyond them.
+
+    DIVERTED DATA, in versions
+    disk   diverted from it  returned to it  still owed  held for others  still held
+    ridge                 -               -           -                -           -
+    col                   -               -           -                -           -
+    Every home is up to date, and no diverted copy is left.
+
+    SERVICE
+    Writes saved: 0 of 0
+    Reads answered: 0 of 0
+    Messages: 384 sent, 0 lost, 0 repeated
+    Crashes: 1
+    """
+  check_report(input, expected)
+}
+
+test "an evening's overdraft is reported, though each allowance lasts five minutes" with scenarios {
+  var input = """
+    disk ridge 5 W
+    disk col 20 W
+    image m31 100 MB on ridge col
+    17:00 allowance 25 W
+    17:59 crash col for 600 min
+
+    """
+  for minute in 0..300 by 5 {
+    input.add("{18 + minute / 60}:{(minute % 60).zero_pad(2)} allowance 5 W\n")
+  }
+
+  options = each("", "--loss 0 --repeats 0")
+  with_tool(() => {
+    expect run_command("- {options}", input: "{input}23:00 end").stdout.contains("""
+      0:05:00  ridge
+      OVERDRAWN from day 1 18:00: 60 allowances in a row were each enough for a plan, but the disks drew more for 5:00:00. 100.00 Wh was drawn beyond them.
+
+      DIVERTED DATA
+      """)
+  })
+}
