@@ -1,6 +1,7 @@
 import ./ledger { Ledger }
 import ./samples {
-  Watts, all_kinds, busy_hour, quiet_hour, rough_faults, with_changing_room, with_spare_room,
+  Watts, all_kinds, busy_hour, monitored_hour, quiet_hour, rough_faults, with_changing_room,
+  with_spare_room,
 }
 import ./simulation { Simulation }
 
@@ -159,43 +160,97 @@ test "those runs do stop while only an unsaved write is lacking" {
   expect found >= 10
 }
 
-// Meters the disks themselves. Returns how many allowances were overdrawn though their plans
-// fitted.
-fn check_overdrafts(seed: Int) -> Int {
-  scenario = quiet_hour(seed, night_watts: 20)
+// A time in which neither the disks' draw nor the allowance changed.
+data Reading { allowance_from: Duration, time: Duration, excess: Int }
+
+// Meters the disks themselves, and takes the allowances from the scenario.
+fn meter(scenario: Scenario, edit run: Simulation) -> List<Reading> {
   allowances = scenario.steps.filter(step => step.action is :allowance(_))
-  var run = Simulation.new(scenario, rough_faults(seed)), overdrawn = List<Duration>()
+  var readings = List<Reading>()
   for at, step in allowances {
     :allowance(allowance) = step.action else panic("these are allowances")
     end = allowances.get(at + 1)?.at else scenario.end
-    var time_over = 0s, now = step.at
+    var now = step.at
     while now < end {
       draw = total_draw(scenario.wattages(), disk => not run.cluster.disks[disk].is_asleep())
       next = if run.step_before(end) { run.now } else { end }
-      if draw > allowance { time_over += next - now }
+      if next > now {
+        readings.push(Reading {
+          allowance_from: step.at,
+          time: next - now,
+          excess: draw - allowance,
+        })
+      }
+
       now = next
     }
-
-    if time_over > 5m { overdrawn.push(step.at) }
   }
 
+  readings
+}
+
+fn time_over(readings: [Reading]) -> Duration {
+  1ms * readings.sum(reading => if reading.excess > 0 { reading.time.ms() } else { 0 })
+}
+
+// Returns the OVERDRAWN lines.
+fn check_overdrafts(scenario: Scenario, seed: Int) -> List<Text> {
+  var run = Simulation.new(scenario, rough_faults(seed))
+  readings = meter(scenario, edit run)
   report = text(scenario, run.history, run.network)
-  expect overdrawn.is_empty() or not report.contains("No allowance was too small")
-  for step in allowances {
-    from = "from {clock(step.at)}:"
-    has_other = report.contains("TOO SMALL {from}") or report.contains("MISSED {from}")
-    expect report.contains("OVERDRAWN {from}") == (overdrawn.has(step.at) and not has_other)
+  for unbroken in readings.split_where(reading => reading.excess <= 0) {
+    expect time_over(unbroken) <= 5m or not report.contains("No allowance was too small")
   }
 
-  report.count("OVERDRAWN")
+  // Each line that's expected, by its time and the words that it ends with.
+  var expected = List<(Duration, Text)>(), has_own_line = Set<Duration>()
+  for own in readings.chunks_by(reading => reading.allowance_from) {
+    from = own[0].allowance_from
+    expect time_over(own) <= 5m or not report.contains("No allowance was too small")
+    if ["TOO SMALL", "MISSED"].any(kind => report.contains("{kind} from {clock(from)}:")) {
+      _ = has_own_line.add(from)
+    } else if time_over(own) > 5m {
+      _ = has_own_line.add(from)
+      expected.push((from, " was drawn beyond it."))
+    }
+  }
+
+  stretches = readings.split_where(one => one.excess <= 0 or has_own_line.has(one.allowance_from))
+  for stretch in stretches {
+    if time_over(stretch) <= 5m { continue }
+    count = Set.of(stretch.map(reading => reading.allowance_from)).size
+    used = stretch.sum(reading => i128(reading.excess) * reading.time.ms())
+    expected.push(
+      (
+        stretch[0].allowance_from,
+        ": {count} allowances in a row were each enough for a plan, but the disks drew more for "
+          + "{span(time_over(stretch))}. {watt_hours(used)} was drawn beyond them.",
+      )
+    )
+  }
+
+  lines = report.lines().filter(line => line.starts_with("OVERDRAWN"))
+  expect lines.size == expected.size
+  for at, (from, ending) in expected.sorted() {
+    expect lines[at].starts_with("OVERDRAWN from {clock(from)}:") and lines[at].ends_with(ending)
+  }
+
+  lines.map(line => "{line}")
 }
 
-test "an allowance that the disks were over for five minutes always gets a warning" (seed: Int) {
-  _ = check_overdrafts(seed)
+test "five minutes over one allowance, or unbroken over several, always get a warning" (seed: Int) {
+  _ = check_overdrafts(quiet_hour(seed, night_watts: 20), seed)
+  _ = check_overdrafts(monitored_hour(seed), seed)
 }
 
-test "those runs do have allowances that are overdrawn" {
-  var found = 0
-  for seed in 0..40 { found += check_overdrafts(seed) }
-  expect found >= 5
+test "those runs do have allowances that are overdrawn, alone and in a row" {
+  var alone = 0, in_a_row = 0
+  for seed in 0..40 {
+    alone += check_overdrafts(quiet_hour(seed, night_watts: 20), seed)
+      .count(line => line.ends_with("beyond it."))
+    in_a_row += check_overdrafts(monitored_hour(seed), seed)
+      .count(line => line.ends_with("beyond them."))
+  }
+
+  expect alone >= 5 and in_a_row >= 10
 }

@@ -60,6 +60,28 @@ pub fn quiet_hour(seed: Int, night_watts: Int = 0) -> Scenario {
   parse("{text}1:00 end")
 }
 
+// An hour in which a battery monitor gives an allowance every few minutes, and crashes keep disks
+// from sleeping.
+pub fn monitored_hour(seed: Int) -> Scenario {
+  var rng = random.new(seed), text = ""
+  disks = List.filled_by(4, number => "d{number}")
+  for disk in disks { text.add("disk {disk} {1 + rng.below(9)} W\n") }
+  text.add("image i 1 MB on {rng.sample(disks, 2).join(" ")}\n")
+  for minute in 0..60 {
+    time = "0:{minute.zero_pad(2)}"
+    if rng.chance(0.15) {
+      node = rng.choice(disks + disks + ["controller"]) else panic("there are nodes")
+      if minute > 0 { text.add("{time} crash {node} for {1 + rng.below(20)} min\n") }
+    }
+
+    if minute == 0 or rng.chance(0.4) {
+      text.add("{time} allowance {if rng.chance(0.1) { 40 } else { 4 + rng.below(9) }} W\n")
+    }
+  }
+
+  parse("{text}1:00 end")
+}
+
 // Two hours in which crashes are long and overlap, and the allowance mostly lets few disks be
 // awake.
 pub fn stormy_night(seed: Int) -> Scenario {
