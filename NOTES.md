@@ -22,7 +22,8 @@
 5. When power is back and the faults stop, every home gets its newest version, and no diverted copy or
    night copy is left.
 6. The report tells the truth about energy, and never hides an allowance that was too small. It never
-   gives the all-clear if the draw was over an allowance for more than five minutes.
+   gives the all-clear if the draw was over an allowance for more than five minutes, or after more than
+   five unbroken minutes over the allowance in force.
 7. While the controller is up and the network is prompt and loses nothing, a write waits at most a
    minute, plus three for each disk that's down, provided that some disk is running, awake or asleep.
    So does a read, provided that such a disk has the newest saved version. Each crash counts, even of
@@ -102,6 +103,10 @@
 - The table of allowances, TOO SMALL and MISSED show and judge one plan for each allowance: the one that
   it gets at its start, with no disk out. An allowance with neither line is OVERDRAWN if the draw was over
   it for more than five minutes in all.
+- An overdraft that runs from one allowance into the next without a break is one *stretch*. An allowance
+  with one of those three lines ends any stretch, and is part of none. A stretch of more than five minutes
+  gets one OVERDRAWN line, dated and placed by the start of its first allowance. Its time and energy leave
+  out any other overdraft in those allowances, so an allowance can end one stretch and begin another.
 - An answer that's more than ten seconds old, the longest `--delay`, is no sign of life. The nodes'
   clocks are taken to agree.
 - Each new plan, and each restart of the controller, begins with a roll call, which reaches sleeping

@@ -4,8 +4,8 @@ Simulates an observatory's storage nodes, which power down at night to fit a bat
 controller picks the disks to keep awake. Those hold new versions for the sleeping ones, and hand
 them back when power recovers, through lost messages and crashes. If that isn't enough, images are
 copied into spare room for the night. The report shows the energy used, the data diverted and copied,
-and any allowance that was too small for the plan that was found, or that the disks were over for more
-than five minutes.
+any allowance that was too small for the plan that was found, and any overdraft of more than five
+minutes, whether in one allowance or unbroken through several.
 
     stet build
     tmp/main examples/two-nights.txt
@@ -117,10 +117,10 @@ and the disks then draw more than the plan says.
 - It has a TOO SMALL line for every allowance that's below its plan's draw, even if the controller never
   saw it. That's the plan that it gets at its start with no disk out, which may not be the one carried out.
 - The all-clear, "No allowance was too small for its plan", is chosen only if there is no such allowance,
-  and none whose "over for" is more than five minutes. Each `allowance` line has its own five minutes, so
-  a long overdraft that's spread over many of them can still get the all-clear.
+  none whose "over for" is more than five minutes, and no unbroken overdraft that long through several.
+  That goes by the times that were measured for each allowance, and measuring them is only tested.
 - The rest is only tested: that each of the scenario's allowances reaches the report with the right plan,
-  the figures, which allowances are called OVERDRAWN, and that the all-clear is printed only when chosen.
+  the figures, which allowances and stretches are called OVERDRAWN, and that the all-clear is printed only when chosen.
 
 The claims are about calls that return. They don't rule out a panic or an overflow.
 
@@ -135,6 +135,8 @@ room that changes.
   by 50 ms at most. With `--crashes`, each crash counts, even of the same disk.
 - That while disks are out, the rest come to be awake or asleep as the plan says, and all that they have
   can be read. The 90 seconds, and that idle disks aren't polled, are tested on fixed runs.
+- That a disk that the latest plan puts to sleep is asleep after five quiet minutes, unless it or the
+  controller is down, or a copy is waiting for room. These runs lose 5% of messages at most.
 - That no disk gets a new order to sleep by relying on one that has been down for 25 seconds. After
   ten, a roll call rules it out at once, and sending it a version does in five more. A test that knows
   which disks are down watches every new order.
@@ -148,8 +150,8 @@ room that changes.
 - That a home sleeps only once its images' night copies are on the platters. That a copy's disk is the
   first stand-in is tested on a fixed run.
 - That a disk is woken in place of another only if the plan then draws less, on four disks and on 60.
-- The energy of each disk and each allowance, and the time and energy over it, against a meter on the
-  simulated disks.
+- The energy of each disk and each allowance, the time and energy over it, and each stretch of overdraft,
+  against a meter on the simulated disks.
 - All five figures of the diverted data, and the line that calls every home up to date, against
   watching every disk's platters. With spare room, that's done for the night copies' figures, "held for
   others" and that line.

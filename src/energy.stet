@@ -9,6 +9,14 @@ pub type Microjoules = i128
 
 pub fn energy_of(milliwatts: Int, time: Duration) -> Microjoules { i128(milliwatts) * time.ms() }
 
+// An unbroken time over the allowance, and what was drawn beyond it.
+pub data Overdraft { time: Duration = 0s, used: Microjoules = 0 } where time >= 0s
+
+pub fn Overdraft.add(edit self, more: Overdraft) {
+  @time += more.time
+  @used += more.used
+}
+
 // The time that one allowance lasted.
 pub data Period {
   from: Duration,
@@ -17,6 +25,11 @@ pub data Period {
   used: Microjoules = 0,
   time_over: Duration = 0s,
   used_over: Microjoules = 0,
+
+  // The overdrafts that it began and ended with, which may run on from or into its neighbors. If it
+  // was over throughout, there's just the second.
+  before_first_break: Overdraft? = none,
+  since_last_break: Overdraft = Overdraft {},
 }
 
 pub data Usage { periods: List<Period>, time_awake: List<Duration> }
@@ -64,8 +77,13 @@ fn Usage.charge(edit self, draw: Int, time: Duration) {
   edit period = @periods[@periods.size - 1]
   period.used += energy_of(draw, time)
   if draw > period.plan.allowance {
+    used = energy_of(draw - period.plan.allowance, time)
     period.time_over += time
-    period.used_over += energy_of(draw - period.plan.allowance, time)
+    period.used_over += used
+    period.since_last_break.add(Overdraft { time, used })
+  } else {
+    period.before_first_break = period.before_first_break else period.since_last_break
+    period.since_last_break = Overdraft {}
   }
 }
 

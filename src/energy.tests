@@ -38,8 +38,9 @@ test "energy is charged to the allowance and the disk that it belongs to" {
       used: 32 * watt_hour,
       time_over: 1h,
       used_over: 8 * watt_hour,
+      before_first_break: Overdraft { time: 1h, used: 8 * watt_hour },
     },
-    Period { from: 4h, plan: day, used: 54 * watt_hour },
+    Period { from: 4h, plan: day, used: 54 * watt_hour, before_first_break: Overdraft {} },
   ]
 }
 

@@ -1,6 +1,6 @@
 // Puts a run's results into words and tables.
 import unicode { format_table }
-import ./energy { Microjoules, Period, Usage, energy_of }
+import ./energy { Microjoules, Overdraft, Period, Usage, energy_of }
 import ./faults { Network }
 import ./history { Record }
 import ./messages { Megabytes }
@@ -89,10 +89,32 @@ fn verdicts(periods: [Period]) -> List<Text> {
     every period in periods { period.time_over <= 5m }
   }
 
-  warnings = periods.filter_map(period => {
-    too_small_warning(period) else missed_warning(period) else overdrawn_warning(period)
-  })
+  // That goes for an overdraft that runs through several allowances too.
+  claim if result.has(all_clear) { has_no_long_stretch(periods) }
 
+  var warnings = List<Text>(), stretch = Stretch {}
+  for at, period in periods {
+    invariant if warnings.is_empty() {
+      stretch.overdraft.time == unbroken_time(periods[..at])
+        and (stretch.overdraft.time > 5m or has_no_long_stretch(periods[..at]))
+    }
+
+    own = too_small_warning(period) else missed_warning(period) else overdrawn_warning(period)
+    if own is some(line) {
+      stretch.end(edit warnings)
+      warnings.push(line)
+      continue
+    }
+
+    if period.before_first_break is some(overdraft) {
+      stretch.extend(period.from, overdraft)
+      stretch.end(edit warnings)
+    }
+
+    stretch.extend(period.from, period.since_last_break)
+  }
+
+  stretch.end(edit warnings)
   if warnings.is_empty() { [all_clear] } else { warnings }
 }
 
@@ -134,6 +156,43 @@ fn overdrawn_warning(period: Period) -> Text? {
   "OVERDRAWN from {clock(period.from)}: {watts_text(period.plan.allowance)} was enough for a plan, "
     + "but the disks drew more for {span(period.time_over)}. "
     + "{watt_hours(period.used_over)} was drawn beyond it.\n"
+}
+
+// An overdraft that runs through allowances with no warning of their own.
+data Stretch { from: Duration = 0s, allowances: Int = 0, overdraft: Overdraft = Overdraft {} }
+
+// Adds the part that's in one more allowance, which starts at `from`.
+fn Stretch.extend(edit self, from: Duration, overdraft: Overdraft) {
+  if overdraft.time == 0s { return }
+  if @allowances == 0 { @from = from }
+  @allowances += 1
+  @overdraft.add(overdraft)
+}
+
+fn Stretch.end(edit self, edit warnings: List<Text>) {
+  if @overdraft.time > longest_unreported_overdraft {
+    warnings.push(
+      "OVERDRAWN from {clock(@from)}: {@allowances.with_commas()} allowances in a row were each "
+        + "enough for a plan, but the disks drew more for {span(@overdraft.time)}. "
+        + "{watt_hours(@overdraft.used)} was drawn beyond them.\n"
+    )
+  }
+
+  self = Stretch {}
+}
+
+spec fn has_no_long_stretch(periods: [Period]) -> Bool {
+  last = periods.last() else return true
+  earlier = periods[..periods.size - 1]
+  opening = last.before_first_break else last.since_last_break
+  has_no_long_stretch(earlier) and unbroken_time(earlier) + opening.time <= 5m
+}
+
+// How long the disks have been over without a break, at the end of these allowances.
+spec fn unbroken_time(periods: [Period]) -> Duration {
+  last = periods.last() else return 0s
+  if last.before_first_break is not none { return last.since_last_break.time }
+  unbroken_time(periods[..periods.size - 1]) + last.since_last_break.time
 }
 
 pub fn kept_names(scenario: Scenario, plan: Plan) -> Text {
@@ -253,5 +312,16 @@ test "five minutes over a plan that fits get no warning, and a millisecond more 
   expect verdicts([Period { ..period, time_over: 5m + 1ms }]) == [
     "OVERDRAWN from day 1 00:00: 1 W was enough for a plan, but the disks drew more for 0:05:01. "
       + "0.00 Wh was drawn beyond it.\n",
+  ]
+}
+
+test "a stretch's count has commas, and its time and energy are rounded once" {
+  plan = Plan { allowance: 1000, roles: [:needed], draw: 1000 }
+  since_last_break = Overdraft { time: 1500ms, used: 10_000_000 }
+  periods =
+    List.filled_by(1200, at => Period { from: 1m * at, plan, was_seen: true, since_last_break })
+  expect verdicts(periods) == [
+    "OVERDRAWN from day 1 00:00: 1,200 allowances in a row were each enough for a plan, but the "
+      + "disks drew more for 0:30:00. 3.33 Wh was drawn beyond them.\n",
   ]
 }

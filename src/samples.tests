@@ -71,7 +71,9 @@ pub fn monitored_hour(seed: Int) -> Scenario {
     time = "0:{minute.zero_pad(2)}"
     if rng.chance(0.15) {
       node = rng.choice(disks + disks + ["controller"]) else panic("there are nodes")
-      if minute > 0 { text.add("{time} crash {node} for {1 + rng.below(20)} min\n") }
+      if minute > 0 {
+        text.add("{time} crash {node} for {1 + rng.below(20)} min\n")
+      }
     }
 
     if minute == 0 or rng.chance(0.4) {
