@@ -76,3 +76,27 @@ test "a home sleeps once the disk with its night copy is back, and a spare one t
     expect happens_in_minute(run.history, 20h, :answered(1, 1, 1))
   }
 }
+
+test "a large site fits its allowance again after a crash of five minutes" {
+  var text = ""
+  for disk in 0..99 {
+    spare = if disk % 2 == 0 { "spare {1000 * (1 + disk % 11)} MB" } else { "" }
+    text.add("disk d{disk} {4 + disk % 9} W {spare}\n")
+    for image in 0..10 * (1 + disk % 3) { text.add("image i{disk}-{image} 100 MB on d{disk}\n") }
+  }
+
+  scenario = parse("""
+    {text}
+    17:00 allowance 1000 W
+    18:00 allowance 120 W
+    19:00 crash d86 for 5 min
+    19:01 read i86-0
+    day 2
+    06:00 end
+    """)
+  history = simulation.run(scenario, usual_faults(each(true, false))).history
+  back = history.find_last_where(record => record.fact == :back(86)) else panic("d86 goes out")
+  expect history[back + 1].fact is :planned(plan) and plan.draw <= 120_000
+  expect energy.measure(scenario, history).periods[1].time_over < 10m
+  expect history.any(record => record.fact is :answered(_, _, 1))
+}
