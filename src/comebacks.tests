@@ -1,10 +1,15 @@
 // These follow what happens once a disk that was out is back.
+import random
+import ./controller { plan_for }
 import ./energy
+import ./faults { Faults }
 import ./history { Fact, Record }
+import ./ledger { Ledger }
+import ./plan { Plan }
 import ./report
 import ./samples { usual_faults }
-import ./scenario { parse }
-import ./simulation
+import ./scenario { Scenario, parse }
+import ./simulation { Simulation }
 
 const watt_hour = 3_600_000_000
 
@@ -99,4 +104,105 @@ test "a large site fits its allowance again after a crash of five minutes" {
   expect history[back + 1].fact is :planned(plan) and plan.draw <= 120_000
   expect energy.measure(scenario, history).periods[1].time_over < 10m
   expect history.any(record => record.fact is :answered(_, _, 1))
+}
+
+// A site that's too large to search in full, with no watt to spare from 1:00. Disks that the plan
+// keeps then crash, among writes and changes of room.
+fn tight_night(seed: Int) -> Scenario {
+  var rng = random.new(seed), text = "", images = 0
+  for disk in 0..90 {
+    spare = if rng.chance(0.5) { "spare {100 * (1 + rng.below(11))} MB" } else { "" }
+    text.add("disk d{disk} {4 + rng.below(9)} W {spare}\n")
+    for _ in 0..1 + rng.below(3) {
+      text.add("image i{images} 100 MB on d{disk}\n")
+      images += 1
+    }
+  }
+
+  text.add("new image fresh 100 MB on d{rng.below(90)}\n")
+  least = plan_in(Simulation.new(parse("{text}0:00 allowance 0 W\n1:00 end"), Faults {}))
+  kept = List.filled_by(90, disk => disk).filter(disk => least.keeps(disk))
+  text.add("0:00 allowance 2000 W\n1:00 allowance {least.draw / 1000} W\n")
+  for hour in 2..4 {
+    for disk in rng.sample(kept, 1 + rng.below(2)) {
+      text.add("{hour}:00 crash d{disk} for {3 + rng.below(3)} min\n")
+    }
+
+    // A roll call finds the crashes.
+    text.add("{hour}:00 crash controller for 1 min\n{hour}:03 write i{rng.below(images)}\n")
+    if rng.chance(0.2) { text.add("{hour}:03 write fresh\n") }
+    if rng.chance(0.3) {
+      text.add("{hour}:03 spare d{rng.sample(kept, 1)[0]} {100 * rng.below(11)} MB\n")
+    }
+  }
+
+  parse("{text}4:00 end")
+}
+
+fn plan_in(run: Simulation) -> Plan {
+  :allowed(plan) = run.history[0].fact else panic("a run starts with an allowance")
+  plan
+}
+
+// Says whether the plan's disks keep every image readable, and each of its night copies is where it
+// put it or has room there. As for any plan, a disk's copies have to fit its last `spare` line.
+fn would_still_do(first: Plan, ledger: Ledger) -> Bool {
+  var free = ledger.rooms.map(room => room.limit() - room.taken)
+  for image, entry in ledger.entries {
+    if first.copies.get(image) is some(host) {
+      if not entry.replica(host).takes_room() { free[host] -= entry.megabytes }
+      if free[host] < 0 { return false }
+    } else if entry.homes.any(home => entry.replica(home).confirmed.version > 0) {
+      if not entry.homes.any(home => first.keeps(home)) { return false }
+    }
+  }
+
+  true
+}
+
+// Returns how often the last disk came back to a first plan that would still do.
+fn check_plans_after_comebacks(seed: Int) -> Int {
+  scenario = tight_night(seed)
+  var run = Simulation.new(scenario, Faults { seed, loss: 5, max_delay: 50 }), found = 0
+  while run.step_before(1h) {}
+  :allowance(allowance) = scenario.steps[1].action else panic("the night starts with an allowance")
+  first = plan_for(allowance, scenario.wattages(), run.cluster.ledger, Set())
+  expect first.shortfall() == 0
+
+  // This is the ledger from before the new plan, which sets room aside for its own copies at once.
+  var before = copy run.cluster.ledger, seen = run.history.size
+  while run.step_before(scenario.end) {
+    is_any_out = not run.cluster.ledger.disks_out().is_empty()
+    for record in run.history[seen..] {
+      :planned(plan) = record.fact else continue
+      if is_any_out or before.disks_out().is_empty() or not would_still_do(first, before) {
+        continue
+      }
+
+      expect plan.draw <= allowance
+      found += 1
+    }
+
+    if is_any_out or run.history.size > seen { before = run.cluster.ledger }
+    seen = run.history.size
+  }
+
+  // Whichever plan it ended with is carried out.
+  :planned(last) = run.history.last_where(record => record.fact is :planned(_))?.fact
+    else panic("there was a plan")
+  expect run.cluster.disks.all(disk => disk.is_asleep() != last.keeps(disk.id))
+  found
+}
+
+test "once the last disk is back, the plan fits if the allowance's first would still do" (
+  seed: Int,
+) {
+  _ = check_plans_after_comebacks(seed)
+}
+
+test "so it does in runs where that plan would still do" {
+  set_time_limit(120s)
+  var found = 0
+  for seed in 0..20 { found += check_plans_after_comebacks(seed) }
+  expect found >= 10
 }
