@@ -1,6 +1,10 @@
 # Notes
 
 ## Open questions about the spec
+- **Should a plan go back to night copies that a waiting `spare` line has no room for?** When the last disk
+  is back, the allowance's first plan will do if each of its copies "is still where it put it". But it's
+  also settled that plans go by a waiting line's figure. Where the two clash, the line wins: such a copy
+  doesn't count as in place, so the new plan may be over the allowance.
 - **What should a `spare` line do if the disk's night copies take more than its figure?** The ticket has
   the figure replace the old one, but that would break rule 9, and rule 3 forbids dropping the copies. So
   the line waits, and takes effect once enough of them have been removed. The timeline tells it then, and
@@ -90,6 +94,10 @@
 - A disk is *out* once the controller has kept asking it for 90 seconds with no answer, and *back* when
   it answers. Each time, there's a new plan for the current allowance, and the timeline tells both. A new
   plan doesn't restart the 90 seconds. A crash of the controller does, but a disk that's out stays out.
+- When the last disk that's out comes back, the new plan fits the allowance if the plan in that allowance's
+  row of the table fitted and would still do: its disks keep every image readable, and each of its night
+  copies is still where it put it, or has room there. That plan is used only if the search finds none that
+  fits, and its spare power is shared out afresh.
 - Every plan does without the disks that are out, and gives them no new order. They count as awake
   unless they're known to be asleep. It keeps one other disk awake, if there is one, or else the
   timeline says that it keeps "(none)". It keeps readable every image whose newest saved version is on a

@@ -51,6 +51,11 @@ NOTES.md has the details.
   time there's a new plan, which does without the disks that are out and keeps readable all that the
   others have (src/needs.stet). `--timeline` shows these plans. The report's table shows the one that
   each allowance gets with no disk out.
+- **When the last disk is back** and the search finds no plan that fits, the one in the table is used again,
+  if it fitted, its disks still keep every image readable, and each of its night copies is still in place or
+  has room there. Otherwise, and while any disk is out, the search on a large site may miss a plan that
+  would fit. The disks then stay over the allowance until the next plan, and OVERDRAWN doesn't say that
+  the search was cut short.
 - **The controller** (src/controller.stet) sends each write to the homes that are awake, and to a
   *stand-in* for each one that isn't. Once a second, it asks again for whatever is still undone.
 - **Its ledger** (src/ledger.stet) records what each disk was sent and has confirmed, and refuses
@@ -144,6 +149,7 @@ room that changes.
   could, against trying every set of a few disks. With many disks the search may be cut short, and
   the warning then says so. Which disks get spare power is tested on four disks.
 - The same with night copies, against trying every placement of up to eight images on six disks.
+- That the plan fits once the last disk is back, if the table's would still do, on sites of 90 disks.
 - That each plan's copies fit the last `spare` line before it, even one that's waiting, and that the
   copies on a disk fit what the timeline last said. That a copy whose room was taken is made once it's
   back, and the "spare" column, are tested on fixed runs.

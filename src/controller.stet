@@ -59,11 +59,13 @@ pub fn Controller.new(allowance: Milliwatts, wattages: [Wattage], ledger: Ledger
   Controller.resume(wattages, plan_for(allowance, wattages, ledger, ledger.disks_out()), ledger)
 }
 
+// With no disk out, `fallback` may be an earlier plan to go back to if the search finds no fit.
 pub fn plan_for(
   allowance: Milliwatts,
   wattages: [Wattage],
   ledger: Ledger,
   out: Set<DiskId>,
+  fallback: Plan? = none,
 ) -> Plan {
   claim result.allowance == allowance and result.has_true_draw(wattages)
 
@@ -113,9 +115,10 @@ pub fn plan_for(
   })
 
   plain = plan.make(allowance, wattages, needs.find(ledger, out), awake, out)
-  if plain.shortfall() == 0 or ledger.rooms.all(room => room.limit() == 0) { return plain }
+  if plain.shortfall() == 0 { return plain }
+  if fallback is none and ledger.rooms.all(room => room.limit() == 0) { return plain }
   wants = needs.find_with_copies(ledger, out)
-  improved = copy_plan.improve(plain, wattages, wants, ledger.rooms, awake)
+  improved = copy_plan.improve(plain, wattages, wants, ledger.rooms, awake, fallback)
   prove every image, entry in ledger.entries {
     (improved.roles == plain.roles and improved.copies.is_empty())
       or keeps_readable(improved, image, entry, ledger.stations, out)

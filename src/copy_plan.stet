@@ -1,4 +1,5 @@
-// Improves on a plan that doesn't fit its allowance, by giving images night copies.
+// Improves on a plan that doesn't fit its allowance, by giving images night copies, or by going
+// back to an earlier plan.
 import ./copy_search { Choice, Demand, Found, Problem }
 import ./ledger { Entry, Room, Station }
 import ./messages { DiskId, ImageId }
@@ -6,14 +7,17 @@ import ./needs { Copying, Want, has_holder_awake, is_holder, is_only_asleep, is_
 import ./plan { Plan, Role, draw_of, share_out }
 import ./power { Wattage, total_draw }
 
-// `plain` is the plan without copies, and `awake` has the disks that count as awake now.
+// `plain` is the plan without copies, and `awake` has the disks that count as awake now. `fallback`
+// is an earlier plan, whose disks are kept if the search finds nothing that fits and they still do.
 pub fn improve(
   plain: Plan,
   wattages: [Wattage],
   wants: [Want],
   rooms: [Room],
   awake: [Bool],
+  fallback: Plan? = none,
 ) -> Plan {
+  require fallback is none or plain.roles.all(role => role is not :out(_))
   proved require plain.has_true_draw(wattages)
   claim result.allowance == plain.allowance and result.has_true_draw(wattages)
   claim result.draw <= result.allowance
@@ -31,11 +35,24 @@ pub fn improve(
   claim (result.roles == plain.roles and identical(result.copies, plain.copies))
     or (result.roles.has(:needed) and every image, want in wants { meets(result, image, want) })
 
-  if plain.shortfall() == 0 or wants.all(want => want is :disks(_)) { return plain }
+  // It adds no copies if no image may have one.
+  claim if plain.copies.is_empty() {
+    result.copies.is_empty() or any want in wants { want is not :disks(_) }
+  }
+
+  if plain.shortfall() == 0 { return plain }
 
   // What the plan would draw if it kept no disk.
   floor = total_draw(wattages, disk => plain.roles[disk] is :out(false))
-  found = search(plain, wattages, wants, rooms, awake, plain.allowance - floor)
+  most = plain.allowance - floor
+  var found = search(plain, wattages, wants, rooms, awake, most)
+  if cost_of(found) > most
+      and fallback is some(earlier)
+      and choice_from(earlier, wattages, wants, rooms, awake) is some(again)
+      and again.cost <= most {
+    found.best = again
+  }
+
   unchanged = Plan { ..plain, may_be_improved: not found.is_cheapest }
   choice = found.best else return unchanged
 
@@ -61,6 +78,10 @@ fn search(
   awake: [Bool],
   most: Int,
 ) -> Found {
+  if wants.all(want => want is :disks(_)) {
+    return Found { best: none, is_cheapest: not plain.may_be_improved }
+  }
+
   usable = plain.roles.map(role => role is not :out(_))
   usable_awake = List.filled_by(usable.size, disk => usable[disk] and awake[disk])
   problem = Problem {
@@ -93,6 +114,37 @@ fn search(
   }
 
   found
+}
+
+// Returns the disks of an earlier plan that are needed now. Returns none if they'd leave an image
+// out, or if a copy that's no longer in place has no room where that plan put it.
+fn choice_from(
+  earlier: Plan,
+  wattages: [Wattage],
+  wants: [Want],
+  rooms: [Room],
+  awake: [Bool],
+) -> Choice? {
+  claim if result is some(choice) { choice.kept.size == wattages.size and choice.kept.has(true) }
+
+  var roles = copy earlier.roles, free = rooms.map(room => room.free())
+  for image, want in wants {
+    match want {
+      :disks(all_needs) => for need in all_needs { _ = try rely_on_one(edit roles, need, awake) }
+      :disk_or_copy(need, copying) => {
+        if rely_on_one(edit roles, need + copying.in_place, awake) is not none { continue }
+        host = try earlier.copies.get(image)
+        if copying.megabytes > free[host] { return none }
+        free[host] -= copying.megabytes
+      }
+    }
+  }
+
+  // Even with nothing stored, some disk has to be awake to take the camera's writes.
+  kept = List.filled_by(wattages.size, disk => roles[disk] is :needed)
+  if not kept.has(true) { return none }
+  cost = total_draw(wattages, disk => kept[disk]) - total_draw(wattages, _ => false)
+  Choice { kept, cost, copies: earlier.copies }
 }
 
 fn cost_of(found: Found) -> Int { found.best?.cost else Int.max_value() }
@@ -145,6 +197,7 @@ fn place_copies(take plan: Plan, wants: [Want], choice: Choice, awake: [Bool]) -
   claim result.allowance == (old plan).allowance and result.draw == (old plan).draw
   claim firms_up((old plan).roles, result.roles)
   claim every image, want in wants { meets(result, image, want) }
+  claim result.copies.is_empty() or any want in wants { want is not :disks(_) }
 
   for image, want in wants {
     invariant every copied, _ in plan.copies { copied < image }

@@ -27,6 +27,9 @@ pub fn find_with_copies(ledger: Ledger, out: Set<DiskId>) -> List<Want> {
     is_want_of(result[image], entry, ledger.stations, out)
   }
 
+  claim (every want in result { want is :disks(_) })
+    or any room in ledger.rooms { room.limit() > 0 }
+
   var most_spare: Megabytes = 0
   for disk, room in ledger.rooms {
     if not out.has(disk) { most_spare = max(most_spare, room.limit()) }
@@ -83,10 +86,10 @@ fn want_of(
   surplus: Set<(DiskId, ImageId)>,
   most_spare: Megabytes,
 ) -> Want {
-  claim is_want_of(result, entry, stations, out)
+  claim is_want_of(result, entry, stations, out) and (result is :disks(_) or most_spare > 0)
 
   needs = needs_of(entry, stations, out)
-  if needs.size != 1 or entry.megabytes > most_spare { return :disks(needs) }
+  if needs.size != 1 or most_spare == 0 or entry.megabytes > most_spare { return :disks(needs) }
 
   // An image gets no copy while any of its homes is kept, so each of them has to meet the need.
   homes = entry.homes.filter(home => not out.has(home))

@@ -32,6 +32,7 @@ pub type Simulation {
   pub readonly history: List<Record> = [],
   pub readonly network: Network,
   controller: Controller,
+  first_plan: Plan,  // The one that the current allowance got at its start, with no disk out.
   dome: Dome,
   pub readonly now: Duration,
   agenda: Heap<Scheduled> = Heap(),
@@ -53,8 +54,10 @@ pub fn run(scenario: Scenario, faults: Faults) -> Simulation {
 pub fn Simulation.new(scenario: Scenario, faults: Faults) -> Simulation {
   :allowance(allowance) = scenario.steps[0].action else panic("a scenario starts with an allowance")
   cluster = cluster_with_archive(scenario)
+  controller = Controller.new(allowance, scenario.wattages(), cluster.ledger)
   var simulation = Simulation {
-    controller: Controller.new(allowance, scenario.wattages(), cluster.ledger),
+    first_plan: controller.plan,
+    controller,
     dome: Dome.new(cluster.ledger.entries.map(entry => entry.saved)),
     network: Network.new(faults),
     cluster,
@@ -135,6 +138,7 @@ fn Simulation.act(edit self, action: Action) {
     :allowance(allowance) => {
       plan = plan_for(allowance, @controller.wattages, @cluster.ledger, Set())
       @record(:allowed(plan.outline()))
+      @first_plan = plan
       if @is_down(:controller) {
         // Spare room may change before it restarts, so its own plan is made then.
         @unseen_allowance = allowance
@@ -207,7 +211,11 @@ fn Simulation.is_out(self, disk: DiskId) -> Bool { @cluster.ledger.stations[disk
 fn Simulation.replan(edit self, disk: DiskId, is_out: Bool) {
   @send(@perform_one(:mark(disk, is_out)))
   @record(if is_out { :out(disk) } else { :back(disk) })
-  @adopt(@plan_now(@controller.plan.allowance))
+
+  // A search that starts from where the outage has left things may miss the plan that fitted.
+  out = @cluster.ledger.disks_out()
+  fallback: Plan? = if out.is_empty() { @first_plan } else { none }
+  @adopt(plan_for(@controller.plan.allowance, @controller.wattages, @cluster.ledger, out, fallback))
 }
 
 fn Simulation.first_call(edit self, call: Call) {
