@@ -3,8 +3,8 @@ import ./faults { Faults }
 import ./history { Record }
 import ./messages { Call, DiskId, ImageId, Version }
 import ./samples { Crashes, all_kinds, stormy_night }
-import ./scenario { Node, Scenario, parse }
-import ./simulation
+import ./scenario { Node, Scenario, Step, parse }
+import ./simulation { Simulation }
 import ./timeline
 
 // A call that could have been answered ever since this time, and the disks that have been down.
@@ -81,6 +81,65 @@ test "those runs do have calls that wait for a disk that's down" {
   var slow = 0
   for seed in 0..60 { slow += check_waits(stormy_night(seed), seed, 0) }
   expect slow >= 20
+}
+
+// Stops a stormy night's steps at some minute, keeps the nodes that are down so until after
+// 7:00, and asks for each image this many times.
+fn long_outage(seed: Int, reads: Int) -> Scenario {
+  var scenario = copy all_kinds(stormy_night(seed), seed)[seed.floor_mod(3)]
+  stop = 1m * (20 + seed.floor_mod(100))
+  scenario.steps.retain(step => step.at <= stop)
+  if seed.floor_mod(7) == 0 {
+    scenario.steps.push(Step { at: stop, action: :crash(:controller, 1m) })
+  }
+
+  for at, edit step in scenario.steps {
+    if step.action is :crash(node, downtime) and step.at + downtime > stop {
+      step.action = :crash(node, 7h + 1m * (at * 37 % 120) - step.at)
+    }
+  }
+
+  for read in 0..reads * scenario.images.size {
+    scenario.steps.push(Step { at: stop, action: :read(read % scenario.images.size) })
+  }
+
+  Scenario { ..scenario, end: 10h }
+}
+
+// Returns how many messages are sent in an hour of that outage, long after the reads were asked.
+fn late_messages(scenario: Scenario) -> Int {
+  var run = Simulation.new(scenario, Faults { max_delay: 50 })
+  while run.step_before(5h) {}
+  before = run.network.sent
+  while run.step_before(6h) {}
+  run.network.sent - before
+}
+
+// Returns how many reads waited for hours.
+fn check_waiting_is_cheap(seed: Int) -> Int {
+  few = long_outage(seed, reads: 1)
+  many = long_outage(seed, reads: 30)
+
+  // Which read is tried may differ, and one try takes under 20 messages.
+  expect late_messages(many) < late_messages(few) + 20 * (1h / 30s)
+
+  // They're all answered in the end, and with no loss that's as soon as ever.
+  _ = check_waits(many, seed, 0)
+  history = simulation.run(many, Faults { seed, loss: 20, repeats: 20, max_delay: 2000 }).history
+  expect history.count(record => record.fact is :answered(_, _, _))
+    == many.steps.count(step => step.action is :read(_))
+  history.count(record => record.at > 7h and record.fact is :answered(_, _, _))
+}
+
+test "whatever reads are waiting for, many cost no more messages than a few" (seed: Int) {
+  _ = check_waiting_is_cheap(seed)
+}
+
+test "so they do in runs where reads do wait for hours" {
+  set_time_limit(120s)
+  var waited = 0
+  for seed in 0..15 { waited += check_waiting_is_cheap(seed) }
+  expect waited >= 200
 }
 
 // The timeline of a scenario on a calm network, without the day.
