@@ -115,6 +115,9 @@
   with one of those three lines ends any stretch, and is part of none. A stretch of more than five minutes
   gets one OVERDRAWN line, dated and placed by the start of its first allowance. Its time and energy leave
   out any other overdraft in those allowances, so an allowance can end one stretch and begin another.
+- The dome repeats a read at least every 30 seconds, but sets it aside a few minutes after hearing that only
+  disks that are out are sure to have the image, or after an hour with no word of it. Those reads take turns,
+  one every 30 seconds, and are all repeated again once one's answered or the controller has news of them.
 - An answer that's more than ten seconds old, the longest `--delay`, is no sign of life. The nodes'
   clocks are taken to agree.
 - Each new plan, and each restart of the controller, begins with a roll call, which reaches sleeping

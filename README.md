@@ -62,7 +62,9 @@ NOTES.md has the details.
   any step that isn't safe.
 - **A disk** (src/disk.stet) confirms a version only once it's on the platters. A crash loses its
   cache.
-- **The dome** (src/dome.stet) repeats each write and read until it's answered.
+- **The dome** (src/dome.stet) repeats each write and read until it's answered. Reads that are waiting for
+  a disk that's out, or for a silent controller, are set aside and take turns. The controller's replies carry
+  a *bulletin* number, which rises when they're worth trying again.
 
 ## What's proved
 **The data.** These hold for any number of disks and images, any plan, any crashes of disks, and
@@ -138,6 +140,7 @@ room that changes.
 - That a write or a read waits at most a minute, plus three for each disk that's down, while the
   controller is up and some running disk could answer it. These runs lose no messages, and delay them
   by 50 ms at most. With `--crashes`, each crash counts, even of the same disk.
+- That many waiting reads cost no more messages than a few, and are all answered once the outage is over.
 - That while disks are out, the rest come to be awake or asleep as the plan says, and all that they have
   can be read. The 90 seconds, and that idle disks aren't polled, are tested on fixed runs.
 - That a disk that the latest plan puts to sleep is asleep after five quiet minutes, unless it or the
@@ -168,3 +171,4 @@ room that changes.
   minute. Each new plan goes over every image, so with `--crashes 1000` it takes about fifteen seconds.
   If its images have one home each, and 45,000 are copied each night, it takes a few seconds too. But a
   disk that goes out can then cause thousands more copies, and `--crashes 1000` takes minutes.
+  A season of 180 nights with a failed disk takes about eight seconds, even with 1,500 reads left waiting.

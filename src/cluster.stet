@@ -230,6 +230,6 @@ spec fn is_accounted_for(message: Message, ledger: Ledger, disks: [Disk]) -> Boo
       id < disks.size and image < ledger.entries.size and up_to <= disks[id].slot(image).released
     :to_dome(:saved(image, version)) | :to_dome(:answer(_, image, version)) =>
       image < ledger.entries.size and version <= ledger.entries[image].saved
-    :from_dome(_) => true
+    :to_dome(:status(_)) | :from_dome(_) => true
   }
 }

@@ -4,7 +4,7 @@
 // messages and crashes are made good.
 import ./copy_plan { keeps_readable, meeting_the_want_is_enough }
 import ./ledger { Entry, Intent, Ledger, Station }
-import ./messages { Call, DiskId, ImageId, Megabytes, Reply, Version, means_sleep }
+import ./messages { Call, DiskId, ImageId, Megabytes, ReadId, Reply, Status, Version, means_sleep }
 import ./needs { is_holder, is_only_asleep }
 import ./plan { Plan }
 import ./power { Milliwatts, Wattage, total_draw }
@@ -33,10 +33,17 @@ data Contact {
 
 fn Contact.is_silent(self) -> Bool { @rounds_waited is some(rounds) and rounds >= patience }
 
+// The images that the dome has been told are cut off. It sets their reads aside until it hears of a
+// bulletin with a higher number.
+data Bulletin { number: Size = 0, cut_off: Set<ImageId> = Set() }
+
+fn Bulletin.next(self) -> Bulletin { Bulletin { number: @number + 1 } }
+
 pub type Controller {
   // These survive a crash.
   pub readonly wattages: List<Wattage>,
   pub readonly plan: Plan,
+  bulletin: Bulletin = Bulletin {},
 
   // These don't.
   contacts: List<Contact>,
@@ -129,18 +136,24 @@ pub fn plan_for(
   improved
 }
 
-// A new plan starts everything afresh, but for the ledger and how long each disk has been asked.
+// A new plan starts everything afresh, but for the ledger, the bulletin and how long each disk has
+// been asked.
 pub fn Controller.adopt(edit self, take adopted: Plan, ledger: Ledger) {
   claim @trusts_nobody()
 
   contacts = @contacts.map(contact => Contact { asked_since: contact.asked_since })
-  self = Controller { ..Controller.resume(@wattages, adopted, ledger), contacts }
+  self = Controller {
+    ..Controller.resume(@wattages, adopted, ledger),
+    contacts,
+    bulletin: @bulletin,
+  }
 }
 
 pub fn Controller.restart(edit self, ledger: Ledger) {
   claim @trusts_nobody()
 
-  self = Controller.resume(@wattages, @plan, ledger)
+  // It may have missed a confirmation of an image that's cut off.
+  self = Controller { ..Controller.resume(@wattages, @plan, ledger), bulletin: @bulletin.next() }
 }
 
 fn Controller.resume(wattages: [Wattage], take adopted: Plan, ledger: Ledger) -> Controller {
@@ -174,9 +187,22 @@ pub fn Controller.notice(edit self, disk: DiskId, reply: Reply, age: Duration) {
   }
 
   match reply {
-    :stored(image, _) | :released(image, _) | :served(_, image, _) => _ = @to_review.add(image)
+    :stored(image, _) | :released(image, _) | :served(_, image, _) => {
+      _ = @to_review.add(image)
+      if @bulletin.cut_off.has(image) { @bulletin = @bulletin.next() }
+    }
     :obeyed(_) => {}
   }
+}
+
+// A disk that was out may have an image that's cut off.
+pub fn Controller.welcome_back(edit self, disk: DiskId, ledger: Ledger) {
+  may_help = @bulletin.cut_off.any(image => {
+    entry = ledger.entries[image]
+    entry.replica(disk).may_have(entry.saved)
+  })
+
+  if may_help { @bulletin = @bulletin.next() }
 }
 
 pub fn Controller.take_call(edit self, call: Call, ledger: Ledger) -> List<Intent> {
@@ -184,9 +210,8 @@ pub fn Controller.take_call(edit self, call: Call, ledger: Ledger) -> List<Inten
 
   intents: List<Intent> = match call {
     :write(image, version) => @write(image, version, ledger)
-    :read(read, image) if ledger.entries[image].saved == 0 => [:answer_missing(read, image)]
-    :read(read, image) =>
-      @disks_to_ask(ledger.entries[image], ledger).map(disk => Intent.ask(read, image, disk))
+    :read(read, image) => @read(read, image, ledger)
+    :chase(read, image) => @read(read, image, ledger) + [Intent.tell(@status(read, image, ledger))]
   }
 
   @await_answers(intents)
@@ -404,6 +429,24 @@ fn Controller.releases(self, image: ImageId, ledger: Ledger) -> List<Intent> {
   })
 }
 
+fn Controller.read(self, read: ReadId, image: ImageId, ledger: Ledger) -> List<Intent> {
+  claim leaves_power_alone(result)
+
+  entry = ledger.entries[image]
+  if entry.saved == 0 { return [:answer_missing(read, image)] }
+  @disks_to_ask(entry, ledger).map(disk => Intent.ask(read, image, disk))
+}
+
+fn Controller.status(edit self, read: ReadId, image: ImageId, ledger: Ledger) -> Status {
+  entry = ledger.entries[image]
+  is_cut_off = entry.saved > 0 and entry.replicas.all((disk, replica) => {
+    ledger.stations[disk].is_out or not replica.has(entry.saved)
+  })
+
+  if is_cut_off { _ = @bulletin.cut_off.add(image) }
+  Status { read, is_cut_off, bulletin: @bulletin.number }
+}
+
 // There's no use in waiting for a disk that's out, so then each that may have the image is tried.
 fn Controller.disks_to_ask(self, entry: Entry, ledger: Ledger) -> List<DiskId> {
   if @source(entry, ledger) is some(disk) { return [disk] }
@@ -518,7 +561,7 @@ fn Controller.await_answers(edit self, intents: [Intent]) {
         @await_answer(to)
       }
       :keep(_) | :let_go(_) | :mark(_, _) | :sleep(_) | :remind(_) => {}
-      :acknowledge(_) | :answer_missing(_, _) => {}
+      :acknowledge(_) | :answer_missing(_, _) | :tell(_) => {}
     }
   }
 }

@@ -2,7 +2,8 @@
 // sends nothing except through `perform` and `hear`, which write the record first, so a crash can
 // lose a message but never the knowledge that it may have been sent.
 import ./messages {
-  DiskId, ImageId, Megabytes, Message, Order, ReadId, Reply, Request, Stamp, Version, means_sleep,
+  DiskId, ImageId, Megabytes, Message, Order, ReadId, Reply, Request, Stamp, Status, Version,
+  means_sleep,
 }
 
 // What the controller knows of one disk's power.
@@ -89,6 +90,7 @@ pub type Intent =
   | acknowledge(image: ImageId)
   | ask(read: ReadId, image: ImageId, disk: DiskId)
   | answer_missing(read: ReadId, image: ImageId)
+  | tell(Status)
 
 pub type Ledger {
   pub readonly stations: List<Station>,
@@ -159,8 +161,8 @@ pub fn Ledger.perform(edit self, intent: Intent) -> Message? {
   claim every disk, room in @rooms { room.taken <= max((old @rooms)[disk].taken, room.limit()) }
   claim match result {
     some(:to_disk(disk, request)) => @has_booked(disk, request)
+    some(:to_dome(:status(_))) | none => true
     some(message) => @tells_newest(message)
-    none => true
   }
 
   // A read goes only to a disk that has finished waking, and asks for the newest saved version.
@@ -218,6 +220,7 @@ pub fn Ledger.perform(edit self, intent: Intent) -> Message? {
     :acknowledge(image) => :to_dome(:saved(image, @entries[image].saved))
     :ask(read, image, disk) => @ask(read, image, disk)
     :answer_missing(read, image) => @answer(read, image, 0)
+    :tell(status) => :to_dome(:status(status))
   }
 }
 

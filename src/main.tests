@@ -51,7 +51,7 @@ test "the report has the energy, the allowance that was too small and the divert
     SERVICE
     Writes saved: 1 of 1
     Reads answered: 1 of 1
-    Messages: 329 sent, 0 lost, 0 repeated
+    Messages: 337 sent, 0 lost, 0 repeated
     Crashes: 1
     """
   with_tool(() => {

@@ -40,13 +40,22 @@ pub type Reply =
   | released(image: ImageId, up_to: Stamp)
   | served(read: ReadId, image: ImageId, stamp: Stamp)
 
-// What the dome, which has the camera and the astronomers, asks of the controller.
-pub type Call = write(image: ImageId, version: Version) | read(read: ReadId, image: ImageId)
+// What the dome, which has the camera and the astronomers, asks of the controller. To `chase` a
+// read is to repeat one that has waited a minute, and also to ask how it stands.
+pub type Call =
+  | write(image: ImageId, version: Version)
+  | read(read: ReadId, image: ImageId)
+  | chase(read: ReadId, image: ImageId)
+
+// How a read stands. Its image is cut off if only disks that are out are sure to have the newest
+// version. `bulletin` rises whenever an image that was called cut off may no longer be.
+pub data Status { read: ReadId, is_cut_off: Bool, bulletin: Size }
 
 // What the controller tells the dome. `saved` covers the older versions too.
 pub type Outcome =
   | saved(image: ImageId, version: Version)
   | answer(read: ReadId, image: ImageId, version: Version)
+  | status(Status)
 
 pub type Message =
   | to_disk(DiskId, Request)

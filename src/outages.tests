@@ -48,7 +48,7 @@ fn check_waits(scenario: Scenario, seed: Int, crashes: Crashes) -> Int {
     for call in open.keys() {
       able = disks.filter(disk => match call {
         :write(_, _) => true
-        :read(_, image) => (held.get((disk, image)) else 0) >= saved[image]
+        :read(_, image) | :chase(_, image) => (held.get((disk, image)) else 0) >= saved[image]
       })
 
       if down.has(:controller) or able.all(disk => down.has(:disk(disk))) {
@@ -140,6 +140,22 @@ test "so they do in runs where reads do wait for hours" {
   var waited = 0
   for seed in 0..15 { waited += check_waiting_is_cheap(seed) }
   expect waited >= 200
+}
+
+test "reads that were set aside are answered within a minute, though writes overtake them" {
+  var images = "", calls = ""
+  for image in 0..20 {
+    images.add("image i{image} 1 MB on a\n")
+    calls.add("0:02 write i{image}\n" + "0:02 read i{image}\n".repeat(5))
+  }
+
+  scenario =
+    parse("disk a 5 W\n{images}0:00 allowance 5 W\n0:01 crash a for 10 min\n{calls}0:12 end")
+  for seed in 0..40 {
+    // At this delay, a write can't yet overtake a read that's sent at the same time.
+    history = simulation.run(scenario, Faults { seed, max_delay: 66 }).history
+    expect history.count(record => record.fact is :answered(_, _, _)) == 100
+  }
 }
 
 // The timeline of a scenario on a calm network, without the day.

@@ -5,7 +5,9 @@ import ./dome { Dome, first_wait, next_wait }
 import ./faults { Faults, Network, random_crashes }
 import ./history { Fact, Record }
 import ./ledger { Intent, Ledger }
-import ./messages { Call, DiskId, ImageId, Megabytes, Reply, Request, Stamp, Version, means_sleep }
+import ./messages {
+  Call, DiskId, ImageId, Megabytes, Outcome, Reply, Request, Stamp, Version, means_sleep,
+}
 import ./plan { Plan }
 import ./power { Milliwatts }
 import ./scenario { Action, Node, Scenario }
@@ -117,7 +119,9 @@ pub fn Simulation.step_before(edit self, end: Duration) -> Bool {
         none => @cluster.discard(packet)
       }
     }
-    :repeat(call, waited) => if @dome.needs_repeating(call) { @call(call, next_wait(waited)) }
+    :repeat(call, waited) => if @dome.repeat(call, waited) is some(next_call) {
+      @call(next_call, next_wait(waited))
+    }
     :round => {
       @is_round_scheduled = false
       if not @is_down(:controller) {
@@ -297,9 +301,21 @@ fn Simulation.arrive(edit self, packet: PacketId, age: Duration) {
     :to_disk(disk, request) => @arrive_at_disk(packet, disk, request)
     :from_disk(disk, reply) => @arrive_at_controller(packet, disk, reply, age)
     :from_dome(call) => @take_call(call)
-    :to_dome(outcome) => if @dome.hear(outcome) and outcome is :answer(read, image, version) {
-      @record(:answered(read, image, version))
-    }
+    :to_dome(outcome) => @arrive_at_dome(outcome)
+  }
+}
+
+fn Simulation.arrive_at_dome(edit self, outcome: Outcome) {
+  heard = @dome.hear(outcome)
+  if heard.is_first_answer and outcome is :answer(read, image, version) {
+    @record(:answered(read, image, version))
+  }
+
+  // These set out late, so a write may overtake them. They're soon repeated, back in step with the
+  // writes on the whole second.
+  for call in heard.resumed {
+    @send(@cluster.call(call))
+    @schedule(first_wait - @now % 1s, :repeat(call, first_wait))
   }
 }
 
@@ -359,6 +375,7 @@ fn Simulation.arrive_at_controller(
   if @cluster.ledger.rooms[disk].cut_to is some(megabytes) { @set_spare(disk, megabytes) }
   @controller.notice(disk, reply, age)
   if @is_out(disk) and is_sign_of_life(age) {
+    @controller.welcome_back(disk, @cluster.ledger)
     @replan(disk, is_out: false)
     @round()
   }

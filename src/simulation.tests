@@ -115,6 +115,7 @@ fn check_history(scenario: Scenario, history: [Record]) -> List<Version> {
         expect open_reads.swap_remove(read) is some(least) and least <= version <= saved[image]
       }
       :allowed(_)
+        | :called(:chase(_, _))
         | :planned(_)
         | :out(_)
         | :back(_)

@@ -29,7 +29,7 @@ fn describe(fact: Fact, scenario: Scenario) -> Text {
     :crashed(node) => "{node_name(node, scenario)} crashes"
     :restarted(node) => "{node_name(node, scenario)} restarts"
     :called(:write(image, version)) => "the camera takes {images[image].name} v{version}"
-    :called(:read(_, image)) => "a reader asks for {images[image].name}"
+    :called(:read(_, image) | :chase(_, image)) => "a reader asks for {images[image].name}"
     :stored(disk, image, version) => {
       verb = if images[image].homes.has(disk) { "stores" } else { "stands in for" }
       "{disks[disk].name} {verb} {images[image].name} v{version}"

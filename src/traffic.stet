@@ -100,6 +100,7 @@ pub fn count(scenario: Scenario, history: [Record]) -> Traffic {
         if version == 0 { traffic.reads_too_early += 1 }
       }
       :allowed(_)
+        | :called(:chase(_, _))
         | :planned(_)
         | :spare(_, _)
         | :out(_)

@@ -19,7 +19,7 @@ play() {
   shift
   timeout 75 "$PROGRAM" scenario "$@" > out || { echo "exit code $? (124 is too slow)"; exit 1; }
 
-  # With no reads, it's about 16 million, nearly all of them asking whether d0 is back.
+  # With no reads, it's about 17 million, nearly all of them asking whether d0 is back.
   sent=$(sed -n 's/^Messages: \([0-9,]*\) sent.*/\1/p' out | tr -d ,)
   [ "$sent" -lt 20000000 ] || { echo "$sent messages were sent"; exit 1; }
 }
