@@ -83,7 +83,7 @@
   are awake hold it for the others. A version that's replaced first counts as saved with the newer one.
 - A diverted copy is removed once all of the image's homes have it, and one of them is staying awake.
   If the stand-in is asleep by then, that waits until it wakes. A disk that the plan keeps in place of a
-  home keeps its copy.
+  home keeps its copy, if that's the newest version.
 - A saved version counts as diverted from a home that lacks it, if a try at writing it passed the home
   over, or if the home is asleep, spinning up or crashed while it's still the newest. An image counts as
   returned when the home catches up with all that was diverted, even by getting a newer write.

@@ -82,6 +82,29 @@ test "a home sleeps once the disk with its night copy is back, and a spare one t
   }
 }
 
+test "a stand-in that comes back with an outdated version still removes it" {
+  scenario = parse("""
+    disk ridge 4 W
+    disk col 10 W
+    disk summit 5 W
+    disk cairn 1 W
+    image m31 100 MB on col summit
+    image m42 100 MB on ridge col
+    17:00 allowance 9 W
+    17:10 write m31
+    17:20 crash ridge for 60 min
+    17:30 allowance 20 W
+    17:35 allowance 15 W
+    17:40 write m31
+    18:00 crash summit for 720 min
+    18:00 allowance 5 W
+    19:00 end
+    """)
+  run = simulation.run(scenario, Faults {})
+  expect happens_in_minute(run.history, 18h + 20m, :removed(0, 0, 2))
+  expect run.cluster.disks[1].is_asleep()
+}
+
 test "a large site fits its allowance again after a crash of five minutes" {
   var text = ""
   for disk in 0..99 {

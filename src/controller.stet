@@ -420,7 +420,8 @@ fn Controller.releases(self, image: ImageId, ledger: Ledger) -> List<Intent> {
     if replica.takes_room() and not entry.homes.any(home => @plan.keeps(home)) { return none }
 
     // The plan may keep this disk in place of a home, and it would never take the version back.
-    if @plan.keeps(disk) and not entry.homes.any(home => @will_be_awake(home, ledger)) {
+    may_be_relied_on = @plan.keeps(disk) and replica.has(entry.saved)
+    if may_be_relied_on and not entry.homes.any(home => @will_be_awake(home, ledger)) {
       return none
     }
 
