@@ -1191,3 +1191,177 @@ test "an evening's overdraft is reported, though each allowance lasts five minut
       """)
   })
 }
+
+test "a cut that's still waiting at the end is told below NIGHT COPIES" with scenarios {
+  input = """
+    disk ridge 5 W spare 500 MB
+    disk col 9 W
+    disk summit 12 W
+    image a 100 MB on col
+    image b 200 MB on summit
+    18:00 allowance 6 W
+    22:00 spare ridge 0 MB
+    23:00 end
+    """
+  expected = """
+    ENERGY, day 1 18:00 to day 1 23:00
+    disk    awake for      used
+    ridge     5:00:00  25.00 Wh
+    col       0:00:02   0.00 Wh
+    summit    0:00:02   0.00 Wh
+    Used 25.01 Wh, against 130.00 Wh if no disk had slept.
+
+    ALLOWANCES
+    from         allowance  plan      used  over for  disks kept awake
+    day 1 18:00        6 W   5 W  25.01 Wh   0:00:02  ridge
+    No allowance was too small for its plan.
+
+    DIVERTED DATA, in versions
+    disk    diverted from it  returned to it  still owed  held for others  still held
+    ridge                  -               -           -                -           -
+    col                    -               -           -                -           -
+    summit                 -               -           -                -           -
+    The run ended before everything had gone home and been cleared.
+
+    NIGHT COPIES
+    disk    spare  copies made  most held  still held
+    ridge  500 MB   2 (300 MB)     300 MB  2 (300 MB)
+    NOT CUT from day 1 22:00: ridge was to have 0 MB spare, but 300 MB is still set aside for night copies.
+
+    SERVICE
+    Writes saved: 0 of 0
+    Reads answered: 0 of 0
+    Messages: 16 sent, 0 lost, 0 repeated
+    Crashes: 0
+    """
+  check_report(input, expected)
+}
+
+test "a cut that took effect in the morning isn't" with scenarios {
+  input = """
+    disk ridge 5 W spare 500 MB
+    disk col 9 W
+    disk summit 12 W
+    image a 100 MB on col
+    image b 200 MB on summit
+    18:00 allowance 6 W
+    22:00 spare ridge 0 MB
+    day 2
+    06:00 allowance 26 W
+    07:00 end
+    """
+  expected = """
+    ENERGY, day 1 18:00 to day 2 07:00
+    disk    awake for      used
+    ridge    13:00:00  65.00 Wh
+    col       1:00:01   9.00 Wh
+    summit    1:00:01  12.00 Wh
+    Used 86.01 Wh, against 338.00 Wh if no disk had slept.
+
+    ALLOWANCES
+    from         allowance  plan      used  over for  disks kept awake
+    day 1 18:00        6 W   5 W  60.01 Wh   0:00:02  ridge
+    day 2 06:00       26 W  26 W  26.00 Wh         -  (all)
+    No allowance was too small for its plan.
+
+    DIVERTED DATA, in versions
+    disk    diverted from it  returned to it  still owed  held for others  still held
+    ridge                  -               -           -                -           -
+    col                    -               -           -                -           -
+    summit                 -               -           -                -           -
+    Every home is up to date, and no diverted copy is left.
+
+    NIGHT COPIES
+    disk   spare  copies made  most held  still held
+    ridge   0 MB   2 (300 MB)     300 MB           -
+
+    SERVICE
+    Writes saved: 0 of 0
+    Reads answered: 0 of 0
+    Messages: 52 sent, 0 lost, 0 repeated
+    Crashes: 0
+    """
+  check_report(input, expected)
+}
+
+test "each disk's last waiting line is told, in the disks' order" with scenarios {
+  input = """
+    disk a 1 W spare 2000 MB
+    disk b 1 W spare 3000 MB
+    disk c 20 W
+    image x 2000 MB on c
+    image y 3000 MB on c
+    18:00 allowance 2 W
+    19:00 spare b 0 MB
+    20:00 spare b 1500 MB
+    day 2
+    01:00 spare a 1999 MB
+    02:00 end
+    """
+  expected = """
+    ENERGY, day 1 18:00 to day 2 02:00
+    disk  awake for     used
+    a       8:00:00  8.00 Wh
+    b       8:00:00  8.00 Wh
+    c       0:00:02  0.01 Wh
+    Used 16.01 Wh, against 176.00 Wh if no disk had slept.
+
+    ALLOWANCES
+    from         allowance  plan      used  over for  disks kept awake
+    day 1 18:00        2 W   2 W  16.01 Wh   0:00:02  a b
+    No allowance was too small for its plan.
+
+    DIVERTED DATA, in versions
+    disk  diverted from it  returned to it  still owed  held for others  still held
+    a                    -               -           -                -           -
+    b                    -               -           -                -           -
+    c                    -               -           -                -           -
+    The run ended before everything had gone home and been cleared.
+
+    NIGHT COPIES
+    disk     spare   copies made  most held    still held
+    a     2,000 MB  1 (2,000 MB)   2,000 MB  1 (2,000 MB)
+    b     3,000 MB  1 (3,000 MB)   3,000 MB  1 (3,000 MB)
+    NOT CUT from day 2 01:00: a was to have 1,999 MB spare, but 2,000 MB is still set aside for night copies.
+    NOT CUT from day 1 20:00: b was to have 1,500 MB spare, but 3,000 MB is still set aside for night copies.
+
+    SERVICE
+    Writes saved: 0 of 0
+    Reads answered: 0 of 0
+    Messages: 14 sent, 0 lost, 0 repeated
+    Crashes: 0
+    """
+  check_report(input, expected)
+}
+
+test "a cut is told even if it's waiting for a copy that never arrived" with scenarios {
+  input = """
+    disk ridge 2 W spare 100 MB
+    disk col 9 W
+    image m31 100 MB on col
+    17:00 allowance 11 W
+    17:50 crash col for 600 min
+    18:00 allowance 2 W
+    19:00 spare ridge 0 MB
+    23:00 end
+    """
+  options = each("", "--loss 0 --repeats 0")
+  with_tool(() => {
+    expect run_command("- {options}", input: input).stdout.contains("""
+      ridge  100 MB            -          -           -
+      NOT CUT from day 1 19:00: ridge was to have 0 MB spare, but 100 MB is still set aside for night copies.
+
+      SERVICE
+      """)
+  })
+}
+
+test "the error for an unknown timed line lists `spare` too" with scenarios {
+  input = "disk ridge 5 W\n18:00 allowance 5 W\n19:00 spar ridge 1 MB\n20:00 end\n"
+  with_tool(() => {
+    expect run_command("-", input: input) == refusal(
+      "line 3: expected `allowance 20 W`, `write IMAGE`, `read IMAGE`, `crash NODE for 5 min`, "
+        + "`spare DISK 200 MB` or `end`"
+    )
+  })
+}
