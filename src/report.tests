@@ -254,3 +254,52 @@ test "those runs do have allowances that are overdrawn, alone and in a row" {
 
   expect alone >= 5 and in_a_row >= 10
 }
+
+// Follows each disk's last `spare` line to the report. Returns how many were still waiting.
+fn check_spare_lines(seed: Int, minutes: Int) -> Int {
+  var scenario = with_changing_room(busy_hour(seed, 10), seed)
+  scenario.end = 1m * minutes + 30s
+  scenario.steps.retain(step => step.at < scenario.end)
+  run = simulation.run(scenario, rough_faults(seed))
+
+  var expected = List<Text>()
+  for id, disk in scenario.disks {
+    last = scenario.steps.last_where(step => step.action is :spare(which, _) and which == id)
+      else continue
+    :spare(_, megabytes) = last.action else panic("it's a spare line")
+    told = run.history.last_where(record => record.fact is :spare(which, _) and which == id)
+    if told is some(record) and record.at >= last.at and record.fact == :spare(id, megabytes) {
+      continue
+    }
+
+    set_aside = run.cluster.ledger.entries.sum(entry => if entry.replica(id).takes_room() {
+      Int(entry.megabytes)
+    } else {
+      0
+    })
+
+    expect set_aside > megabytes
+    expected.push(
+      "NOT CUT from {clock(last.at)}: {disk.name} was to have {Int(megabytes).with_commas()} MB spare, "
+        + "but {set_aside.with_commas()} MB is still set aside for night copies.\n"
+    )
+  }
+
+  report = text(scenario, run.history, run.network)
+  expect report.count("NOT CUT") == expected.size
+  expect report.contains("{expected.join("")}\nSERVICE")
+  expected.size
+}
+
+test "every spare line takes effect, is replaced, or is named in the report" (
+  seed: Int,
+  minutes: u8,
+) {
+  _ = check_spare_lines(seed, 60 - minutes % 60)
+}
+
+test "those runs do end with lines that are waiting" {
+  var waiting = 0
+  for seed in 0..200 { waiting += check_spare_lines(seed, 60 - seed % 40) }
+  expect waiting >= 10
+}

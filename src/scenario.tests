@@ -97,6 +97,18 @@ test "a wrong line is named, with the reason" {
   expect complaint(text).starts_with("4: {reason}")
 }
 
+test "the error for an unknown timed line names every kind of action" (action: Action) {
+  word = match action {
+    :allowance(_) => "allowance"
+    :write(_) => "write"
+    :read(_) => "read"
+    :crash(_, _) => "crash"
+    :spare(_, _) => "spare"
+  }
+
+  expect complaint("disk a 8 W\n18:00 allowance 1 W\n19:00 unknown").contains("`{word} ")
+}
+
 expect complaint("") == "0: there are no disks"
 expect complaint("disk a 1 W\n1:00 end").starts_with("2: the first line with a time")
 expect complaint("disk a 1 W\n1:00 allowance 1 W").starts_with("0: the last line")
