@@ -5,15 +5,6 @@
   is back, the allowance's first plan will do if each of its copies "is still where it put it". But it's
   also settled that plans go by a waiting line's figure. Where the two clash, the line wins: such a copy
   doesn't count as in place, so the new plan may be over the allowance.
-- **What should a `spare` line do if the disk's night copies take more than its figure?** The ticket has
-  the figure replace the old one, but that would break rule 9, and rule 3 forbids dropping the copies. So
-  the line waits, and takes effect once enough of them have been removed. The timeline tells it then, and
-  a run that ends first shows the old room. A later line for the disk replaces one that's waiting.
-  Meanwhile the disk gets no new copy, and plans go by the new figure: they count on only as many of its
-  copies as fit that, taken in the order that the images were declared.
-- **What if a line takes away room for a copy that the plan hasn't sent yet?** The line takes effect, and
-  makes no new plan. So the copy isn't made, and the disk that has the image stays awake until there's
-  room again or a new plan. The report calls that OVERDRAWN as it would any other overdraft.
 
 ## Rules that must always hold
 1. A disk is told to sleep only when everything current on it is confirmed on a disk staying awake.
@@ -39,6 +30,7 @@
 10. A late message from one night never removes the next night's copy.
 11. Night copies change nothing in the output of a scenario with no spare room.
 12. A disk that the latest plan puts to sleep does sleep, but for the exceptions that these notes give.
+13. Every `spare` line takes effect, is replaced by a later one, or is named in the report.
 
 ## Other rules that a user would notice
 - The battery gives way to an allowance that's too small. The disks that keep every image readable stay
@@ -46,7 +38,17 @@
 - A `spare` line replaces a disk's spare room, even while the disk is asleep or crashed, or the controller
   is down. It makes no plan and sends no message. Each plan goes by the lines that came before it was
   made, so a controller that restarts and takes up an allowance goes by those up to its restart.
-- NIGHT COPIES has a row for each disk that ever had spare room in the run, with its room at the end.
+- If a disk's night copies take more than a `spare` line's figure, the line waits, and takes effect once
+  enough of them have been removed. The timeline tells it then. A later line for the disk replaces one
+  that's waiting. Meanwhile the disk gets no new copy, and plans go by the new figure: they count on only
+  as many of its copies as fit that, taken in the order that the images were declared.
+- A line that takes away room for a copy that the plan hasn't sent yet takes effect. So the copy isn't made,
+  and the disk that has the image stays awake until there's room again or a new plan. The report calls that
+  OVERDRAWN as it would any other overdraft.
+- NIGHT COPIES has a row for each disk that ever had spare room in the run, with its room at the end. That's
+  the old room if a line is still waiting. Each such disk then gets a NOT CUT line directly below, in the
+  disks' order, with its last line's time and figure, and the room that's set aside. That counts copies
+  that were asked for and never arrived.
 - A plan uses night copies only if none fits without them. An image that would need a home awake may then
   get one copy, whole, in the spare room of a disk that the plan keeps. The same preferences apply, and
   if nothing fits, the plan with the least draw is carried out, copies included.

@@ -38,7 +38,7 @@ copy takes 200 ms, however large the image is and however many there are at once
 A `spare` line makes no new plan, but later plans go by it. Lines with the same time are taken in order,
 so put it before an allowance that should use it. If the disk's night copies take more than the new
 figure, the line takes effect only once enough of them have been removed, and `--timeline` shows when.
-NOTES.md has the details.
+If it's still waiting at the end, the report has a NOT CUT line for it. NOTES.md has the details.
 
 ## How it works
 - **The plan** (src/plan.stet) keeps awake a cheap set of disks that includes a home of every stored
@@ -156,6 +156,7 @@ room that changes.
 - That each plan's copies fit the last `spare` line before it, even one that's waiting, and that the
   copies on a disk fit what the timeline last said. That a copy whose room was taken is made once it's
   back, and the "spare" column, are tested on fixed runs.
+- That each disk's last `spare` line takes effect or gets a NOT CUT line, with the right figures.
 - That a home sleeps only once its images' night copies are on the platters. That a copy's disk is the
   first stand-in is tested on a fixed run.
 - That a disk is woken in place of another only if the plan then draws less, on four disks and on 60.

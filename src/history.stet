@@ -1,4 +1,5 @@
-// What happened in a run, as seen from outside the nodes. The report is worked out from this alone.
+// What happened in a run, as seen from outside the nodes. The report is worked out from this, but
+// for the counts of messages and the cuts in spare room that are still waiting.
 import ./messages { Call, DiskId, ImageId, Megabytes, ReadId, Version }
 import ./plan { Plan }
 import ./scenario { Node }

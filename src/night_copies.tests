@@ -198,7 +198,7 @@ test "a copy on a sleeping disk stays until that disk wakes" {
 fn report_of(text: Str) -> Text {
   scenario = parse(text)
   run = simulation.run(scenario, Faults {})
-  report.text(scenario, run.history, run.network)
+  report.text(scenario, run.history, run.network, run.cluster.ledger.rooms)
 }
 
 test "the report counts a write that replaces a night copy as diverted, and not as a copy" {
@@ -295,8 +295,11 @@ test "a later line replaces one that's waiting" {
   expect story.count("spare") == 1 and story.contains("19:30:00  a has 31 MB spare")
 }
 
-test "a run that ends while a line is waiting shows the old room" {
-  expect report_of(tight_fit.replace("19:00", "18:00 spare a 59 MB\n19:00")) == report_of(tight_fit)
+test "a run that ends while a line is waiting shows the old room, and says why" {
+  why = "NOT CUT from day 1 18:00: a was to have 59 MB spare, but 60 MB is still set aside for "
+    + "night copies.\n"
+  expect report_of(tight_fit.replace("19:00", "18:00 spare a 59 MB\n19:00"))
+    == report_of(tight_fit).replace("\nSERVICE", "{why}\nSERVICE")
 }
 
 test "NIGHT COPIES is there only if some disk had room, however briefly" {

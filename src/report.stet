@@ -3,13 +3,15 @@ import unicode { format_table }
 import ./energy { Microjoules, Overdraft, Period, Usage, energy_of }
 import ./faults { Network }
 import ./history { Record }
-import ./messages { Megabytes }
+import ./ledger { Room }
+import ./messages { DiskId, Megabytes }
 import ./plan { Plan }
 import ./power { total_draw, watts_text }
 import ./scenario { Scenario }
 import ./traffic { Amount, Traffic }
 
-pub fn text(scenario: Scenario, history: [Record], network: Network) -> Text {
+// `rooms` has each disk's spare room at the end of the run.
+pub fn text(scenario: Scenario, history: [Record], network: Network, rooms: [Room]) -> Text {
   // The report has a warning for every allowance that's below what its plan draws.
   claim every period in energy.measure(scenario, history).periods {
     if period.plan.draw > period.plan.allowance {
@@ -26,7 +28,10 @@ pub fn text(scenario: Scenario, history: [Record], network: Network) -> Text {
   ]
 
   spare = spare_at_end(scenario, history)
-  if spare.any(room => room is not none) { sections.push(copy_section(scenario, history, spare)) }
+  if spare.any(room => room is not none) {
+    sections.push(copy_section(scenario, history, spare) + waiting_cuts(scenario, rooms))
+  }
+
   sections.push(service_section(counts, network))
   sections.join("\n")
 }
@@ -249,6 +254,25 @@ fn copy_section(scenario: Scenario, history: [Record], spare: [Megabytes?]) -> T
   }
 
   "NIGHT COPIES\n" + format_table(rows, [:left, :right, :right, :right, :right])
+}
+
+// Returns a line for each disk whose last `spare` line hasn't taken effect.
+fn waiting_cuts(scenario: Scenario, rooms: [Room]) -> Text {
+  var last_line_at = Map<DiskId, Duration>(), lines = ""
+  for step in scenario.steps {
+    if step.action is :spare(disk, _) { last_line_at[disk] = step.at }
+  }
+
+  for disk, room in rooms {
+    megabytes = room.cut_to else continue
+    lines.add(
+      "NOT CUT from {clock(last_line_at[disk])}: {scenario.disks[disk].name} was to have "
+        + "{size_text(megabytes)} spare, but {size_text(room.taken)} is still set aside for night "
+        + "copies.\n"
+    )
+  }
+
+  lines
 }
 
 fn service_section(counts: Traffic, network: Network) -> Text {

@@ -128,7 +128,8 @@ fn Parser.add_step(edit self, at: Duration, words: [Str]) {
       return
     }
     else => fail mistake(
-      "expected `allowance 20 W`, `write IMAGE`, `read IMAGE`, `crash NODE for 5 min` or `end`"
+      "expected `allowance 20 W`, `write IMAGE`, `read IMAGE`, `crash NODE for 5 min`, "
+        + "`spare DISK 200 MB` or `end`"
     )
   }
 
