@@ -53,6 +53,11 @@ fn energy_section(scenario: Scenario, usage: Usage) -> Text {
 
 fn allowance_section(scenario: Scenario, periods: [Period]) -> Text {
   claim every line in verdicts(periods) { result.contains(line) }
+  claim every period in periods {
+    if period.plan.draw > period.plan.allowance {
+      too_small_warning(period) is some(line) and result.contains(line)
+    }
+  }
 
   var rows: List<List<Text>> = [
     ["from", "allowance", "plan", "used", "over for", "disks kept awake"],
