@@ -218,7 +218,8 @@ fn Simulation.replan(edit self, disk: DiskId, is_out: Bool) {
 
   // A search that starts from where the outage has left things may miss the plan that fitted.
   out = @cluster.ledger.disks_out()
-  fallback: Plan? = if out.is_empty() { @first_plan } else { none }
+  may_go_back = out.is_empty() and @first_plan.shortfall() == 0
+  fallback: Plan? = if may_go_back { @first_plan } else { none }
   @adopt(plan_for(@controller.plan.allowance, @controller.wattages, @cluster.ledger, out, fallback))
 }
 
