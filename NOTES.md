@@ -5,6 +5,9 @@
   is back, the allowance's first plan will do if each of its copies "is still where it put it". But it's
   also settled that plans go by a waiting line's figure. Where the two clash, the line wins: such a copy
   doesn't count as in place, so the new plan may be over the allowance.
+- **Is very heavy loss an exception to rule 12?** A disk sleeps only when all the disks that it relies on are
+  answering at once. On 99 disks at `--loss 70` that may not happen all night, and the report says OVERDRAWN.
+  That stays as it is, since it's one of the reviews' other points.
 
 ## Rules that must always hold
 1. A disk is told to sleep only when everything current on it is confirmed on a disk staying awake.

@@ -54,8 +54,9 @@ If it's still waiting at the end, the report has a NOT CUT line for it. NOTES.md
 - **When the last disk is back** and the search finds no plan that fits, the one in the table is used again,
   if it fitted, its disks still keep every image readable, and each of its night copies is still in place or
   has room there. Otherwise, and while any disk is out, the search on a large site may miss a plan that
-  would fit. The disks then stay over the allowance until the next plan, and OVERDRAWN doesn't say that
-  the search was cut short.
+  would fit. That's common after outages that overlap, since the plans in between give the room to other
+  copies. The disks then stay over the allowance until the next plan, and OVERDRAWN doesn't say that the
+  search was cut short.
 - **The controller** (src/controller.stet) sends each write to the homes that are awake, and to a
   *stand-in* for each one that isn't. Once a second, it asks again for whatever is still undone.
 - **Its ledger** (src/ledger.stet) records what each disk was sent and has confirmed, and refuses
@@ -127,7 +128,8 @@ and the disks then draw more than the plan says.
   none whose "over for" is more than five minutes, and no unbroken overdraft that long through several.
   That goes by the times that were measured for each allowance, and measuring them is only tested.
 - The rest is only tested: that each of the scenario's allowances reaches the report with the right plan,
-  the figures, which allowances and stretches are called OVERDRAWN, and that the all-clear is printed only when chosen.
+  the figures, which allowances and stretches are called OVERDRAWN, and that the all-clear is printed
+  only when chosen.
 
 The claims are about calls that return. They don't rule out a panic or an overflow.
 
@@ -173,3 +175,5 @@ room that changes.
   If its images have one home each, and 45,000 are copied each night, it takes a few seconds too. But a
   disk that goes out can then cause thousands more copies, and `--crashes 1000` takes minutes.
   A season of 180 nights with a failed disk takes about eight seconds, even with 1,500 reads left waiting.
+  Those are all tried again whenever the controller restarts, or a disk that may have one of their images
+  comes back. If that happens every night, the season takes twice as long.
