@@ -46,8 +46,7 @@ test "a home sleeps once its stand-in is back, if the plan keeps that in its pla
 
   night = energy.measure(scenario, run.history).periods[2]
   expect night.time_over < 21m and night.used_over < 35 * watt_hour / 10
-  expect report.text(scenario, run.history, run.network, run.cluster.ledger.rooms)
-    .contains("OVERDRAWN from day 1 18:00")
+  expect report.text(scenario, run).contains("OVERDRAWN from day 1 18:00")
   if not reads.is_empty() {
     expect happens_in_minute(run.history, 19h, :answered(0, 0, 2))
     expect happens_in_minute(run.history, 19h, :answered(1, 1, 1))

@@ -48,9 +48,7 @@ fn main() -> u8 {
 
   run = simulation.run(given, options.faults())
   story = if options.timeline { timeline.text(given, run.history) + "\n" } else { "" }
-  io.write_stdout(
-    story + report.text(given, run.history, run.network, run.cluster.ledger.rooms)
-  ) catch e {
+  io.write_stdout(story + report.text(given, run)) catch e {
     return report_error(3, "the report is incomplete: {e}")
   }
 

@@ -198,7 +198,7 @@ test "a copy on a sleeping disk stays until that disk wakes" {
 fn report_of(text: Str) -> Text {
   scenario = parse(text)
   run = simulation.run(scenario, Faults {})
-  report.text(scenario, run.history, run.network, run.cluster.ledger.rooms)
+  report.text(scenario, run)
 }
 
 test "the report counts a write that replaces a night copy as diverted, and not as a copy" {

@@ -8,31 +8,33 @@ import ./messages { DiskId, Megabytes }
 import ./plan { Plan }
 import ./power { total_draw, watts_text }
 import ./scenario { Scenario }
+import ./simulation { Simulation }
 import ./traffic { Amount, Traffic }
 
-// `rooms` has each disk's spare room at the end of the run.
-pub fn text(scenario: Scenario, history: [Record], network: Network, rooms: [Room]) -> Text {
+pub fn text(scenario: Scenario, run: Simulation) -> Text {
   // The report has a warning for every allowance that's below what its plan draws.
-  claim every period in energy.measure(scenario, history).periods {
+  claim every period in energy.measure(scenario, run.history).periods {
     if period.plan.draw > period.plan.allowance {
       too_small_warning(period) is some(line) and result.contains(line)
     }
   }
 
-  usage = energy.measure(scenario, history)
-  counts = traffic.count(scenario, history)
+  usage = energy.measure(scenario, run.history)
+  counts = traffic.count(scenario, run.history)
   var sections: List<Text> = [
     energy_section(scenario, usage),
     allowance_section(scenario, usage.periods),
     diversion_section(scenario, counts),
   ]
 
-  spare = spare_at_end(scenario, history)
+  spare = spare_at_end(scenario, run.history)
   if spare.any(room => room is not none) {
-    sections.push(copy_section(scenario, history, spare) + waiting_cuts(scenario, rooms))
+    sections.push(
+      copy_section(scenario, run.history, spare) + waiting_cuts(scenario, run.cluster.ledger.rooms)
+    )
   }
 
-  sections.push(service_section(counts, network))
+  sections.push(service_section(counts, run.network))
   sections.join("\n")
 }
 

@@ -40,7 +40,7 @@ fn check_warnings(seed: Int, last_allowance: Int) -> List<Text> {
   }
 
   while run.step_before(scenario.end) {}
-  report = text(scenario, run.history, run.network, run.cluster.ledger.rooms)
+  report = text(scenario, run)
   warnings = report.lines().filter(line => line.starts_with("TOO SMALL"))
   expect warnings.map(line => copy line.cut_text(" short of").0) == expected
   expect expected.is_empty() or not report.contains("No allowance was too small")
@@ -129,7 +129,7 @@ fn check_up_to_date(scenario: Scenario, seed: Int) -> Int {
     })
 
     is_up_to_date = holds_just(run, taken)
-    report = text(Scenario { ..scenario, end }, run.history, run.network, run.cluster.ledger.rooms)
+    report = text(Scenario { ..scenario, end }, run)
     expect report.contains("Every home is up to date") == is_up_to_date
     if not is_up_to_date and holds_just(run, run.cluster.ledger.entries.map(entry => entry.saved)) {
       only_unsaved += 1
@@ -197,7 +197,7 @@ fn time_over(readings: [Reading]) -> Duration {
 fn check_overdrafts(scenario: Scenario, seed: Int) -> List<Text> {
   var run = Simulation.new(scenario, rough_faults(seed))
   readings = meter(scenario, edit run)
-  report = text(scenario, run.history, run.network, run.cluster.ledger.rooms)
+  report = text(scenario, run)
   for unbroken in readings.split_where(reading => reading.excess <= 0) {
     expect time_over(unbroken) <= 5m or not report.contains("No allowance was too small")
   }
@@ -285,7 +285,7 @@ fn check_spare_lines(seed: Int, minutes: Int) -> Int {
     )
   }
 
-  report = text(scenario, run.history, run.network, run.cluster.ledger.rooms)
+  report = text(scenario, run)
   expect report.count("NOT CUT") == expected.size
   expect report.contains("{expected.join("")}\nSERVICE")
   expected.size
