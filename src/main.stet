@@ -34,7 +34,7 @@ fn report_error(exit_code: u8, message: Str) -> u8 {
   io.report(exit_code, "nightstore: {system.unquoted_line(message)}")
 }
 
-fn main() -> u8 {
+pub fn main() -> u8 {
   options = cli.read<Options>("nightstore") catch e { return cli.report(e) }
   bytes = io.reader_or_stdin(options.scenario.path()).read_all() catch e {
     return report_error(2, "{e}")

@@ -1,5 +1,6 @@
 // These tests run the real main on a simulated machine.
 import server/scenarios { CommandResult, run_command }
+import ./outputs { calm, check_report, refusal, with_tool }
 
 const night = """
   disk ridge 5 W
@@ -16,14 +17,8 @@ const night = """
   07:00 end
   """
 
-const calm = "--loss 0 --repeats 0 --delay 1"
-
-fn with_tool(scene: fn()) {
+fn with_night_file(scene: fn()) {
   scenarios.run(main, autostart: false, files: [("night", night)], scene)
-}
-
-fn refusal(message: Str) -> CommandResult {
-  CommandResult { exit_code: 2, stderr: "nightstore: {message}\n" }
 }
 
 test "the report has the energy, the allowance that was too small and the diverted data"
@@ -54,7 +49,7 @@ test "the report has the energy, the allowance that was too small and the divert
     Messages: 337 sent, 0 lost, 0 repeated
     Crashes: 1
     """
-  with_tool(() => {
+  with_night_file(() => {
     expect run_command("night {calm}") == CommandResult { stdout: "{expected}\n" }
   })
 }
@@ -72,7 +67,7 @@ test "the report says when the controller never saw an allowance, or work is unf
 }
 
 test "a home isn't called up to date when a write never reached any disk" with scenarios {
-  with_tool(() => {
+  with_night_file(() => {
     output = run_command("night --loss 100").stdout
     expect output.contains("Writes saved: 0 of 1\n")
     expect output.contains("The run ended before everything had gone home")
@@ -108,7 +103,7 @@ test "an allowance that the controller never saw is still judged" with scenarios
 }
 
 test "a seed repeats its run, and another gives a different one" with scenarios {
-  with_tool(() => {
+  with_night_file(() => {
     first = run_command("night --seed 7 --loss 30 --crashes 9")
     expect first.exit_code == 0
     expect run_command("- --seed 7 --loss 30 --crashes 9", input: "\u{feff}{night}") == first
@@ -117,7 +112,7 @@ test "a seed repeats its run, and another gives a different one" with scenarios 
 }
 
 test "bad input is refused" with scenarios {
-  with_tool(() => {
+  with_night_file(() => {
     expect run_command("x") == refusal("\"x\": no such file or folder")
     expect run_command("-", input: "") == refusal("there are no disks")
     expect run_command("-", input: "disk a 1 W\ndisk a 2 W")
@@ -153,7 +148,7 @@ test "the timeline comes before the report" with scenarios {
     day 2 06:00:11  col stores comet v1
     day 2 06:00:12  ridge removes comet v1
     """
-  with_tool(() => {
+  with_night_file(() => {
     expect run_command("night {calm} --timeline").stdout
       == "{expected}\n\n" + run_command("night {calm}").stdout
   })
@@ -204,21 +199,15 @@ const evening = """
   17:00 allowance 11 W
   """
 
-fn check_night(steps: Str, expected: Str) {
-  with_tool(() => {
-    expect run_command("- {calm}", input: "{evening}\n{steps}")
-      == CommandResult { stdout: "{expected}\n" }
-  })
-}
-
 test "an allowance is overdrawn while the controller that would meet it is down" with scenarios {
-  steps = """
+  input = """
+    {evening}
     17:30 crash controller for 600 min
     18:00 allowance 6 W
     day 2
     06:00 end
     """
-  check_night(steps, """
+  expected = """
     ENERGY, day 1 17:00 to day 2 06:00
     disk  awake for      used
     a      13:00:00  65.00 Wh
@@ -242,16 +231,18 @@ test "an allowance is overdrawn while the controller that would meet it is down"
     Reads answered: 0 of 0
     Messages: 10 sent, 0 lost, 0 repeated
     Crashes: 1
-    """)
+    """
+  check_report(input, expected)
 }
 
 test "exactly five minutes over an allowance get no warning" with scenarios {
-  steps = """
+  input = """
+    {evening}
     18:00 allowance 6 W
     18:00 crash controller for 60 min
     18:05 end
     """
-  check_night(steps, """
+  expected = """
     ENERGY, day 1 17:00 to day 1 18:05
     disk  awake for     used
     a       1:05:00  5.42 Wh
@@ -275,16 +266,18 @@ test "exactly five minutes over an allowance get no warning" with scenarios {
     Reads answered: 0 of 0
     Messages: 8 sent, 0 lost, 0 repeated
     Crashes: 1
-    """)
+    """
+  check_report(input, expected)
 }
 
 test "just over five minutes get a warning" with scenarios {
-  steps = """
+  input = """
+    {evening}
     17:30 crash controller for 35 min
     18:00 allowance 6 W
     19:00 end
     """
-  check_night(steps, """
+  expected = """
     ENERGY, day 1 17:00 to day 1 19:00
     disk  awake for      used
     a       2:00:00  10.00 Wh
@@ -308,18 +301,20 @@ test "just over five minutes get a warning" with scenarios {
     Reads answered: 0 of 0
     Messages: 10 sent, 0 lost, 0 repeated
     Crashes: 1
-    """)
+    """
+  check_report(input, expected)
 }
 
 test "each allowance gets one warning at most, and they come in order" with scenarios {
-  steps = """
+  input = """
+    {evening}
     17:30 crash controller for 150 min
     18:00 allowance 6 W
     19:00 allowance 7 W
     21:00 allowance 4 W
     22:00 end
     """
-  check_night(steps, """
+  expected = """
     ENERGY, day 1 17:00 to day 1 22:00
     disk  awake for      used
     a       5:00:00  25.00 Wh
@@ -347,18 +342,20 @@ test "each allowance gets one warning at most, and they come in order" with scen
     Reads answered: 0 of 0
     Messages: 14 sent, 0 lost, 0 repeated
     Crashes: 1
-    """)
+    """
+  check_report(input, expected)
 }
 
 test "a crash of a minute doesn't change the plan" with scenarios {
-  steps = """
+  input = """
+    {evening}
     18:00 allowance 6 W
     20:00 crash a for 1 min
     20:00 write x
     21:00 read x
     22:00 end
     """
-  check_night(steps, """
+  expected = """
     ENERGY, day 1 17:00 to day 1 22:00
     disk  awake for      used
     a       5:00:00  25.00 Wh
@@ -382,17 +379,19 @@ test "a crash of a minute doesn't change the plan" with scenarios {
     Reads answered: 1 of 1
     Messages: 98 sent, 0 lost, 0 repeated
     Crashes: 1
-    """)
+    """
+  check_report(input, expected)
 }
 
 test "a crash of an idle disk goes unnoticed" with scenarios {
-  steps = """
+  input = """
+    {evening}
     18:00 allowance 6 W
     19:00 crash a for 60 min
     21:00 read x
     22:00 end
     """
-  check_night(steps, """
+  expected = """
     ENERGY, day 1 17:00 to day 1 22:00
     disk  awake for      used
     a       5:00:00  25.00 Wh
@@ -416,7 +415,8 @@ test "a crash of an idle disk goes unnoticed" with scenarios {
     Reads answered: 1 of 1
     Messages: 15 sent, 0 lost, 0 repeated
     Crashes: 1
-    """)
+    """
+  check_report(input, expected)
 }
 
 // Plays a night on which `a`, the disk that the plan keeps, crashes.
@@ -466,13 +466,6 @@ test "a sleeping home takes over while the other is out, and sleeps again once i
       "OVERDRAWN from day 1 18:00: 6 W was enough for a plan, but the disks drew more for 8:58:42."
     )
     expect output.contains("Every home is up to date")
-  })
-}
-
-fn check_report(input: Str, expected: Str, options: Str = "") {
-  with_tool(() => {
-    expect run_command("- {calm} {options}", input: input)
-      == CommandResult { stdout: "{expected}\n" }
   })
 }
 

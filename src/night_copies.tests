@@ -1,16 +1,8 @@
 // These follow night copies through whole runs.
 import ./faults { Faults }
-import ./report
+import ./outputs { report_of, story_of }
 import ./scenario { parse }
 import ./simulation
-import ./timeline
-
-// The timeline of a scenario on a calm network, without the days.
-fn story_of(text: Str) -> Text {
-  scenario = parse(text)
-  story = timeline.text(scenario, simulation.run(scenario, Faults {}).history)
-  story.replace("day 1 ", "").replace("day 2 ", "").replace("day 3 ", "")
-}
 
 const two_nights = """
   disk a 5 W spare 30 MB
@@ -42,19 +34,19 @@ test "a home sleeps once its image is copied, night after night" {
     21:00:00  y v2 is saved, and owed to b
     22:00:00  a reader asks for y
     22:00:00  a reader gets y v2
-    06:00:00  the allowance is 13 W
-    06:00:00  the plan draws 13 W, and keeps (all)
-    06:00:00  b wakes
-    06:00:11  b stores y v2
-    06:00:12  a removes y v2
-    18:00:00  the allowance is 6 W
-    18:00:00  the plan draws 5 W, and keeps a
-    18:00:00  a copies y v2
-    18:00:01  b sleeps
-    06:00:00  the allowance is 13 W
-    06:00:00  the plan draws 13 W, and keeps (all)
-    06:00:00  b wakes
-    06:00:12  a removes y v2
+    day 2 06:00:00  the allowance is 13 W
+    day 2 06:00:00  the plan draws 13 W, and keeps (all)
+    day 2 06:00:00  b wakes
+    day 2 06:00:11  b stores y v2
+    day 2 06:00:12  a removes y v2
+    day 2 18:00:00  the allowance is 6 W
+    day 2 18:00:00  the plan draws 5 W, and keeps a
+    day 2 18:00:00  a copies y v2
+    day 2 18:00:01  b sleeps
+    day 3 06:00:00  the allowance is 13 W
+    day 3 06:00:00  the plan draws 13 W, and keeps (all)
+    day 3 06:00:00  b wakes
+    day 3 06:00:12  a removes y v2
 
     """)
 }
@@ -70,11 +62,11 @@ test "a home is woken while its copy's disk is out, and sleeps again once that's
     21:00:00  y v2 is saved
     22:00:00  a reader asks for y
     22:00:00  a reader gets y v2
-    05:00:00  a restarts
-    05:00:10  a is back
-    05:00:10  the plan draws 5 W, and keeps a
-    05:00:10  a copies y v2
-    05:00:11  b sleeps
+    day 2 05:00:00  a restarts
+    day 2 05:00:10  a is back
+    day 2 05:00:10  the plan draws 5 W, and keeps a
+    day 2 05:00:10  a copies y v2
+    day 2 05:00:11  b sleeps
 
     """)
 }
@@ -195,12 +187,6 @@ test "a copy on a sleeping disk stays until that disk wakes" {
       """)
 }
 
-fn report_of(text: Str) -> Text {
-  scenario = parse(text)
-  run = simulation.run(scenario, Faults {})
-  report.text(scenario, run)
-}
-
 test "the report counts a write that replaces a night copy as diverted, and not as a copy" {
   output = report_of(two_nights)
   expect output.contains("Used 302.00 Wh, against 494.00 Wh")
@@ -283,10 +269,10 @@ test "a line works on a disk that's asleep or crashed" {
 test "a line that the copies don't fit takes effect once they're removed" {
   story = story_of(at_night("19:00 spare a 29 MB"))
   expect story.count("spare") == 1 and story.contains("""
-    06:00:12  a removes y v2
-    06:00:12  a has 29 MB spare
-    18:00:00  the allowance is 6 W
-    18:00:00  the plan draws 13 W, and keeps (all)
+    day 2 06:00:12  a removes y v2
+    day 2 06:00:12  a has 29 MB spare
+    day 2 18:00:00  the allowance is 6 W
+    day 2 18:00:00  the plan draws 13 W, and keeps (all)
     """)
 }
 

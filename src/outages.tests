@@ -2,6 +2,7 @@
 import ./faults { Faults }
 import ./history { Record }
 import ./messages { Call, DiskId, ImageId, Version }
+import ./outputs { story_of }
 import ./samples { Crashes, all_kinds, stormy_night }
 import ./scenario { Node, Scenario, Step, parse }
 import ./simulation { Simulation }
@@ -156,12 +157,6 @@ test "reads that were set aside are answered within a minute, though writes over
     history = simulation.run(scenario, Faults { seed, max_delay: 66 }).history
     expect history.count(record => record.fact is :answered(_, _, _)) == 100
   }
-}
-
-// The timeline of a scenario on a calm network, without the day.
-fn story_of(text: Str) -> Text {
-  scenario = parse(text)
-  timeline.text(scenario, simulation.run(scenario, Faults {}).history).replace("day 1 ", "")
 }
 
 const three_disks = """
