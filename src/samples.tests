@@ -1,4 +1,4 @@
-// Random scenarios and faults, which the tests of several modules share.
+// Scenarios and faults, mostly random, which the tests of several modules share.
 import random
 import ./faults { Faults, Percent }
 import ./scenario { Scenario, Step, parse }
@@ -6,6 +6,14 @@ import ./scenario { Scenario, Step, parse }
 pub type Loss = Percent where it <= 50
 pub type Crashes = u16 where it <= 20
 pub type Watts = Int where 0 <= it <= 30
+
+// The start of a scenario in which either disk alone keeps the image readable.
+pub const evening = """
+  disk a 5 W
+  disk b 6 W
+  image x 10 MB on a b
+  17:00 allowance 11 W
+  """
 
 // An hour in which the allowance keeps changing, among writes, reads and crashes that often share a
 // minute. The last allowance then lasts long enough for everything to settle.
