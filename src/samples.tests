@@ -15,6 +15,38 @@ pub const evening = """
   17:00 allowance 11 W
   """
 
+// Each night, b can sleep only if its image is copied to a.
+pub const two_nights = """
+  disk a 5 W spare 30 MB
+  disk b 8 W
+  image x 10 MB on a
+  image y 30 MB on b
+  17:00 allowance 13 W
+  18:00 allowance 6 W
+  20:00 read y
+  21:00 write y
+  22:00 read y
+  day 2
+  06:00 allowance 13 W
+  18:00 allowance 6 W
+  day 3
+  06:00 allowance 13 W
+  07:00 end
+  """
+
+// c can sleep only if its images fill all the spare room of a and b.
+pub const tight_fit = """
+  disk a 2 W spare 60 MB
+  disk b 3 W spare 40 MB
+  disk c 20 W
+  image x 40 MB on c
+  image y 30 MB on c
+  image z 30 MB on c
+  17:00 allowance 25 W
+  18:00 allowance 5 W
+  19:00 end
+  """
+
 // An hour in which the allowance keeps changing, among writes, reads and crashes that often share a
 // minute. The last allowance then lasts long enough for everything to settle.
 pub fn busy_hour(seed: Int, last_allowance: Int) -> Scenario {
