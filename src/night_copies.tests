@@ -1,5 +1,6 @@
 // These follow night copies through whole runs.
-import ./outputs { report_of, story_of }
+import server/scenarios
+import ./outputs { check_report, report_of, story_of }
 import ./samples { tight_fit, two_nights }
 
 test "a home sleeps once its image is copied, night after night" {
@@ -217,4 +218,137 @@ test "nothing is copied if the images don't all fit" {
     b     40 MB            -          -           -
     """)
   expect not output.contains("cut short")
+}
+
+test "a disk with a megabyte too little room lets none sleep" with scenarios {
+  input = """
+    disk a 5 W spare 29 MB
+    disk b 8 W
+    image x 10 MB on a
+    image y 30 MB on b
+    17:00 allowance 13 W
+    18:00 allowance 6 W
+    day 2
+    06:00 end
+    """
+  expected = """
+    ENERGY, day 1 17:00 to day 2 06:00
+    disk  awake for       used
+    a      13:00:00   65.00 Wh
+    b      13:00:00  104.00 Wh
+    Used 169.00 Wh, against 169.00 Wh if no disk had slept.
+
+    ALLOWANCES
+    from         allowance  plan       used  over for  disks kept awake
+    day 1 17:00       13 W  13 W   13.00 Wh         -  (all)
+    day 1 18:00        6 W  13 W  156.00 Wh  12:00:00  (all)
+    TOO SMALL from day 1 18:00: 6 W is 7 W short of the plan. 84.00 Wh was drawn beyond it.
+
+    DIVERTED DATA, in versions
+    disk  diverted from it  returned to it  still owed  held for others  still held
+    a                    -               -           -                -           -
+    b                    -               -           -                -           -
+    Every home is up to date, and no diverted copy is left.
+
+    NIGHT COPIES
+    disk  spare  copies made  most held  still held
+    a     29 MB            -          -           -
+
+    SERVICE
+    Writes saved: 0 of 0
+    Reads answered: 0 of 0
+    Messages: 8 sent, 0 lost, 0 repeated
+    Crashes: 0
+    """
+  check_report(input, expected)
+}
+
+test "a plan that fits without night copies has none" with scenarios {
+  input = """
+    disk a 5 W
+    disk b 6 W
+    disk c 1 W asleep 0.5 W spare 1000000 MB
+    image x 10 MB on a b
+    17:00 allowance 12 W
+    18:00 allowance 6 W
+    20:00 write x
+    day 2
+    06:00 allowance 12 W
+    07:00 end
+    """
+  expected = """
+    ENERGY, day 1 17:00 to day 2 07:00
+    disk  awake for      used
+    a      14:00:00  70.00 Wh
+    b       2:00:01  12.00 Wh
+    c      14:00:00  14.00 Wh
+    Used 96.00 Wh, against 168.00 Wh if no disk had slept.
+
+    ALLOWANCES
+    from         allowance  plan      used  over for  disks kept awake
+    day 1 17:00       12 W  12 W  12.00 Wh         -  (all)
+    day 1 18:00        6 W   6 W  72.00 Wh   0:00:02  a c
+    day 2 06:00       12 W  12 W  12.00 Wh         -  (all)
+    No allowance was too small for its plan.
+
+    DIVERTED DATA, in versions
+    disk  diverted from it  returned to it  still owed  held for others  still held
+    a                    -               -           -                -           -
+    b            1 (10 MB)       1 (10 MB)           -                -           -
+    c                    -               -           -        1 (10 MB)           -
+    Every home is up to date, and no diverted copy is left.
+
+    NIGHT COPIES
+    disk         spare  copies made  most held  still held
+    c     1,000,000 MB            -          -           -
+
+    SERVICE
+    Writes saved: 1 of 1
+    Reads answered: 0 of 0
+    Messages: 46 sent, 0 lost, 0 repeated
+    Crashes: 0
+    """
+  check_report(input, expected)
+}
+
+test "a diverted write takes no spare room, and isn't refused for lack of it" with scenarios {
+  input = """
+    disk a 5 W spare 1 MB
+    disk b 8 W
+    new image y 30 MB on b
+    17:00 allowance 13 W
+    18:00 allowance 6 W
+    20:00 write y
+    21:00 end
+    """
+  expected = """
+    ENERGY, day 1 17:00 to day 1 21:00
+    disk  awake for      used
+    a       4:00:00  20.00 Wh
+    b       1:00:01   8.00 Wh
+    Used 28.00 Wh, against 52.00 Wh if no disk had slept.
+
+    ALLOWANCES
+    from         allowance  plan      used  over for  disks kept awake
+    day 1 17:00       13 W  13 W  13.00 Wh         -  (all)
+    day 1 18:00        6 W   5 W  15.00 Wh   0:00:01  a
+    No allowance was too small for its plan.
+
+    DIVERTED DATA, in versions
+    disk  diverted from it  returned to it  still owed  held for others  still held
+    a                    -               -           -        1 (30 MB)   1 (30 MB)
+    b            1 (30 MB)               -   1 (30 MB)                -           -
+    The run ended before everything had gone home and been cleared.
+
+    NIGHT COPIES
+    disk  spare  copies made  most held  still held
+    a      1 MB            -          -           -
+
+    SERVICE
+    Writes saved: 1 of 1
+    Reads answered: 0 of 0
+    Messages: 14 sent, 0 lost, 0 repeated
+    Crashes: 0
+    """
+  check_report(input, expected)
 }

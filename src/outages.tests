@@ -1,9 +1,10 @@
-// These judge from a run's history alone how well the night goes on while disks are down.
+// These judge how well the night goes on while disks are down, from a run's history or its output.
+import server/scenarios { run_command }
 import ./faults { Faults }
 import ./history { Record }
 import ./messages { Call, DiskId, ImageId, Version }
-import ./outputs { story_of }
-import ./samples { Crashes, all_kinds, stormy_night }
+import ./outputs { calm, check_report, story_of, with_tool }
+import ./samples { Crashes, all_kinds, evening, stormy_night }
 import ./scenario { Node, Scenario, Step, parse }
 import ./simulation { Simulation }
 import ./timeline
@@ -157,6 +158,131 @@ test "reads that were set aside are answered within a minute, though writes over
     history = simulation.run(scenario, Faults { seed, max_delay: 66 }).history
     expect history.count(record => record.fact is :answered(_, _, _)) == 100
   }
+}
+
+// The rest follow fixed scenarios.
+
+test "a crash of a minute doesn't change the plan" with scenarios {
+  input = """
+    {evening}
+    18:00 allowance 6 W
+    20:00 crash a for 1 min
+    20:00 write x
+    21:00 read x
+    22:00 end
+    """
+  expected = """
+    ENERGY, day 1 17:00 to day 1 22:00
+    disk  awake for      used
+    a       5:00:00  25.00 Wh
+    b       1:00:02   6.00 Wh
+    Used 31.00 Wh, against 55.00 Wh if no disk had slept.
+
+    ALLOWANCES
+    from         allowance  plan      used  over for  disks kept awake
+    day 1 17:00       11 W  11 W  11.00 Wh         -  (all)
+    day 1 18:00        6 W   5 W  20.00 Wh   0:00:02  a
+    No allowance was too small for its plan.
+
+    DIVERTED DATA, in versions
+    disk  diverted from it  returned to it  still owed  held for others  still held
+    a                    -               -           -                -           -
+    b            1 (10 MB)               -   1 (10 MB)                -           -
+    The run ended before everything had gone home and been cleared.
+
+    SERVICE
+    Writes saved: 1 of 1
+    Reads answered: 1 of 1
+    Messages: 98 sent, 0 lost, 0 repeated
+    Crashes: 1
+    """
+  check_report(input, expected)
+}
+
+test "a crash of an idle disk goes unnoticed" with scenarios {
+  input = """
+    {evening}
+    18:00 allowance 6 W
+    19:00 crash a for 60 min
+    21:00 read x
+    22:00 end
+    """
+  expected = """
+    ENERGY, day 1 17:00 to day 1 22:00
+    disk  awake for      used
+    a       5:00:00  25.00 Wh
+    b       1:00:02   6.00 Wh
+    Used 31.00 Wh, against 55.00 Wh if no disk had slept.
+
+    ALLOWANCES
+    from         allowance  plan      used  over for  disks kept awake
+    day 1 17:00       11 W  11 W  11.00 Wh         -  (all)
+    day 1 18:00        6 W   5 W  20.00 Wh   0:00:02  a
+    No allowance was too small for its plan.
+
+    DIVERTED DATA, in versions
+    disk  diverted from it  returned to it  still owed  held for others  still held
+    a                    -               -           -                -           -
+    b                    -               -           -                -           -
+    Every home is up to date, and no diverted copy is left.
+
+    SERVICE
+    Writes saved: 0 of 0
+    Reads answered: 1 of 1
+    Messages: 15 sent, 0 lost, 0 repeated
+    Crashes: 1
+    """
+  check_report(input, expected)
+}
+
+// Plays a night on which `a`, the disk that the plan keeps, crashes.
+fn night_without_a(steps: Str) -> Text {
+  input = "{evening}\n{steps}\n20:00 write x\n21:00 read x\nday 2\n06:00 end"
+  run_command("- {calm} --timeline", input: input).stdout
+}
+
+test "a write is saved on the other home when the one that the plan keeps has crashed"
+    with scenarios {
+  with_tool(() => {
+    output = night_without_a("17:30 crash a for 900 min\n18:00 allowance 6 W")
+    expect output.contains("Writes saved: 1 of 1\n")
+    expect output.contains("day 1 21:00:00  a reader gets x v2\n")
+    expect output.contains("Used 143.00 Wh,")
+    expect output.contains("""
+      day 1 18:00        6 W   5 W  132.00 Wh  12:00:00  a
+      OVERDRAWN from day 1 18:00: 6 W was enough for a plan, but the disks drew more for 12:00:00. 60.00 Wh was drawn beyond it.
+
+      DIVERTED DATA, in versions
+      disk  diverted from it  returned to it  still owed  held for others  still held
+      a            1 (10 MB)               -   1 (10 MB)                -           -
+      """)
+  })
+}
+
+test "a sleeping home takes over while the other is out, and sleeps again once it's back"
+    with scenarios {
+  with_tool(() => {
+    output = night_without_a("18:00 allowance 6 W\n19:00 crash a for 600 min")
+    expect output.contains("""
+      day 1 20:00:00  the camera takes x v2
+      day 1 20:01:31  a is out
+      day 1 20:01:31  the plan draws 11 W, and keeps b
+      day 1 20:01:31  b wakes
+      day 1 20:02:00  b stores x v2
+      day 1 20:02:00  x v2 is saved, and owed to a
+      day 1 21:00:00  a reader asks for x
+      day 1 21:00:00  a reader gets x v2
+      day 2 05:00:00  a restarts
+      day 2 05:00:10  a is back
+      day 2 05:00:10  the plan draws 5 W, and keeps a
+      day 2 05:00:10  a stores x v2
+      day 2 05:00:11  b sleeps
+      """)
+    expect output.contains(
+      "OVERDRAWN from day 1 18:00: 6 W was enough for a plan, but the disks drew more for 8:58:42."
+    )
+    expect output.contains("Every home is up to date")
+  })
 }
 
 const three_disks = """
