@@ -1,7 +1,7 @@
 // These tests run the real main on a simulated machine, for the report as a whole, the options and
 // bad input. Warnings, outages, comebacks, night copies and `spare` lines have their own files.
 import server/scenarios { CommandResult, run_command }
-import ./outputs { calm, refusal, with_tool }
+import ./outputs { calm, check_report, refusal, with_tool }
 
 const night = """
   disk ridge 5 W
@@ -113,6 +113,71 @@ test "each figure of the diverted data is in its own column" with scenarios {
   })
 }
 
+test "a scenario may have a byte-order mark, CR LF, comments and fractions of a watt"
+    with scenarios {
+  input = """
+    # A comet's first night.
+
+    disk ridge 4.5 W asleep 0.25 W
+    disk col 9 W asleep 1.5 W  # The old one.
+    new image comet 1200 MB on col
+    18:00 allowance 6.125 W
+    19:00 read comet
+    20:00 write comet
+    21:00 write comet
+    22:00 read comet
+    day 2
+    6:00 allowance 13.5 W
+    7:00 end
+    """
+  expected = """
+    TIMELINE
+    day 1 18:00:00  the allowance is 6.125 W
+    day 1 18:00:00  the plan draws 6 W, and keeps ridge
+    day 1 18:00:00  col sleeps
+    day 1 19:00:00  a reader asks for comet
+    day 1 19:00:00  a reader is told that comet doesn't exist yet
+    day 1 20:00:00  the camera takes comet v1
+    day 1 20:00:00  ridge stands in for comet v1
+    day 1 20:00:00  comet v1 is saved, and owed to col
+    day 1 21:00:00  the camera takes comet v2
+    day 1 21:00:00  ridge stands in for comet v2
+    day 1 21:00:00  comet v2 is saved, and owed to col
+    day 1 22:00:00  a reader asks for comet
+    day 1 22:00:00  a reader gets comet v2
+    day 2 06:00:00  the allowance is 13.5 W
+    day 2 06:00:00  the plan draws 13.5 W, and keeps (all)
+    day 2 06:00:00  col wakes
+    day 2 06:00:11  col stores comet v2
+    day 2 06:00:12  ridge removes comet v2
+
+    ENERGY, day 1 18:00 to day 2 07:00
+    disk   awake for      used
+    ridge   13:00:00  58.50 Wh
+    col      1:00:00  27.00 Wh
+    Used 85.50 Wh, against 175.50 Wh if no disk had slept.
+
+    ALLOWANCES
+    from         allowance    plan      used  over for  disks kept awake
+    day 1 18:00    6.125 W     6 W  72.00 Wh   0:00:01  ridge
+    day 2 06:00     13.5 W  13.5 W  13.50 Wh         -  (all)
+    No allowance was too small for its plan.
+
+    DIVERTED DATA, in versions
+    disk   diverted from it  returned to it  still owed  held for others  still held
+    ridge                 -               -           -     2 (2,400 MB)           -
+    col        2 (2,400 MB)    1 (1,200 MB)           -                -           -
+    Every home is up to date, and no diverted copy is left.
+
+    SERVICE
+    Writes saved: 2 of 2
+    Reads answered: 2 of 2, 1 before the image existed
+    Messages: 44 sent, 0 lost, 0 repeated
+    Crashes: 0
+    """
+  check_report("\u{feff}{input}\n".replace("\n", "\r\n"), expected, "--timeline")
+}
+
 // The options.
 
 test "a seed repeats its run, and another gives a different one" with scenarios {
@@ -121,6 +186,18 @@ test "a seed repeats its run, and another gives a different one" with scenarios 
     expect first.exit_code == 0
     expect run_command("- --seed 7 --loss 30 --crashes 9", input: "\u{feff}{night}") == first
     expect run_command("night --seed 8 --loss 30 --crashes 9") != first
+  })
+}
+
+const example: [u8] = embed "../examples/two-nights.txt"
+const rough_example_output: [u8] = embed "golden/rough-two-nights.txt"
+
+test "a seed fixes the whole timeline and the count of messages, through loss and crashes"
+    with scenarios {
+  options = "--seed 2 --loss 40 --repeats 30 --delay 2000 --crashes 30 --timeline"
+  with_tool(() => {
+    expect run_command("- {options}", input: example.utf8_lossy())
+      == CommandResult { stdout: rough_example_output.utf8_lossy() }
   })
 }
 
@@ -166,6 +243,13 @@ test "bad input is refused" with scenarios {
     expect run_command("-", input: "disk a 1 W\ndisk a 2 W")
       == refusal("line 2: the name a is taken")
     expect run_command(each("night --loss 101", "night --delay 0", "")).exit_code == 2
+  })
+}
+
+test "a time that's earlier than the line before is refused" with scenarios {
+  with_tool(() => {
+    expect run_command("-", input: "disk ridge 5 W\n18:00 allowance 5 W\n06:00 end\n")
+      == refusal("line 3: this is earlier than the line before; is a `day` line missing?")
   })
 }
 

@@ -285,6 +285,119 @@ test "a sleeping home takes over while the other is out, and sleeps again once i
   })
 }
 
+test "reads wait for a site's only disk, while the plan keeps none" with scenarios {
+  input = """
+    disk ridge 6 W
+    image m31 100 MB on ridge
+    image m42 50 MB on ridge
+    18:00 allowance 6 W
+    19:00 crash ridge for 60 min
+    19:10 read m31
+    19:10 read m42
+    19:20 read m31
+    21:00 end
+    """
+  expected = """
+    TIMELINE
+    day 1 18:00:00  the allowance is 6 W
+    day 1 18:00:00  the plan draws 6 W, and keeps (all)
+    day 1 19:00:00  ridge crashes
+    day 1 19:10:00  a reader asks for m31
+    day 1 19:10:00  a reader asks for m42
+    day 1 19:11:31  ridge is out
+    day 1 19:11:31  the plan draws 6 W, and keeps (none)
+    day 1 19:20:00  a reader asks for m31
+    day 1 20:00:00  ridge restarts
+    day 1 20:00:10  ridge is back
+    day 1 20:00:10  the plan draws 6 W, and keeps (all)
+    day 1 20:00:30  a reader gets m42 v1
+    day 1 20:00:30  a reader gets m31 v1
+    day 1 20:00:30  a reader gets m31 v1
+
+    ENERGY, day 1 18:00 to day 1 21:00
+    disk   awake for      used
+    ridge    3:00:00  18.00 Wh
+    Used 18.00 Wh, against 18.00 Wh if no disk had slept.
+
+    ALLOWANCES
+    from         allowance  plan      used  over for  disks kept awake
+    day 1 18:00        6 W   6 W  18.00 Wh         -  (all)
+    No allowance was too small for its plan.
+
+    DIVERTED DATA, in versions
+    disk   diverted from it  returned to it  still owed  held for others  still held
+    ridge                 -               -           -                -           -
+    Every home is up to date, and no diverted copy is left.
+
+    SERVICE
+    Writes saved: 0 of 0
+    Reads answered: 3 of 3
+    Messages: 3,276 sent, 0 lost, 0 repeated
+    Crashes: 1
+    """
+  check_report(input, expected, "--timeline")
+}
+
+test "reads and writes wait for a crashed controller, and only the newest write is stored"
+    with scenarios {
+  input = """
+    disk ridge 5 W
+    disk col 7 W
+    image m31 100 MB on ridge col
+    17:00 allowance 12 W
+    17:30 crash controller for 150 min
+    17:40 read m31
+    17:40 read m31
+    18:00 allowance 5 W
+    18:30 write m31
+    18:40 write m31
+    21:00 end
+    """
+  expected = """
+    TIMELINE
+    day 1 17:00:00  the allowance is 12 W
+    day 1 17:00:00  the plan draws 12 W, and keeps (all)
+    day 1 17:30:00  the controller crashes
+    day 1 17:40:00  a reader asks for m31
+    day 1 17:40:00  a reader asks for m31
+    day 1 18:00:00  the allowance is 5 W
+    day 1 18:30:00  the camera takes m31 v2
+    day 1 18:40:00  the camera takes m31 v3
+    day 1 20:00:00  the controller restarts
+    day 1 20:00:00  the plan draws 5 W, and keeps ridge
+    day 1 20:00:00  a reader gets m31 v1
+    day 1 20:00:00  a reader gets m31 v1
+    day 1 20:00:00  ridge stores m31 v3
+    day 1 20:00:00  m31 v3 is saved, and owed to col
+    day 1 20:00:01  col sleeps
+
+    ENERGY, day 1 17:00 to day 1 21:00
+    disk   awake for      used
+    ridge    4:00:00  20.00 Wh
+    col      3:00:02  21.00 Wh
+    Used 41.00 Wh, against 48.00 Wh if no disk had slept.
+
+    ALLOWANCES
+    from         allowance  plan      used  over for  disks kept awake
+    day 1 17:00       12 W  12 W  12.00 Wh         -  (all)
+    day 1 18:00        5 W   5 W  29.00 Wh   2:00:02  ridge
+    OVERDRAWN from day 1 18:00: 5 W was enough for a plan, but the disks drew more for 2:00:02. 14.00 Wh was drawn beyond it.
+
+    DIVERTED DATA, in versions
+    disk   diverted from it  returned to it  still owed  held for others  still held
+    ridge                 -               -           -                -           -
+    col          1 (100 MB)               -  1 (100 MB)                -           -
+    The run ended before everything had gone home and been cleared.
+
+    SERVICE
+    Writes saved: 2 of 2
+    Reads answered: 2 of 2
+    Messages: 618 sent, 0 lost, 0 repeated
+    Crashes: 1
+    """
+  check_report(input, expected, "--timeline")
+}
+
 const three_disks = """
   disk a 5 W
   disk b 6 W

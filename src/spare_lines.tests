@@ -338,6 +338,77 @@ test "a line that the copies don't fit takes effect once they're removed" {
     """)
 }
 
+test "a cut in spare room waits until morning for a night copy that writes have replaced"
+    with scenarios {
+  input = """
+    disk cairn 1 W
+    disk col 20 W
+    disk ridge 3 W spare 30 MB
+    image m31 30 MB on col
+    17:00 allowance 24 W
+    18:00 allowance 4 W
+    18:00 write m31
+    20:00 write m31
+    22:00 spare ridge 10 MB
+    day 2
+    06:00 allowance 24 W
+    07:00 end
+    """
+  expected = """
+    TIMELINE
+    day 1 17:00:00  the allowance is 24 W
+    day 1 17:00:00  the plan draws 24 W, and keeps (all)
+    day 1 18:00:00  the allowance is 4 W
+    day 1 18:00:00  the plan draws 4 W, and keeps cairn ridge
+    day 1 18:00:00  the camera takes m31 v2
+    day 1 18:00:00  ridge copies m31 v2
+    day 1 18:00:00  ridge stands in for m31 v2
+    day 1 18:00:00  m31 v2 is saved, and owed to col
+    day 1 18:00:01  col sleeps
+    day 1 20:00:00  the camera takes m31 v3
+    day 1 20:00:00  ridge stands in for m31 v3
+    day 1 20:00:00  m31 v3 is saved, and owed to col
+    day 2 06:00:00  the allowance is 24 W
+    day 2 06:00:00  the plan draws 24 W, and keeps (all)
+    day 2 06:00:00  col wakes
+    day 2 06:00:11  col stores m31 v3
+    day 2 06:00:12  ridge removes m31 v3
+    day 2 06:00:12  ridge has 10 MB spare
+
+    ENERGY, day 1 17:00 to day 2 07:00
+    disk   awake for      used
+    cairn   14:00:00  14.00 Wh
+    col      2:00:01  40.01 Wh
+    ridge   14:00:00  42.00 Wh
+    Used 96.01 Wh, against 336.00 Wh if no disk had slept.
+
+    ALLOWANCES
+    from         allowance  plan      used  over for  disks kept awake
+    day 1 17:00       24 W  24 W  24.00 Wh         -  (all)
+    day 1 18:00        4 W   4 W  48.01 Wh   0:00:02  cairn ridge
+    day 2 06:00       24 W  24 W  24.00 Wh         -  (all)
+    No allowance was too small for its plan.
+
+    DIVERTED DATA, in versions
+    disk   diverted from it  returned to it  still owed  held for others  still held
+    cairn                 -               -           -                -           -
+    col           2 (60 MB)       1 (30 MB)           -                -           -
+    ridge                 -               -           -        2 (60 MB)           -
+    Every home is up to date, and no diverted copy is left.
+
+    NIGHT COPIES
+    disk   spare  copies made  most held  still held
+    ridge  10 MB    1 (30 MB)      30 MB           -
+
+    SERVICE
+    Writes saved: 2 of 2
+    Reads answered: 0 of 0
+    Messages: 50 sent, 0 lost, 0 repeated
+    Crashes: 0
+    """
+  check_report(input, expected, "--timeline")
+}
+
 test "a later line replaces one that's waiting" {
   story = story_of(at_night("19:00 spare a 0 MB\n19:30 spare a 31 MB"))
   expect story.count("spare") == 1 and story.contains("19:30:00  a has 31 MB spare")
@@ -588,6 +659,61 @@ test "that copy is made once there's room again" {
     19:00:01  b sleeps
 
     """)
+}
+
+test "an allowance is overdrawn for as long as a planned night copy has no room" with scenarios {
+  input = """
+    disk ridge 5 W spare 30 MB
+    disk col 8 W
+    image m31 30 MB on col
+    17:00 allowance 8 W
+    18:00 allowance 5 W
+    18:00 spare ridge 29 MB
+    19:00 spare ridge 30 MB
+    20:00 end
+    """
+  expected = """
+    TIMELINE
+    day 1 17:00:00  the allowance is 8 W
+    day 1 17:00:00  the plan draws 8 W, and keeps col
+    day 1 17:00:00  ridge sleeps
+    day 1 18:00:00  the allowance is 5 W
+    day 1 18:00:00  the plan draws 5 W, and keeps ridge
+    day 1 18:00:00  ridge has 29 MB spare
+    day 1 18:00:00  ridge wakes
+    day 1 19:00:00  ridge has 30 MB spare
+    day 1 19:00:00  ridge copies m31 v1
+    day 1 19:00:01  col sleeps
+
+    ENERGY, day 1 17:00 to day 1 20:00
+    disk   awake for      used
+    ridge    2:00:00  10.00 Wh
+    col      2:00:02  16.00 Wh
+    Used 26.00 Wh, against 39.00 Wh if no disk had slept.
+
+    ALLOWANCES
+    from         allowance  plan      used  over for  disks kept awake
+    day 1 17:00        8 W   8 W   8.00 Wh   0:00:01  col
+    day 1 18:00        5 W   5 W  18.00 Wh   1:00:02  ridge
+    OVERDRAWN from day 1 18:00: 5 W was enough for a plan, but the disks drew more for 1:00:02. 8.00 Wh was drawn beyond it.
+
+    DIVERTED DATA, in versions
+    disk   diverted from it  returned to it  still owed  held for others  still held
+    ridge                 -               -           -                -           -
+    col                   -               -           -                -           -
+    The run ended before everything had gone home and been cleared.
+
+    NIGHT COPIES
+    disk   spare  copies made  most held  still held
+    ridge  30 MB    1 (30 MB)      30 MB   1 (30 MB)
+
+    SERVICE
+    Writes saved: 0 of 0
+    Reads answered: 0 of 0
+    Messages: 748 sent, 0 lost, 0 repeated
+    Crashes: 0
+    """
+  check_report(input, expected, "--timeline")
 }
 
 test "a crash is noticed while a copy is waiting for room" {
