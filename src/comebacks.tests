@@ -1,11 +1,11 @@
 // These follow what happens once a disk that was out is back.
 import random
-import ./controller { plan_for }
 import ./energy
 import ./faults { Faults }
 import ./history { Fact, Record }
 import ./ledger { Ledger }
 import ./plan { Plan }
+import ./planner { plan_for }
 import ./report
 import ./samples { usual_faults }
 import ./scenario { Scenario, parse }

@@ -2,12 +2,10 @@
 // its own work. It only proposes, and the ledger drops whatever isn't safe. Nothing here remembers
 // what was sent. Each round asks again for whatever the ledger still lacks, which is how lost
 // messages and crashes are made good.
-import ./copy_plan { keeps_readable, meeting_the_want_is_enough }
 import ./ledger { Entry, Intent, Ledger, Station }
 import ./messages { Call, DiskId, ImageId, Megabytes, ReadId, Reply, Status, Version, means_sleep }
-import ./needs { is_holder, is_only_asleep }
 import ./plan { Plan }
-import ./power { Milliwatts, Wattage, total_draw }
+import ./power { Wattage, total_draw }
 
 pub const round_length = 1s
 
@@ -60,103 +58,9 @@ pub type Controller {
   short_of_room: Map<DiskId, Megabytes> = Map(),
 }
 
-pub fn Controller.new(allowance: Milliwatts, wattages: [Wattage], ledger: Ledger) -> Controller {
+pub fn Controller.new(wattages: [Wattage], take adopted: Plan, ledger: Ledger) -> Controller {
   claim result.trusts_nobody()
 
-  Controller.resume(wattages, plan_for(allowance, wattages, ledger, ledger.disks_out()), ledger)
-}
-
-// With no disk out, `fallback` may be an earlier plan to go back to if the search finds no fit.
-pub fn plan_for(
-  allowance: Milliwatts,
-  wattages: [Wattage],
-  ledger: Ledger,
-  out: Set<DiskId>,
-  fallback: Plan? = none,
-) -> Plan {
-  claim result.allowance == allowance and result.has_true_draw(wattages)
-
-  // With no disk out, an image that has ever been confirmed at home keeps one of its homes awake,
-  // or else a disk for its night copy.
-  claim every image, entry in ledger.entries {
-    every home in entry.homes {
-      not out.is_empty()
-        or entry.replica(home).confirmed.version == 0
-        or result.covers(entry.homes)
-        or result.has_copy_of(image)
-    }
-  }
-
-  // The plan keeps no disk that's out, and counts one as asleep only if it has said so.
-  claim every disk, station in ledger.stations {
-    if out.has(disk) { result.roles.get(disk) == :out(station.is_down()) }
-  }
-
-  claim result.roles.has(:needed) or every disk in 0..wattages.size { out.has(disk) }
-
-  // An image whose newest version is only on sleeping disks, but for those that are out, wakes one.
-  // That's kept, unless the image is to be copied from it.
-  claim every image, entry in ledger.entries {
-    if is_only_asleep(entry, ledger.stations, out) {
-      any disk, role in result.roles {
-        (role == :needed or (role == :source and result.has_copy_of(image)))
-          and is_holder(disk, entry, out)
-      }
-    }
-  }
-
-  // A plan goes over its allowance only for disks that it needs.
-  claim result.draw <= allowance or not result.roles.has(:extra)
-
-  // An image gets no night copy if one of its homes is kept, or if no disk has spare room.
-  claim every image, entry in ledger.entries {
-    if result.copies.has(image) { result.keeps_none(entry.homes) }
-  }
-
-  claim result.copies.is_empty() or any room in ledger.rooms { room.limit() > 0 }
-
-  // A disk that's out may never have heard its order to sleep.
-  awake = List.filled_by(ledger.stations.size, disk => {
-    station = ledger.stations[disk]
-    if out.has(disk) { not station.is_down() } else { not means_sleep(station.order) }
-  })
-
-  plain = plan.make(allowance, wattages, needs.find(ledger, out), awake, out)
-  if plain.shortfall() == 0 { return plain }
-  if fallback is none and ledger.rooms.all(room => room.limit() == 0) { return plain }
-  wants = needs.find_with_copies(ledger, out)
-  improved = copy_plan.improve(plain, wattages, wants, ledger.rooms, awake, fallback)
-  prove every image, entry in ledger.entries {
-    (improved.roles == plain.roles and improved.copies.is_empty())
-      or keeps_readable(improved, image, entry, ledger.stations, out)
-  } by {
-    meeting_the_want_is_enough(improved, image, wants[image], entry, ledger.stations, out)
-  }
-
-  improved
-}
-
-// A new plan starts everything afresh, but for the ledger, the bulletin and how long each disk has
-// been asked.
-pub fn Controller.adopt(edit self, take adopted: Plan, ledger: Ledger) {
-  claim @trusts_nobody()
-
-  contacts = @contacts.map(contact => Contact { asked_since: contact.asked_since })
-  self = Controller {
-    ..Controller.resume(@wattages, adopted, ledger),
-    contacts,
-    bulletin: @bulletin,
-  }
-}
-
-pub fn Controller.restart(edit self, ledger: Ledger) {
-  claim @trusts_nobody()
-
-  // It may have missed a confirmation of an image that's cut off.
-  self = Controller { ..Controller.resume(@wattages, @plan, ledger), bulletin: @bulletin.next() }
-}
-
-fn Controller.resume(wattages: [Wattage], take adopted: Plan, ledger: Ledger) -> Controller {
   Controller {
     wattages,
     uncopied: Set.of(adopted.copies.keys()),
@@ -166,6 +70,22 @@ fn Controller.resume(wattages: [Wattage], take adopted: Plan, ledger: Ledger) ->
     parked: List.filled(wattages.size, Set<ImageId>()),
     was_reachable: List.filled(wattages.size, false),
   }
+}
+
+// A new plan starts everything afresh, but for the ledger, the bulletin and how long each disk has
+// been asked.
+pub fn Controller.adopt(edit self, take adopted: Plan, ledger: Ledger) {
+  claim @trusts_nobody()
+
+  contacts = @contacts.map(contact => Contact { asked_since: contact.asked_since })
+  self = Controller { ..Controller.new(@wattages, adopted, ledger), contacts, bulletin: @bulletin }
+}
+
+pub fn Controller.restart(edit self, ledger: Ledger) {
+  claim @trusts_nobody()
+
+  // It may have missed a confirmation of an image that's cut off.
+  self = Controller { ..Controller.new(@wattages, @plan, ledger), bulletin: @bulletin.next() }
 }
 
 // Says whether the disk has been asked for so long that it's out.

@@ -1,12 +1,15 @@
 // These run the controller on a network that delivers at once, except to disks that are cut off.
 import ./cluster { Cluster, PacketId }
+import ./planner { plan_for }
+import ./power { Milliwatts }
 
 type Bench { cluster: Cluster, controller: Controller, cut_off: List<DiskId> = [] }
 
 fn bench(watts: [Milliwatts], homes: [List<DiskId>]) -> Bench {
   cluster = Cluster.new(watts.map(_ => u32(0)), homes, homes.map(_ => u32(1)))
   wattages = watts.map(awake => Wattage { awake, asleep: 0 })
-  Bench { controller: Controller.new(1000, wattages, cluster.ledger), cluster }
+  plan = plan_for(1000, wattages, cluster.ledger, Set())
+  Bench { controller: Controller.new(wattages, plan, cluster.ledger), cluster }
 }
 
 fn Bench.carry(edit self, packet: PacketId?) {

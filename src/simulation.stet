@@ -1,6 +1,6 @@
 // Plays a scenario on a simulated clock. It decides when things happen, and the nodes decide what.
 import ./cluster { Cluster, PacketId }
-import ./controller { Controller, is_sign_of_life, plan_for, round_length }
+import ./controller { Controller, is_sign_of_life, round_length }
 import ./dome { Dome, first_wait, next_wait }
 import ./faults { Faults, Network, random_crashes }
 import ./history { Fact, Record }
@@ -8,7 +8,7 @@ import ./ledger { Intent, Ledger }
 import ./messages {
   Call, DiskId, ImageId, Megabytes, Outcome, Reply, Request, Stamp, Version, means_sleep,
 }
-import ./plan { Plan }
+import ./planner { Occasion, Planner }
 import ./power { Milliwatts }
 import ./scenario { Action, Node, Scenario }
 
@@ -34,7 +34,7 @@ pub type Simulation {
   pub readonly history: List<Record> = [],
   pub readonly network: Network,
   controller: Controller,
-  first_plan: Plan,  // The one that the current allowance got at its start, with no disk out.
+  planner: Planner,
   dome: Dome,
   pub readonly now: Duration,
   agenda: Heap<Scheduled> = Heap(),
@@ -42,9 +42,9 @@ pub type Simulation {
   is_round_scheduled: Bool = false,
   spins_up_at: Map<DiskId, Duration> = Map(),
   down_until: Map<Node, Duration> = Map(),
-  unseen_allowance: Milliwatts? = none,  // It was set while the controller was down.
+  is_allowance_unseen: Bool = false,                     // It began while the controller was down.
   passed_over: Set<(DiskId, ImageId, Version)> = Set(),  // Homes that a write was sent without.
-  replacements: Set<(DiskId, ImageId, Stamp)> = Set(),  // Writes that were sent to a night copy.
+  replacements: Set<(DiskId, ImageId, Stamp)> = Set(),   // Writes that were sent to a night copy.
 }
 
 pub fn run(scenario: Scenario, faults: Faults) -> Simulation {
@@ -56,10 +56,10 @@ pub fn run(scenario: Scenario, faults: Faults) -> Simulation {
 pub fn Simulation.new(scenario: Scenario, faults: Faults) -> Simulation {
   :allowance(allowance) = scenario.steps[0].action else panic("a scenario starts with an allowance")
   cluster = cluster_with_archive(scenario)
-  controller = Controller.new(allowance, scenario.wattages(), cluster.ledger)
+  planner = Planner.new(allowance, scenario.wattages(), cluster.ledger)
   var simulation = Simulation {
-    first_plan: controller.plan,
-    controller,
+    controller: Controller.new(scenario.wattages(), planner.first_plan, cluster.ledger),
+    planner,
     dome: Dome.new(cluster.ledger.entries.map(entry => entry.saved)),
     network: Network.new(faults),
     cluster,
@@ -139,22 +139,22 @@ pub fn Simulation.step_before(edit self, end: Duration) -> Bool {
 
 fn Simulation.act(edit self, action: Action) {
   match action {
-    :allowance(allowance) => {
-      plan = plan_for(allowance, @controller.wattages, @cluster.ledger, Set())
-      @record(:allowed(plan.outline()))
-      @first_plan = plan
-      if @is_down(:controller) {
-        // Spare room may change before it restarts, so its own plan is made then.
-        @unseen_allowance = allowance
-      } else {
-        @adopt(if @cluster.ledger.disks_out().is_empty() { plan } else { @plan_now(allowance) })
-        @round()
-      }
-    }
+    :allowance(allowance) => @start_allowance(allowance)
     :write(image) => @first_call(@dome.write(image))
     :read(image) => @first_call(@dome.read(image))
     :crash(node, downtime) => @crash(node, downtime)
     :spare(disk, megabytes) => @set_spare(disk, megabytes)
+  }
+}
+
+fn Simulation.start_allowance(edit self, allowance: Milliwatts) {
+  @planner = Planner.new(allowance, @controller.wattages, @cluster.ledger)
+  @record(:allowed(@planner.first_plan.outline()))
+  if @is_down(:controller) {
+    @is_allowance_unseen = true
+  } else {
+    @replan(:new_allowance)
+    @round()
   }
 }
 
@@ -185,7 +185,7 @@ fn Simulation.restart(edit self, node: Node) {
     :disk(disk) => @spin_up(disk)
     :controller => {
       @controller.restart(@cluster.ledger)
-      if @unseen_allowance.take() is some(allowance) { @adopt(@plan_now(allowance)) }
+      if replace(edit @is_allowance_unseen, false) { @replan(:unseen_allowance) }
       @round()
     }
   }
@@ -193,34 +193,25 @@ fn Simulation.restart(edit self, node: Node) {
 
 fn Simulation.is_down(self, node: Node) -> Bool { @down_until.has(node) }
 
-fn Simulation.plan_now(self, allowance: Milliwatts) -> Plan {
-  plan_for(allowance, @controller.wattages, @cluster.ledger, @cluster.ledger.disks_out())
-}
-
-fn Simulation.adopt(edit self, take plan: Plan) {
-  @controller.adopt(plan, @cluster.ledger)
+fn Simulation.replan(edit self, occasion: Occasion) {
+  @controller.adopt(@planner.plan(occasion, @cluster.ledger), @cluster.ledger)
   @record(:planned(@controller.plan.outline()))
 }
 
 // If several disks go out at once, only the last of their plans is acted on.
 fn Simulation.mark_overdue_disks(edit self) {
   for disk in 0..@cluster.disks.size {
-    if @controller.is_overdue(disk, @now) and not @is_out(disk) { @replan(disk, is_out: true) }
+    if @controller.is_overdue(disk, @now) and not @is_out(disk) { @mark(disk, is_out: true) }
   }
 }
 
 fn Simulation.is_out(self, disk: DiskId) -> Bool { @cluster.ledger.stations[disk].is_out }
 
-// Makes a new plan for the current allowance, since this disk is out or back.
-fn Simulation.replan(edit self, disk: DiskId, is_out: Bool) {
+// Marks a disk as out or back, which calls for a new plan.
+fn Simulation.mark(edit self, disk: DiskId, is_out: Bool) {
   @send(@perform_one(:mark(disk, is_out)))
   @record(if is_out { :out(disk) } else { :back(disk) })
-
-  // A search that starts from where the outage has left things may miss the plan that fitted.
-  out = @cluster.ledger.disks_out()
-  may_go_back = out.is_empty() and @first_plan.shortfall() == 0
-  fallback: Plan? = if may_go_back { @first_plan } else { none }
-  @adopt(plan_for(@controller.plan.allowance, @controller.wattages, @cluster.ledger, out, fallback))
+  @replan(if is_out { :disk_out } else { :disk_back })
 }
 
 fn Simulation.first_call(edit self, call: Call) {
@@ -377,7 +368,7 @@ fn Simulation.arrive_at_controller(
   @controller.notice(disk, reply, age)
   if @is_out(disk) and is_sign_of_life(age) {
     @controller.welcome_back(disk, @cluster.ledger)
-    @replan(disk, is_out: false)
+    @mark(disk, is_out: false)
     @round()
   }
 

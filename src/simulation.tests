@@ -1,5 +1,6 @@
 import ./faults { DelayMs, Percent }
 import ./messages { means_sleep }
+import ./plan { Plan }
 import ./samples {
   Crashes, Loss, Watts, all_kinds, busy_hour, comebacks, quiet_hour, rough_faults, stormy_night,
   with_changing_room, with_spare_room,
