@@ -4,7 +4,7 @@ import ./copy_search { Choice, Demand, Found, Problem }
 import ./ledger { Entry, Room, Station }
 import ./messages { DiskId, ImageId }
 import ./needs { Copying, Want, has_holder_awake, is_holder, is_only_asleep, is_want_of }
-import ./plan { Plan, Role, draw_of, share_out }
+import ./plan { Plan, Role, draw_of, keeping, share_out }
 import ./power { Wattage, total_draw }
 
 // `plain` is the plan without copies, and `awake` has the disks that count as awake now. `fallback`
@@ -15,10 +15,11 @@ pub fn improve(
   wants: [Want],
   rooms: [Room],
   awake: [Bool],
+  out: Set<DiskId> = Set(),
   fallback: Plan? = none,
 ) -> Plan {
   require fallback is none or plain.roles.all(role => role is not :out(_))
-  proved require plain.has_true_draw(wattages)
+  proved require plain.has_true_draw(wattages) and plain.does_without(out, awake)
   claim result.allowance == plain.allowance and result.has_true_draw(wattages)
   claim result.draw <= result.allowance
     or not result.roles.has(:extra)
@@ -57,7 +58,11 @@ pub fn improve(
   choice = found.best else return unchanged
 
   // Of two plans that draw the same, the one without copies is taken, unless only it wakes a disk.
-  bare = Plan { ..keeping(choice.kept, plain, wattages), may_be_improved: not found.is_cheapest }
+  bare = Plan {
+    ..keeping(choice.kept, plain.allowance, wattages, awake, out),
+    may_be_improved: not found.is_cheapest,
+  }
+
   with_copies = (bare.draw, wakes_any(choice.kept, awake))
   if (plain.draw, wakes_any(kept_by(plain), awake)) <= with_copies { return unchanged }
 
@@ -174,22 +179,6 @@ fn wakes_any(kept: [Bool], awake: [Bool]) -> Bool {
   }
 
   false
-}
-
-// Returns a plan that needs just these disks, and does without the same ones as `plain`.
-fn keeping(kept: [Bool], plain: Plan, wattages: [Wattage]) -> Plan {
-  roles = List.filled_by(wattages.size, disk => {
-    if plain.roles[disk] is :out(_) {
-      plain.roles[disk]
-    } else if kept[disk] {
-      Role.needed
-    } else {
-      Role.asleep
-    }
-  })
-
-  draw = total_draw(wattages, disk => roles[disk] is :needed | :out(false))
-  Plan { allowance: plain.allowance, roles, draw }
 }
 
 fn place_copies(take plan: Plan, wants: [Want], choice: Choice, awake: [Bool]) -> Plan {

@@ -146,14 +146,27 @@ test "a site with no spare room goes back to an earlier plan only if that fits a
   var three = site([2, 3, 9], [0, 0, 0], [:disks([[1, 2]])])
   missed = Plan { allowance: 5, roles: [:asleep, :asleep, :needed], draw: 9, may_be_improved: true }
   earlier = Plan { allowance: 5, roles: [:needed, :extra, :asleep], draw: 5 }
-  expect improve(missed, three.wattages(), three.wants, three.rooms, three.awake, earlier).roles
-    == [:needed, :needed, :asleep]
+  expect improve(
+    missed,
+    three.wattages(),
+    three.wants,
+    three.rooms,
+    three.awake,
+    fallback: earlier,
+  ).roles == [:needed, :needed, :asleep]
 
   tighter = Plan { ..missed, allowance: 4 }
-  expect improve(tighter, three.wattages(), three.wants, three.rooms, three.awake, earlier)
-    == tighter
+  expect improve(
+    tighter,
+    three.wattages(),
+    three.wants,
+    three.rooms,
+    three.awake,
+    fallback: earlier,
+  ) == tighter
   three.wants.push(:disks([[2]]))
-  expect improve(missed, three.wattages(), three.wants, three.rooms, three.awake, earlier) == missed
+  expect improve(missed, three.wattages(), three.wants, three.rooms, three.awake, fallback: earlier)
+    == missed
 }
 
 test "an earlier plan's copies have to be in place, or to fit their room together" {

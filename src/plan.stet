@@ -120,10 +120,22 @@ fn least_plan(
   claim is_bare_plan(result, allowance, wattages, needs) and result.does_without(out, awake)
 
   found = cover.find(wattages.map(wattage => Int(wattage.saving())), needs)
+  plan = keeping(found.chosen, allowance, wattages, awake, out)
+  Plan { ..plan, may_be_improved: not found.is_cheapest }
+}
+
+// Returns a plan that needs just the disks that are `kept`, and has no extra ones.
+pub fn keeping(
+  kept: [Bool],
+  allowance: Milliwatts,
+  wattages: [Wattage],
+  awake: [Bool],
+  out: Set<DiskId>,
+) -> Plan {
   roles = List.filled_by(wattages.size, disk => {
     if out.has(disk) {
       Role.out(not awake[disk])
-    } else if found.chosen[disk] {
+    } else if kept[disk] {
       Role.needed
     } else {
       Role.asleep
@@ -131,7 +143,7 @@ fn least_plan(
   })
 
   draw = total_draw(wattages, disk => roles[disk] is :needed | :out(false))
-  Plan { allowance, roles, draw, may_be_improved: not found.is_cheapest }
+  Plan { allowance, roles, draw }
 }
 
 proof fn keeping_adds_the_saving(roles: [Role], wattages: [Wattage], disk: DiskId) {

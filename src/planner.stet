@@ -98,7 +98,7 @@ pub fn plan_for(
   if plain.shortfall() == 0 { return plain }
   if fallback is none and ledger.rooms.all(room => room.limit() == 0) { return plain }
   wants = needs.find_with_copies(ledger, out)
-  improved = copy_plan.improve(plain, wattages, wants, ledger.rooms, awake, fallback)
+  improved = copy_plan.improve(plain, wattages, wants, ledger.rooms, awake, out, fallback)
   prove every image, entry in ledger.entries {
     (improved.roles == plain.roles and improved.copies.is_empty())
       or keeps_readable(improved, image, entry, ledger.stations, out)
