@@ -1,14 +1,12 @@
-// Improves on a plan that doesn't fit its allowance, by giving images night copies, or by going
-// back to an earlier plan.
-import ./copy_search { Choice, Demand, Found, Problem }
+// Improves on a plan that doesn't fit its allowance, by giving images night copies.
+import ./copy_search { Demand, Found, Problem }
 import ./ledger { Entry, Room, Station }
 import ./messages { DiskId, ImageId }
 import ./needs { Copying, Want, has_holder_awake, is_holder, is_only_asleep, is_want_of }
-import ./plan { Plan, Role, draw_of, keeping, share_out }
+import ./plan { Plan, Role, draw_of, keeping, rely_on_one, share_out }
 import ./power { Wattage, total_draw }
 
-// `plain` is the plan without copies, and `awake` has the disks that count as awake now. `fallback`
-// is an earlier plan, whose disks are kept if the search finds nothing that fits and they still do.
+// `plain` is the plan without copies, and `awake` has the disks that count as awake now.
 pub fn improve(
   plain: Plan,
   wattages: [Wattage],
@@ -16,9 +14,7 @@ pub fn improve(
   rooms: [Room],
   awake: [Bool],
   out: Set<DiskId> = Set(),
-  fallback: Plan? = none,
 ) -> Plan {
-  require fallback is none or plain.roles.all(role => role is not :out(_))
   proved require plain.has_true_draw(wattages) and plain.does_without(out, awake)
   claim result.allowance == plain.allowance and result.has_true_draw(wattages)
   claim result.draw <= result.allowance
@@ -45,15 +41,7 @@ pub fn improve(
 
   // What the plan would draw if it kept no disk.
   floor = total_draw(wattages, disk => plain.roles[disk] is :out(false))
-  most = plain.allowance - floor
-  var found = search(plain, wattages, wants, rooms, awake, most)
-  if cost_of(found) > most
-      and fallback is some(earlier)
-      and choice_from(earlier, wattages, wants, rooms, awake) is some(again)
-      and again.cost <= most {
-    found.best = again
-  }
-
+  found = search(plain, wattages, wants, rooms, awake, most: plain.allowance - floor)
   unchanged = Plan { ..plain, may_be_improved: not found.is_cheapest }
   choice = found.best else return unchanged
 
@@ -66,11 +54,7 @@ pub fn improve(
   with_copies = (bare.draw, wakes_any(choice.kept, awake))
   if (plain.draw, wakes_any(kept_by(plain), awake)) <= with_copies { return unchanged }
 
-  shared_out = share_out(bare, wattages, awake)
-  spec roles = shared_out.roles
-  placed = place_copies(shared_out, wants, choice, awake)
-  proof firming_up_keeps_the_draw(roles, placed.roles, wattages)
-  placed
+  place_copies(share_out(bare, wattages, awake), wants, choice.copies, awake)
 }
 
 // A choice fits the allowance if it costs no more than `most`. As without copies, to wake one disk
@@ -121,37 +105,6 @@ fn search(
   found
 }
 
-// Returns the disks of an earlier plan that are needed now. Returns none if they'd leave an image
-// out, or if a copy that's no longer in place has no room where that plan put it.
-fn choice_from(
-  earlier: Plan,
-  wattages: [Wattage],
-  wants: [Want],
-  rooms: [Room],
-  awake: [Bool],
-) -> Choice? {
-  claim if result is some(choice) { choice.kept.size == wattages.size and choice.kept.has(true) }
-
-  var roles = copy earlier.roles, free = rooms.map(room => room.free())
-  for image, want in wants {
-    match want {
-      :disks(all_needs) => for need in all_needs { _ = try rely_on_one(edit roles, need, awake) }
-      :disk_or_copy(need, copying) => {
-        if rely_on_one(edit roles, need + copying.in_place, awake) is not none { continue }
-        host = try earlier.copies.get(image)
-        if copying.megabytes > free[host] { return none }
-        free[host] -= copying.megabytes
-      }
-    }
-  }
-
-  // Even with nothing stored, some disk has to be awake to take the camera's writes.
-  kept = List.filled_by(wattages.size, disk => roles[disk] is :needed)
-  if not kept.has(true) { return none }
-  cost = total_draw(wattages, disk => kept[disk]) - total_draw(wattages, _ => false)
-  Choice { kept, cost, copies: earlier.copies }
-}
-
 fn cost_of(found: Found) -> Int { found.best?.cost else Int.max_value() }
 
 fn demands_of(wants: [Want], use_copies_in_place: Bool) -> List<Demand> {
@@ -181,17 +134,30 @@ fn wakes_any(kept: [Bool], awake: [Bool]) -> Bool {
   false
 }
 
-fn place_copies(take plan: Plan, wants: [Want], choice: Choice, awake: [Bool]) -> Plan {
+// Gives a night copy to each image that the plan's disks don't keep readable. `hosts` says where
+// those go that aren't in place.
+pub fn place_copies(
+  take plan: Plan,
+  wants: [Want],
+  hosts: Map<ImageId, DiskId>,
+  awake: [Bool],
+) -> Plan {
   proved require plan.copies.is_empty()
   claim result.allowance == (old plan).allowance and result.draw == (old plan).draw
   claim firms_up((old plan).roles, result.roles)
+  claim every wattages: List<Wattage> {
+    draw_of(result.roles, wattages) == draw_of((old plan).roles, wattages)
+  } by {
+    firming_up_keeps_the_draw((old plan).roles, result.roles, wattages)
+  }
+
   claim every image, want in wants { meets(result, image, want) }
   claim result.copies.is_empty() or any want in wants { want is not :disks(_) }
 
   for image, want in wants {
     invariant every copied, _ in plan.copies { copied < image }
 
-    meet(edit plan, image, want, choice, awake)
+    meet(edit plan, image, want, hosts, awake)
   }
 
   plan
@@ -199,7 +165,7 @@ fn place_copies(take plan: Plan, wants: [Want], choice: Choice, awake: [Bool]) -
 
 // Spare power may have gone to a home, or to a disk with a copy in place, which saves making one.
 // The search isn't proved, so this also checks that it hasn't left the image out.
-fn meet(edit plan: Plan, image: ImageId, want: Want, choice: Choice, awake: [Bool]) {
+fn meet(edit plan: Plan, image: ImageId, want: Want, hosts: Map<ImageId, DiskId>, awake: [Bool]) {
   proved require not plan.copies.has(image)
   claim plan.allowance == (old plan).allowance and plan.draw == (old plan).draw
   claim firms_up((old plan).roles, plan.roles) and meets(plan, image, want)
@@ -214,32 +180,13 @@ fn meet(edit plan: Plan, image: ImageId, want: Want, choice: Choice, awake: [Boo
     :disk_or_copy(need, copying) => {
       if rely_on_one(edit plan.roles, need, awake) is not none { return }
       plan.copies[image] = rely_on_one(edit plan.roles, copying.in_place, awake)
-        else rely_on_one(edit plan.roles, [choice.copies[image]], awake)
+        else rely_on_one(edit plan.roles, [hosts[image]], awake)
         else panic("the search puts each copy on a disk that it keeps")
       for disk in copying.sources {
         if plan.roles[disk] is :asleep { plan.roles[disk] = :source }
       }
     }
   }
-}
-
-// Returns one of these disks that's kept, if there is one. It's needed from now on: an extra disk
-// would wait to wake until others slept, and they may be waiting for it.
-fn rely_on_one(edit roles: List<Role>, disks: [DiskId], awake: [Bool]) -> DiskId? {
-  claim match result {
-    some(disk) => disks.has(disk)
-      and disk < roles.size
-      and (old roles)[disk] is :needed | :extra
-      and roles == (old roles).with_item_at(disk, :needed)
-    none => roles == old roles
-      and every disk in disks { roles.get(disk) is not some(:needed | :extra) }
-  }
-
-  disk =
-    try disks.min_by(one => (roles[one] is not :needed, roles[one] is not :extra, not awake[one]))
-  if roles[disk] is not (:needed | :extra) { return none }
-  roles[disk] = :needed
-  disk
 }
 
 pub proof fn meeting_the_want_is_enough(

@@ -141,40 +141,3 @@ test "those plans do have copies" {
 
   expect found >= 30
 }
-
-test "a site with no spare room goes back to an earlier plan only if that fits and meets every need" {
-  var three = site([2, 3, 9], [0, 0, 0], [:disks([[1, 2]])])
-  missed = Plan { allowance: 5, roles: [:asleep, :asleep, :needed], draw: 9, may_be_improved: true }
-  earlier = Plan { allowance: 5, roles: [:needed, :extra, :asleep], draw: 5 }
-  expect improve(
-    missed,
-    three.wattages(),
-    three.wants,
-    three.rooms,
-    three.awake,
-    fallback: earlier,
-  ).roles == [:needed, :needed, :asleep]
-
-  tighter = Plan { ..missed, allowance: 4 }
-  expect improve(
-    tighter,
-    three.wattages(),
-    three.wants,
-    three.rooms,
-    three.awake,
-    fallback: earlier,
-  ) == tighter
-  three.wants.push(:disks([[2]]))
-  expect improve(missed, three.wattages(), three.wants, three.rooms, three.awake, fallback: earlier)
-    == missed
-}
-
-test "an earlier plan's copies have to be in place, or to fit their room together" {
-  copies = Map.of_pairs([(ImageId(0), DiskId(0)), (ImageId(1), DiskId(0))])
-  earlier = Plan { allowance: 1, roles: [:needed, :source], draw: 1, copies }
-  for (spare, in_place, fits) in [(60, 0, true), (59, 0, false), (30, 1, true), (29, 1, false)] {
-    wants = [image_on([1], 30, List.filled(in_place, DiskId(0))), image_on([1], 30)]
-    two = site([1, 9], [u32(spare), 0], wants)
-    expect (choice_from(earlier, two.wattages(), wants, two.rooms, two.awake) is not none) == fits
-  }
-}

@@ -146,6 +146,25 @@ pub fn keeping(
   Plan { allowance, roles, draw }
 }
 
+// Returns one of these disks that's kept, if there is one. It's needed from now on: an extra disk
+// would wait to wake until others slept, and they may be waiting for it.
+pub fn rely_on_one(edit roles: List<Role>, disks: [DiskId], awake: [Bool]) -> DiskId? {
+  claim match result {
+    some(disk) => disks.has(disk)
+      and disk < roles.size
+      and (old roles)[disk] is :needed | :extra
+      and roles == (old roles).with_item_at(disk, :needed)
+    none => roles == old roles
+      and every disk in disks { roles.get(disk) is not some(:needed | :extra) }
+  }
+
+  disk =
+    try disks.min_by(one => (roles[one] is not :needed, roles[one] is not :extra, not awake[one]))
+  if roles[disk] is not (:needed | :extra) { return none }
+  roles[disk] = :needed
+  disk
+}
+
 proof fn keeping_adds_the_saving(roles: [Role], wattages: [Wattage], disk: DiskId) {
   require roles.size == wattages.size, disk < roles.size, roles[disk] is :asleep
   claim draw_of(roles.with_item_at(disk, :extra), wattages)

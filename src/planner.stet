@@ -1,6 +1,7 @@
 // Decides which plan the controller gets. It tries a plan without night copies, then one with them,
 // and after an outage, the plan that the allowance began with.
 import ./copy_plan { keeps_readable, meeting_the_want_is_enough }
+import ./earlier_plan
 import ./ledger { Ledger }
 import ./messages { DiskId, means_sleep }
 import ./needs { is_holder, is_only_asleep }
@@ -18,8 +19,7 @@ pub type Occasion =
 pub type Planner {
   wattages: List<Wattage>,
 
-  // The plan that the allowance got at its start, as if no disk were out. The report shows this
-  // one.
+  // What the allowance got at its start, as if no disk were out. The report shows this one.
   pub readonly first_plan: Plan,
 }
 
@@ -39,14 +39,15 @@ pub fn Planner.plan(self, occasion: Occasion, ledger: Ledger) -> Plan {
   plan_for(@first_plan.allowance, @wattages, ledger, out, earlier)
 }
 
-// With no disk out, `fallback` may be an earlier plan to go back to if the search finds no fit.
+// `earlier` is a plan to go back to if the search finds none that fits.
 pub fn plan_for(
   allowance: Milliwatts,
   wattages: [Wattage],
   ledger: Ledger,
   out: Set<DiskId>,
-  fallback: Plan? = none,
+  earlier: Plan? = none,
 ) -> Plan {
+  require if earlier is some(first) { out.is_empty() and first.allowance == allowance }
   claim result.allowance == allowance and result.has_true_draw(wattages)
 
   // With no disk out, an image that has ever been confirmed at home keeps one of its homes awake,
@@ -94,17 +95,26 @@ pub fn plan_for(
     if out.has(disk) { not station.is_down() } else { not means_sleep(station.order) }
   })
 
-  plain = plan.make(allowance, wattages, needs.find(ledger, out), awake, out)
+  all_needs = needs.find(ledger, out)
+  plain = plan.make(allowance, wattages, all_needs, awake, out)
   if plain.shortfall() == 0 { return plain }
-  if fallback is none and ledger.rooms.all(room => room.limit() == 0) { return plain }
-  wants = needs.find_with_copies(ledger, out)
-  improved = copy_plan.improve(plain, wattages, wants, ledger.rooms, awake, out, fallback)
-  prove every image, entry in ledger.entries {
-    (improved.roles == plain.roles and improved.copies.is_empty())
-      or keeps_readable(improved, image, entry, ledger.stations, out)
-  } by {
-    meeting_the_want_is_enough(improved, image, wants[image], entry, ledger.stations, out)
+  if ledger.rooms.all(room => room.limit() == 0) {
+    first = earlier else return plain
+    return earlier_plan.reuse(first, wattages, all_needs, awake) else plain
   }
 
-  improved
+  wants = needs.find_with_copies(ledger, out)
+  var best = copy_plan.improve(plain, wattages, wants, ledger.rooms, awake, out)
+  if best.shortfall() > 0 and earlier is some(first) {
+    best = earlier_plan.reuse_with_copies(first, wattages, wants, ledger.rooms, awake) else best
+  }
+
+  prove every image, entry in ledger.entries {
+    (best.roles == plain.roles and best.copies.is_empty())
+      or keeps_readable(best, image, entry, ledger.stations, out)
+  } by {
+    meeting_the_want_is_enough(best, image, wants[image], entry, ledger.stations, out)
+  }
+
+  best
 }
