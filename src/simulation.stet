@@ -1,16 +1,16 @@
 // Plays a scenario on a simulated clock. It decides when things happen, and the nodes decide what.
+// Plans come from the planner, and the witness works out what became of each write for the history.
 import ./cluster { Cluster, PacketId }
 import ./controller { Controller, is_sign_of_life, round_length }
 import ./dome { Dome, first_wait, next_wait }
 import ./faults { Faults, Network, random_crashes }
 import ./history { Fact, Record }
 import ./ledger { Intent, Ledger }
-import ./messages {
-  Call, DiskId, ImageId, Megabytes, Outcome, Reply, Request, Stamp, Version, means_sleep,
-}
+import ./messages { Call, DiskId, ImageId, Megabytes, Outcome, Reply, Request, means_sleep }
 import ./planner { Occasion, Planner }
 import ./power { Milliwatts }
 import ./scenario { Action, Node, Scenario }
+import ./witness { Witness }
 
 const flush_time = 200ms
 const spin_up_time = 10s
@@ -36,15 +36,14 @@ pub type Simulation {
   controller: Controller,
   planner: Planner,
   dome: Dome,
+  witness: Witness = Witness.new(),
   pub readonly now: Duration,
   agenda: Heap<Scheduled> = Heap(),
   scheduled_count: Int = 0,
   is_round_scheduled: Bool = false,
   spins_up_at: Map<DiskId, Duration> = Map(),
   down_until: Map<Node, Duration> = Map(),
-  is_allowance_unseen: Bool = false,                     // It began while the controller was down.
-  passed_over: Set<(DiskId, ImageId, Version)> = Set(),  // Homes that a write was sent without.
-  replacements: Set<(DiskId, ImageId, Stamp)> = Set(),   // Writes that were sent to a night copy.
+  is_allowance_unseen: Bool = false,  // It began while the controller was down.
 }
 
 pub fn run(scenario: Scenario, faults: Faults) -> Simulation {
@@ -313,20 +312,7 @@ fn Simulation.arrive_at_dome(edit self, outcome: Outcome) {
 
 fn Simulation.take_call(edit self, call: Call) {
   intents = @controller.take_call(call, @cluster.ledger)
-  if intents.first() is some(:store(image, version, _)) {
-    for home in @cluster.ledger.entries[image].homes {
-      if not intents.has(:store(image, version, home)) {
-        _ = @passed_over.add((home, image, version))
-      }
-    }
-  }
-
-  for intent in intents {
-    :store(image, version, disk) = intent else continue
-    stamp = @cluster.ledger.entries[image].replica(disk).stamp_for(version)
-    if stamp.is_night_copy() { _ = @replacements.add((disk, image, stamp)) }
-  }
-
+  if call is :write(image, version) { @witness.see_write(image, version, intents, @cluster.ledger) }
   @perform(intents)
   @schedule_round()
 }
@@ -358,11 +344,7 @@ fn Simulation.arrive_at_controller(
   reply: Reply,
   age: Duration,
 ) {
-  if reply is :stored(image, stamp) | :served(_, image, stamp)
-      and stamp.version > @cluster.ledger.entries[image].saved {
-    @record(:saved(image, stamp.version, @homes_left_out(image, stamp.version)))
-  }
-
+  if @witness.fact_of_reply(reply, @cluster) is some(fact) { @record(fact) }
   @send(@cluster.deliver(packet))
   if @cluster.ledger.rooms[disk].cut_to is some(megabytes) { @set_spare(disk, megabytes) }
   @controller.notice(disk, reply, age)
@@ -375,29 +357,11 @@ fn Simulation.arrive_at_controller(
   @schedule_round()
 }
 
-// Returns the homes that lack a version because some try at writing it passed them over, or because
-// they're in no state to take it.
-fn Simulation.homes_left_out(self, image: ImageId, version: Version) -> List<DiskId> {
-  @cluster.ledger.entries[image].homes.filter(home => {
-    disk = @cluster.disks[home]
-    disk.held(image) < version
-      and (@passed_over.has((home, image, version)) or not disk.is_spinning)
-  })
-}
-
 fn Simulation.flush(edit self, disk: DiskId, image: ImageId) {
   before = @cluster.disks[disk].on_platters(image)
   @send(@cluster.flush(disk, image))
-  stamp = @cluster.disks[disk].on_platters(image)
-  if stamp == before { return }
-
-  // A write that overtakes the night copy that it was to replace is both.
-  is_write = not stamp.is_night_copy() or @replacements.has((disk, image, stamp))
-  if stamp.is_night_copy() and not (is_write and before.is_night_copy()) {
-    @record(:copied(disk, image, stamp.version))
-  }
-
-  if is_write { @record(:stored(disk, image, stamp.version)) }
+  after = @cluster.disks[disk].on_platters(image)
+  for fact in @witness.facts_of_flush(disk, image, before, after) { @record(fact) }
 }
 
 // If the motor is stopped and started again meanwhile, only the later start counts.

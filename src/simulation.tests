@@ -1,5 +1,5 @@
 import ./faults { DelayMs, Percent }
-import ./messages { means_sleep }
+import ./messages { Stamp, Version, means_sleep }
 import ./plan { Plan }
 import ./samples {
   Crashes, Loss, Watts, all_kinds, busy_hour, comebacks, quiet_hour, rough_faults, stormy_night,
