@@ -157,13 +157,18 @@ fn Simulation.start_allowance(edit self, allowance: Milliwatts) {
   }
 }
 
-// If the disk's night copies don't fit the figure, it's tried again whenever one has been removed.
+// If the disk's night copies don't fit the figure, the ledger keeps it as a waiting cut.
 fn Simulation.set_spare(edit self, disk: DiskId, megabytes: Megabytes) {
   // The line makes no new plan and sends no message.
   claim @controller == (old self).controller
   claim @cluster.in_flight == (old self).cluster.in_flight
 
   if @cluster.set_spare(disk, megabytes) { @record(:spare(disk, megabytes)) }
+}
+
+// Room comes free only when a disk says that it has removed a copy, so that's when this is called.
+fn Simulation.retry_waiting_cut(edit self, disk: DiskId) {
+  if @cluster.ledger.rooms[disk].cut_to is some(megabytes) { @set_spare(disk, megabytes) }
 }
 
 // A second crash of a node that's down can only keep it down for longer.
@@ -346,7 +351,7 @@ fn Simulation.arrive_at_controller(
 ) {
   if @witness.fact_of_reply(reply, @cluster) is some(fact) { @record(fact) }
   @send(@cluster.deliver(packet))
-  if @cluster.ledger.rooms[disk].cut_to is some(megabytes) { @set_spare(disk, megabytes) }
+  if reply is :released(_, _) { @retry_waiting_cut(disk) }
   @controller.notice(disk, reply, age)
   if @is_out(disk) and is_sign_of_life(age) {
     @controller.welcome_back(disk, @cluster.ledger)
