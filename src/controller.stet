@@ -2,7 +2,7 @@
 // its own work. It only proposes, and the ledger drops whatever isn't safe. Nothing here remembers
 // what was sent. Each round asks again for whatever the ledger still lacks, which is how lost
 // messages and crashes are made good.
-import ./ledger { Entry, Intent, Ledger, Station }
+import ./ledger { Entry, Intent, Ledger, Replica, Station }
 import ./messages { Call, DiskId, ImageId, Megabytes, ReadId, Reply, Status, Version, means_sleep }
 import ./plan { Plan }
 import ./power { Wattage, total_draw }
@@ -31,7 +31,7 @@ data Contact {
 
 fn Contact.is_silent(self) -> Bool { @rounds_waited is some(rounds) and rounds >= patience }
 
-// The images that the dome has been told are cut off. It sets their reads aside until it hears of a
+// The images that the dome has been told are cut off. Their reads take turns until it hears of a
 // bulletin with a higher number.
 data Bulletin { number: Size = 0, cut_off: Set<ImageId> = Set() }
 
@@ -153,7 +153,7 @@ pub fn Controller.round(edit self, ledger: Ledger, now: Duration) -> List<Intent
   for image in replace(edit @to_review, Set()) {
     invariant leaves_power_alone(intents)
 
-    var work = @copies(image, ledger) + @releases(image, ledger)
+    var work = @forwards(image, ledger) + @releases(image, ledger)
     if @night_copy(image, ledger) is some(intent) { work.push(intent) }
     if work.is_empty() { @park(image, ledger) } else { _ = @to_review.add(image) }
     intents.append(work)
@@ -198,7 +198,8 @@ fn has_night_copy(entry: Entry, disk: DiskId) -> Bool {
   entry.replica(disk).has_night_copy(entry.saved)
 }
 
-// Sets aside an image for which nothing can be done just now.
+// Nothing can be done for this image just now, so it isn't reviewed until what it waits for
+// changes.
 fn Controller.park(edit self, image: ImageId, ledger: Ledger) {
   entry = ledger.entries[image]
   if @plan.copies.get(image) is some(host) {
@@ -257,9 +258,17 @@ fn Controller.write(self, image: ImageId, version: Version, ledger: Ledger) -> L
   targets.map(disk => Intent.store(image, version, disk))
 }
 
-// Returns at most `count` disks. One with the image's night copy comes first, and then those that
-// stand in for it already. The rest are taken in an order that differs by image, to spread the
-// load.
+// What a disk has of an image already, with the best to stand in for it first.
+type StandInRank = planned_night_copy | other_night_copy | diverted_copy | no_copy
+
+fn Controller.stand_in_rank(self, image: ImageId, disk: DiskId, replica: Replica) -> StandInRank {
+  if replica.sent == replica.released { return :no_copy }
+  if not replica.takes_room() { return :diverted_copy }
+  if @plan.copies.get(image) == disk { :planned_night_copy } else { :other_night_copy }
+}
+
+// Returns at most `count` disks, by rank. Those of the same rank are taken in an order that differs
+// by image, to spread the load.
 fn Controller.stand_ins(self, image: ImageId, count: Int, ledger: Ledger) -> List<DiskId> {
   if count == 0 { return [] }
   entry = ledger.entries[image]
@@ -269,29 +278,17 @@ fn Controller.stand_ins(self, image: ImageId, count: Int, ledger: Ledger) -> Lis
     if @takes_writes(disk, ledger) and not entry.homes.has(disk) { disks.push(disk) }
   }
 
-  disks.sort_by(disk => {
-    replica = entry.replica(disk)
-    if replica.sent == replica.released {
-      3
-    } else if not replica.takes_room() {
-      2
-    } else if @plan.copies.get(image) != disk {
-      1
-    } else {
-      0
-    }
-  })
-
+  disks.sort_by(disk => Int(@stand_in_rank(image, disk, entry.replica(disk))))
   disks.first_items(count)
 }
 
 // Brings the newest version to the homes that are awake, and to the stand-ins that it was meant
 // for.
-fn Controller.copies(self, image: ImageId, ledger: Ledger) -> List<Intent> {
+fn Controller.forwards(self, image: ImageId, ledger: Ledger) -> List<Intent> {
   claim leaves_power_alone(result)
 
   entry = ledger.entries[image]
-  from = @source(entry, ledger) else return []
+  from = @reachable_holder(entry, ledger) else return []
 
   var targets = entry.homes.filter(home => entry.replica(home).confirmed.version < entry.saved)
   for disk, replica in entry.replicas {
@@ -317,7 +314,7 @@ fn Controller.night_copy(self, image: ImageId, ledger: Ledger) -> Intent? {
   entry = ledger.entries[image]
   if has_night_copy(entry, to) or not @takes_writes(to, ledger) { return none }
   if not ledger.has_room(image, to) { return none }
-  :night_copy(image, try @source(entry, ledger), to)
+  :night_copy(image, try @reachable_holder(entry, ledger), to)
 }
 
 // Says whether the newest version is only on disks that are to sleep, with nowhere to go.
@@ -330,24 +327,37 @@ fn Controller.is_stranded(self, image: ImageId, ledger: Ledger) -> Bool {
     )
 }
 
+// Removes the copies that the ledger would let go, but for those that the plan counts on.
 fn Controller.releases(self, image: ImageId, ledger: Ledger) -> List<Intent> {
   claim leaves_power_alone(result)
 
-  // In a plan's first round, a home that's to sleep still counts as staying.
-  if @plan.copies.has(image) { return [] }
+  if @is_night_copy_planned(image) { return [] }
   entry = ledger.entries[image]
   entry.replicas.filter_map((disk, replica) => {
-    if replica.takes_room() and not entry.homes.any(home => @plan.keeps(home)) { return none }
-
-    // The plan may keep this disk in place of a home, and it would never take the version back.
-    may_be_relied_on = @plan.keeps(disk) and replica.has(entry.saved)
-    if may_be_relied_on and not entry.homes.any(home => @will_be_awake(home, ledger)) {
-      return none
-    }
-
     is_due = replica.removed < replica.sent and ledger.may_release(image, disk)
-    if is_due and @is_reachable(disk, ledger) { Intent.release(image, disk) } else { none }
+    if not is_due or not @is_reachable(disk, ledger) { return none }
+    if @is_night_copy_with_no_home_kept(entry, replica) { return none }
+    if @is_kept_in_place_of_homes(entry, disk, ledger) { return none }
+    Intent.release(image, disk)
   })
+}
+
+// In a plan's first round, a home that's to sleep still counts as staying, so the ledger would let
+// go of the very copy that lets it sleep. So no copy of such an image is removed under this plan.
+fn Controller.is_night_copy_planned(self, image: ImageId) -> Bool { @plan.copies.has(image) }
+
+// This keeps a night copy from an earlier plan from being removed on the word of a home that's
+// about to sleep. It stays until a plan keeps one.
+fn Controller.is_night_copy_with_no_home_kept(self, entry: Entry, replica: Replica) -> Bool {
+  replica.takes_room() and not entry.homes.any(home => @plan.keeps(home))
+}
+
+// Such a disk would never take back a version that it had removed, so the homes would have nowhere
+// to hand it on to, and couldn't sleep.
+fn Controller.is_kept_in_place_of_homes(self, entry: Entry, disk: DiskId, ledger: Ledger) -> Bool {
+  @plan.keeps(disk)
+    and entry.replica(disk).has(entry.saved)
+    and not entry.homes.any(home => @will_be_awake(home, ledger))
 }
 
 fn Controller.read(self, read: ReadId, image: ImageId, ledger: Ledger) -> List<Intent> {
@@ -370,7 +380,7 @@ fn Controller.status(edit self, read: ReadId, image: ImageId, ledger: Ledger) ->
 
 // There's no use in waiting for a disk that's out, so then each that may have the image is tried.
 fn Controller.disks_to_ask(self, entry: Entry, ledger: Ledger) -> List<DiskId> {
-  if @source(entry, ledger) is some(disk) { return [disk] }
+  if @reachable_holder(entry, ledger) is some(disk) { return [disk] }
   if not entry.replicas.any((disk, _) => ledger.stations[disk].is_out) { return [] }
   entry.replicas.filter_map((disk, replica) => {
     if replica.may_have(entry.saved) and @is_reachable(disk, ledger) { disk } else { none }
@@ -378,7 +388,7 @@ fn Controller.disks_to_ask(self, entry: Entry, ledger: Ledger) -> List<DiskId> {
 }
 
 // Returns a disk that can give the newest version, preferring one that will stay awake.
-fn Controller.source(self, entry: Entry, ledger: Ledger) -> DiskId? {
+fn Controller.reachable_holder(self, entry: Entry, ledger: Ledger) -> DiskId? {
   var found: DiskId? = none
   for disk, replica in entry.replicas {
     if not replica.has(entry.saved) or not @is_reachable(disk, ledger) { continue }

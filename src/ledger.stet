@@ -297,7 +297,7 @@ fn Ledger.sleep(edit self, disk: DiskId) -> Message? {
 // round, so the search begins where the last one ended.
 fn Ledger.holdup(self, disk: DiskId) -> ImageId? {
   claim if result is none {
-    every entry in @entries { @can_spare(disk, entry) }
+    every entry in @entries { @can_do_without(disk, entry) }
   }
 
   start = @stations[disk].held_up_by
@@ -306,7 +306,7 @@ fn Ledger.holdup(self, disk: DiskId) -> ImageId? {
 
 fn Ledger.first_holdup(self, disk: DiskId, from: ImageId, to: ImageId) -> ImageId? {
   for image in from..to {
-    if not @can_spare(disk, @entries[image]) { return image }
+    if not @can_do_without(disk, @entries[image]) { return image }
   }
 
   none
@@ -314,7 +314,7 @@ fn Ledger.first_holdup(self, disk: DiskId, from: ImageId, to: ImageId) -> ImageI
 
 // A stand-in that has been cleared has nothing to lose. It usually waits a second for the image's
 // home to answer the roll call, but it mustn't wait all night for a disk that's out.
-fn Ledger.can_spare(self, disk: DiskId, entry: Entry) -> Bool {
+fn Ledger.can_do_without(self, disk: DiskId, entry: Entry) -> Bool {
   replica = entry.replica(disk)
   @is_on_staying_disk(entry, replica.sent.version)
     or (replica.is_cleared() and @stations.any(station => station.is_out))
