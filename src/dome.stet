@@ -1,27 +1,40 @@
 // The rules for the dome, which has the camera and the astronomers. It keeps each new version until
 // it's told that it's saved, and repeats each call until it's answered. Reads can pile up for a
-// whole season, so those with no prospect of an answer are set aside, and take turns.
-import ./messages { Call, ImageId, Outcome, ReadId, Version }
+// whole season, so those with no prospect of an answer take turns.
+import ./messages { Call, ImageId, Outcome, ReadId, Status, Version }
 
 pub const first_wait = 2s
 const longest_wait = 30s
 
 pub fn next_wait(wait: Duration) -> Duration { min(wait * 2, longest_wait) }
 
-// A read is set aside after this many chases with no word of it, which take an hour.
+// A read starts taking turns after this many chases with no word of it, which take an hour.
 const tries_with_no_word = 120
 
 // It gets a few more once it's cut off, since a disk whose confirmation was lost may yet serve it.
 const tries_when_cut_off = 5
 
+// How a read with no answer yet is being repeated.
+type Pace = on_its_own(tries_left: Size) | taking_turns
+
+const fresh_start = Pace.on_its_own(tries_with_no_word)
+
+fn Pace.after(self, status: Status) -> Pace {
+  if not status.is_cut_off { return fresh_start }
+  match self {
+    :on_its_own(tries) => :on_its_own(min(tries, tries_when_cut_off))
+    :taking_turns => :taking_turns
+  }
+}
+
 pub type Dome {
   newest: List<Version>,
   saved: List<Version>,
-  open_reads: Map<ReadId, Size> = Map(),  // Each has the tries that are left before it's set aside.
+  open_reads: Map<ReadId, Pace> = Map(),
   next_read: ReadId = 0,
 
-  // Of the reads that have no tries left, only the scout is being repeated.
-  set_aside: Deque<(ReadId, ImageId)> = Deque(),
+  // Of the reads that take turns, only the scout is being repeated. The rest wait in the queue.
+  queue: Deque<(ReadId, ImageId)> = Deque(),
   scout: ReadId? = none,
   bulletin: Size = 0,
 }
@@ -37,7 +50,7 @@ pub fn Dome.write(edit self, image: ImageId) -> Call {
 pub fn Dome.read(edit self, image: ImageId) -> Call {
   read = @next_read
   @next_read += 1
-  @open_reads[read] = tries_with_no_word
+  @open_reads[read] = fresh_start
   :read(read, image)
 }
 
@@ -51,20 +64,20 @@ pub fn Dome.repeat(edit self, call: Call, waited: Duration) -> Call? {
       none
     }
     :read(read, image) | :chase(read, image) => {
-      tries = try @open_reads.get(read)
+      pace = try @open_reads.get(read)
       if waited < longest_wait { return call }
-      if tries == 0 { return @take_turns(read, image) }
-      @open_reads[read] = tries - 1
+      :on_its_own(tries) = pace else return @take_turns(read, image)
+      @open_reads[read] = if tries > 1 { :on_its_own(tries - 1) } else { :taking_turns }
       :chase(read, image)
     }
   }
 }
 
-// Sets the read aside. Unless there's another scout, the one that has been aside longest is next.
+// Queues the read. Unless there's another scout, the one that has waited longest is next.
 fn Dome.take_turns(edit self, read: ReadId, image: ImageId) -> Call? {
-  @set_aside.push_back((read, image))
+  @queue.push_back((read, image))
   if @scout is some(other) and other != read { return none }
-  (next, its_image) = @set_aside.pop_front() else panic("a read was just set aside")
+  (next, its_image) = @queue.pop_front() else panic("a read was just queued")
   @scout = next
   :chase(next, its_image)
 }
@@ -77,21 +90,19 @@ pub fn Dome.hear(edit self, outcome: Outcome) -> Heard {
   match outcome {
     :saved(image, version) => @saved[image] = max(@saved[image], version)
     :answer(read, _, _) => {
-      tries = @open_reads.swap_remove(read) else return heard
+      pace = @open_reads.swap_remove(read) else return heard
       heard.is_first_answer = true
-      if tries == 0 { heard.resumed = @resume() }
+      if pace is :taking_turns { heard.resumed = @resume() }
     }
     :status(status) => {
       if status.bulletin < @bulletin { return heard }
       if status.bulletin > @bulletin
-          or (not status.is_cut_off and @open_reads.get(status.read) == 0) {
+          or (not status.is_cut_off and @open_reads.get(status.read) == :taking_turns) {
         heard.resumed = @resume()
       }
 
       @bulletin = status.bulletin
-      if edit @open_reads.get(status.read) is some(tries) {
-        tries = if status.is_cut_off { min(tries, tries_when_cut_off) } else { tries_with_no_word }
-      }
+      if edit @open_reads.get(status.read) is some(pace) { pace = pace.after(status) }
     }
   }
 
@@ -100,9 +111,9 @@ pub fn Dome.hear(edit self, outcome: Outcome) -> Heard {
 
 // Gives every read a fresh start, and returns those that aren't being repeated.
 fn Dome.resume(edit self) -> List<Call> {
-  for _, edit tries in @open_reads { tries = tries_with_no_word }
+  for _, edit pace in @open_reads { pace = fresh_start }
   @scout = none
-  replace(edit @set_aside, Deque()).map(((read, image)) => Call.chase(read, image))
+  replace(edit @queue, Deque()).map(((read, image)) => Call.chase(read, image))
 }
 
 test "a write is repeated until it's saved or replaced" {

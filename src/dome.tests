@@ -1,5 +1,3 @@
-import ./messages { Status }
-
 fn cut_off(read: ReadId, bulletin: Size) -> Outcome {
   :status(Status { read, is_cut_off: true, bulletin })
 }
@@ -11,7 +9,7 @@ fn Dome.wait(edit self, calls: [Call], times: Int) -> List<Call> {
   left
 }
 
-// Reads 1 and 2 are set aside, and 0 is the scout.
+// Reads 1 and 2 are in the queue, and 0 is the scout.
 fn three_cut_off() -> Dome {
   var dome = Dome.new([1, 1, 1])
   calls = [dome.read(0), dome.read(1), dome.read(2)]
@@ -41,7 +39,7 @@ test "they're all resumed by a new bulletin, an answer, or word that one isn't c
   expect resumed == [:chase(1, 1), :chase(2, 2)] and dome.wait(resumed, 100) == resumed
 }
 
-test "a read is set aside after an hour with no word, and never while it isn't cut off" {
+test "a read starts taking turns after an hour with no word, and never while it isn't cut off" {
   var dome = Dome.new([1])
   calls = [dome.read(0), dome.read(0)]
   for _ in 0..3 {

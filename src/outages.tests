@@ -144,7 +144,7 @@ test "so they do in runs where reads do wait for hours" {
   expect waited >= 200
 }
 
-test "reads that were set aside are answered within a minute, though writes overtake them" {
+test "reads that were taking turns are answered within a minute, though writes overtake them" {
   var images = "", calls = ""
   for image in 0..20 {
     images.add("image i{image} 1 MB on a\n")
