@@ -2,14 +2,13 @@
 import unicode { format_table }
 import ./energy { Microjoules, Overdraft, Period, Usage, energy_of }
 import ./faults { Network }
-import ./history { Record }
 import ./ledger { Room }
-import ./messages { DiskId, Megabytes }
+import ./messages { DiskId }
 import ./plan { Plan }
 import ./power { total_draw, watts_text }
 import ./scenario { Scenario }
 import ./simulation { Simulation }
-import ./traffic { Amount, Traffic }
+import ./traffic { Amount, NightCopies, Traffic }
 
 pub fn text(scenario: Scenario, run: Simulation) -> Text {
   // The report has a warning for every allowance that's below what its plan draws.
@@ -27,11 +26,9 @@ pub fn text(scenario: Scenario, run: Simulation) -> Text {
     diversion_section(scenario, counts),
   ]
 
-  spare = spare_at_end(scenario, run.history)
-  if spare.any(room => room is not none) {
-    sections.push(
-      copy_section(scenario, run.history, spare) + waiting_cuts(scenario, run.cluster.ledger.rooms)
-    )
+  rooms = spare_rooms(scenario, run.cluster.ledger.rooms)
+  if not rooms.is_empty() {
+    sections.push(copy_section(scenario, rooms, traffic.count_night_copies(scenario, run.history)))
   }
 
   sections.push(service_section(counts, run.network))
@@ -235,51 +232,53 @@ fn diversion_section(scenario: Scenario, counts: Traffic) -> Text {
     }
 }
 
-// Returns an item for each disk, which is none if it never had spare room.
-fn spare_at_end(scenario: Scenario, history: [Record]) -> List<Megabytes?> {
-  var rooms: List<Megabytes?> =
-    scenario.disks.map(disk => if disk.spare > 0 { disk.spare } else { none })
-  for record in history {
-    :spare(disk, megabytes) = record.fact else continue
-    if megabytes > 0 or rooms[disk] is not none { rooms[disk] = megabytes }
+// A disk's room at the end of the run, and the time of its last `spare` line.
+data SpareRoom { disk: DiskId, room: Room, last_line_at: Duration? }
+
+// Returns an item for each disk that ever had spare room. `rooms` has every disk's, at the end.
+fn spare_rooms(scenario: Scenario, rooms: [Room]) -> List<SpareRoom> {
+  var had_room = scenario.disks.map(disk => disk.spare > 0), last_line_at = Map<DiskId, Duration>()
+  for step in scenario.steps {
+    :spare(disk, megabytes) = step.action else continue
+    last_line_at[disk] = step.at
+
+    // A line that never took effect was a cut, so its disk had room too.
+    if megabytes > 0 { had_room[disk] = true }
   }
 
-  rooms
+  List
+    .filled_by(rooms.size, disk => SpareRoom {
+      disk,
+      room: rooms[disk],
+      last_line_at: last_line_at.get(disk),
+    })
+    .filter(spare => had_room[spare.disk])
 }
 
-fn copy_section(scenario: Scenario, history: [Record], spare: [Megabytes?]) -> Text {
+fn copy_section(scenario: Scenario, rooms: [SpareRoom], night_copies: [NightCopies]) -> Text {
   var rows: List<List<Text>> = [["disk", "spare", "copies made", "most held", "still held"]]
-  for id, copies in traffic.count_night_copies(scenario, history) {
-    room = spare[id] else continue
+  for spare in rooms {
+    copies = night_copies[spare.disk]
     rows.push([
-      scenario.disks[id].name,
-      size_text(room),
+      scenario.disks[spare.disk].name,
+      size_text(spare.room.spare),
       amount_text(copies.made),
       if copies.most_held == 0 { "-" } else { size_text(copies.most_held) },
       amount_text(copies.still_held),
     ])
   }
 
-  "NIGHT COPIES\n" + format_table(rows, [:left, :right, :right, :right, :right])
+  "NIGHT COPIES\n"
+    + format_table(rows, [:left, :right, :right, :right, :right])
+    + rooms.filter_map(spare => not_cut_warning(scenario, spare)).join("")
 }
 
-// Returns a line for each disk whose last `spare` line hasn't taken effect.
-fn waiting_cuts(scenario: Scenario, rooms: [Room]) -> Text {
-  var last_line_at = Map<DiskId, Duration>(), lines = ""
-  for step in scenario.steps {
-    if step.action is :spare(disk, _) { last_line_at[disk] = step.at }
-  }
-
-  for disk, room in rooms {
-    megabytes = room.cut_to else continue
-    lines.add(
-      "NOT CUT from {clock(last_line_at[disk])}: {scenario.disks[disk].name} was to have "
-        + "{size_text(megabytes)} spare, but {size_text(room.taken)} is still set aside for night "
-        + "copies.\n"
-    )
-  }
-
-  lines
+fn not_cut_warning(scenario: Scenario, spare: SpareRoom) -> Text? {
+  megabytes = try spare.room.cut_to
+  from = spare.last_line_at else panic("only a `spare` line cuts a disk's room")
+  "NOT CUT from {clock(from)}: {scenario.disks[spare.disk].name} was to have "
+    + "{size_text(megabytes)} spare, but {size_text(spare.room.taken)} is still set aside for night "
+    + "copies.\n"
 }
 
 fn service_section(counts: Traffic, network: Network) -> Text {
