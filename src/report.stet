@@ -8,7 +8,7 @@ import ./plan { Plan }
 import ./power { total_draw, watts_text }
 import ./scenario { Scenario }
 import ./simulation { Simulation }
-import ./traffic { Amount, NightCopies, Traffic }
+import ./traffic { Amount, NightCopies, Service, Traffic }
 
 pub fn text(scenario: Scenario, run: Simulation) -> Text {
   // The report has a warning for every allowance that's below what its plan draws.
@@ -28,10 +28,10 @@ pub fn text(scenario: Scenario, run: Simulation) -> Text {
 
   rooms = spare_rooms(scenario, run.cluster.ledger.rooms)
   if not rooms.is_empty() {
-    sections.push(copy_section(scenario, rooms, traffic.count_night_copies(scenario, run.history)))
+    sections.push(copy_section(scenario, rooms, counts.night_copies))
   }
 
-  sections.push(service_section(counts, run.network))
+  sections.push(service_section(counts.service, run.network))
   sections.join("\n")
 }
 
@@ -218,7 +218,7 @@ fn diversion_section(scenario: Scenario, counts: Traffic) -> Text {
   var rows: List<List<Text>> = [
     ["disk", "diverted from it", "returned to it", "still owed", "held for others", "still held"],
   ]
-  for id, disk in counts.disks {
+  for id, disk in counts.diversions {
     amounts = [disk.diverted, disk.returned, disk.still_owed, disk.stood_in, disk.still_held]
     rows.push([scenario.disks[id].name] + amounts.map(amount => amount_text(amount)))
   }
@@ -281,7 +281,7 @@ fn not_cut_warning(scenario: Scenario, spare: SpareRoom) -> Text? {
     + "copies.\n"
 }
 
-fn service_section(counts: Traffic, network: Network) -> Text {
+fn service_section(counts: Service, network: Network) -> Text {
   too_early = if counts.reads_too_early == 0 {
     ""
   } else {

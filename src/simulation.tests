@@ -494,7 +494,7 @@ fn check_diversions(seed: Int, end: Duration) -> List<Diversions> {
     }
   }
 
-  expect traffic.count(scenario, simulation.history).disks == seen
+  expect traffic.count(scenario, simulation.history).diversions == seen
   seen
 }
 
@@ -564,8 +564,9 @@ fn check_night_copies(seed: Int, end: Duration) -> List<NightCopies> {
     }
   }
 
-  expect traffic.count_night_copies(scenario, simulation.history) == seen
-  expect traffic.count(scenario, simulation.history).disks.map(row => row.stood_in) == stood_in
+  counts = traffic.count(scenario, simulation.history)
+  expect counts.night_copies == seen
+  expect counts.diversions.map(row => row.stood_in) == stood_in
   seen
 }
 

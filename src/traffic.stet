@@ -1,7 +1,7 @@
 // Works out from a run's history what became of the writes, the reads and the night copies.
 import ./history { Record }
 import ./messages { DiskId, ImageId, Version }
-import ./scenario { Scenario }
+import ./scenario { ImageSpec, Scenario }
 
 pub data Amount { versions: Int = 0, megabytes: Int = 0 }
 
@@ -29,103 +29,156 @@ pub data NightCopies {
   still_held: Amount = Amount {},
 }
 
-pub data Traffic {
-  disks: List<Diversions>,
+pub data Service {
   writes: Int = 0,
   writes_saved: Int = 0,  // This includes those that a newer version replaced first.
   reads: Int = 0,
   reads_answered: Int = 0,
   reads_too_early: Int = 0,  // These were answered that the image had no version yet.
   crashes: Int = 0,
+}
+
+// Each list has an item for each disk.
+pub data Traffic {
+  diversions: List<Diversions>,
+  night_copies: List<NightCopies>,
+  service: Service,
 
   // Every home has the newest version that the camera took, and no other disk has a copy left.
-  is_settled: Bool = false,
+  is_settled: Bool,
 }
 
 pub fn count(scenario: Scenario, history: [Record]) -> Traffic {
-  images = scenario.images
-  var traffic = Traffic { disks: List.filled(scenario.disks.size, Diversions {}) }
-  at_start = images.map(image => if image.is_new { 0 } else { 1 })
-  var taken = copy at_start, saved = copy at_start
-  var at_home = Map<(DiskId, ImageId), Version>(), missed = Map<(DiskId, ImageId), Version>()
-  var held = Set<(DiskId, ImageId)>(), copied = Set<(DiskId, ImageId)>()
+  tally = tally_diversions(scenario, history)
+  night_copies = count_night_copies(scenario, history)
+  is_settled = tally.held.is_empty()
+    and night_copies.all(disk => disk.still_held.versions == 0)
+    and tally.is_every_write_home(history)
 
-  // For each home, the images whose newest saved version was sent to it, but isn't stored yet.
-  var on_the_way = List.filled(scenario.disks.size, Set<ImageId>())
-  for record in history {
-    if record.fact is :crashed(_) { traffic.crashes += 1 }
-    match record.fact {
-      :called(:write(image, version)) => {
-        traffic.writes += 1
-        taken[image] = version
-      }
-      :saved(image, version, missed_by) => {
-        traffic.writes_saved += version - replace(edit saved[image], version)
-        for home in images[image].homes {
-          if missed_by.has(home) {
-            traffic.disks[home].diverted.add(images[image].megabytes)
-            missed[(home, image)] = version
-            _ = on_the_way[home].swap_remove(image)
-          } else if (at_home.get((home, image)) else 0) < version {
-            _ = on_the_way[home].add(image)
-          }
-        }
-      }
-      :slept(home) | :crashed(:disk(home)) => {
-        for image in replace(edit on_the_way[home], Set()) {
-          traffic.disks[home].diverted.add(images[image].megabytes)
-          missed[(home, image)] = saved[image]
-        }
-      }
-      :stored(disk, image, _) if not images[image].homes.has(disk) => {
-        traffic.disks[disk].stood_in.add(images[image].megabytes)
-        _ = held.add((disk, image))
-      }
-      :stored(home, image, version) => {
-        at_home[(home, image)] = version
-        if version >= saved[image] { _ = on_the_way[home].swap_remove(image) }
-        if missed.get((home, image)) is some(due) and version >= due {
-          traffic.disks[home].returned.add(images[image].megabytes)
-          _ = missed.swap_remove((home, image))
-        }
-      }
-      :copied(disk, image, _) => _ = copied.add((disk, image))
-      :removed(disk, image, _) => {
-        _ = copied.swap_remove((disk, image))
-        _ = held.swap_remove((disk, image))
-      }
-      :called(:read(_, _)) => traffic.reads += 1
-      :answered(_, _, version) => {
-        traffic.reads_answered += 1
-        if version == 0 { traffic.reads_too_early += 1 }
-      }
-      :allowed(_)
-        | :called(:chase(_, _))
-        | :planned(_)
-        | :spare(_, _)
-        | :out(_)
-        | :back(_)
-        | :crashed(:controller)
-        | :woke(_)
-        | :restarted(_) => {}
-    }
-  }
-
-  traffic.is_settled = held.is_empty() and copied.is_empty()
-  for id, image in images {
-    for home in image.homes {
-      version = at_home.get((home, id)) else at_start[id]
-      if version < saved[id] { traffic.disks[home].still_owed.add(image.megabytes) }
-      if version < taken[id] { traffic.is_settled = false }
-    }
-  }
-
-  for (disk, image) in held { traffic.disks[disk].still_held.add(images[image].megabytes) }
-  traffic
+  service = count_service(scenario, history)
+  Traffic { diversions: tally.disks, night_copies, service, is_settled }
 }
 
-// Returns an item for each disk.
-pub fn count_night_copies(scenario: Scenario, history: [Record]) -> List<NightCopies> {
+fn version_at_start(image: ImageSpec) -> Version {
+  if image.is_new { 0 } else { 1 }
+}
+
+fn count_service(scenario: Scenario, history: [Record]) -> Service {
+  var service = Service {}, saved = scenario.images.map(image => version_at_start(image))
+  for record in history {
+    match record.fact {
+      :called(:write(_, _)) => service.writes += 1
+      :saved(image, version, _) =>
+        service.writes_saved += version - replace(edit saved[image], version)
+      :called(:read(_, _)) => service.reads += 1
+      :answered(_, _, version) => {
+        service.reads_answered += 1
+        if version == 0 { service.reads_too_early += 1 }
+      }
+      :crashed(_) => service.crashes += 1
+      else => {}
+    }
+  }
+
+  service
+}
+
+// Follows the versions that are diverted, as the history is replayed.
+type Tally {
+  images: [ImageSpec],
+  disks: List<Diversions>,
+  saved: List<Version>,
+  at_home: Map<(DiskId, ImageId), Version> = Map(),  // What homes have stored since the start.
+  missed: Map<(DiskId, ImageId), Version> = Map(),   // What they have to catch up with.
+  held: Set<(DiskId, ImageId)> = Set(),              // What stand-ins have.
+
+  // For each home, the images whose newest saved version was sent to it, but isn't stored yet.
+  on_the_way: List<Set<ImageId>>,
+}
+
+fn tally_diversions(scenario: Scenario, history: [Record]) -> Tally {
+  var tally = Tally {
+    images: scenario.images,
+    disks: List.filled(scenario.disks.size, Diversions {}),
+    saved: scenario.images.map(image => version_at_start(image)),
+    on_the_way: List.filled(scenario.disks.size, Set<ImageId>()),
+  }
+
+  for record in history {
+    match record.fact {
+      :saved(image, version, missed_by) => tally.save(image, version, missed_by)
+      :slept(disk) | :crashed(:disk(disk)) => tally.stop(disk)
+      :stored(disk, image, version) => tally.store(disk, image, version)
+      :removed(disk, image, _) => _ = tally.held.swap_remove((disk, image))
+      else => {}
+    }
+  }
+
+  tally.count_what_is_left()
+  tally
+}
+
+fn Tally.save(edit self, image: ImageId, version: Version, missed_by: [DiskId]) {
+  @saved[image] = version
+  for home in @images[image].homes {
+    if missed_by.has(home) {
+      @divert(home, image)
+      _ = @on_the_way[home].swap_remove(image)
+    } else if @version_at(home, image) < version {
+      _ = @on_the_way[home].add(image)
+    }
+  }
+}
+
+// A home that sleeps or crashes misses all that was on its way.
+fn Tally.stop(edit self, home: DiskId) {
+  for image in replace(edit @on_the_way[home], Set()) { @divert(home, image) }
+}
+
+fn Tally.divert(edit self, home: DiskId, image: ImageId) {
+  @disks[home].diverted.add(@images[image].megabytes)
+  @missed[(home, image)] = @saved[image]
+}
+
+fn Tally.store(edit self, disk: DiskId, image: ImageId, version: Version) {
+  megabytes = @images[image].megabytes
+  if not @images[image].homes.has(disk) {
+    @disks[disk].stood_in.add(megabytes)
+    _ = @held.add((disk, image))
+    return
+  }
+
+  @at_home[(disk, image)] = version
+  if version >= @saved[image] { _ = @on_the_way[disk].swap_remove(image) }
+  if @missed.get((disk, image)) is some(due) and version >= due {
+    @disks[disk].returned.add(megabytes)
+    _ = @missed.swap_remove((disk, image))
+  }
+}
+
+fn Tally.count_what_is_left(edit self) {
+  for id, image in @images {
+    for home in image.homes {
+      if @version_at(home, id) < @saved[id] { @disks[home].still_owed.add(image.megabytes) }
+    }
+  }
+
+  for (disk, image) in @held { @disks[disk].still_held.add(@images[image].megabytes) }
+}
+
+// This goes by all that the camera took, saved or not.
+fn Tally.is_every_write_home(self, history: [Record]) -> Bool {
+  history.all(record => {
+    :called(:write(image, version)) = record.fact else return true
+    @images[image].homes.all(home => @version_at(home, image) >= version)
+  })
+}
+
+fn Tally.version_at(self, home: DiskId, image: ImageId) -> Version {
+  @at_home.get((home, image)) else version_at_start(@images[image])
+}
+
+fn count_night_copies(scenario: Scenario, history: [Record]) -> List<NightCopies> {
   var disks = List.filled(scenario.disks.size, NightCopies {}), held = Set<(DiskId, ImageId)>()
   for record in history {
     match record.fact {

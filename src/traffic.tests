@@ -24,20 +24,24 @@ fn amount(versions: Int, megabytes: Int) -> Amount { Amount { versions, megabyte
 
 test "a run that ends at night leaves data owed and held" {
   expect traffic_of("{night}\n23:00 end") == Traffic {
-    disks: [
+    diversions: [
       Diversions { stood_in: amount(2, 80), still_held: amount(1, 40) },
       Diversions { diverted: amount(3, 180), still_owed: amount(2, 140) },
     ],
-    writes: 3,
-    writes_saved: 3,
-    reads: 1,
-    reads_answered: 1,
-    reads_too_early: 1,
+    night_copies: [NightCopies {}, NightCopies {}],
+    service: Service {
+      writes: 3,
+      writes_saved: 3,
+      reads: 1,
+      reads_answered: 1,
+      reads_too_early: 1,
+    },
+    is_settled: false,
   }
 }
 
 test "in the morning, only the newest versions are returned" {
-  expect traffic_of("{night}\nday 2\n06:00 allowance 14 W\n07:00 end").disks == [
+  expect traffic_of("{night}\nday 2\n06:00 allowance 14 W\n07:00 end").diversions == [
     Diversions { stood_in: amount(2, 80) },
     Diversions { diverted: amount(3, 180), returned: amount(2, 140) },
   ]
@@ -45,8 +49,8 @@ test "in the morning, only the newest versions are returned" {
 
 test "a write that no disk could take isn't counted as saved" {
   crashes = "22:30 crash ridge for 60 min\n22:30 crash col for 60 min"
-  traffic = traffic_of("{night}\n{crashes}\n22:40 write m31\n23:00 end")
-  expect (traffic.writes, traffic.writes_saved, traffic.crashes) == (4, 3, 2)
+  service = traffic_of("{night}\n{crashes}\n22:40 write m31\n23:00 end").service
+  expect (service.writes, service.writes_saved, service.crashes) == (4, 3, 2)
 }
 
 test "what's said to be owed and held is what the disks lack and have" (seed: Int, is_dawn: Bool) {
@@ -61,8 +65,8 @@ test "what's said to be owed and held is what the disks lack and have" (seed: In
 
   traffic = count(scenario, run.history)
   [ridge, col] = run.cluster.disks else panic("there are two disks")
-  expect traffic.disks[0].still_held.versions == min(ridge.held(1), 1)
-  expect traffic.disks[1].still_owed.versions
+  expect traffic.diversions[0].still_held.versions == min(ridge.held(1), 1)
+  expect traffic.diversions[1].still_owed.versions
     == [0, 1].count(image => col.held(image) < run.cluster.ledger.entries[image].saved)
 }
 
@@ -83,7 +87,7 @@ test "a write that only a stand-in has when it's saved was diverted from its hom
     saved_at = history.find_where(record => record.fact is :saved(_, _, _)) else panic("it's saved")
     if history[..saved_at].any(record => record.fact is :stored(0, _, _)) { continue }
     diverted_runs += 1
-    expect count(scenario, history).disks == [
+    expect count(scenario, history).diversions == [
       Diversions { diverted: amount(1, 1), returned: amount(1, 1) },
       Diversions { stood_in: amount(1, 1) },
     ]
@@ -103,6 +107,6 @@ test "a write is diverted from a home that stops before storing it, and is count
     :stored(1, 0, 2),
     :slept(1),
   ]
-  expect count(scenario, facts.map(fact => Record { at: 22h, fact })).disks
+  expect count(scenario, facts.map(fact => Record { at: 22h, fact })).diversions
     == [Diversions {}, Diversions { diverted: amount(1, 100), returned: amount(1, 100) }]
 }
