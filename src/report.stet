@@ -12,11 +12,7 @@ import ./traffic { Amount, NightCopies, Service, Traffic }
 
 pub fn text(scenario: Scenario, run: Simulation) -> Text {
   // The report has a warning for every allowance that's below what its plan draws.
-  claim every period in energy.measure(scenario, run.history).periods {
-    if period.plan.draw > period.plan.allowance {
-      too_small_warning(period) is some(line) and result.contains(line)
-    }
-  }
+  claim warns_of_each_too_small(result, energy.measure(scenario, run.history).periods)
 
   usage = energy.measure(scenario, run.history)
   counts = traffic.count(scenario, run.history)
@@ -52,11 +48,10 @@ fn energy_section(scenario: Scenario, usage: Usage) -> Text {
 
 fn allowance_section(scenario: Scenario, periods: [Period]) -> Text {
   claim every line in verdicts(periods) { result.contains(line) }
-  claim every period in periods {
-    if period.plan.draw > period.plan.allowance {
-      too_small_warning(period) is some(line) and result.contains(line)
-    }
-  }
+
+  // `verdicts` promises each TOO SMALL line, and `text` promises that it's printed. This claim is
+  // the step between them, without which the proof of `text` takes a long search.
+  claim warns_of_each_too_small(result, periods)
 
   var rows: List<List<Text>> = [
     ["from", "allowance", "plan", "used", "over for", "disks kept awake"],
@@ -188,6 +183,14 @@ fn Stretch.end(edit self, edit warnings: List<Text>) {
   }
 
   self = Stretch {}
+}
+
+spec fn warns_of_each_too_small(printed: Str, periods: [Period]) -> Bool {
+  every period in periods {
+    if period.plan.draw > period.plan.allowance {
+      too_small_warning(period) is some(line) and printed.contains(line)
+    }
+  }
 }
 
 spec fn has_no_long_stretch(periods: [Period]) -> Bool {
