@@ -4,14 +4,13 @@ import ./energy
 import ./faults { Faults }
 import ./history { Fact, Record }
 import ./ledger { Ledger }
+import ./meter { watt_hour }
 import ./plan { Plan }
 import ./planner { plan_for }
 import ./report
 import ./samples { usual_faults }
 import ./scenario { Scenario, parse }
 import ./simulation { Simulation }
-
-const watt_hour = 3_600_000_000
 
 fn times_of(history: [Record], fact: Fact) -> List<Duration> {
   history.filter(record => record.fact == fact).map(record => record.at)

@@ -1,9 +1,8 @@
 import ./faults { Faults }
+import ./meter { energy_over, play_metered, time_over, total_energy, total_time, watt_hour }
 import ./samples { busy_hour, rough_faults }
 import ./scenario { parse }
 import ./simulation
-
-const watt_hour = 3_600_000_000
 
 const two_disks = """
   disk ridge 5 W
@@ -44,74 +43,37 @@ test "energy is charged to the allowance and the disk that it belongs to" {
   ]
 }
 
-// The meter looks at the disks themselves after every event, and knows nothing of the history.
-test "the energy matches a meter on the disks" (seed: Int) {
+test "the energy matches a meter on two disks whose wattages are known" (seed: Int) {
   scenario = parse(two_disks)
   faults = Faults { seed, loss: 30, repeats: 30, max_delay: 3000, crashes: 6 }
-  var run = simulation.Simulation.new(scenario, faults), metered: i128 = 0
-  loop {
-    before = run.now
-    draw = 1000 * (
-      (if run.cluster.disks[0].is_asleep() { 0 } else { 5 })
-        + (if run.cluster.disks[1].is_asleep() { 1 } else { 9 })
-    )
-    has_more = run.step_before(scenario.end)
-    metered += draw * ((if has_more { run.now } else { scenario.end }) - before).ms()
-    if not has_more { break }
-  }
+  var run = simulation.Simulation.new(scenario, faults)
+  metered = total_energy(play_metered(scenario, edit run), reading => {
+    (if reading.is_asleep[0] { 0 } else { 5000 }) + (if reading.is_asleep[1] { 1000 } else { 9000 })
+  })
 
   usage = measure(scenario, run.history)
   expect usage.periods.sum(period => period.used) == metered
   expect usage.of_disk(scenario, 0) + usage.of_disk(scenario, 1) == metered
 }
 
-data Reading {
-  from: Duration,
-  allowance: Int,
-  used: i128 = 0,
-  time_over: Duration = 0s,
-  used_over: i128 = 0,
-}
-
-// This meter takes the allowances from the scenario. They're set before all else at their time.
 test "each allowance's and each disk's figures match a meter, whatever goes wrong" (seed: Int) {
   scenario = busy_hour(seed, 10)
-  var readings = scenario.steps.filter_map(step => {
-    if step.action is :allowance(allowance) { Reading { from: step.at, allowance } } else { none }
-  })
-
-  var time_awake = List.filled(scenario.disks.size, 0s)
-  var used = List.filled(scenario.disks.size, i128(0))
   var run = simulation.Simulation.new(scenario, rough_faults(seed))
-  loop {
-    before = run.now
-    asleep = run.cluster.disks.map(disk => disk.is_asleep())
-    has_more = run.step_before(scenario.end)
-    time = (if has_more { run.now } else { scenario.end }) - before
+  readings = play_metered(scenario, edit run)
+  usage = measure(scenario, run.history)
 
-    var draw = 0
-    for id, disk in scenario.disks {
-      milliwatts = if asleep[id] { disk.wattage.asleep } else { disk.wattage.awake }
-      draw += milliwatts
-      used[id] += milliwatts * time.ms()
-      if not asleep[id] { time_awake[id] += time }
-    }
-
-    edit reading = readings.last_where(one => one.from <= before) else panic("the run has begun")
-    reading.used += draw * time.ms()
-    reading.used_over += max(draw - reading.allowance, 0) * time.ms()
-    if draw > reading.allowance { reading.time_over += time }
-    if not has_more { break }
+  expect usage.time_awake.size == scenario.disks.size
+  for disk, time_awake in usage.time_awake {
+    expect time_awake == total_time(readings, reading => not reading.is_asleep[disk])
+    expect usage.of_disk(scenario, disk) == total_energy(readings, reading => reading.draws[disk])
   }
 
-  usage = measure(scenario, run.history)
-  expect usage.time_awake == time_awake
-  for id, metered in used { expect usage.of_disk(scenario, id) == metered }
-  expect readings == usage.periods.map(period => Reading {
-    from: period.from,
-    allowance: period.plan.allowance,
-    used: period.used,
-    time_over: period.time_over,
-    used_over: period.used_over,
-  })
+  by_allowance = readings.chunks_by(reading => reading.allowance_from)
+  expect usage.periods.size == by_allowance.size
+  for at, period in usage.periods {
+    own = by_allowance[at]
+    expect period.from == own[0].allowance_from and period.plan.allowance == own[0].allowance
+    expect period.used == total_energy(own, reading => reading.draws.sum())
+    expect period.time_over == time_over(own) and period.used_over == energy_over(own)
+  }
 }

@@ -1,4 +1,5 @@
 import ./ledger { Ledger }
+import ./meter { energy_over, play_metered, time_over }
 import ./samples {
   Watts, all_kinds, busy_hour, monitored_hour, quiet_hour, rough_faults, with_changing_room,
   with_spare_room,
@@ -160,45 +161,12 @@ test "those runs do stop while only an unsaved write is lacking" {
   expect found >= 10
 }
 
-// A time in which neither the disks' draw nor the allowance changed.
-data Reading { allowance_from: Duration, time: Duration, excess: Int }
-
-// Meters the disks themselves, and takes the allowances from the scenario.
-fn meter(scenario: Scenario, edit run: Simulation) -> List<Reading> {
-  allowances = scenario.steps.filter(step => step.action is :allowance(_))
-  var readings = List<Reading>()
-  for at, step in allowances {
-    :allowance(allowance) = step.action else panic("these are allowances")
-    end = allowances.get(at + 1)?.at else scenario.end
-    var now = step.at
-    while now < end {
-      draw = total_draw(scenario.wattages(), disk => not run.cluster.disks[disk].is_asleep())
-      next = if run.step_before(end) { run.now } else { end }
-      if next > now {
-        readings.push(Reading {
-          allowance_from: step.at,
-          time: next - now,
-          excess: draw - allowance,
-        })
-      }
-
-      now = next
-    }
-  }
-
-  readings
-}
-
-fn time_over(readings: [Reading]) -> Duration {
-  1ms * readings.sum(reading => if reading.excess > 0 { reading.time.ms() } else { 0 })
-}
-
 // Returns the OVERDRAWN lines.
 fn check_overdrafts(scenario: Scenario, seed: Int) -> List<Text> {
   var run = Simulation.new(scenario, rough_faults(seed))
-  readings = meter(scenario, edit run)
+  readings = play_metered(scenario, edit run)
   report = text(scenario, run)
-  for unbroken in readings.split_where(reading => reading.excess <= 0) {
+  for unbroken in readings.split_where(reading => reading.excess() == 0) {
     expect time_over(unbroken) <= 5m or not report.contains("No allowance was too small")
   }
 
@@ -215,11 +183,11 @@ fn check_overdrafts(scenario: Scenario, seed: Int) -> List<Text> {
     }
   }
 
-  stretches = readings.split_where(one => one.excess <= 0 or has_own_line.has(one.allowance_from))
+  stretches = readings.split_where(one => one.excess() == 0 or has_own_line.has(one.allowance_from))
   for stretch in stretches {
     if time_over(stretch) <= 5m { continue }
     count = Set.of(stretch.map(reading => reading.allowance_from)).size
-    used = stretch.sum(reading => i128(reading.excess) * reading.time.ms())
+    used = energy_over(stretch)
     expected.push(
       (
         stretch[0].allowance_from,
