@@ -1,5 +1,6 @@
 // These follow what happens once a disk that was out is back.
 import random
+import ./drafts { Draft }
 import ./energy
 import ./faults { Faults }
 import ./history { Fact, Record }
@@ -131,34 +132,38 @@ test "a large site fits its allowance again after a crash of five minutes" {
 // A site that's too large to search in full, with no watt to spare from 1:00. Disks that the plan
 // keeps then crash, among writes and changes of room.
 fn tight_night(seed: Int) -> Scenario {
-  var rng = random.new(seed), text = "", images = 0
+  var rng = random.new(seed), draft = Draft.new()
   for disk in 0..90 {
     spare = if rng.chance(0.5) { "spare {100 * (1 + rng.below(11))} MB" } else { "" }
-    text.add("disk d{disk} {4 + rng.below(9)} W {spare}\n")
-    for _ in 0..1 + rng.below(3) {
-      text.add("image i{images} 100 MB on d{disk}\n")
-      images += 1
-    }
+    draft.disk(4 + rng.below(9), spare)
+    for _ in 0..1 + rng.below(3) { draft.image(100, [disk]) }
   }
 
-  text.add("new image fresh 100 MB on d{rng.below(90)}\n")
-  least = plan_in(Simulation.new(parse("{text}0:00 allowance 0 W\n1:00 end"), Faults {}))
-  kept = List.filled_by(90, disk => disk).filter(disk => least.keeps(disk))
-  text.add("0:00 allowance 2000 W\n1:00 allowance {least.draw / 1000} W\n")
-  for hour in 2..4 {
+  // The images before this one are stored at the start.
+  new_image = draft.image_count
+  draft.image(100, [rng.below(90)], is_new: true)
+
+  var trial = copy draft
+  trial.allowance(0h, 0)
+  least = plan_in(Simulation.new(trial.ending(1h), Faults {}))
+  kept = draft.disks.filter(disk => least.keeps(disk))
+  draft.allowance(0h, 2000)
+  draft.allowance(1h, least.draw / 1000)
+  for start in [2h, 3h] {
     for disk in rng.sample(kept, 1 + rng.below(2)) {
-      text.add("{hour}:00 crash d{disk} for {3 + rng.below(3)} min\n")
+      draft.crash(start, :disk(disk), 3 + rng.below(3))
     }
 
     // A roll call finds the crashes.
-    text.add("{hour}:00 crash controller for 1 min\n{hour}:03 write i{rng.below(images)}\n")
-    if rng.chance(0.2) { text.add("{hour}:03 write fresh\n") }
+    draft.crash(start, :controller, 1)
+    draft.write(start + 3m, rng.below(new_image))
+    if rng.chance(0.2) { draft.write(start + 3m, new_image) }
     if rng.chance(0.3) {
-      text.add("{hour}:03 spare d{rng.sample(kept, 1)[0]} {100 * rng.below(11)} MB\n")
+      draft.spare(start + 3m, rng.sample(kept, 1)[0], 100 * rng.below(11))
     }
   }
 
-  parse("{text}4:00 end")
+  draft.ending(4h)
 }
 
 fn plan_in(run: Simulation) -> Plan {

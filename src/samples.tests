@@ -1,7 +1,8 @@
 // Scenarios and faults, mostly random, which the tests of several modules share.
 import random
+import ./drafts { Draft }
 import ./faults { Faults, Percent }
-import ./scenario { Scenario, Step, parse }
+import ./scenario { Node, Scenario, Step }
 
 pub type Loss = Percent where it <= 50
 pub type Crashes = u16 where it <= 20
@@ -47,141 +48,133 @@ pub const tight_fit = """
   19:00 end
   """
 
+fn any_watts(edit rng: random.Rng) -> Int { 1 + rng.below(9) }
+
+// These draw nothing while they're asleep.
+fn draft_with_disks(edit rng: random.Rng, count: Int) -> Draft {
+  var draft = Draft.new()
+  for _ in 0..count { draft.disk(any_watts(edit rng)) }
+  draft
+}
+
+// It has up to three homes, and is as likely as not to be new.
+fn add_any_image(edit draft: Draft, edit rng: random.Rng, megabytes: Int) {
+  homes = rng.sample(draft.disks, min(1 + rng.below(3), draft.disks.size))
+  draft.image(megabytes, homes, is_new: rng.chance(0.5))
+}
+
+fn disk_or_controller(edit rng: random.Rng, disks: [Size]) -> Node {
+  rng.choice(disks.map(disk => Node.disk(disk)) + [Node.controller]) else panic("there are nodes")
+}
+
 // An hour in which the allowance keeps changing, among writes, reads and crashes that often share a
 // minute. The last allowance then lasts long enough for everything to settle.
 pub fn busy_hour(seed: Int, last_allowance: Int) -> Scenario {
-  var rng = random.new(seed), text = ""
-  disks = List.filled_by(1 + rng.below(5), number => "d{number}")
-  for disk in disks {
-    text.add("disk {disk} {1 + rng.below(9)} W asleep 0.{rng.below(3)} W\n")
-  }
-
-  for image in 0..4 {
-    homes = rng.sample(disks, min(1 + rng.below(3), disks.size)).join(" ")
-    kind = if rng.chance(0.5) { "new image" } else { "image" }
-    text.add("{kind} i{image} {10.pow(image)} MB on {homes}\n")
-  }
-
+  var rng = random.new(seed), draft = Draft.new()
+  for _ in 0..1 + rng.below(5) { draft.disk(any_watts(edit rng), "asleep 0.{rng.below(3)} W") }
+  for image in 0..4 { add_any_image(edit draft, edit rng, 10.pow(image)) }
   for minute in 0..60 {
-    time = "0:{minute.zero_pad(2)}"
-    if minute == 0 or rng.chance(0.2) { text.add("{time} allowance {rng.below(30)} W\n") }
-    while rng.chance(0.4) { text.add("{time} write i{rng.below(4)}\n") }
-    while rng.chance(0.3) { text.add("{time} read i{rng.below(4)}\n") }
+    at = 1m * minute
+    if minute == 0 or rng.chance(0.2) { draft.allowance(at, rng.below(30)) }
+    while rng.chance(0.4) { draft.write(at, rng.below(4)) }
+    while rng.chance(0.3) { draft.read(at, rng.below(4)) }
     if rng.chance(0.05) {
-      node = rng.choice(disks + ["controller"]) else panic("there are nodes")
-      text.add("{time} crash {node} for {1 + rng.below(5)} min\n")
+      draft.crash(at, disk_or_controller(edit rng, draft.disks), 1 + rng.below(5))
     }
   }
 
-  parse("{text}1:00 allowance {last_allowance} W\n2:00 end")
+  draft.allowance(1h, last_allowance)
+  draft.ending(2h)
 }
 
 // An hour with no writes or reads to show up a crash, and with long crashes that keep disks waiting
 // to sleep.
 pub fn quiet_hour(seed: Int, night_watts: Int = 0) -> Scenario {
-  var rng = random.new(seed), text = ""
-  disks = List.filled_by(5, number => "d{number}")
-  for disk in disks { text.add("disk {disk} {1 + rng.below(9)} W\n") }
-  for image in 0..6 {
-    text.add("image i{image} 1 MB on {rng.sample(disks, 2).join(" ")}\n")
-  }
-
+  var rng = random.new(seed)
+  var draft = draft_with_disks(edit rng, 5)
+  for _ in 0..6 { draft.image(1, rng.sample(draft.disks, 2)) }
   for minute in 0..60 {
-    time = "0:{minute.zero_pad(2)}"
+    at = 1m * minute
     if minute % 10 == 0 {
-      text.add("{time} allowance {if minute % 20 == 0 { 45 } else { night_watts }} W\n")
+      draft.allowance(at, if minute % 20 == 0 { 45 } else { night_watts })
     }
 
-    if rng.chance(0.3) {
-      text.add("{time} crash d{rng.below(5)} for {2 + rng.below(8)} min\n")
-    }
+    if rng.chance(0.3) { draft.crash(at, :disk(rng.below(5)), 2 + rng.below(8)) }
   }
 
-  parse("{text}1:00 end")
+  draft.ending(1h)
 }
 
 // An hour in which a battery monitor gives an allowance every few minutes, and crashes keep disks
 // from sleeping.
 pub fn monitored_hour(seed: Int) -> Scenario {
-  var rng = random.new(seed), text = ""
-  disks = List.filled_by(4, number => "d{number}")
-  for disk in disks { text.add("disk {disk} {1 + rng.below(9)} W\n") }
-  text.add("image i 1 MB on {rng.sample(disks, 2).join(" ")}\n")
+  var rng = random.new(seed)
+  var draft = draft_with_disks(edit rng, 4)
+  draft.image(1, rng.sample(draft.disks, 2))
   for minute in 0..60 {
-    time = "0:{minute.zero_pad(2)}"
+    at = 1m * minute
     if rng.chance(0.15) {
-      node = rng.choice(disks + disks + ["controller"]) else panic("there are nodes")
-      if minute > 0 {
-        text.add("{time} crash {node} for {1 + rng.below(20)} min\n")
-      }
+      node = disk_or_controller(edit rng, draft.disks + draft.disks)
+      if minute > 0 { draft.crash(at, node, 1 + rng.below(20)) }
     }
 
     if minute == 0 or rng.chance(0.4) {
-      text.add("{time} allowance {if rng.chance(0.1) { 40 } else { 4 + rng.below(9) }} W\n")
+      draft.allowance(at, if rng.chance(0.1) { 40 } else { 4 + rng.below(9) })
     }
   }
 
-  parse("{text}1:00 end")
+  draft.ending(1h)
 }
 
 // Two hours in which crashes are long and overlap, and the allowance mostly lets few disks be
 // awake.
 pub fn stormy_night(seed: Int) -> Scenario {
-  var rng = random.new(seed), text = ""
-  disks = List.filled_by(1 + rng.below(5), number => "d{number}")
-  for disk in disks { text.add("disk {disk} {1 + rng.below(9)} W\n") }
-  for image in 0..4 {
-    homes = rng.sample(disks, min(1 + rng.below(3), disks.size)).join(" ")
-    kind = if rng.chance(0.5) { "new image" } else { "image" }
-    text.add("{kind} i{image} 1 MB on {homes}\n")
-  }
+  var rng = random.new(seed)
+  disk_count = 1 + rng.below(5)
+  var draft = draft_with_disks(edit rng, disk_count)
+  for _ in 0..4 { add_any_image(edit draft, edit rng, 1) }
 
   minutes_per_allowance = 1 << (2 * rng.below(4))
   for minute in 0..120 {
-    time = "{minute / 60}:{(minute % 60).zero_pad(2)}"
-    if minute % minutes_per_allowance == 0 {
-      text.add("{time} allowance {rng.below(45) >> rng.below(3)} W\n")
-    }
-
-    if rng.chance(0.2) { text.add("{time} write i{rng.below(4)}\n") }
-    if rng.chance(0.2) { text.add("{time} read i{rng.below(4)}\n") }
+    at = 1m * minute
+    if minute % minutes_per_allowance == 0 { draft.allowance(at, rng.below(45) >> rng.below(3)) }
+    if rng.chance(0.2) { draft.write(at, rng.below(4)) }
+    if rng.chance(0.2) { draft.read(at, rng.below(4)) }
     if rng.chance(0.1) {
-      text.add("{time} crash d{rng.below(disks.size)} for {1 + rng.below(1 << rng.below(8))} min\n")
+      draft.crash(at, :disk(rng.below(disk_count)), 1 + rng.below(1 << rng.below(8)))
     }
 
-    if rng.chance(0.01) {
-      text.add("{time} crash controller for {1 + rng.below(5)} min\n")
-    }
+    if rng.chance(0.01) { draft.crash(at, :controller, 1 + rng.below(5)) }
   }
 
-  parse("{text}2:30 end")
+  draft.ending(2h + 30m)
 }
 
 // Hours in which a disk crashes while it may be standing in, the homes catch up without it, and it
 // comes back to a low allowance while another disk is down.
 pub fn comebacks(seed: Int) -> Scenario {
-  var rng = random.new(seed), text = ""
-  watts = List.filled_by(3 + rng.below(2), _ => 1 + rng.below(9))
-  disks = List.filled_by(watts.size, number => "d{number}")
-  for id, disk in disks { text.add("disk {disk} {watts[id]} W\n") }
-  for image in 0..3 {
-    text.add("image i{image} 1 MB on {rng.sample(disks, 1 + min(rng.below(4), 1)).join(" ")}\n")
+  var rng = random.new(seed), draft = Draft.new()
+  watts = List.filled_by(3 + rng.below(2), _ => any_watts(edit rng))
+  for awake in watts { draft.disk(awake) }
+  for _ in 0..3 {
+    draft.image(1, rng.sample(draft.disks, 1 + min(rng.below(4), 1)))
   }
 
   for hour in 0..6 {
-    crashing = rng.sample(disks, 2)
-    text.add("{hour}:00 allowance {rng.below(watts.sum())} W\n")
+    start = 1h * hour
+    crashing = rng.sample(draft.disks, 2)
+    draft.allowance(start, rng.below(watts.sum()))
     for image in 0..3 {
-      if rng.chance(0.7) { text.add("{hour}:01 write i{image}\n") }
+      if rng.chance(0.7) { draft.write(start + 1m, image) }
     }
 
-    text.add("{hour}:02 crash {crashing[0]} for {5 + rng.below(5)} min\n")
-    text.add("{hour}:02 allowance {watts.sum()} W\n")
-    text.add("{hour}:05 crash {crashing[1]} for {1 + rng.below(20)} min\n")
-    text.add("{hour}:05 allowance {rng.below(watts.sum())} W\n")
+    draft.crash(start + 2m, :disk(crashing[0]), 5 + rng.below(5))
+    draft.allowance(start + 2m, watts.sum())
+    draft.crash(start + 5m, :disk(crashing[1]), 1 + rng.below(20))
+    draft.allowance(start + 5m, rng.below(watts.sum()))
   }
 
-  parse("{text}6:00 end")
+  draft.ending(6h)
 }
 
 // Gives most disks just enough spare room for some of the images.
