@@ -227,7 +227,7 @@ test "once the last disk is back, the plan fits if the allowance's first would s
   _ = check_plans_after_comebacks(seed)
 }
 
-test "so it does in runs where that plan would still do" {
+test "random tight nights do bring the last disk back to a first plan that would still do" {
   set_time_limit(120s)
   var found = 0
   for seed in 0..20 { found += check_plans_after_comebacks(seed) }

@@ -129,11 +129,14 @@ fn check_plan(seed: Int, allowance: Int) -> Bool {
   not made.copies.is_empty()
 }
 
-test "a plan fits if any could, and follows the old preferences" (seed: Int, allowance: u8) {
+test "a plan with night copies fits if any could, and prefers the disks that are awake" (
+  seed: Int,
+  allowance: u8,
+) {
   _ = check_plan(seed, allowance % 16)
 }
 
-test "those plans do have copies" {
+test "random small sites do get plans with night copies" {
   var found = 0
   for seed in 0..200 {
     if check_plan(seed, seed % 16) { found += 1 }

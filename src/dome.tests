@@ -28,7 +28,7 @@ test "reads that are cut off take turns" {
   }
 }
 
-test "they're all resumed by a new bulletin, an answer, or word that one isn't cut off" {
+test "reads stop taking turns on a new bulletin, an answer, or word that one isn't cut off" {
   var dome = three_cut_off()
   outcome: Outcome = each(
     cut_off(0, 2),

@@ -273,7 +273,7 @@ test "a spare line needs a known disk and a figure in range" with scenarios {
   })
 }
 
-test "the error for an unknown timed line lists `spare` too" with scenarios {
+test "the error for an unknown timed line shows every kind of line" with scenarios {
   input = "disk ridge 5 W\n18:00 allowance 5 W\n19:00 spar ridge 1 MB\n20:00 end\n"
   with_tool(() => {
     expect run_command("-", input: input) == refusal(

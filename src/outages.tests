@@ -79,7 +79,7 @@ test "a write or a read waits at most a minute, plus three for each disk that's 
   }
 }
 
-test "those runs do have calls that wait for a disk that's down" {
+test "random stormy nights do have calls that wait for a disk that's down" {
   var slow = 0
   for seed in 0..60 { slow += check_waits(stormy_night(seed), seed, 0) }
   expect slow >= 20
@@ -137,7 +137,7 @@ test "whatever reads are waiting for, many cost no more messages than a few" (se
   _ = check_waiting_is_cheap(seed)
 }
 
-test "so they do in runs where reads do wait for hours" {
+test "random long outages do have reads that wait for hours" {
   set_time_limit(120s)
   var waited = 0
   for seed in 0..15 { waited += check_waiting_is_cheap(seed) }

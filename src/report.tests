@@ -55,7 +55,7 @@ test "an allowance is called too small just when no set of disks could fit it" (
   _ = check_warnings(seed, last_allowance)
 }
 
-test "those runs do have allowances that are too small, both seen and unseen" {
+test "random busy hours do have allowances that are too small, both seen and unseen" {
   var warnings = List<Text>()
   for seed in 0..20 { warnings.append(check_warnings(seed, 10)) }
   expect warnings.any(line => line.contains("short of the plan."))
@@ -155,7 +155,7 @@ test "every home is called up to date just when it has all that the camera took"
   for scenario in all_kinds(busy_hour(seed, 100), seed) { _ = check_up_to_date(scenario, seed) }
 }
 
-test "those runs do stop while only an unsaved write is lacking" {
+test "random busy hours do have minutes at which the homes lack only an unsaved write" {
   var found = 0
   for seed in 0..10 { found += check_up_to_date(busy_hour(seed, 100), seed) }
   expect found >= 10
@@ -211,7 +211,7 @@ test "five minutes over one allowance, or unbroken over several, always get a wa
   _ = check_overdrafts(monitored_hour(seed), seed)
 }
 
-test "those runs do have allowances that are overdrawn, alone and in a row" {
+test "random metered hours do have allowances that are overdrawn, alone and in a row" {
   var alone = 0, in_a_row = 0
   for seed in 0..40 {
     alone += check_overdrafts(quiet_hour(seed, night_watts: 20), seed)
@@ -266,7 +266,7 @@ test "every spare line takes effect, is replaced, or is named in the report" (
   _ = check_spare_lines(seed, 60 - minutes % 60)
 }
 
-test "those runs do end with lines that are waiting" {
+test "random hours with changing room do end with spare lines that are waiting" {
   var waiting = 0
   for seed in 0..200 { waiting += check_spare_lines(seed, 60 - seed % 40) }
   expect waiting >= 10

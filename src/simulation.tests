@@ -8,6 +8,8 @@ import ./samples {
 import ./scenario { Step, parse }
 import ./traffic { Amount, Diversions, NightCopies }
 
+// Fixed runs.
+
 const one_night = """
   disk ridge 5 W
   disk col 9 W
@@ -82,6 +84,8 @@ test "a write waits for a crashed controller, which then takes up the allowance 
   ]
   expect simulation.history.any(record => record.fact is :restarted(_) and record.at == 18h + 14m)
 }
+
+// Whatever goes wrong, the data is safe and goes home.
 
 // Runs on past the scenario's end, until its random crashes are over and their damage is mended.
 fn run_and_settle(scenario: Scenario, faults: Faults) -> Simulation {
@@ -200,7 +204,7 @@ test "however often disks go out and come back, nothing is lost or served outdat
   }
 }
 
-test "those runs do have disks coming back again and again" {
+test "random stormy nights under heavy loss do have disks coming back again and again" {
   var returns = 0
   for seed in 0..5 {
     returns += check_comings_and_goings(stormy_night(seed), seed)
@@ -208,6 +212,8 @@ test "those runs do have disks coming back again and again" {
 
   expect returns >= 50
 }
+
+// Plans are carried out.
 
 // Stops the scenario's steps at some minute, keeps the disks that are down so, and lets the rest
 // settle. Returns how many disks are out.
@@ -255,7 +261,7 @@ test "while disks are out, the rest follow the plan, and what they have can be r
   }
 }
 
-test "those runs do end with disks that are out" {
+test "random stormy nights that are stopped early do end with disks that are out" {
   var out = 0
   for seed in 0..100 {
     out += check_plan_is_carried_out(stormy_night(seed), seed, 120 - seed)
@@ -296,7 +302,7 @@ test "a disk that the latest plan puts to sleep does sleep, whatever led to that
   }
 }
 
-test "so it does in runs where disks do come back while others are out" {
+test "random comebacks do have quiet times after a disk is back while another is out" {
   var looks = 0
   for seed in 0..40 {
     looks += check_disks_follow_every_plan(with_spare_room(comebacks(seed), seed), Faults {})
@@ -304,6 +310,8 @@ test "so it does in runs where disks do come back while others are out" {
 
   expect looks >= 100
 }
+
+// No disk sleeps by relying on one that has crashed.
 
 test "if every message is lost, nothing sleeps on a guess" {
   facts = run(parse(one_night), Faults { loss: 100 }).facts()
@@ -421,7 +429,7 @@ test "whatever goes wrong, no disk sleeps by relying on one that has stopped ans
   }
 }
 
-test "those runs do put disks to sleep while others have stopped answering" {
+test "random hours do put disks to sleep while others have stopped answering" {
   var busy = 0, quiet = 0
   for seed in 0..40 {
     busy += check_orders_to_sleep(busy_hour(seed, 10), seed)
@@ -430,6 +438,8 @@ test "those runs do put disks to sleep while others have stopped answering" {
 
   expect busy >= 10 and quiet >= 10
 }
+
+// The figures for diverted data.
 
 // Returns the homes that the next event will leave out of a write, with its image and version.
 fn Simulation.about_to_pass_over(self) -> List<(DiskId, ImageId, Version)> {
@@ -506,13 +516,15 @@ test "whatever goes wrong, the diverted data that's reported is what the disks w
   _ = check_diversions(seed, 1m * (60 - minutes % 60) + 1s * (seconds % 30))
 }
 
-test "those runs do have something in each of the figures" {
+test "random busy hours do have something in each figure of the diverted data" {
   var rows = List<Diversions>()
   for seed in 0..30 { rows.append(check_diversions(seed, 59m + 3s)) }
   expect rows.any(row => row.diverted.versions > row.returned.versions > 0)
   expect rows.any(row => row.stood_in.versions > row.still_held.versions > 0)
   expect rows.any(row => row.still_owed.versions > 1)
 }
+
+// Night copies and spare room.
 
 // Looks at every disk's night copies after each event, and compares what it saw with the report's
 // figures. Returns those.
@@ -595,7 +607,7 @@ test "whatever goes wrong, night copies fit their room, and are reported as they
   _ = check_night_copies(seed, 1m * (61 - minutes % 60))
 }
 
-test "those runs do make night copies, remove them and make more" {
+test "random hours with spare room do make night copies, remove them and make more" {
   var rows = List<NightCopies>()
   for seed in 0..80 { rows.append(check_night_copies(seed, 1h)) }
   expect rows.count(row => row.made.megabytes > row.most_held > row.still_held.megabytes) >= 10
@@ -666,7 +678,7 @@ test "however room changes, the copies fit what the timeline says, and each plan
   }
 }
 
-test "those runs do have lines that wait, plans made meanwhile and copies that lose their room" {
+test "random changes of room do make cuts wait, meet new plans and take a planned copy's room" {
   var clashes = Clashes {}
   for seed in 0..200 {
     check_changing_room(with_changing_room(busy_hour(seed, 10), seed), seed, edit clashes)

@@ -130,7 +130,7 @@ test "room that's taken at noon makes that night's allowance too small" with sce
   check_report(input, expected, "--timeline")
 }
 
-test "a line that follows an allowance is too late for its plan" with scenarios {
+test "a spare line that follows an allowance is too late for its plan" with scenarios {
   input = """
     disk a 5 W
     disk b 8 W
@@ -181,7 +181,7 @@ test "a line that follows an allowance is too late for its plan" with scenarios 
   check_report(input, expected, "--timeline")
 }
 
-test "lines at the same time are taken in order, and the last figure stands" with scenarios {
+test "spare lines at the same time are taken in order, and the last figure stands" with scenarios {
   input = """
     disk a 5 W spare 500 MB
     disk b 8 W
@@ -227,14 +227,14 @@ test "lines at the same time are taken in order, and the last figure stands" wit
   check_report(input, expected)
 }
 
-test "a line that the copies fit takes effect at once, and changes nothing else" {
+test "a spare line that the copies fit takes effect at once, and changes nothing else" {
   story = story_of(at_night("19:00 spare a 30 MB\n19:00 spare b 0 MB"))
   told = "19:00:00  a has 30 MB spare\n19:00:00  b has 0 MB spare\n"
   expect story.contains(told) and story.replace(told, "") == story_of(two_nights)
   expect report_of(at_night("19:00 spare a 30 MB\n19:00 spare b 0 MB")) == report_of(two_nights)
 }
 
-test "a line works on a disk that's asleep or crashed" {
+test "a spare line works on a disk that's asleep or crashed" {
   expect story_of(at_night("19:00 crash a for 5 min\n19:01 spare a 40 MB\n19:01 spare b 1 MB"))
     .contains("19:01:00  a has 40 MB spare\n19:01:00  b has 1 MB spare\n")
 }
@@ -321,14 +321,14 @@ test "a controller that restarts plans by the room that there is by then" {
     .ends_with("19:00:00  the plan draws 13 W, and keeps (all)\n")
 }
 
-test "the report still judges the plan that such an allowance got at its start" {
+test "an allowance is judged by the spare room at its start, even if it's taken up later" {
   expect report_of(unseen_change(29, 30)).contains("  (all)\nTOO SMALL from day 1 18:00")
   expect report_of(unseen_change(30, 29)).contains("  a\nOVERDRAWN from day 1 18:00")
 }
 
 // Lines that wait for night copies to be removed.
 
-test "a line that the copies don't fit takes effect once they're removed" {
+test "a spare line that the copies don't fit takes effect once they're removed" {
   story = story_of(at_night("19:00 spare a 29 MB"))
   expect story.count("spare") == 1 and story.contains("""
     day 2 06:00:12  a removes y v2
@@ -409,7 +409,7 @@ test "a cut in spare room waits until morning for a night copy that writes have 
   check_report(input, expected, "--timeline")
 }
 
-test "a later line replaces one that's waiting" {
+test "a later spare line replaces one that's waiting" {
   story = story_of(at_night("19:00 spare a 0 MB\n19:30 spare a 31 MB"))
   expect story.count("spare") == 1 and story.contains("19:30:00  a has 31 MB spare")
 }
@@ -426,7 +426,7 @@ const cut_at_night = """
   20:00 end
   """
 
-test "while a line is waiting, a plan counts on only the copies that fit its figure" {
+test "while a spare line is waiting, a plan counts on only the copies that fit its figure" {
   expect story_of(cut_at_night).ends_with("""
     19:00:00  the plan draws 9 W, and keeps a b
     19:00:00  b wakes
@@ -438,11 +438,11 @@ test "while a line is waiting, a plan counts on only the copies that fit its fig
   expect not report_of(cut_at_night).contains("cut short")
 }
 
-test "a warning admits it if other copies would have been better to count on" {
+test "while a cut is waiting, TOO SMALL admits it if other copies were better to count on" {
   expect report_of(cut_at_night.replace("disk b 8 W", "disk b 10 W")).contains("cut short")
 }
 
-test "a copy that a waiting line leaves no room for may go to another disk" {
+test "a night copy that a waiting cut leaves no room for may go to another disk" {
   story = story_of(
     cut_at_night.replace(
       "19:00 allowance 1 W",
@@ -500,7 +500,7 @@ test "a cut that's still waiting at the end is told below NIGHT COPIES" with sce
   check_report(input, expected)
 }
 
-test "a cut that took effect in the morning isn't" with scenarios {
+test "a cut in spare room that took effect in the morning gets no NOT CUT line" with scenarios {
   input = """
     disk ridge 5 W spare 500 MB
     disk col 9 W
@@ -547,7 +547,7 @@ test "a cut that took effect in the morning isn't" with scenarios {
   check_report(input, expected)
 }
 
-test "each disk's last waiting line is told, in the disks' order" with scenarios {
+test "NOT CUT tells each disk's last spare line, in the disks' order" with scenarios {
   input = """
     disk a 1 W spare 2000 MB
     disk b 1 W spare 3000 MB
@@ -619,7 +619,7 @@ test "a cut is told even if it's waiting for a copy that never arrived" with sce
   })
 }
 
-test "a run that ends while a line is waiting shows the old room, and says why" {
+test "a run that ends while a spare line is waiting shows the old room, and says why" {
   why = "NOT CUT from day 1 18:00: a was to have 59 MB spare, but 60 MB is still set aside for "
     + "night copies.\n"
   expect report_of(tight_fit.replace("19:00", "18:00 spare a 59 MB\n19:00"))
@@ -652,7 +652,7 @@ test "a copy whose room is taken before it's sent isn't made, and its home stays
   expect 1440 <= simulation.run(parse(room_taken_away), Faults {}).network.sent < 1480
 }
 
-test "that copy is made once there's room again" {
+test "a planned night copy whose room was taken is made once there's room again" {
   expect story_of(room_taken_away.replace("20:00", "19:00 spare a 30 MB\n20:00")).ends_with("""
     19:00:00  a has 30 MB spare
     19:00:00  a copies y v1

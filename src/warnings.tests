@@ -243,7 +243,7 @@ test "exactly five minutes over an allowance get no warning" with scenarios {
   check_report(input, expected)
 }
 
-test "just over five minutes get a warning" with scenarios {
+test "just over five minutes over an allowance get an OVERDRAWN line" with scenarios {
   input = """
     {evening}
     17:30 crash controller for 35 min
