@@ -147,8 +147,6 @@ pub fn place_copies(
   claim firms_up((old plan).roles, result.roles)
   claim every wattages: List<Wattage> {
     draw_of(result.roles, wattages) == draw_of((old plan).roles, wattages)
-  } by {
-    firming_up_keeps_the_draw((old plan).roles, result.roles, wattages)
   }
 
   claim every image, want in wants { meets(result, image, want) }
@@ -200,11 +198,6 @@ pub proof fn meeting_the_want_is_enough(
   require is_want_of(want, entry, stations, out),
     every disk, role in plan.roles { role is not :out(_) or out.has(disk) }
   claim if meets(plan, image, want) { keeps_readable(plan, image, entry, stations, out) }
-}
-
-proof fn firming_up_keeps_the_draw(before: [Role], after: [Role], wattages: [Wattage]) {
-  require firms_up(before, after)
-  claim draw_of(after, wattages) == draw_of(before, wattages)
 }
 
 // The rest of this file defines the terms that the claims use.
