@@ -82,7 +82,7 @@ fn Dome.take_turns(edit self, read: ReadId, image: ImageId) -> Call? {
   :chase(next, its_image)
 }
 
-// `resumed` has the reads that were set aside, if they're to be called and repeated again.
+// `resumed` has the reads that were in the queue, if they're to be called and repeated again.
 pub data Heard { is_first_answer: Bool = false, resumed: List<Call> = [] }
 
 pub fn Dome.hear(edit self, outcome: Outcome) -> Heard {
